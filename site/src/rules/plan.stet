@@ -1,0 +1,160 @@
+// What the engineers draw and enter. Routers, masts and links are known by their positions in the
+// plan's lists.
+import json { Json }
+
+// Every failure is routed again at each edit, and these limits keep that quick.
+pub const max_routers = 30
+pub const max_links = 60
+pub const max_masts = 20
+
+pub const chart_width = 1000
+pub const chart_height = 620
+
+// This is the range of an OSPF cost. With a cost of 0, traffic could go round in circles.
+pub type Cost = Int where 1 <= it <= 65_535, "A cost is a whole number from 1 to 65,535."
+pub type Mbps = Int where 1 <= it <= 100_000, "Enter a whole number of Mb/s from 1 to 100,000."
+pub type Name = Text where 1 <= it.size <= 60, "A name takes 1 to 60 bytes."
+
+pub data Spot { x: Int, y: Int } where 0 <= x <= chart_width and 0 <= y <= chart_height
+
+pub table Medium | label: Str  | usual_capacity: Mbps | usual_cost: Cost {
+  undersea       | "Undersea"  | 2000                 | 10
+  microwave      | "Microwave" | 300                  | 20
+  satellite      | "Satellite" | 100                  | 100
+}
+
+pub data Router { name: Name, spot: Spot }
+pub data Mast { name: Name, spot: Spot }
+
+// A link has its whole capacity in each direction, and the same cost both ways. It may hang from
+// several masts, since it has two ends.
+pub data Link {
+  a: Size,
+  b: Size,
+  medium: Medium,
+  capacity: Mbps,
+  cost: Cost,
+  masts: List<Size> = [],
+}
+
+// Traffic that one router has for another, in that direction only.
+pub data Demand { from: Size, to: Size, mbps: Mbps }
+
+pub type Refusal = too_many_routers | too_many_links | too_many_masts | same_router
+
+pub type Plan {
+  pub readonly routers: List<Router>,
+  pub readonly masts: List<Mast>,
+  pub readonly links: List<Link>,
+  pub readonly demands: List<Demand>,
+}
+  claim @routers.size <= max_routers and @links.size <= max_links and @masts.size <= max_masts
+  claim every link in @links { are_two_of(@routers.size, link.a, link.b) }
+  claim every link in @links {
+    every mast in link.masts { mast < @masts.size }
+  }
+  claim every demand in @demands { are_two_of(@routers.size, demand.from, demand.to) }
+
+pub Plan is Json
+
+fn are_two_of(router_count: Int, a: Int, b: Int) -> Bool {
+  a != b and a < router_count and b < router_count
+}
+
+pub fn Plan.new() -> Plan { Plan { routers: [], masts: [], links: [], demands: [] } }
+
+pub fn Link.touches(self, router: Int) -> Bool { @a == router or @b == router }
+
+pub fn Demand.touches(self, router: Int) -> Bool { @from == router or @to == router }
+
+pub fn Plan.add_router(edit self, router: Router) {
+  if @routers.size == max_routers { fail Refusal.too_many_routers }
+  @routers.push(router)
+}
+
+pub fn Plan.set_router(edit self, index: Size, router: Router) { @routers[index] = router }
+
+// The router's links and traffic go with it.
+pub fn Plan.remove_router(edit self, index: Size) {
+  require index < @routers.size
+
+  @links = @links
+    .filter(link => not link.touches(index))
+    .map(link => Link { ..link, a: closed_up(link.a, index), b: closed_up(link.b, index) })
+  @demands = @demands.filter(demand => not demand.touches(index)).map(demand => Demand {
+    ..demand,
+    from: closed_up(demand.from, index),
+    to: closed_up(demand.to, index),
+  })
+
+  _ = @routers.remove(index)
+}
+
+// Where an item of a list is once another has been removed.
+fn closed_up(position: Size, removed: Size) -> Size {
+  if position > removed { position - 1 } else { position }
+}
+
+pub fn Plan.add_link(edit self, link: Link) {
+  require link.a < @routers.size and link.b < @routers.size
+  require link.masts.all(mast => mast < @masts.size)
+
+  if link.a == link.b { fail Refusal.same_router }
+  if @links.size == max_links { fail Refusal.too_many_links }
+  @links.push(link)
+}
+
+pub fn Plan.set_cost(edit self, index: Size, cost: Cost) { @links[index].cost = cost }
+
+pub fn Plan.set_capacity(edit self, index: Size, capacity: Mbps) {
+  @links[index].capacity = capacity
+}
+
+pub fn Plan.set_medium(edit self, index: Size, medium: Medium) { @links[index].medium = medium }
+
+pub fn Plan.remove_link(edit self, index: Size) { _ = @links.remove(index) }
+
+pub fn Plan.add_mast(edit self, mast: Mast) {
+  if @masts.size == max_masts { fail Refusal.too_many_masts }
+  @masts.push(mast)
+}
+
+pub fn Plan.set_mast(edit self, index: Size, mast: Mast) { @masts[index] = mast }
+
+// Hangs a link from a mast, or takes it off.
+pub fn Plan.set_on_mast(edit self, link: Size, mast: Size, is_on: Bool) {
+  require mast < @masts.size
+
+  var masts = @links[link].masts.filter(other => other != mast)
+  if is_on { masts.push(mast) }
+  @links[link].masts = masts
+}
+
+// The mast's links stay.
+pub fn Plan.remove_mast(edit self, index: Size) {
+  require index < @masts.size
+
+  @links = @links.map(link => Link {
+    ..link,
+    masts: link.masts.filter(mast => mast != index).map(mast => closed_up(mast, index)),
+  })
+
+  _ = @masts.remove(index)
+}
+
+pub fn Plan.find_demand(self, from: Size, to: Size) -> Size? {
+  @demands.find_where(demand => demand.from == from and demand.to == to)
+}
+
+// This replaces any traffic that the same two routers already have in that direction.
+pub fn Plan.set_demand(edit self, demand: Demand) {
+  require demand.from < @routers.size and demand.to < @routers.size
+
+  if demand.from == demand.to { fail Refusal.same_router }
+  match @find_demand(demand.from, demand.to) {
+    some(index) => @demands[index] = demand
+    none => @demands.push(demand)
+  }
+}
+
+pub fn Plan.remove_demand(edit self, index: Size) { _ = @demands.remove(index) }
