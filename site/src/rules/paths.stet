@@ -1,0 +1,80 @@
+// Finds the cheapest paths to one router.
+import ./plan { Cost }
+
+// One direction of a working link. Its id is its place in a list of loads.
+pub data Lane { id: Size, from: Size, to: Size, cost: Cost }
+
+// The routers, and the lanes that traffic can use between them.
+pub data Network { router_count: Size, lanes: List<Lane> }
+  where lanes.all(lane => lane.from < router_count and lane.to < router_count)
+
+// What it costs each router to reach the destination, or none if it can't. The three claims on the
+// costs are local, and the lemmas in path_proofs.stet show what they mean for whole paths.
+pub fn costs_to(network: Network, destination: Size) -> List<Size?> {
+  proved require destination < network.router_count
+  claim are_cheapest(network, destination, result)
+
+  var costs = List<Size?>.filled(network.router_count, none)
+  costs[destination] = 0
+  while lower_costs(network, destination, edit costs) {
+    invariant are_reachable(network, destination, costs)
+  }
+
+  costs
+}
+
+// One round of Bellman and Ford's search. It returns whether it found a cheaper way for any router.
+fn lower_costs(network: Network, destination: Size, edit costs: List<Size?>) -> Bool {
+  proved require are_reachable(network, destination, costs)
+  claim are_reachable(network, destination, costs)
+  claim if not result {
+    every lane in network.lanes { not is_shortcut(lane, costs) }
+  }
+
+  var has_lowered = false
+  for at, lane in network.lanes {
+    invariant are_reachable(network, destination, costs)
+    invariant has_lowered or every done in network.lanes[..at] { not is_shortcut(done, costs) }
+
+    onward = costs[lane.to] else continue
+    if costs[lane.from] is some(known) and known <= lane.cost + onward { continue }
+    costs[lane.from] = lane.cost + onward
+    has_lowered = true
+  }
+
+  has_lowered
+}
+
+// Whether a lane begins one of the cheapest paths from its router.
+pub fn is_next_hop(lane: Lane, costs: [Size?]) -> Bool {
+  here = costs[lane.from] else return false
+  onward = costs[lane.to] else return false
+  here - onward == lane.cost
+}
+
+pub spec fn is_shortcut(lane: Lane, costs: [Size?]) -> Bool {
+  require lane.from < costs.size and lane.to < costs.size
+
+  onward = costs[lane.to] else return false
+  here = costs[lane.from] else return true
+  lane.cost + onward < here
+}
+
+// No cost is lower than some lane can offer.
+pub spec fn are_reachable(network: Network, destination: Size, costs: [Size?]) -> Bool {
+  costs.size == network.router_count
+    and destination < costs.size
+    and costs[destination] == 0
+    and every router in 0..costs.size {
+      if router != destination and costs[router] is some(here) {
+        any lane in network.lanes {
+          lane.from == router and costs[lane.to] is some(onward) and lane.cost + onward <= here
+        }
+      }
+    }
+}
+
+pub spec fn are_cheapest(network: Network, destination: Size, costs: [Size?]) -> Bool {
+  are_reachable(network, destination, costs)
+    and every lane in network.lanes { not is_shortcut(lane, costs) }
+}
