@@ -45,11 +45,22 @@ fn lower_costs(network: Network, destination: Size, edit costs: List<Size?>) -> 
   has_lowered
 }
 
-// Whether a lane begins one of the cheapest paths from its router.
-pub fn is_next_hop(lane: Lane, costs: [Size?]) -> Bool {
-  here = costs[lane.from] else return false
-  onward = costs[lane.to] else return false
-  here - onward == lane.cost
+// The lanes that begin a cheapest path from their routers.
+pub fn next_hops(network: Network, costs: [Size?]) -> List<Lane> {
+  proved require costs.size == network.router_count
+  claim result == network.lanes.filter(lane => is_next_hop(lane, costs))
+
+  network.lanes.filter(
+    lane => costs[lane.from] is some(here)
+      and costs[lane.to] is some(onward)
+      and here - onward == lane.cost
+  )
+}
+
+pub spec fn is_next_hop(lane: Lane, costs: [Size?]) -> Bool {
+  costs.get(lane.from) is some(some(here))
+    and costs.get(lane.to) is some(some(onward))
+    and here == lane.cost + onward
 }
 
 pub spec fn is_shortcut(lane: Lane, costs: [Size?]) -> Bool {

@@ -14,5 +14,5 @@ test "a router with no path has no cost" {
 test "both sides of a tie are next hops, and a path that's dearer by 1 isn't" {
   network = one_way(3, [(0, 2, 10), (0, 1, 4), (1, 2, 6), (0, 2, 11), (1, 0, 4)])
   costs = costs_to(network, 2)
-  expect network.lanes.map(lane => is_next_hop(lane, costs)) == [true, true, true, false, false]
+  expect next_hops(network, costs) == network.lanes[..3]
 }
