@@ -23,3 +23,35 @@ pub fn sketch(router_count: Size, links: [Link], demands: [Demand], mast_count: 
   for each in demands { plan.set_demand(each) }
   plan
 }
+
+// Few routers and few costs, so that generated plans often have ties, shared masts and islands that
+// are cut off.
+pub type Few = Int where 0 <= it <= 5
+pub type Small = Int where 1 <= it <= 4
+
+pub data DrawnLink {
+  a: Few,
+  b: Few,
+  cost: Small,
+  size: Small,
+  on_first_mast: Bool,
+  on_second_mast: Bool,
+}
+
+pub data DrawnDemand { from: Few, to: Few, size: Small }
+
+pub fn drawn_plan(links: [DrawnLink], demands: [DrawnDemand]) -> Plan {
+  var plan = sketch(6, [], [], mast_count: 2)
+  for each in links {
+    if each.a == each.b or plan.links.size == 10 { continue }
+    plan.add_link(link(each.a, each.b, each.cost, capacity: each.size * 25))
+    plan.set_on_mast(plan.links.size - 1, 0, each.on_first_mast)
+    plan.set_on_mast(plan.links.size - 1, 1, each.on_second_mast)
+  }
+
+  for each in demands {
+    if each.from != each.to { plan.set_demand(demand(each.from, each.to, each.size * 23)) }
+  }
+
+  plan
+}

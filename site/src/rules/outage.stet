@@ -1,0 +1,60 @@
+// What can fail, and the network that's left when it does.
+import ./paths { Lane, Network }
+import ./plan { Plan }
+
+pub type Outage = nothing | link(Size) | mast(Size)
+
+// The ordinary day comes first, then each link alone, and then each mast.
+pub fn outages_of(plan: Plan) -> List<Outage> {
+  claim result.first() == some(Outage.nothing)
+  claim every link in 0..plan.links.size { result.has(:link(link)) }
+  claim every mast in 0..plan.masts.size { result.has(:mast(mast)) }
+
+  var outages: List<Outage> = [:nothing]
+  for link in 0..plan.links.size { outages.push(:link(link)) }
+  for mast in 0..plan.masts.size { outages.push(:mast(mast)) }
+  outages
+}
+
+pub fn Outage.takes_down(self, plan: Plan, link: Size) -> Bool {
+  match self {
+    :nothing => false
+    :link(failed) => failed == link
+    :mast(failed) => plan.links.get(link) is some(found) and found.masts.has(failed)
+  }
+}
+
+// Each link has two lanes. The one from a to b has an even id, and the one back has the next.
+pub fn link_of(lane_id: Size) -> Size { lane_id / 2 }
+
+pub fn lane_of(plan: Plan, id: Size) -> Lane {
+  require id < 2 * plan.links.size
+
+  link = plan.links[link_of(id)]
+  (from, to) = if id % 2 == 0 { (link.a, link.b) } else { (link.b, link.a) }
+  Lane { id, from, to, cost: link.cost }
+}
+
+pub fn network_during(plan: Plan, outage: Outage) -> Network {
+  claim result.router_count == plan.routers.size
+
+  // It has both directions of every link that's working, and nothing else.
+  claim every lane in result.lanes {
+    lane.id < 2 * plan.links.size
+      and lane == lane_of(plan, lane.id)
+      and not outage.takes_down(plan, link_of(lane.id))
+  }
+
+  claim every id in 0..2 * plan.links.size {
+    outage.takes_down(plan, link_of(id)) or result.lanes.has(lane_of(plan, id))
+  }
+
+  claim every i in 1..result.lanes.size { result.lanes[i - 1].id < result.lanes[i].id }
+
+  var lanes = List<Lane>()
+  for id in 0..2 * plan.links.size {
+    if not outage.takes_down(plan, link_of(id)) { lanes.push(lane_of(plan, id)) }
+  }
+
+  Network { router_count: plan.routers.size, lanes }
+}

@@ -1,0 +1,124 @@
+// Routes all of a plan's traffic during one outage.
+import ./flows { Delivery, Flow, Parts, deliver, is_delivery, parts_of }
+import ./outage { Outage, link_of, network_during }
+import ./paths { Network }
+import ./plan { Demand, Plan }
+
+// `loads` has the traffic on each lane, by its id. Routers don't know when a link is full, so a
+// load may be over the link's capacity.
+pub data Routing { outage: Outage, loads: List<Parts>, routed: Parts, cut_off: List<Demand> }
+
+pub fn route(plan: Plan, outage: Outage) -> Routing {
+  claim result.outage == outage and result.loads.size == 2 * plan.links.size
+
+  // Each load is the sum of what the rules of routing send that way for each destination.
+  claim if deliver_all(network_during(plan, outage), plan.demands) returns deliveries {
+    result.cut_off == deliveries.flat_map(delivery => delivery.cut_off)
+      and every id, load in result.loads {
+        load == deliveries.sum(delivery => carried(delivery.flows, id))
+      }
+  }
+
+  // Traffic never disappears from the totals.
+  claim result.routed + result.cut_off.sum(parts_of) == plan.demands.sum(parts_of)
+
+  // A link carries nothing, either way, while it's out or any mast that it hangs from is out.
+  claim every i, link in plan.links {
+    if outage == :link(i) or (outage is :mast(mast) and link.masts.has(mast)) {
+      result.loads[2 * i] == 0 and result.loads[2 * i + 1] == 0
+    }
+  }
+
+  deliveries = deliver_all(network_during(plan, outage), plan.demands)
+  proof totals_agree(deliveries)
+  prove every id in 0..2 * plan.links.size {
+    if outage.takes_down(plan, link_of(id)) {
+      deliveries.sum(delivery => carried(delivery.flows, id)) == 0
+    }
+  } by {
+    unused_lane_is_empty(deliveries, id)
+  }
+
+  Routing {
+    outage,
+    loads: add_up(deliveries, 2 * plan.links.size),
+    routed: deliveries.sum(delivery => delivery.arrived),
+    cut_off: deliveries.flat_map(delivery => delivery.cut_off),
+  }
+}
+
+// The way that one demand takes, as if it were the only one.
+pub fn trace_demand(plan: Plan, outage: Outage, demand: Demand) -> Delivery {
+  require demand.from < plan.routers.size and demand.to < plan.routers.size
+
+  deliver(network_during(plan, outage), demand.to, [demand])
+}
+
+fn deliver_all(network: Network, demands: [Demand]) -> List<Delivery> {
+  require every demand in demands {
+    demand.from < network.router_count and demand.to < network.router_count
+  }
+
+  claim result.size == network.router_count
+  claim every to, delivery in result {
+    is_delivery(network, to, demands.filter(demand => demand.to == to), delivery)
+  }
+
+  claim every delivery in result {
+    every flow in delivery.flows { network.lanes.has(flow.lane) }
+  }
+
+  claim result.sum(accounted_for) == demands.sum(parts_of)
+
+  var deliveries = List<Delivery>()
+  for to in 0..network.router_count {
+    invariant deliveries.sum(accounted_for)
+      == demands.sum(demand => if demand.to < to { parts_of(demand) } else { 0 })
+
+    deliveries.push(deliver(network, to, demands.filter(demand => demand.to == to)))
+  }
+
+  deliveries
+}
+
+fn add_up(deliveries: [Delivery], lane_count: Size) -> List<Parts> {
+  claim result.size == lane_count
+  claim every id, load in result {
+    load == deliveries.sum(delivery => carried(delivery.flows, id))
+  }
+
+  var loads = List<Parts>.filled(lane_count, 0)
+  for delivery in deliveries { add_flows(edit loads, delivery.flows) }
+  loads
+}
+
+fn add_flows(edit loads: List<Parts>, flows: [Flow]) {
+  claim loads.size == old loads.size
+  claim every id, load in loads { load == (old loads)[id] + carried(flows, id) }
+
+  for flow in flows { loads[flow.lane.id] += flow.amount }
+}
+
+spec fn carried(flows: [Flow], lane_id: Int) -> Int {
+  flows.sum(flow => if flow.lane.id == lane_id { flow.amount } else { 0 })
+}
+
+spec fn accounted_for(delivery: Delivery) -> Int {
+  delivery.arrived + delivery.cut_off.sum(parts_of)
+}
+
+proof fn totals_agree(deliveries: [Delivery]) {
+  claim deliveries.sum(accounted_for)
+    == deliveries.sum(delivery => delivery.arrived)
+      + deliveries.flat_map(delivery => delivery.cut_off).sum(parts_of)
+}
+
+proof fn unused_lane_is_empty(deliveries: [Delivery], id: Int) {
+  require every delivery in deliveries {
+    every flow in delivery.flows { flow.lane.id != id }
+  }
+
+  claim deliveries.sum(delivery => carried(delivery.flows, id)) == 0
+
+  prove every delivery in deliveries { carried(delivery.flows, id) == 0 }
+}

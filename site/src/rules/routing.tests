@@ -1,0 +1,86 @@
+import ./flows { parts_per_mbps }
+import ./outage { outages_of }
+import ./sketch { DrawnDemand, DrawnLink, demand, drawn_plan, link, sketch }
+
+fn loads_in_mbps(plan: Plan, outage: Outage) -> List<Int> {
+  route(plan, outage).loads.map(load => load / parts_per_mbps)
+}
+
+fn triangle() -> Plan {
+  sketch(
+    3,
+    [link(0, 1, 1, masts: [0]), link(1, 2, 1), link(0, 2, 2, masts: [0])],
+    [demand(0, 2, 80), demand(2, 1, 30)],
+    mast_count: 1,
+  )
+}
+
+test "each direction of a link has its own load" {
+  expect loads_in_mbps(triangle(), :nothing) == [40, 0, 40, 30, 40, 0]
+}
+
+test "a link that fails alone leaves the others on its mast working" {
+  expect loads_in_mbps(triangle(), :link(0)) == [0, 0, 0, 30, 80, 0]
+}
+
+test "a mast takes all its links with it, and what's cut off is still counted" {
+  routing = route(triangle(), :mast(0))
+  expect loads_in_mbps(triangle(), :mast(0)) == [0, 0, 0, 30, 0, 0]
+  expect routing.routed == 30 * parts_per_mbps and routing.cut_off == [demand(0, 2, 80)]
+}
+
+test "an empty plan routes nothing" {
+  expect route(Plan(), :nothing) == Routing { outage: :nothing, loads: [], routed: 0, cut_off: [] }
+}
+
+// The slow model tries every path that has no loop, and follows each demand by itself, in floats.
+data Hop { id: Int, from: Int, to: Int, cost: Int }
+
+fn working_hops(plan: Plan, outage: Outage) -> List<Hop> {
+  var hops = List<Hop>()
+  for i, each in plan.links {
+    if outage == :link(i) or each.masts.any(mast => outage == :mast(mast)) { continue }
+    hops.push(Hop { id: i * 2, from: each.a, to: each.b, cost: each.cost })
+    hops.push(Hop { id: i * 2 + 1, from: each.b, to: each.a, cost: each.cost })
+  }
+
+  hops
+}
+
+fn cheapest(hops: [Hop], from: Int, to: Int) -> Int? {
+  if from == to { return 0 }
+  rest = hops.filter(hop => hop.from != from and hop.to != from)
+  hops
+    .filter(hop => hop.from == from)
+    .filter_map(hop => hop.cost + try cheapest(rest, hop.to, to))
+    .min()
+}
+
+fn pour(edit loads: List<F64>, hops: [Hop], from: Int, to: Int, mbps: F64) {
+  best = cheapest(hops, from, to) else return
+  tied = hops.filter(hop => hop.from == from and cheapest(hops, hop.to, to) == best - hop.cost)
+  for hop in tied {
+    loads[hop.id] += mbps / F64(tied.size)
+    pour(edit loads, hops, hop.to, to, mbps / F64(tied.size))
+  }
+}
+
+test "routing agrees with a slow model" (links: List<DrawnLink>, demands: List<DrawnDemand>) {
+  plan = drawn_plan(links, demands)
+  for outage in outages_of(plan) {
+    hops = working_hops(plan, outage)
+    var expected = List.filled(2 * plan.links.size, 0.0)
+    for each in plan.demands {
+      pour(edit expected, hops, each.from, each.to, F64(each.mbps))
+    }
+
+    routing = route(plan, outage)
+    for id, load in routing.loads {
+      expect (F64(load) / F64(parts_per_mbps) - expected[id]).abs() < 0.000_01
+    }
+
+    for each in plan.demands {
+      expect routing.cut_off.has(each) == (cheapest(hops, each.from, each.to) is none)
+    }
+  }
+}
