@@ -1,0 +1,96 @@
+// Fails each link and each mast in turn, and ranks what goes wrong.
+import ./flows { Parts, parts_per_mbps }
+import ./outage { Outage, link_of, outages_of }
+import ./plan { Mbps, Plan }
+import ./routing { Routing, route }
+
+// A load as a share of a capacity, where `full` is 100%.
+pub type Fullness = Int where it >= 0
+pub const full = parts_per_mbps
+
+pub fn fullness_of(load: Parts, capacity: Mbps) -> Fullness { load / capacity }
+
+// One direction of a link that has more traffic than it can carry, during one outage.
+pub data Overload { outage: Outage, lane: Size, load: Parts, capacity: Mbps }
+  where load > capacity * parts_per_mbps
+
+pub fn Overload.fullness(self) -> Fullness { fullness_of(@load, @capacity) }
+
+pub fn Overload.excess(self) -> Parts { @load - @capacity * parts_per_mbps }
+
+pub data Study { routings: List<Routing>, overloads: List<Overload> }
+
+pub fn study_of(plan: Plan) -> Study {
+  claim if outages_of(plan) returns outages {
+    result.routings.map(routing => routing.outage) == outages
+  }
+
+  claim is_permutation(
+    result.overloads,
+    result.routings.flat_map(routing => overloads_in(plan, routing)),
+  )
+  claim is_worst_first(result.overloads)
+
+  routings = outages_of(plan).map(outage => route(plan, outage))
+  Study { routings, overloads: ranked(routings.flat_map(routing => overloads_in(plan, routing))) }
+}
+
+pub fn overloads_in(plan: Plan, routing: Routing) -> List<Overload> {
+  // Every lane that's over its capacity is listed, and one that's exactly full isn't.
+  claim every lane, load in routing.loads {
+    (load > plan.links[link_of(lane)].capacity * parts_per_mbps)
+      == any found in result { found.lane == lane }
+  }
+
+  claim every found in result {
+    found.outage == routing.outage
+      and routing.loads.get(found.lane) == found.load
+      and plan.links.get(link_of(found.lane))?.capacity == found.capacity
+  }
+
+  var overloads = List<Overload>()
+  for lane, load in routing.loads {
+    capacity = plan.links[link_of(lane)].capacity
+    if load > capacity * parts_per_mbps {
+      overloads.push(Overload { outage: routing.outage, lane, load, capacity })
+    }
+  }
+
+  overloads
+}
+
+// The fullest comes first. Of two that are as full, the one that spills more does.
+pub fn ranked(overloads: [Overload]) -> List<Overload> {
+  claim is_permutation(result, overloads) and is_worst_first(result)
+
+  overloads.sorted_by(overload => (-overload.fullness(), -overload.excess()))
+}
+
+pub spec fn is_worst_first(overloads: [Overload]) -> Bool {
+  every i in 0..overloads.size {
+    every j in 0..i {
+      overloads[j].load / overloads[j].capacity >= overloads[i].load / overloads[i].capacity
+    }
+  }
+}
+
+// The outages that cut off some traffic, with the one that cuts off the most first.
+pub fn Study.cuts(self) -> List<Routing> {
+  claim is_permutation(result, @routings.filter(routing => not routing.cut_off.is_empty()))
+
+  @routings.filter(routing => not routing.cut_off.is_empty()).sorted_by(routing => routing.routed)
+}
+
+pub fn Study.during(self, outage: Outage) -> read Routing? {
+  @routings.first_where(routing => routing.outage == outage)
+}
+
+// The fuller of a link's two directions.
+pub fn link_fullness(plan: Plan, routing: Routing, link: Size) -> Fullness {
+  fullness_of(max(routing.loads[2 * link], routing.loads[2 * link + 1]), plan.links[link].capacity)
+}
+
+// How full the fullest link is.
+pub fn peak(plan: Plan, routing: Routing) -> Fullness {
+  List.filled_by(plan.links.size, link => link_fullness(plan, routing, link)).max() else 0
+}

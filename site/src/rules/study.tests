@@ -1,0 +1,55 @@
+import ./sketch { demand, link, sketch }
+
+fn summary(overload: Overload) -> (Outage, Int, Int, Int) {
+  (
+    overload.outage,
+    overload.lane,
+    overload.fullness() * 100 / full,
+    overload.excess() / parts_per_mbps,
+  )
+}
+
+test "overloads are ranked by how full they are, and then by how much they spill" {
+  // With the direct link out, the traffic crosses three links of different sizes.
+  links = [
+    link(0, 3, 1, capacity: 1000),
+    link(0, 1, 1, capacity: 200),
+    link(2, 1, 1, capacity: 100),
+    link(2, 3, 1, capacity: 300),
+    link(4, 0, 1, capacity: 10),
+  ]
+  study = study_of(sketch(5, links, [demand(0, 3, 400), demand(4, 0, 20)]))
+  expect study.overloads.map(summary) == [
+    (:link(0), 5, 400, 300),
+    (:link(0), 2, 200, 200),
+    (:nothing, 8, 200, 10),
+    (:link(0), 8, 200, 10),
+    (:link(1), 8, 200, 10),
+    (:link(2), 8, 200, 10),
+    (:link(3), 8, 200, 10),
+    (:link(0), 6, 133, 100),
+  ]
+}
+
+test "a link that's exactly full isn't overloaded, even after a three-way tie" {
+  links = List.filled(3, link(0, 1, 1, capacity: 1000)) + [link(1, 2, 1, capacity: 100)]
+  expect study_of(sketch(3, links, [demand(0, 2, 100)])).overloads.is_empty()
+  expect study_of(sketch(3, links, [demand(0, 2, 101)])).overloads.size == 4
+}
+
+test "the outage that cuts off the most comes first" {
+  plan = sketch(
+    3,
+    [link(0, 1, 1, masts: [0]), link(0, 2, 1, masts: [0])],
+    [demand(0, 1, 10), demand(0, 2, 20)],
+    mast_count: 2,
+  )
+  expect study_of(plan).cuts().map(routing => routing.outage) == [:mast(0), :link(1), :link(0)]
+}
+
+test "the peak is the fullest direction of any link" {
+  plan =
+    sketch(3, [link(0, 1, 1, capacity: 1000), link(1, 2, 1)], [demand(0, 1, 300), demand(2, 1, 50)])
+  expect peak(plan, route(plan, :nothing)) == full / 2
+  expect peak(Plan(), route(Plan(), :nothing)) == 0
+}
