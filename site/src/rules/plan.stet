@@ -17,10 +17,10 @@ pub type Name = Text where 1 <= it.size <= 60, "A name takes 1 to 60 bytes."
 
 pub data Spot { x: Int, y: Int } where 0 <= x <= chart_width and 0 <= y <= chart_height
 
-pub table Medium | label: Str  | usual_capacity: Mbps | usual_cost: Cost {
-  undersea       | "Undersea"  | 2000                 | 10
-  microwave      | "Microwave" | 300                  | 20
-  satellite      | "Satellite" | 100                  | 100
+pub table Medium | label: Str  | noun: Str   | usual_capacity: Mbps | usual_cost: Cost {
+  undersea       | "Undersea"  | "cable"     | 1000                 | 10
+  microwave      | "Microwave" | "microwave" | 200                  | 20
+  satellite      | "Satellite" | "satellite" | 50                   | 40
 }
 
 pub data Router { name: Name, spot: Spot }
@@ -64,6 +64,8 @@ fn are_two_of(router_count: Int, a: Int, b: Int) -> Bool {
 pub fn Plan.new() -> Plan { Plan { routers: [], masts: [], links: [], demands: [] } }
 
 pub fn Link.touches(self, router: Int) -> Bool { @a == router or @b == router }
+
+pub fn Link.runs_beside(self, other: Link) -> Bool { @touches(other.a) and @touches(other.b) }
 
 pub fn Demand.touches(self, router: Int) -> Bool { @from == router or @to == router }
 

@@ -8,7 +8,13 @@ import ./routing { Routing, route }
 pub type Fullness = Int where it >= 0
 pub const full = parts_per_mbps
 
-pub fn fullness_of(load: Parts, capacity: Mbps) -> Fullness { load / capacity }
+// This rounds up, so that the slightest overload is more than full.
+pub fn fullness_of(load: Parts, capacity: Mbps) -> Fullness {
+  claim (result > full) == (load > capacity * parts_per_mbps)
+  claim (result - 1) * capacity < load <= result * capacity
+
+  load.ceil_div(capacity)
+}
 
 // One direction of a link that has more traffic than it can carry, during one outage.
 pub data Overload { outage: Outage, lane: Size, load: Parts, capacity: Mbps }
@@ -68,9 +74,7 @@ pub fn ranked(overloads: [Overload]) -> List<Overload> {
 
 pub spec fn is_worst_first(overloads: [Overload]) -> Bool {
   every i in 0..overloads.size {
-    every j in 0..i {
-      overloads[j].load / overloads[j].capacity >= overloads[i].load / overloads[i].capacity
-    }
+    every j in 0..i { overloads[j].fullness() >= overloads[i].fullness() }
   }
 }
 

@@ -1,0 +1,59 @@
+// How the page names things and writes its numbers.
+import ./rules/flows { Parts, parts_per_mbps }
+import ./rules/outage { Outage, lane_of }
+import ./rules/plan { Demand, Link, Plan }
+import ./rules/study { Fullness, full }
+
+// To the nearest tenth, with no unit. Some traffic is never written as none.
+pub fn mbps(amount: Parts) -> Text {
+  tenths = (amount * 10 + parts_per_mbps / 2) / parts_per_mbps
+  if tenths == 0 and amount > 0 { return "<0.1" }
+  whole = (tenths / 10).with_commas()
+  if tenths % 10 == 0 { whole } else { "{whole}.{tenths % 10}" }
+}
+
+// To the nearest whole number, except that an overload is never written as 100%.
+pub fn percent(fullness: Fullness) -> Text {
+  rounded = (fullness * 100 + full / 2) / full
+  if rounded == 100 and fullness > full { return ">100%" }
+  if rounded == 0 and fullness > 0 { return "<1%" }
+  "{rounded.with_commas()}%"
+}
+
+pub type Level = idle | easy | busy | over
+
+pub fn level_of(fullness: Fullness) -> Level {
+  if fullness > full { return :over }
+  if fullness * 100 >= full * 80 { return :busy }
+  if fullness > 0 { :easy } else { :idle }
+}
+
+// Links of one kind between the same two routers are numbered.
+pub fn link_name(plan: Plan, index: Size) -> Text {
+  link = plan.links[index]
+  "{plan.routers[link.a].name}–{plan.routers[link.b].name} {kind_of_link(plan, index)}"
+}
+
+pub fn kind_of_link(plan: Plan, index: Size) -> Text {
+  link = plan.links[index]
+  twins =
+    plan.links[..index].count(other => other.medium == link.medium and other.runs_beside(link))
+  if twins == 0 { "{link.medium.noun}" } else { "{link.medium.noun} {twins + 1}" }
+}
+
+pub fn lane_name(plan: Plan, id: Size) -> Text {
+  lane = lane_of(plan, id)
+  "{plan.routers[lane.from].name} → {plan.routers[lane.to].name}"
+}
+
+pub fn demand_name(plan: Plan, demand: Demand) -> Text {
+  "{plan.routers[demand.from].name} → {plan.routers[demand.to].name}"
+}
+
+pub fn outage_name(plan: Plan, outage: Outage) -> Text {
+  match outage {
+    :nothing => "Ordinary day"
+    :link(link) => "{link_name(plan, link)} out"
+    :mast(mast) => "{plan.masts[mast].name} out"
+  }
+}
