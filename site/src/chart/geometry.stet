@@ -1,0 +1,106 @@
+// Where things go on the chart, in the chart's own units.
+import ../rules/plan { Plan, Spot }
+
+pub data Point { x: F64, y: F64 }
+
+pub fn point_of(spot: Spot) -> Point { Point { x: F64(spot.x), y: F64(spot.y) } }
+
+pub fn Point.distance_to(self, other: Point) -> F64 { (other.x - @x).hypot(other.y - @y) }
+
+pub fn Point.toward(self, other: Point, share: F64) -> Point {
+  Point { x: @x + (other.x - @x) * share, y: @y + (other.y - @y) * share }
+}
+
+pub fn Point.pair(self) -> Text { "{@x.to_fixed(1)} {@y.to_fixed(1)}" }
+
+// A quadratic Bézier curve.
+pub data Curve { start: Point, control: Point, end: Point }
+
+pub fn Curve.at(self, share: F64) -> Point {
+  @start.toward(@control, share).toward(@control.toward(@end, share), share)
+}
+
+pub fn Curve.path(self) -> Text { "M{@start.pair()} Q{@control.pair()} {@end.pair()}" }
+
+pub fn Curve.reversed(self) -> Curve { Curve { start: @end, control: @control, end: @start } }
+
+// The same curve, moved to the left of someone who travels along it.
+pub fn Curve.to_left(self, distance: F64) -> Curve {
+  length = max(@start.distance_to(@end), 1.0)
+  (dx, dy) = ((@end.y - @start.y) / length * distance, (@start.x - @end.x) / length * distance)
+  Curve {
+    start: Point { x: @start.x + dx, y: @start.y + dy },
+    control: Point { x: @control.x + dx, y: @control.y + dy },
+    end: Point { x: @end.x + dx, y: @end.y + dy },
+  }
+}
+
+// The point of the curve that's nearest, apart from the ends, where several links meet.
+pub fn Curve.nearest_to(self, point: Point) -> Point {
+  List.filled_by(15, step => @at(0.15 + F64(step) * 0.05)).min_by(it => it.distance_to(point))
+    else @start
+}
+
+// A link's line, and the middle of the tag that has its cost and load.
+pub data Course { curve: Curve, tag: Point }
+
+pub const tag_width = 112.0
+pub const tag_height = 26.0
+const fan_spacing = 64.0
+
+pub fn courses_of(plan: Plan) -> List<Course> {
+  var taken =
+    plan.routers.map(router => point_of(router.spot)) + plan.masts.map(mast => point_of(mast.spot))
+  var courses = List<Course>()
+  for index in 0..plan.links.size {
+    curve = curve_of(plan, index)
+    tag = free_place_on(curve, taken)
+    taken.push(tag)
+    courses.push(Course { curve, tag })
+  }
+
+  courses
+}
+
+// Links between the same two routers fan out, so that each can be seen.
+fn curve_of(plan: Plan, index: Size) -> Curve {
+  link = plan.links[index]
+  rank = plan.links[..index].count(other => other.runs_beside(link))
+  count = plan.links.count(other => other.runs_beside(link))
+  bow = (F64(rank) - F64(count - 1) / 2.0) * fan_spacing
+    * (if link.a < link.b { -1.0 } else { 1.0 })
+
+  (start, end) = (point_of(plan.routers[link.a].spot), point_of(plan.routers[link.b].spot))
+  straight = Curve { start, control: start.toward(end, 0.5), end }
+
+  // A quadratic curve gets only half of the way to its control point.
+  Curve { start, control: straight.to_left(2.0 * bow).control, end }
+}
+
+// A tag goes in the middle of its link, unless sliding along would keep it clear of something.
+fn free_place_on(curve: Curve, taken: [Point]) -> Point {
+  places = [0.5, 0.42, 0.58, 0.34, 0.66, 0.26, 0.74].map(share => curve.at(share))
+  places.min_by(
+    place => taken.count(
+      other => (other.x - place.x).abs() < tag_width
+        and (other.y - place.y).abs() < tag_height * 1.5
+    )
+  ) else curve.at(0.5)
+}
+
+// An island's outline around the origin. The name picks its shape, so it's the same at each visit.
+pub fn coastline(name: Str, radius: F64) -> Text {
+  seed = F64(name.bytes.sum(byte => Int(byte) * Int(byte)) % 997)
+  corners = List.filled_by(48, step => {
+    angle = (F64(step) * 7.5).to_radians()
+    ripple = 0.17 * (2.0 * angle + seed).sin()
+      + 0.11 * (3.0 * angle + seed * 1.7).sin()
+      + 0.06 * (5.0 * angle + seed * 2.3).sin()
+    Point {
+      x: angle.cos() * radius * (1.15 + ripple),
+      y: angle.sin() * radius * (0.9 + ripple),
+    }.pair()
+  })
+
+  "M{corners.join(" L")} Z"
+}

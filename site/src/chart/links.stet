@@ -1,0 +1,57 @@
+// How a link is drawn: a line as thick as it's large, with traffic moving along each side.
+import icons { Icon }
+import ../rules/flows { Parts }
+import ../rules/plan { Link, Medium }
+import ../rules/study { Fullness }
+import ../words { Level }
+import ./geometry { Curve, Point, tag_height, tag_width }
+
+pub table icon_of(medium: Medium) -> icons.Drawing {
+  :undersea  => icons.cable
+  :microwave => icons.radio
+  :satellite => icons.satellite
+}
+
+// Capacities differ a thousandfold, so the thickness follows their logarithm.
+fn thickness(link: Link) -> F64 { max(F64(link.capacity).log2() * 2.4 - 7.0, 6.0) }
+
+pub view LinkLine(link: Link, curve: Curve, forward: Level, back: Level, is_down: Bool, ...g) {
+  width = thickness(link)
+  <g class="wire wire-{link.medium.name}" class.down={is_down} ...>
+    <path class="halo" d={curve.path()} stroke-width={width + 14.0}/>
+    <path class="casing" d={curve.path()} stroke-width={width}/>
+    <Stream curve={curve} level={forward} width={width}/>
+    <Stream curve={curve.reversed()} level={back} width={width}/>
+  </g>
+}
+
+// Traffic keeps to the left, as it does on Tonga's roads.
+view Stream(curve: Curve, level: Level, width: F64) {
+  if level != :idle {
+    <path
+      class="stream level-{level.name}"
+      d={curve.to_left(width / 4.0).path()}
+      stroke-width={max(width / 3.2, 3.0)}
+    />
+  }
+}
+
+// `note` goes under the tag.
+pub view LinkTag(
+  link: Link,
+  at: Point,
+  reading: Str,
+  level: Level,
+  note: Str,
+  is_down: Bool,
+  ...g,
+) {
+  (left, top) = (-tag_width / 2.0, -tag_height / 2.0)
+  <g class="tag level-{level.name}" class.down={is_down} transform="translate({at.x} {at.y})" ...>
+    <rect class="plate" x={left} y={top} width={tag_width} height={tag_height} rx="13"/>
+    <Icon name={icon_of(link.medium)} x={left + 8.0} y="-7" width="14" height="14"/>
+    <text class="cost" class.long={link.cost > 999} x={left + 26.0} y="5">"{link.cost}"</text>
+    <text class="reading" class.long={reading.size > 4} x={-left - 9.0} y="5">{reading}</text>
+    if not note.is_empty() { <text class="note" y="29">{note}</text> }
+  </g>
+}
