@@ -19,7 +19,3 @@
 .level-easy { --level: var(--easy); }
 .level-busy { --level: var(--busy); }
 .level-over { --level: var(--over); }
-
-.app { display: grid; grid-template: auto minmax(0, 1fr) / minmax(0, 1fr) 27rem; height: 100dvh; }
-.top { grid-column: 1 / -1; }
-.stage { display: grid; grid-template-rows: minmax(0, 1fr); }

@@ -1,12 +1,16 @@
+import widgets/tooltips { Tooltips }
 import ./chart/chart { Chart }
-import ./rules/routing { route }
-import ./rules/tonga { tonga }
+import ./chart/headline { Headline }
+import ./chart/strip { Strip }
 
 view Page() {
-  live plan = tonga()
-
   <div class="app">
     <header class="top"><h1>"Island Link Cost Planner"</h1></header>
-    <main class="stage"><Chart plan={@plan} routing={route(@plan, :nothing)}/></main>
+    <main class="stage dark">
+      <Headline/>
+      <Chart/>
+      <Strip/>
+    </main>
+    <Tooltips/>
   </div>
 }

@@ -1,9 +1,73 @@
-import test_tabs { css, open_tab }
+// These read the Tonga example back from the page. The answers were worked out by hand.
+import test_tabs { BrowserTab, css, open_tab, wait }
 
-test "the chart shows each link's cost and load on an ordinary day" with test_tabs {
+with test_tabs
+
+fn totals(tab: BrowserTab) -> List<Text> { tab.texts(css(".totals dd")) }
+
+fn story(tab: BrowserTab) -> List<Text> { tab.texts(css(".story > *")) }
+
+test "the chart shows each link's cost and load on an ordinary day" {
   tab = open_tab("/")
-  expect tab.texts(css(".tag .cost"))
-    == ["10", "25", "10", "20", "10", "10", "20", "10", "10", "20", "30", "40", "40"]
-  expect tab.texts(css(".tag .reading"))
-    == ["65%", "0%", "37%", "23%", "35%", "70%", "0%", "73%", "45%", "0%", "0%", "30%", "50%"]
+  tab.click("Ordinary day")
+  expect tab.texts(css(".tag .cost")).join(" ") == "10 25 10 20 10 10 20 10 10 20 30 40 40"
+  expect tab.texts(css(".tag .reading")).join(" ")
+    == "65% 0% 37% 23% 35% 70% 0% 73% 45% 0% 0% 30% 50%"
+  expect tab.count(css(".tag .note")) == 0
+  expect story(tab) == ["Ordinary day", "All the traffic has a route, and it fits."]
+  expect totals(tab) == ["1,800 Mb/s", "1,800", "0", "73%"]
+}
+
+test "the page opens on the worst failure, and shows where its traffic lands" {
+  tab = open_tab("/")
+  expect story(tab)
+    == ["Fiji–Tongatapu cable out", "500 Mb/s won't fit on the Fiji–Tongatapu satellite."]
+  expect totals(tab) == ["1,800 Mb/s", "1,800", "0", "225%"]
+  expect tab.texts(css(".tag.down text")) == ["10", "out"]
+  expect tab.texts(css(".tag.level-over text")) == ["30", "225%", "+900 Mb/s"]
+
+  // Only 220 Mb/s goes back toward Fiji, so the satellite is overloaded in one direction.
+  expect tab.count(css(".stream.level-over")) == 1
+}
+
+test "a mast takes down both of its links, and cut-off traffic stays in the totals" {
+  tab = open_tab("/")
+  tab.click("Popua mast out")
+  expect tab.count(css(".tag.down")) == 2 and tab.texts(css(".mast.down")) == ["Popua mast"]
+  expect tab.count(css(".router.cut-off")) == 0
+
+  tab.click("Vavaʻu–Niuatoputapu satellite out")
+  expect story(tab)[1] == "25 Mb/s is cut off, with no route."
+  expect totals(tab) == ["1,800 Mb/s", "1,775", "25", "73%"]
+  expect tab.texts(css(".router.cut-off .name")) == ["Niuatoputapu"]
+}
+
+test "the strip has the fullest link of every outage" {
+  tab = open_tab("/")
+  expect tab.texts(css(".bar .figure")).join(" ")
+    == "73% 225% 73% 133% 133% 105% 65% 73% 65% 65% 73% 73% 73% 73% 120% 65%"
+  expect tab.texts(css(".bar:has(.cut) .label")) == ["Fij–Niu", "Vav–Niu"]
+}
+
+test "the tour fails each link and mast in turn, and stops at the ordinary day" {
+  tab = open_tab("/")
+  tab.click("Ordinary day")
+  tab.click("Fail each in turn")
+  var seen = Set<Text>()
+  for _ in 0..15 {
+    seen.add(story(tab)[0])
+    wait(1.6s)
+  }
+
+  expect seen.size == 15 and not seen.has("Ordinary day")
+  wait(10s)
+  expect story(tab)[0] == "Ordinary day" and tab.is_visible("Fail each in turn")
+}
+
+test "choosing an outage stops the tour" {
+  tab = open_tab("/")
+  tab.click("Fail each in turn")
+  tab.click("Kao mast out")
+  wait(10s)
+  expect story(tab)[0] == "Kao mast out"
 }

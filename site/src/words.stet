@@ -1,8 +1,9 @@
 // How the page names things and writes its numbers.
-import ./rules/flows { Parts, parts_per_mbps }
-import ./rules/outage { Outage, lane_of }
+import ./rules/flows { Parts, parts_of, parts_per_mbps }
+import ./rules/outage { Outage, lane_of, link_of }
 import ./rules/plan { Demand, Link, Plan }
-import ./rules/study { Fullness, full }
+import ./rules/routing { Routing }
+import ./rules/study { Fullness, full, overloads_in, ranked }
 
 // To the nearest tenth, with no unit. Some traffic is never written as none.
 pub fn mbps(amount: Parts) -> Text {
@@ -55,5 +56,43 @@ pub fn outage_name(plan: Plan, outage: Outage) -> Text {
     :nothing => "Ordinary day"
     :link(link) => "{link_name(plan, link)} out"
     :mast(mast) => "{plan.masts[mast].name} out"
+  }
+}
+
+// A label of a few letters, such as "Fij–Ton".
+pub fn short_outage_name(plan: Plan, outage: Outage) -> Text {
+  match outage {
+    :nothing => "All up"
+    :link(index) => {
+      link = plan.links[index]
+      "{first_letters(plan.routers[link.a].name, 3)}–{first_letters(plan.routers[link.b].name, 3)}"
+    }
+    :mast(mast) => first_letters(plan.masts[mast].name.replace(" mast", ""), 7)
+  }
+}
+
+fn first_letters(name: Str, count: Int) -> Text { name.replace("ʻ", "").first_chars(count) }
+
+// What an outage does, in a sentence or two.
+pub fn outcome(plan: Plan, routing: Routing) -> Text {
+  if plan.demands.is_empty() { return "There's no traffic to route yet." }
+
+  var sentences = List<Text>()
+  overloads = ranked(overloads_in(plan, routing))
+  if overloads.first() is some(worst) {
+    others = if overloads.size > 1 { ", the worst of {overloads.size} overloads" } else { "" }
+    sentences.push(
+      "{mbps(worst.excess())} Mb/s won't fit on the {link_name(plan, link_of(worst.lane))}{others}."
+    )
+  }
+
+  if not routing.cut_off.is_empty() {
+    sentences.push("{mbps(routing.cut_off.sum(parts_of))} Mb/s is cut off, with no route.")
+  }
+
+  if sentences.is_empty() {
+    "All the traffic has a route, and it fits."
+  } else {
+    sentences.join(" ")
   }
 }

@@ -44,7 +44,7 @@ pub fn Curve.nearest_to(self, point: Point) -> Point {
 // A link's line, and the middle of the tag that has its cost and load.
 pub data Course { curve: Curve, tag: Point }
 
-pub const tag_width = 112.0
+pub const tag_width = 100.0
 pub const tag_height = 26.0
 const fan_spacing = 64.0
 
@@ -86,6 +86,19 @@ fn free_place_on(curve: Curve, taken: [Point]) -> Point {
         and (other.y - place.y).abs() < tag_height * 1.5
     )
   ) else curve.at(0.5)
+}
+
+// A router's name goes on the side that its links leave free.
+pub fn has_name_above(plan: Plan, router: Size) -> Bool {
+  here = point_of(plan.routers[router].spot)
+  var (steepest_up, steepest_down) = (0.0, 0.0)
+  for link in plan.links.filter(link => link.touches(router)) {
+    there = point_of(plan.routers[link.other_end(router)].spot)
+    fall = (there.y - here.y) / max(here.distance_to(there), 1.0)
+    (steepest_up, steepest_down) = (max(steepest_up, -fall), max(steepest_down, fall))
+  }
+
+  here.y > 570.0 or (here.y > 50.0 and steepest_down > max(steepest_up, 0.3))
 }
 
 // An island's outline around the origin. The name picks its shape, so it's the same at each visit.

@@ -1,10 +1,9 @@
 // How a link is drawn: a line as thick as it's large, with traffic moving along each side.
 import icons { Icon }
-import ../rules/flows { Parts }
 import ../rules/plan { Link, Medium }
-import ../rules/study { Fullness }
 import ../words { Level }
 import ./geometry { Curve, Point, tag_height, tag_width }
+import ./readings { Reading }
 
 pub table icon_of(medium: Medium) -> icons.Drawing {
   :undersea  => icons.cable
@@ -15,13 +14,13 @@ pub table icon_of(medium: Medium) -> icons.Drawing {
 // Capacities differ a thousandfold, so the thickness follows their logarithm.
 fn thickness(link: Link) -> F64 { max(F64(link.capacity).log2() * 2.4 - 7.0, 6.0) }
 
-pub view LinkLine(link: Link, curve: Curve, forward: Level, back: Level, is_down: Bool, ...g) {
+pub view LinkLine(link: Link, curve: Curve, reading: Reading, ...g) {
   width = thickness(link)
-  <g class="wire wire-{link.medium.name}" class.down={is_down} ...>
+  <g class="wire wire-{link.medium.name}" class.down={reading.is_down} ...>
     <path class="halo" d={curve.path()} stroke-width={width + 14.0}/>
     <path class="casing" d={curve.path()} stroke-width={width}/>
-    <Stream curve={curve} level={forward} width={width}/>
-    <Stream curve={curve.reversed()} level={back} width={width}/>
+    <Stream curve={curve} level={reading.forward} width={width}/>
+    <Stream curve={curve.reversed()} level={reading.back} width={width}/>
   </g>
 }
 
@@ -36,22 +35,20 @@ view Stream(curve: Curve, level: Level, width: F64) {
   }
 }
 
-// `note` goes under the tag.
-pub view LinkTag(
-  link: Link,
-  at: Point,
-  reading: Str,
-  level: Level,
-  note: Str,
-  is_down: Bool,
-  ...g,
-) {
+pub view LinkTag(link: Link, at: Point, reading: Reading, ...g) {
   (left, top) = (-tag_width / 2.0, -tag_height / 2.0)
-  <g class="tag level-{level.name}" class.down={is_down} transform="translate({at.x} {at.y})" ...>
+  <g
+    class="tag level-{reading.level.name}"
+    class.down={reading.is_down}
+    transform="translate({at.x} {at.y})"
+    ...
+  >
     <rect class="plate" x={left} y={top} width={tag_width} height={tag_height} rx="13"/>
     <Icon name={icon_of(link.medium)} x={left + 8.0} y="-7" width="14" height="14"/>
-    <text class="cost" class.long={link.cost > 999} x={left + 26.0} y="5">"{link.cost}"</text>
-    <text class="reading" class.long={reading.size > 4} x={-left - 9.0} y="5">{reading}</text>
-    if not note.is_empty() { <text class="note" y="29">{note}</text> }
+    <text class="cost" class.long={link.cost > 99} x={left + 26.0} y="5">"{link.cost}"</text>
+    <text class="reading" class.long={reading.figure.size > 4} x={-left - 9.0} y="5">
+      {reading.figure}
+    </text>
+    if not reading.note.is_empty() { <text class="note" y="29">{reading.note}</text> }
   </g>
 }

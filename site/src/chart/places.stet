@@ -11,7 +11,7 @@ pub view Island(router: Router) {
   </g>
 }
 
-pub view RouterMark(router: Router, is_cut_off: Bool, ...g) {
+pub view RouterMark(router: Router, has_name_above: Bool, is_cut_off: Bool, ...g) {
   <g
     class="mark router"
     class.cut-off={is_cut_off}
@@ -27,8 +27,14 @@ pub view RouterMark(router: Router, is_cut_off: Bool, ...g) {
       width="18"
       height="18"
     />
-    <text class="name" y="46">{router.name}</text>
-    if is_cut_off { <text class="alarm" y="-32">"cut off"</text> }
+    <text class="name" y={if has_name_above { -34 } else { 46 }}>
+      {router.name}
+    </text>
+    if is_cut_off {
+      <text class="alarm" y={if has_name_above { 42 } else { -32 }}>
+        "cut off"
+      </text>
+    }
   </g>
 }
 

@@ -65,6 +65,10 @@ pub fn Plan.new() -> Plan { Plan { routers: [], masts: [], links: [], demands: [
 
 pub fn Link.touches(self, router: Int) -> Bool { @a == router or @b == router }
 
+pub fn Link.other_end(self, router: Int) -> Size {
+  if @a == router { @b } else { @a }
+}
+
 pub fn Link.runs_beside(self, other: Link) -> Bool { @touches(other.a) and @touches(other.b) }
 
 pub fn Demand.touches(self, router: Int) -> Bool { @from == router or @to == router }

@@ -5,9 +5,9 @@ import ./plan { Cost, Demand, Link, Mast, Mbps, Medium, Name, Plan, Router, Spot
 table Island   | label: Name    | x: Int | y: Int {
   fiji         | "Fiji"         | 400    | 80
   tongatapu    | "Tongatapu"    | 110    | 270
-  eua          | "ʻEua"         | 100    | 530
-  nomuka       | "Nomuka"       | 320    | 520
-  haafeva      | "Haʻafeva"     | 490    | 390
+  eua          | "ʻEua"         | 85     | 545
+  nomuka       | "Nomuka"       | 330    | 530
+  haafeva      | "Haʻafeva"     | 500    | 375
   lifuka       | "Lifuka"       | 690    | 535
   vavau        | "Vavaʻu"       | 730    | 250
   niuatoputapu | "Niuatoputapu" | 905    | 410
@@ -15,8 +15,8 @@ table Island   | label: Name    | x: Int | y: Int {
 }
 
 table Tower | label: Name  | x: Int | y: Int {
-  popua     | "Popua mast" | 150    | 420
-  kao       | "Kao mast"   | 505    | 490
+  popua     | "Popua mast" | 165    | 455
+  kao       | "Kao mast"   | 500    | 515
 }
 
 const links = [

@@ -1,0 +1,13 @@
+.app { display: grid; grid-template: auto minmax(0, 1fr) / minmax(0, 1fr) clamp(24rem, 31vw, 32rem); height: 100dvh; }
+
+.top { grid-column: 1 / -1; }
+
+.stage {
+  display: grid;
+  grid-template: auto minmax(0, 1fr) auto / minmax(0, 1fr);
+  color: #dcebf2;
+  background:
+    linear-gradient(#ffffff07 1px, transparent 1px) center / 80px 80px,
+    linear-gradient(90deg, #ffffff07 1px, transparent 1px) center / 80px 80px,
+    radial-gradient(ellipse at 45% 48%, #0e3d56, #071f2e);
+}

@@ -1,0 +1,28 @@
+// Above the chart: which outage it shows, and the totals, which always add up.
+import ../rules/flows { parts_of }
+import ../rules/study { peak }
+import ../state/viewing
+import ../words { level_of, mbps, outage_name, outcome, percent }
+
+pub view Headline() {
+  live cut_off = viewing.routing.cut_off.sum(parts_of)
+  live fullest = peak(viewing.plan, viewing.routing)
+
+  <header class="headline">
+    <div class="story" role="status">
+      <h2>{outage_name(viewing.plan, viewing.outage)}</h2>
+      <p>{outcome(viewing.plan, viewing.routing)}</p>
+    </div>
+    <dl class="totals">
+      <div>
+        <dt>"Offered"</dt>
+        <dd>"{mbps(viewing.plan.demands.sum(parts_of))} "<small>"Mb/s"</small></dd>
+      </div>
+      <div><dt>"Routed"</dt><dd>{mbps(viewing.routing.routed)}</dd></div>
+      <div class.lost={@cut_off > 0}><dt>"Cut off"</dt><dd>{mbps(@cut_off)}</dd></div>
+      <div class="level-{level_of(@fullest).name}">
+        <dt>"Fullest link"</dt><dd>{percent(@fullest)}</dd>
+      </div>
+    </dl>
+  </header>
+}

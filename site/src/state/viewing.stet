@@ -1,0 +1,46 @@
+// What the chart is showing. None of this is saved.
+import ../rules/outage { Outage }
+import ./document
+
+// The page opens on the worst failure, since that's what there is to mend.
+var chosen: Outage = document.study.overloads.first()?.outage else :nothing
+
+pub var is_touring = false
+
+pub live plan = document.plan
+pub live study = document.study
+
+// The first routing is the ordinary day's, which every plan has.
+pub live ordinary = @study.routings[0]
+pub live routing = @study.during(@chosen) else @ordinary
+pub live outage = @routing.outage
+
+pub fn show(wanted: Outage) {
+  @is_touring = false
+  @chosen = wanted
+}
+
+// Goes to the next outage, or the one before, and round again at the ends.
+pub fn step(by_how_many: Int) { show(outage_after(by_how_many)) }
+
+fn outage_after(count: Int) -> Outage {
+  at = @study.routings.find_where(it => it.outage == @outage) else 0
+  @study.routings[(at + count).floor_mod(@study.routings.size)].outage
+}
+
+pub fn toggle_tour() {
+  @is_touring = not @is_touring
+  if @is_touring { @chosen = outage_after(1) }
+}
+
+// The tour fails each link and mast in turn, and ends back at the ordinary day.
+task tour {
+  run while @is_touring
+
+  while @outage != :nothing {
+    await sleep(1.6s)
+    @chosen = outage_after(1)
+  }
+
+  @is_touring = false
+}
