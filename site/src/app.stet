@@ -2,6 +2,7 @@ import widgets/tooltips { Tooltips }
 import ./chart/chart { Chart }
 import ./chart/headline { Headline }
 import ./chart/strip { Strip }
+import ./panel/panel { Panel }
 
 view Page() {
   <div class="app">
@@ -11,6 +12,7 @@ view Page() {
       <Chart/>
       <Strip/>
     </main>
+    <Panel/>
     <Tooltips/>
   </div>
 }

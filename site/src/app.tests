@@ -1,5 +1,5 @@
 // These read the Tonga example back from the page. The answers were worked out by hand.
-import test_tabs { BrowserTab, css, open_tab, wait }
+import test_tabs { BrowserTab, css, in_row, open_tab, wait }
 
 with test_tabs
 
@@ -70,4 +70,35 @@ test "choosing an outage stops the tour" {
   tab.click("Kao mast out")
   wait(10s)
   expect story(tab)[0] == "Kao mast out"
+}
+
+test "the overloads are ranked, and each leads to its outage" {
+  tab = open_tab("/")
+  expect tab.texts(css(".verdict > *"))
+    == ["7 overloads, the worst at 225%", "Tried an ordinary day and 15 failures."]
+  expect tab.texts(css(".overloads tbody tr")) == [
+    "1 Fiji → Tongatapu satellite Fiji–Tongatapu cable out 225% 500 Mb/s over",
+    "2 Nomuka → Haʻafeva microwave Tongatapu–Vavaʻu cable out 133% 50 Mb/s over",
+    "3 Nomuka → Haʻafeva microwave Vavaʻu–Lifuka cable out 133% 50 Mb/s over",
+    "4 Vavaʻu → Haʻafeva microwave Popua mast out 120% 20 Mb/s over",
+    "5 Tongatapu → Nomuka microwave Tongatapu–Vavaʻu cable out 115% 30 Mb/s over",
+    "6 Tongatapu → Nomuka microwave Vavaʻu–Lifuka cable out 115% 30 Mb/s over",
+    "7 Tongatapu → Nomuka microwave Tongatapu–ʻEua microwave out 105% 10 Mb/s over",
+  ]
+
+  tab.click(in_row("3", css("button")))
+  expect story(tab) == [
+    "Vavaʻu–Lifuka cable out",
+    "50 Mb/s won't fit on the Nomuka–Haʻafeva microwave, the worst of 2 overloads.",
+  ]
+}
+
+test "the outages that cut traffic off are listed, with whose it is" {
+  tab = open_tab("/")
+  expect tab.texts(css(".cuts li")) == [
+    "Vavaʻu–Niuatoputapu satellite out Fiji → Niuatoputapu 25 Mb/s",
+    "Fiji–Niuafoʻou satellite out Fiji → Niuafoʻou 15 Mb/s",
+  ]
+  tab.click(css(".cuts button", showing: "15 Mb/s"))
+  expect totals(tab)[..3] == ["1,800 Mb/s", "1,785", "15"]
 }

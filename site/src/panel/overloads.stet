@@ -1,0 +1,99 @@
+// The ranking of every overload in every outage, and the outages that cut traffic off.
+import fields
+import extra/data_table
+import ../rules/flows { parts_of }
+import ../rules/outage { link_of }
+import ../rules/plan { Plan }
+import ../rules/routing { Routing }
+import ../rules/study { Overload }
+import ../state/document
+import ../state/viewing
+import ../words { demand_name, kind_of_link, lane_name, mbps, outage_name, percent }
+
+data Ranked { rank: Int, place: Text, cause: Text, fullness: Int, excess: Int }
+Ranked is fields.Fields
+
+const columns = [
+  data_table.column("rank", "#", sortable: false),
+  data_table.column("place", "Where, and when", sortable: false, cell_class: "wrap"),
+  data_table.column("fullness", "Load", sortable: false),
+]
+
+fn ranked_row(plan: Plan, rank: Int, overload: Overload) -> Ranked {
+  Ranked {
+    rank,
+    place: "{lane_name(plan, overload.lane)} {kind_of_link(plan, link_of(overload.lane))}",
+    cause: outage_name(plan, overload.outage),
+    fullness: overload.fullness(),
+    excess: overload.excess(),
+  }
+}
+
+pub view Overloads() {
+  live overloads = document.study.overloads
+  live rows = List.filled_by(@overloads.size, i => ranked_row(document.plan, i + 1, @overloads[i]))
+  live table = data_table.table(@rows, row => "{row.rank}", columns)
+
+  if not @rows.is_empty() {
+    <section class="overloads">
+      <h3>"Overloads, worst first"</h3>
+      <data_table.Table table={@table} label="Overloads" cards={false}>
+        view cell(row, field) {
+          outage = @overloads.get(row.rank - 1)?.outage else return
+          match field {
+            "rank" => <span class="muted">"{row.rank}"</span>
+            "place" => {
+              <button
+                class="plain row-link"
+                aria-current={outage == viewing.outage}
+                on.click={viewing.show(outage)}
+              >
+                {row.place}<small>{row.cause}</small>
+              </button>
+            }
+            else => {
+              <strong class="over">{percent(row.fullness)}</strong>
+              <small>"{mbps(row.excess)} Mb/s over"</small>
+            }
+          }
+        }
+      </data_table.Table>
+      if @table.page_count > 1 { <data_table.Footer table={@table}/> }
+    </section>
+  }
+}
+
+pub view Cuts() {
+  live cuts = document.study.cuts()
+
+  if not @cuts.is_empty() {
+    <section class="cuts">
+      <h3>"Cut off"</h3>
+      <p class="muted">
+        "This traffic has no route at all. It needs another link, since no cost can help."
+      </p>
+      <ul>
+        for i, routing in @cuts key i { <Cut plan={document.plan} routing={routing}/> }
+      </ul>
+    </section>
+  }
+}
+
+view Cut(plan: Plan, routing: Routing) {
+  <li>
+    <button
+      class="plain cut"
+      aria-current={routing.outage == viewing.outage}
+      on.click={viewing.show(routing.outage)}
+    >
+      <span>{outage_name(plan, routing.outage)}<small>{who_is_cut_off(plan, routing)}</small></span>
+      <strong>"{mbps(routing.cut_off.sum(parts_of))} Mb/s"</strong>
+    </button>
+  </li>
+}
+
+fn who_is_cut_off(plan: Plan, routing: Routing) -> Text {
+  named = routing.cut_off.first_items(3).map(demand => demand_name(plan, demand))
+  unnamed = routing.cut_off.size - named.size
+  if unnamed == 0 { named.join(", ") } else { "{named.join(", ")} and {unnamed} more" }
+}
