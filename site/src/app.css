@@ -1,7 +1,5 @@
 .app { display: grid; grid-template: auto minmax(0, 1fr) / minmax(0, 1fr) clamp(24rem, 31vw, 32rem); height: 100dvh; }
 
-.top { grid-column: 1 / -1; }
-
 .stage {
   display: grid;
   grid-template: auto minmax(0, 1fr) auto / minmax(0, 1fr);

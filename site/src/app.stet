@@ -1,12 +1,14 @@
+import widgets/toasts { ToastList }
 import widgets/tooltips { Tooltips }
 import ./chart/chart { Chart }
 import ./chart/headline { Headline }
 import ./chart/strip { Strip }
 import ./panel/panel { Panel }
+import ./top_bar { TopBar }
 
 view Page() {
   <div class="app">
-    <header class="top"><h1>"Island Link Cost Planner"</h1></header>
+    <TopBar/>
     <main class="stage dark">
       <Headline/>
       <Chart/>
@@ -14,5 +16,6 @@ view Page() {
     </main>
     <Panel/>
     <Tooltips/>
+    <ToastList/>
   </div>
 }

@@ -1,11 +1,8 @@
 // These read the Tonga example back from the page. The answers were worked out by hand.
-import test_tabs { BrowserTab, css, in_row, open_tab, wait }
+import test_tabs { css, in_row, open_tab, wait }
+import ./reading { story, totals }
 
 with test_tabs
-
-fn totals(tab: BrowserTab) -> List<Text> { tab.texts(css(".totals dd")) }
-
-fn story(tab: BrowserTab) -> List<Text> { tab.texts(css(".story > *")) }
 
 test "the chart shows each link's cost and load on an ordinary day" {
   tab = open_tab("/")

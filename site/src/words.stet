@@ -1,7 +1,7 @@
 // How the page names things and writes its numbers.
 import ./rules/flows { Parts, parts_of, parts_per_mbps }
 import ./rules/outage { Outage, lane_of, link_of }
-import ./rules/plan { Demand, Link, Plan }
+import ./rules/plan { Demand, Plan, Refusal, max_links, max_masts, max_routers }
 import ./rules/routing { Routing }
 import ./rules/study { Fullness, full, overloads_in, ranked }
 
@@ -94,5 +94,14 @@ pub fn outcome(plan: Plan, routing: Routing) -> Text {
     "All the traffic has a route, and it fits."
   } else {
     sentences.join(" ")
+  }
+}
+
+pub fn explain(refusal: Refusal) -> Text {
+  match refusal {
+    :too_many_routers => "A plan has room for {max_routers} routers."
+    :too_many_links => "A plan has room for {max_links} links."
+    :too_many_masts => "A plan has room for {max_masts} masts."
+    :same_router => "Choose two different routers."
   }
 }

@@ -1,8 +1,6 @@
-small { display: block; color: var(--muted-foreground); font-size: 0.82rem; font-weight: 400; }
-.row-link { text-align: start; font-weight: 500; }
+.cut small { display: block; color: var(--muted-foreground); font-size: 0.82rem; font-weight: 400; }
 .over { color: var(--over); }
 
-.cuts p { margin: 0 0 0.4rem; font-size: 0.87rem; }
 ul { margin: 0; padding: 0; list-style: none; }
 li { margin: 0; border-top: 1px solid var(--border); }
 

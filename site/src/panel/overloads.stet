@@ -69,7 +69,7 @@ pub view Cuts() {
   if not @cuts.is_empty() {
     <section class="cuts">
       <h3>"Cut off"</h3>
-      <p class="muted">
+      <p class="hint">
         "This traffic has no route at all. It needs another link, since no cost can help."
       </p>
       <ul>

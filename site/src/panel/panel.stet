@@ -1,8 +1,31 @@
 // The column beside the chart.
+import widgets/tabs
 import ./findings { Findings }
+import ./link_table { LinkTable }
+
+table Section | label: Str {
+  findings    | "Findings"
+  links       | "Links"
+}
+
+var section = Section.findings
 
 pub view Panel() {
   <aside class="panel" aria-label="Details">
-    <div class="contents"><Findings/></div>
+    <tabs.Tabs
+      id="sections"
+      aria-label="Sections"
+      items={Section.all}
+      selected={@section}
+      on.select={@section = value}
+    >
+      view label(tab) { {tab.label} }
+    </tabs.Tabs>
+    <tabs.Panel id="sections" class="contents">
+      match @section {
+        :findings => <Findings/>
+        :links => <LinkTable/>
+      }
+    </tabs.Panel>
   </aside>
 }

@@ -63,6 +63,8 @@ fn are_two_of(router_count: Int, a: Int, b: Int) -> Bool {
 
 pub fn Plan.new() -> Plan { Plan { routers: [], masts: [], links: [], demands: [] } }
 
+pub fn Plan.counts(self) -> (Int, Int, Int) { (@routers.size, @masts.size, @links.size) }
+
 pub fn Link.touches(self, router: Int) -> Bool { @a == router or @b == router }
 
 pub fn Link.other_end(self, router: Int) -> Size {

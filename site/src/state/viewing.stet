@@ -20,6 +20,9 @@ pub fn show(wanted: Outage) {
   @chosen = wanted
 }
 
+// Call this when the plan's routers, masts or links may have been renumbered.
+pub fn forget_positions() { show(:nothing) }
+
 // Goes to the next outage, or the one before, and round again at the ends.
 pub fn step(by_how_many: Int) { show(outage_after(by_how_many)) }
 

@@ -1,0 +1,81 @@
+import test_tabs { css, open_blank_tab, open_tab, wait }
+import ./reading { enter, story, totals }
+
+with test_tabs
+
+const satellite_cost = "Cost of Fiji–Tongatapu satellite"
+
+test "the table has the fullest that each link ever gets" {
+  tab = open_tab("/")
+  tab.click("Links")
+  expect tab.texts(css(".links .load")).join(" ")
+    == "65% 27% 55% 45% 50% 115% 70% 133% 90% 120% 225% 30% 50%"
+}
+
+test "a cost that ties divides the traffic, and one more moves it all" {
+  tab = open_tab("/")
+  tab.click("Links")
+  enter(tab, satellite_cost, "35")
+
+  // Half of the 900 Mb/s for Tongatapu, ʻEua and Nomuka now goes round by Vavaʻu.
+  expect story(tab)[1] == "50 Mb/s won't fit on the Fiji–Tongatapu satellite."
+  enter(tab, satellite_cost, "36")
+  expect story(tab)[1] == "All the traffic has a route, and it fits."
+  expect totals(tab)[3] == "87%"
+}
+
+test "more capacity clears an overload" {
+  tab = open_tab("/")
+  tab.click("Links")
+  enter(tab, "Capacity of Fiji–Tongatapu satellite", "900")
+  expect story(tab)[1] == "All the traffic has a route, and it fits." and totals(tab)[3] == "100%"
+}
+
+test "a cost that isn't a whole number from 1 to 65,535 changes nothing" {
+  tab = open_tab("/")
+  tab.click("Links")
+  for wrong in ["0", "-4", "35.5", "65536", ""] {
+    enter(tab, satellite_cost, wrong)
+    tab.press("tab")
+    expect tab.value(satellite_cost) == "30" and tab.is_disabled("Undo")
+  }
+}
+
+test "an edit can be undone and redone, and lasts through a reload" {
+  tab = open_tab("/")
+  tab.click("Links")
+  enter(tab, satellite_cost, "36")
+  tab.click("Undo")
+  expect tab.value(satellite_cost) == "30" and totals(tab)[3] == "225%" and tab.is_disabled("Undo")
+  tab.click("Redo")
+  tab.reload()
+  tab.click("Links")
+  expect tab.value(satellite_cost) == "36"
+}
+
+test "another tab's edit shows here, and Undo can't erase it" {
+  (first, second) = (open_tab("/"), open_tab("/"))
+  first.click("Links")
+  second.click("Links")
+  enter(first, satellite_cost, "36")
+  enter(second, "Cost of Fiji–Vavaʻu cable", "10")
+  wait(1s)
+  expect first.value("Cost of Fiji–Vavaʻu cable") == "10" and second.value(satellite_cost) == "36"
+  expect first.is_disabled("Undo")
+}
+
+test "edits still work when the browser can't save them" {
+  tab = open_tab("/")
+  tab.set_storage_full(true)
+  tab.click("Links")
+  enter(tab, satellite_cost, "36")
+  expect totals(tab)[3] == "87%"
+}
+
+test "a saved plan that's damaged gives way to the example, and the page says so" {
+  tab = open_blank_tab()
+  tab.store(:local, "plan", `{"routers":7}`)
+  tab.visit("/")
+  expect totals(tab)[0] == "1,800 Mb/s"
+  expect tab.has_text(css("body"), "couldn't be read")
+}

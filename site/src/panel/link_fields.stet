@@ -1,0 +1,25 @@
+// The fields for a link's two numbers, which the table and the inspector both have.
+import ../rules/plan { Link }
+import ../state/document
+
+pub view CostField(index: Size, link: Link, ...input) {
+  <input
+    type="number"
+    min="1"
+    max="65535"
+    value={link.cost}
+    on.change={document.change(plan => plan.set_cost(index, value))}
+    ...
+  />
+}
+
+pub view CapacityField(index: Size, link: Link, ...input) {
+  <input
+    type="number"
+    min="1"
+    max="100000"
+    value={link.capacity}
+    on.change={document.change(plan => plan.set_capacity(index, value))}
+    ...
+  />
+}

@@ -1,0 +1,26 @@
+import icons { Icon }
+import ./state/document
+
+pub view TopBar() {
+  <header class="top dark">
+    <h1><Icon name={icons.radio_tower}/>"Island Link Cost Planner"</h1>
+    <button
+      class="ghost icon"
+      aria-label="Undo"
+      data-tip="Undo"
+      disabled={not document.can_undo}
+      on.click={document.step_back()}
+    >
+      <Icon name={icons.undo_2}/>
+    </button>
+    <button
+      class="ghost icon"
+      aria-label="Redo"
+      data-tip="Redo"
+      disabled={not document.can_redo}
+      on.click={document.step_forward()}
+    >
+      <Icon name={icons.redo_2}/>
+    </button>
+  </header>
+}
