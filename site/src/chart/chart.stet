@@ -4,6 +4,7 @@ import ../rules/plan { chart_height, chart_width }
 import ../state/viewing
 import ./geometry { courses_of, has_name_above }
 import ./links { LinkLine, LinkTag }
+import ./notice { Notice }
 import ./places { Island, MastMark, RouterMark, Tether }
 import ./readings { is_stranded, read_loads }
 
@@ -13,6 +14,7 @@ pub view Chart() {
   live readings = read_loads(@plan, viewing.routing, viewing.ordinary)
 
   <div class="sea">
+    <Notice/>
     <Zoomable label="Chart" fills={true} most={4.0}>
       <svg
         id="chart"

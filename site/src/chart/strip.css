@@ -24,6 +24,7 @@ h3 { flex: 1; margin: 0; color: #9bb9c8; font: 500 0.8rem var(--font-sans); lett
 
 .well { position: relative; width: 100%; height: 3rem; }
 .fill { position: absolute; inset: auto 28% 0; min-height: 2px; border-radius: 3px 3px 0 0; background: var(--level); transition: height 0.3s; }
+.before { position: absolute; inset: auto 22% 0; border: 1px solid #ffffff88; border-bottom: 0; border-radius: 3px 3px 0 0; }
 
 /* This line marks 100%, on a scale that goes up to 250%. */
 .well::after { content: ""; position: absolute; inset: auto 0 40%; border-top: 1px dashed #ffffff66; }

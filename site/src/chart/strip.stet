@@ -4,6 +4,7 @@ import ../rules/outage { Outage }
 import ../rules/plan { Plan }
 import ../rules/routing { Routing }
 import ../rules/study { Fullness, full, peak }
+import ../state/document
 import ../state/viewing
 import ../words { level_of, outage_name, percent, short_outage_name }
 import ./links { icon_of }
@@ -55,7 +56,12 @@ view Bar(plan: Plan, routing: Routing) {
     on.click={viewing.show(routing.outage)}
   >
     <span class="figure">{percent(@fullest)}</span>
-    <span class="well"><span class="fill" style.height="{height_of(@fullest)}%"></span></span>
+    <span class="well">
+      if viewing.trial is not none and document.study.during(routing.outage) is some(before) {
+        <span class="before" style.height="{height_of(peak(document.plan, before))}%"></span>
+      }
+      <span class="fill" style.height="{height_of(@fullest)}%"></span>
+    </span>
     <span class="symbols">
       <Icon name={outage_icon(plan, routing.outage)}/>
       if not routing.cut_off.is_empty() { <span class="cut"><Icon name={icons.unplug}/></span> }

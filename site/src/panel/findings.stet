@@ -3,6 +3,7 @@ import ../rules/plan { Plan }
 import ../rules/study { Study, peak }
 import ../state/document
 import ../words { percent }
+import ./fixes { Fixes }
 import ./overloads { Cuts, Overloads }
 
 pub view Findings() {
@@ -11,6 +12,7 @@ pub view Findings() {
   <hgroup class="verdict" class.clear={document.study.overloads.is_empty()}>
     <h2>{title}</h2><p>{detail}</p>
   </hgroup>
+  <Fixes/>
   <Overloads/>
   <Cuts/>
 }

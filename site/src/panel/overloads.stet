@@ -2,7 +2,7 @@
 import fields
 import extra/data_table
 import ../rules/flows { parts_of }
-import ../rules/outage { link_of }
+import ../rules/outage { Outage, link_of }
 import ../rules/plan { Plan }
 import ../rules/routing { Routing }
 import ../rules/study { Overload }
@@ -29,6 +29,12 @@ fn ranked_row(plan: Plan, rank: Int, overload: Overload) -> Ranked {
   }
 }
 
+// These lists are about the plan as it is, so the chart has to be too.
+fn show(outage: Outage) {
+  viewing.end_trial()
+  viewing.show(outage)
+}
+
 pub view Overloads() {
   live overloads = document.study.overloads
   live rows = List.filled_by(@overloads.size, i => ranked_row(document.plan, i + 1, @overloads[i]))
@@ -46,7 +52,7 @@ pub view Overloads() {
               <button
                 class="plain row-link"
                 aria-current={outage == viewing.outage}
-                on.click={viewing.show(outage)}
+                on.click={show(outage)}
               >
                 {row.place}<small>{row.cause}</small>
               </button>
@@ -84,7 +90,7 @@ view Cut(plan: Plan, routing: Routing) {
     <button
       class="plain cut"
       aria-current={routing.outage == viewing.outage}
-      on.click={viewing.show(routing.outage)}
+      on.click={show(routing.outage)}
     >
       <span>{outage_name(plan, routing.outage)}<small>{who_is_cut_off(plan, routing)}</small></span>
       <strong>"{mbps(routing.cut_off.sum(parts_of))} Mb/s"</strong>

@@ -35,7 +35,7 @@ pub fn change(make_change: fn(edit Plan) fails Refusal) -> ignorable Bool {
     return false
   }
 
-  @saved.set(next)
+  save(next)
   true
 }
 
@@ -52,11 +52,17 @@ pub fn step_forward() {
 // Things are known by their positions, which may all have moved if one has come or gone.
 fn restore(version: Plan) {
   if version.counts() != @plan.counts() { viewing.forget_positions() }
+  save(version)
+}
+
+fn save(version: Plan) {
+  viewing.end_trial()
   @saved.set(version)
 }
 
 // Undo would erase the other tab's work.
 fn take_other_tabs_plan() {
   @history.clear()
+  viewing.end_trial()
   viewing.forget_positions()
 }

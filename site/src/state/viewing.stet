@@ -1,5 +1,8 @@
 // What the chart is showing. None of this is saved.
+import ../rules/advice { with_cost }
 import ../rules/outage { Outage }
+import ../rules/plan { Cost }
+import ../rules/study { study_of }
 import ./document
 
 // The page opens on the worst failure, since that's what there is to mend.
@@ -7,8 +10,16 @@ var chosen: Outage = document.study.overloads.first()?.outage else :nothing
 
 pub var is_touring = false
 
-pub live plan = document.plan
-pub live study = document.study
+// A link, and a cost that it's being shown with but doesn't have.
+pub var trial: (Size, Cost)? = none
+
+pub live plan = if @trial is some((link, cost)) and link < document.plan.links.size {
+  with_cost(document.plan, link, cost)
+} else {
+  document.plan
+}
+
+pub live study = if @trial is none { document.study } else { study_of(@plan) }
 
 // The first routing is the ordinary day's, which every plan has.
 pub live ordinary = @study.routings[0]
@@ -19,6 +30,10 @@ pub fn show(wanted: Outage) {
   @is_touring = false
   @chosen = wanted
 }
+
+pub fn try_cost(link: Size, cost: Cost) { @trial = (link, cost) }
+
+pub fn end_trial() { @trial = none }
 
 // Call this when the plan's routers, masts or links may have been renumbered.
 pub fn forget_positions() { show(:nothing) }

@@ -1,0 +1,86 @@
+import test_tabs { BrowserTab, css, open_tab, wait }
+import ./reading { enter, open_plan, story, totals }
+import ./rules/sketch { demand, link, sketch }
+
+with test_tabs
+
+fn best_fix(tab: BrowserTab) -> List<Text> {
+  wait(1s)
+  tab.texts(css(".fix.best :is(p, li)"))
+}
+
+fn verdict(tab: BrowserTab) -> Text { tab.texts(css(".verdict h2"))[0] }
+
+test "two changes clear the example's overloads, and each does what it says" {
+  tab = open_tab("/")
+  expect best_fix(tab)
+    == ["Lower the Fiji–Vavaʻu cable from 25 to 10", "Worst: 225% → 120%", "Overloads: 7 → 1"]
+  tab.click("Apply the change to Fiji–Vavaʻu cable")
+  expect verdict(tab) == "1 overload, the worst at 120%"
+
+  expect best_fix(tab)
+    == ["Lower the Vavaʻu–Lifuka cable from 20 to 10", "Worst: 120% → none", "Overloads: 1 → 0"]
+  tab.click("Apply the change to Vavaʻu–Lifuka cable")
+  expect verdict(tab) == "No overloads, but traffic gets cut off"
+  expect tab.count(css(".fixes")) == 0
+}
+
+test "the other changes are listed, best first" {
+  tab = open_tab("/")
+  wait(1s)
+  tab.click("7 other changes help")
+  expect tab.texts(css("details .fix p"))[..2] == [
+    "Lower the Tongatapu–Vavaʻu cable from 10 to 4",
+    "Raise the Fiji–Tongatapu satellite from 30 to 36",
+  ]
+}
+
+test "a preview changes the chart and not the plan" {
+  tab = open_tab("/")
+  wait(1s)
+  tab.click("Preview the change to Fiji–Vavaʻu cable")
+  expect story(tab)[1] == "All the traffic has a route, and it fits."
+  expect tab.texts(css(".tag .cost"))[1] == "10" and tab.count(css(".bar.level-over")) == 1
+  expect verdict(tab) == "7 overloads, the worst at 225%" and tab.is_disabled("Undo")
+
+  tab.click("End preview")
+  expect totals(tab)[3] == "225%" and tab.count(css(".bar.level-over")) == 5
+}
+
+test "a preview can be applied, and any other edit ends it" {
+  tab = open_tab("/")
+  wait(1s)
+  tab.click("Preview the change to Fiji–Vavaʻu cable")
+  tab.click(css(".notice button", text: "Apply"))
+  expect verdict(tab) == "1 overload, the worst at 120%"
+
+  wait(1s)
+  tab.click("Preview the change to Vavaʻu–Lifuka cable")
+  expect tab.is_visible("End preview")
+  tab.click("Undo")
+  expect not tab.is_visible("End preview") and tab.texts(css(".tag .cost"))[3] == "20"
+}
+
+test "an edit during a search leaves only advice about the new plan" {
+  tab = open_tab("/")
+  wait(200ms)
+  expect tab.count(css("progress")) == 1
+  tab.click("Links")
+  enter(tab, "Cost of Fiji–Vavaʻu cable", "10")
+  tab.click("Findings")
+  expect tab.count(css(".fix")) == 0
+  expect best_fix(tab)[0] == "Lower the Vavaʻu–Lifuka cable from 20 to 10"
+}
+
+test "it says so when no cost helps, or when only a lesser overload can be eased" {
+  stuck = [link(0, 1, 1, capacity: 1000), link(0, 1, 2)]
+  tab = open_plan(sketch(2, stuck, [demand(0, 1, 500)]))
+  expect best_fix(tab).is_empty() and tab.has_text(css(".fixes"), "No change to one cost helps")
+  tab.close()
+
+  others = [link(2, 3, 1, capacity: 1000), link(2, 3, 20), link(2, 3, 37)]
+  next = open_plan(sketch(4, stuck[..] + others, [demand(0, 1, 500), demand(2, 3, 160)]))
+  expect best_fix(next)
+    == ["Raise the C–D microwave 2 from 20 to 37", "No. 2: 160% → none", "Overloads: 2 → 1"]
+  expect next.has_text(css(".fixes"), "No one change can lower the top load")
+}

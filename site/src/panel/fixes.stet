@@ -1,0 +1,99 @@
+// The cost changes that the search has found, to preview or apply.
+import icons { Icon }
+import ../rules/advice { Suggestion, severity }
+import ../rules/plan { Plan }
+import ../rules/study { Overload }
+import ../state/document
+import ../state/search
+import ../state/viewing
+import ../words { link_name, percent }
+
+pub view Fixes() {
+  live now = document.study.overloads
+
+  if @now.is_empty() { return }
+  <section class="fixes" tabindex="-1">
+    <h3>"Best single cost change"</h3>
+    if not search.is_done {
+      <label class="searching">
+        "Trying the costs of each link…"
+        <progress value={search.links_tried} max={document.plan.links.size}></progress>
+      </label>
+    } else if search.suggestions.first() is some(best) {
+      if first_eased(@now, best.overloads) > 0 {
+        <p class="hint">
+          "No one change can lower the top load without harm elsewhere. This eases another."
+        </p>
+      }
+      <Fix plan={document.plan} now={@now} suggestion={best} is_best={true}/>
+      if search.suggestions.size > 1 {
+        <details>
+          <summary>
+            {(search.suggestions.size - 1).with_noun("other change helps", "other changes help")}
+          </summary>
+          for other in search.suggestions[1..] key other.link {
+            <Fix plan={document.plan} now={@now} suggestion={other}/>
+          }
+        </details>
+      }
+    } else {
+      <p class="hint">
+        "No change to one cost helps without harm elsewhere. Try more capacity, or another link."
+      </p>
+    }
+  </section>
+}
+
+view Fix(plan: Plan, now: [Overload], suggestion: Suggestion, is_best: Bool = false) {
+  link = plan.links.get(suggestion.link) else return
+  name = link_name(plan, suggestion.link)
+  is_previewed = viewing.trial == some((suggestion.link, suggestion.cost))
+
+  <article class="fix" class.best={is_best}>
+    <p>
+      "{if suggestion.cost > link.cost { "Raise" } else { "Lower" }} the {name} from {link.cost} to "
+      <strong>"{suggestion.cost}"</strong>
+    </p>
+    <ul class="gains">
+      <li>{describe_easing(now, suggestion.overloads)}</li>
+      <li>"Overloads: {now.size} → {suggestion.overloads.size}"</li>
+    </ul>
+    <div class="buttons">
+      <button
+        class="small"
+        aria-label="Preview the change to {name}"
+        aria-pressed={is_previewed}
+        on.click={
+          if is_previewed {
+            viewing.end_trial()
+          } else {
+            viewing.try_cost(suggestion.link, suggestion.cost)
+          }
+        }
+      >
+        <Icon name={icons.eye}/>"Preview"
+      </button>
+      <button
+        class="small"
+        class.primary={is_best}
+        aria-label="Apply the change to {name}"
+        on.click={document.change(it => it.set_cost(suggestion.link, suggestion.cost))}
+      >
+        "Apply"
+      </button>
+    </div>
+  </article>
+}
+
+// The first place in the ranking that a change improves, counting from 0.
+fn first_eased(before: [Overload], after: [Overload]) -> Size {
+  severity(before).common_prefix(severity(after)).size
+}
+
+fn describe_easing(before: [Overload], after: [Overload]) -> Text {
+  place = first_eased(before, after)
+  was = percent(before.get(place)?.fullness() else return "")
+  will_be = after.get(place).map(overload => percent(overload.fullness())) else "none"
+  label = if place == 0 { "Worst" } else { "No. {place + 1}" }
+  if was == will_be { "{label}: {was} → a little less" } else { "{label}: {was} → {will_be}" }
+}

@@ -1,0 +1,48 @@
+// Tries each link's costs in the background, whenever the routing could have changed.
+import worker
+import ../rules/advice { Suggestion, best_change, severity }
+import ../rules/plan { Demand, Link }
+import ./document
+
+// All that routing depends on. Moving or renaming something doesn't begin a new search.
+data Wiring { counts: (Int, Int, Int), links: List<Link>, demands: List<Demand> }
+
+data Search { wiring: Wiring, links_tried: Size = 0, found: List<Suggestion> = [] }
+
+live wiring = Wiring {
+  counts: document.plan.counts(),
+  links: document.plan.links,
+  demands: document.plan.demands,
+}
+
+var latest = Search { wiring: @wiring }
+
+// Advice about an earlier plan is never shown, even for a moment.
+live current = if @latest.wiring == @wiring { @latest } else { Search { wiring: @wiring } }
+
+pub live links_tried = @current.links_tried
+pub live is_done = @links_tried == @wiring.links.size
+
+// The best comes first. They're held back until the end, so that no button moves as it's pressed.
+pub live suggestions: List<Suggestion> = if @is_done {
+  @current.found.sorted_by(it => severity(it.overloads))
+} else {
+  []
+}
+
+task try_each_link {
+  restart on @wiring
+
+  @latest = Search { wiring: @wiring }
+  (plan, now) = (copy document.plan, copy document.study.overloads)
+  if now.is_empty() { return }
+
+  // One edit often follows another, as when someone steps a cost up.
+  await sleep(150ms)
+  for link in 0..plan.links.size {
+    // If the browser can't start a worker, the page does the work itself.
+    best = await worker.run(() => best_change(plan, now, link)) else best_change(plan, now, link)
+    if best is some(suggestion) { @latest.found.push(suggestion) }
+    @latest.links_tried += 1
+  }
+}
