@@ -1,17 +1,22 @@
 // The diagram: the sea, the islands, and the traffic on each link during the outage that's shown.
 import extra/zoomable { Zoomable }
 import ../rules/plan { chart_height, chart_width }
+import ../rules/routing { trace_demand }
 import ../state/viewing
 import ./geometry { courses_of, has_name_above }
 import ./links { LinkLine, LinkTag }
 import ./notice { Notice }
 import ./places { Island, MastMark, RouterMark, Tether }
-import ./readings { is_stranded, read_loads }
+import ./readings { is_stranded, pick_out, read_loads }
 
 pub view Chart() {
   live plan = viewing.plan
   live courses = courses_of(@plan)
-  live readings = read_loads(@plan, viewing.routing, viewing.ordinary)
+  live loads = read_loads(@plan, viewing.routing, viewing.ordinary)
+  live readings = match viewing.followed {
+    some(demand) => pick_out(@loads, trace_demand(@plan, viewing.outage, demand).flows)
+    none => @loads
+  }
 
   <div class="sea">
     <Notice/>

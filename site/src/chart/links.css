@@ -42,3 +42,5 @@
 .tag.down { color: #1c2f3b; }
 .tag.down .plate { fill: #dfe8ee; stroke: #fff; }
 .tag.down .reading { fill: currentColor; }
+
+.faded { opacity: 0.35; }

@@ -16,7 +16,12 @@ fn thickness(link: Link) -> F64 { max(F64(link.capacity).log2() * 2.4 - 7.0, 6.0
 
 pub view LinkLine(link: Link, curve: Curve, reading: Reading, ...g) {
   width = thickness(link)
-  <g class="wire wire-{link.medium.name}" class.down={reading.is_down} ...>
+  <g
+    class="wire wire-{link.medium.name}"
+    class.down={reading.is_down}
+    class.faded={reading.is_faded}
+    ...
+  >
     <path class="halo" d={curve.path()} stroke-width={width + 14.0}/>
     <path class="casing" d={curve.path()} stroke-width={width}/>
     <Stream curve={curve} level={reading.forward} width={width}/>
@@ -40,6 +45,7 @@ pub view LinkTag(link: Link, at: Point, reading: Reading, ...g) {
   <g
     class="tag level-{reading.level.name}"
     class.down={reading.is_down}
+    class.faded={reading.is_faded}
     transform="translate({at.x} {at.y})"
     ...
   >

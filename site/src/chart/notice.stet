@@ -1,7 +1,10 @@
 // A line over the chart, for when it's doing something other than showing the plan as it is.
+import ../rules/outage { Outage }
+import ../rules/plan { Demand, Plan }
+import ../rules/routing { trace_demand }
 import ../state/document
 import ../state/viewing
-import ../words { link_name }
+import ../words { demand_name, link_name }
 
 pub view Notice() {
   if viewing.trial is some((link, cost)) {
@@ -12,5 +15,16 @@ pub view Notice() {
       </button>
       <button class="small ghost" on.click={viewing.end_trial()}>"End preview"</button>
     </div>
+  } else if viewing.followed is some(demand) {
+    <div class="notice">
+      <p role="status">{describe_way(viewing.plan, viewing.outage, demand)}</p>
+      <button class="small ghost" on.click={viewing.follow(none)}>"Show all traffic"</button>
+    </div>
   }
+}
+
+fn describe_way(plan: Plan, outage: Outage, demand: Demand) -> Text {
+  subject = "{demand_name(plan, demand)}: {demand.mbps.with_commas()} Mb/s"
+  cost = trace_demand(plan, outage, demand).costs[demand.from] else return "{subject} is cut off"
+  "{subject} at a path cost of {cost.with_commas()}"
 }

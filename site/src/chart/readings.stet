@@ -1,5 +1,6 @@
 // What the chart says about each link and router.
-import ../rules/flows { Parts }
+import ../rules/flows { Flow }
+import ../rules/outage { link_of }
 import ../rules/plan { Plan }
 import ../rules/routing { Routing }
 import ../rules/study { fullness_of, link_fullness }
@@ -13,6 +14,7 @@ pub data Reading {
   forward: Level = :idle,
   back: Level = :idle,
   is_down: Bool = false,
+  is_faded: Bool = false,
 }
 
 pub fn read_loads(plan: Plan, routing: Routing, ordinary: Routing) -> List<Reading> {
@@ -34,6 +36,31 @@ fn read_load(plan: Plan, routing: Routing, ordinary: Routing, link: Size) -> Rea
     forward: level_of(fullness_of(routing.loads[forward], capacity)),
     back: level_of(fullness_of(routing.loads[back], capacity)),
   }
+}
+
+// Picks out the links that these flows use, and says how much each takes.
+pub fn pick_out(readings: [Reading], flows: [Flow]) -> List<Reading> {
+  var picked = readings.map(it => Reading {
+    ..it,
+    note: "",
+    forward: :idle,
+    back: :idle,
+    is_faded: not it.is_down,
+  })
+
+  for flow in flows.filter(flow => flow.amount > 0) {
+    link = link_of(flow.lane.id)
+    edit reading = picked[link]
+    reading.note = "{mbps(flow.amount)} Mb/s"
+    reading.is_faded = false
+    if flow.lane.id == 2 * link {
+      reading.forward = readings[link].forward
+    } else {
+      reading.back = readings[link].back
+    }
+  }
+
+  picked
 }
 
 // Whether a router has traffic to send or receive, and all of it is cut off.

@@ -2,10 +2,12 @@
 import widgets/tabs
 import ./findings { Findings }
 import ./link_table { LinkTable }
+import ./traffic { Traffic }
 
 table Section | label: Str {
   findings    | "Findings"
   links       | "Links"
+  traffic     | "Traffic"
 }
 
 var section = Section.findings
@@ -25,6 +27,7 @@ pub view Panel() {
       match @section {
         :findings => <Findings/>
         :links => <LinkTable/>
+        :traffic => <Traffic/>
       }
     </tabs.Panel>
   </aside>

@@ -54,6 +54,12 @@ pub type Plan {
     every mast in link.masts { mast < @masts.size }
   }
   claim every demand in @demands { are_two_of(@routers.size, demand.from, demand.to) }
+  // allow(slow-guard): There are at most 870 pairs of routers, so a longer list fails early.
+  claim every i, demand in @demands {
+    every j in 0..i {
+      @demands[j].from != demand.from or @demands[j].to != demand.to
+    }
+  }
 
 pub Plan is Json
 

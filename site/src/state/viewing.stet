@@ -1,7 +1,7 @@
 // What the chart is showing. None of this is saved.
 import ../rules/advice { with_cost }
 import ../rules/outage { Outage }
-import ../rules/plan { Cost }
+import ../rules/plan { Cost, Demand }
 import ../rules/study { study_of }
 import ./document
 
@@ -9,6 +9,9 @@ import ./document
 var chosen: Outage = document.study.overloads.first()?.outage else :nothing
 
 pub var is_touring = false
+
+// The two ends of the traffic that's being followed.
+var followed_ends: (Size, Size)? = none
 
 // A link, and a cost that it's being shown with but doesn't have.
 pub var trial: (Size, Cost)? = none
@@ -26,17 +29,31 @@ pub live ordinary = @study.routings[0]
 pub live routing = @study.during(@chosen) else @ordinary
 pub live outage = @routing.outage
 
+pub live followed: Demand? =
+  @plan.demands.first_where(it => some((it.from, it.to)) == @followed_ends)
+
 pub fn show(wanted: Outage) {
   @is_touring = false
   @chosen = wanted
 }
 
-pub fn try_cost(link: Size, cost: Cost) { @trial = (link, cost) }
+pub fn follow(demand: Demand?) {
+  @trial = none
+  @followed_ends = demand.map(it => (it.from, it.to))
+}
+
+pub fn try_cost(link: Size, cost: Cost) {
+  @followed_ends = none
+  @trial = (link, cost)
+}
 
 pub fn end_trial() { @trial = none }
 
 // Call this when the plan's routers, masts or links may have been renumbered.
-pub fn forget_positions() { show(:nothing) }
+pub fn forget_positions() {
+  show(:nothing)
+  follow(none)
+}
 
 // Goes to the next outage, or the one before, and round again at the ends.
 pub fn step(by_how_many: Int) { show(outage_after(by_how_many)) }
