@@ -48,7 +48,6 @@ test "the strip has the fullest link of every outage" {
 
 test "the tour fails each link and mast in turn, and stops at the ordinary day" {
   tab = open_tab("/")
-  tab.click("Ordinary day")
   tab.click("Fail each in turn")
   var seen = Set<Text>()
   for _ in 0..15 {

@@ -103,5 +103,7 @@ pub fn explain(refusal: Refusal) -> Text {
     :too_many_links => "A plan has room for {max_links} links."
     :too_many_masts => "A plan has room for {max_masts} masts."
     :same_router => "Choose two different routers."
+    :bad_name => "A name needs from 1 to 20 letters."
+    :name_taken => "That name is taken."
   }
 }

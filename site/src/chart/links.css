@@ -1,5 +1,7 @@
+.wire { cursor: pointer; }
 .wire path { fill: none; }
 .halo { stroke: transparent; stroke-linecap: round; }
+.halo.lit { stroke: #ffffff30; }
 .casing { stroke: #2f6480; }
 .wire-microwave .casing { stroke-dasharray: 16 5; }
 .wire-satellite .casing { stroke-dasharray: 4 5; }

@@ -14,7 +14,7 @@ pub table icon_of(medium: Medium) -> icons.Drawing {
 // Capacities differ a thousandfold, so the thickness follows their logarithm.
 fn thickness(link: Link) -> F64 { max(F64(link.capacity).log2() * 2.4 - 7.0, 6.0) }
 
-pub view LinkLine(link: Link, curve: Curve, reading: Reading, ...g) {
+pub view LinkLine(link: Link, curve: Curve, reading: Reading, is_lit: Bool, ...g) {
   width = thickness(link)
   <g
     class="wire wire-{link.medium.name}"
@@ -22,7 +22,7 @@ pub view LinkLine(link: Link, curve: Curve, reading: Reading, ...g) {
     class.faded={reading.is_faded}
     ...
   >
-    <path class="halo" d={curve.path()} stroke-width={width + 14.0}/>
+    <path class="halo" class.lit={is_lit} d={curve.path()} stroke-width={width + 14.0}/>
     <path class="casing" d={curve.path()} stroke-width={width}/>
     <Stream curve={curve} level={reading.forward} width={width}/>
     <Stream curve={curve.reversed()} level={reading.back} width={width}/>
@@ -40,15 +40,23 @@ view Stream(curve: Curve, level: Level, width: F64) {
   }
 }
 
-pub view LinkTag(link: Link, at: Point, reading: Reading, ...g) {
+pub view LinkTag(link: Link, at: Point, reading: Reading) {
   (left, top) = (-tag_width / 2.0, -tag_height / 2.0)
+
   <g
     class="tag level-{reading.level.name}"
     class.down={reading.is_down}
     class.faded={reading.is_faded}
     transform="translate({at.x} {at.y})"
-    ...
   >
+    <rect
+      class="ring"
+      x={left - 4.0}
+      y={top - 4.0}
+      width={tag_width + 8.0}
+      height={tag_height + 8.0}
+      rx="17"
+    />
     <rect class="plate" x={left} y={top} width={tag_width} height={tag_height} rx="13"/>
     <Icon name={icon_of(link.medium)} x={left + 8.0} y="-7" width="14" height="14"/>
     <text class="cost" class.long={link.cost > 99} x={left + 26.0} y="5">"{link.cost}"</text>

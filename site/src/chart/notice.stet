@@ -7,7 +7,8 @@ import ../state/viewing
 import ../words { demand_name, link_name }
 
 pub view Notice() {
-  if viewing.trial is some((link, cost)) {
+  if viewing.trial is some(trial) {
+    (link, cost) = (trial.link, trial.cost)
     <div class="notice">
       <p role="status">"Preview: the {link_name(viewing.plan, link)} at a cost of {cost}"</p>
       <button class="small primary" on.click={document.change(plan => plan.set_cost(link, cost))}>

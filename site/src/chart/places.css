@@ -1,10 +1,10 @@
+.shelf, .reef, .land { pointer-events: none; }
 .shelf { fill: #1b7f9c; opacity: 0.13; }
 .reef { fill: #35c2c4; opacity: 0.2; }
 .land { fill: #3f8262; stroke: #dccf9f; stroke-width: 2.5; stroke-linejoin: round; }
 
-.mark { color: #0b2a3c; outline: none; }
+.mark { color: #0b2a3c; }
 .mark :global(svg) { width: 18px; height: 18px; }
-.ring { fill: transparent; }
 .disc { fill: #f8f3e3; stroke: #071d2b; stroke-width: 2; }
 
 .mark text {

@@ -11,12 +11,11 @@ pub view Island(router: Router) {
   </g>
 }
 
-pub view RouterMark(router: Router, has_name_above: Bool, is_cut_off: Bool, ...g) {
+pub view RouterMark(router: Router, has_name_above: Bool, is_cut_off: Bool) {
   <g
     class="mark router"
     class.cut-off={is_cut_off}
     transform="translate({router.spot.x} {router.spot.y})"
-    ...
   >
     <circle class="ring" r="26"/>
     <circle class="disc" r="15"/>
@@ -38,12 +37,12 @@ pub view RouterMark(router: Router, has_name_above: Bool, is_cut_off: Bool, ...g
   </g>
 }
 
-pub view MastMark(mast: Mast, is_down: Bool, ...g) {
-  <g class="mark mast" class.down={is_down} transform="translate({mast.spot.x} {mast.spot.y})" ...>
+pub view MastMark(mast: Mast, is_down: Bool) {
+  <g class="mark mast" class.down={is_down} transform="translate({mast.spot.x} {mast.spot.y})">
     <circle class="ring" r="24"/>
     <rect class="disc" x="-14" y="-14" width="28" height="28" rx="7"/>
     <Icon name={icons.radio_tower} x="-9" y="-9" width="18" height="18"/>
-    <text class="name" y="31">{mast.name}</text>
+    <text class="name" y="38">{mast.name}</text>
   </g>
 }
 

@@ -28,7 +28,7 @@ pub view Strip() {
         on.click={viewing.toggle_tour()}
       >
         if viewing.is_touring {
-          <Icon name={icons.pause}/>"Pause"
+          <Icon name={icons.square}/>"Stop here"
         } else {
           <Icon name={icons.play}/>"Fail each in turn"
         }

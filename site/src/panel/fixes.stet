@@ -47,7 +47,7 @@ pub view Fixes() {
 view Fix(plan: Plan, now: [Overload], suggestion: Suggestion, is_best: Bool = false) {
   link = plan.links.get(suggestion.link) else return
   name = link_name(plan, suggestion.link)
-  is_previewed = viewing.trial == some((suggestion.link, suggestion.cost))
+  is_previewed = viewing.trial?.link == suggestion.link
 
   <article class="fix" class.best={is_best}>
     <p>

@@ -4,6 +4,7 @@ import extra/data_table
 import ../rules/plan { Plan }
 import ../rules/study { Study, link_fullness }
 import ../state/document
+import ../state/selection
 import ../words { kind_of_link, level_of, link_name, percent }
 import ./link_fields { CapacityField, CostField }
 
@@ -47,7 +48,9 @@ pub view LinkTable() {
         link = @plan.links.get(row.index) else return
         name = link_name(@plan, row.index)
         match field {
-          "ends" => <span>{row.ends}<small>{kind_of_link(@plan, row.index)}</small></span>
+          "ends" => <button class="plain" on.click={selection.choose(:link(row.index))}>
+            {row.ends}<small>{kind_of_link(@plan, row.index)}</small>
+          </button>
           "cost" => <CostField index={row.index} link={link} aria-label="Cost of {name}"/>
           "capacity" => <CapacityField
             index={row.index}

@@ -1,5 +1,5 @@
-.panel { display: flex; flex-direction: column; min-height: 0; background: var(--background); }
-.panel :global([role="tablist"]) { flex: none; margin: 0; padding-inline: 1.1rem; }
+.panel { min-height: 0; overflow-y: auto; background: var(--background); }
+.panel :global([role="tablist"]) { margin: 0; padding-inline: 1.1rem; }
 
 .contents {
   display: grid;
@@ -8,7 +8,6 @@
   gap: 1.2rem;
   margin: 0;
   padding: 1rem 1.1rem 1.5rem;
-  overflow-y: auto;
 }
 
 /* The rest is shared by all that the panel shows. */
@@ -19,4 +18,5 @@
 .panel :global(td small) { display: block; color: var(--muted-foreground); font-size: 0.82rem; font-weight: 400; }
 .panel :global(td input) { width: 4.6rem; min-width: 0; padding-inline: 0.4rem 0.1rem; }
 .panel :global(td .plain) { font-weight: 500; text-align: start; }
-.panel :global(input:invalid) { border-color: var(--over); }
+.panel :global(input:user-invalid) { border-color: var(--over); }
+.panel :global(button.small:not(.primary, .ghost)) { box-shadow: inset 0 0 0 1px var(--input); }

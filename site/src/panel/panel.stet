@@ -1,6 +1,9 @@
 // The column beside the chart.
 import widgets/tabs
+import ../state/document
+import ../state/selection
 import ./findings { Findings }
+import ./inspector { Inspector }
 import ./link_table { LinkTable }
 import ./traffic { Traffic }
 
@@ -14,6 +17,9 @@ var section = Section.findings
 
 pub view Panel() {
   <aside class="panel" aria-label="Details">
+    if selection.chosen is some(thing) {
+      <Inspector key={thing} plan={document.plan} thing={thing}/>
+    }
     <tabs.Tabs
       id="sections"
       aria-label="Sections"

@@ -40,7 +40,13 @@ pub data Link {
 // Traffic that one router has for another, in that direction only.
 pub data Demand { from: Size, to: Size, mbps: Mbps }
 
-pub type Refusal = too_many_routers | too_many_links | too_many_masts | same_router
+pub type Refusal =
+  | too_many_routers
+  | too_many_links
+  | too_many_masts
+  | same_router
+  | bad_name
+  | name_taken
 
 pub type Plan {
   pub readonly routers: List<Router>,
@@ -69,7 +75,7 @@ fn are_two_of(router_count: Int, a: Int, b: Int) -> Bool {
 
 pub fn Plan.new() -> Plan { Plan { routers: [], masts: [], links: [], demands: [] } }
 
-pub fn Plan.counts(self) -> (Int, Int, Int) { (@routers.size, @masts.size, @links.size) }
+pub fn Plan.piece_count(self) -> Int { @routers.size + @masts.size + @links.size }
 
 pub fn Link.touches(self, router: Int) -> Bool { @a == router or @b == router }
 

@@ -6,9 +6,12 @@ import ../rules/plan { Plan, Refusal }
 import ../rules/study { study_of }
 import ../rules/tonga { tonga }
 import ../words { explain }
-import ./viewing
 
 var history = undo.History<Plan>.new(max_steps: 200)
+
+// These two count the changes to the plan, and those that may have renumbered what's in it.
+pub var revision = 0
+pub var numbering = 0
 
 live saved = storage.slot("plan", tonga(), on.outside_change: take_other_tabs_plan())
 
@@ -35,7 +38,8 @@ pub fn change(make_change: fn(edit Plan) fails Refusal) -> ignorable Bool {
     return false
   }
 
-  save(next)
+  // What's added goes at the end of its list, so only a removal renumbers anything.
+  save(next, is_renumbered: next.piece_count() < @plan.piece_count())
   true
 }
 
@@ -49,20 +53,28 @@ pub fn step_forward() {
   if @history.redo(edit later) { restore(later) }
 }
 
-// Things are known by their positions, which may all have moved if one has come or gone.
 fn restore(version: Plan) {
-  if version.counts() != @plan.counts() { viewing.forget_positions() }
-  save(version)
+  save(version, is_renumbered: version.piece_count() != @plan.piece_count())
 }
 
-fn save(version: Plan) {
-  viewing.end_trial()
+fn save(version: Plan, is_renumbered: Bool = false) {
+  @revision += 1
+  if is_renumbered { @numbering += 1 }
   @saved.set(version)
 }
 
-// Undo would erase the other tab's work.
 fn take_other_tabs_plan() {
-  @history.clear()
-  viewing.end_trial()
-  viewing.forget_positions()
+  @history.clear()  // Undo would erase the other tab's work.
+  @revision += 1
+  @numbering += 1
+}
+
+// Routers, masts and links are known by their positions, which move when one is removed. So state
+// that names one is pinned to the numbering of its time, and is forgotten once that has changed.
+pub type Pinned<T> { value: T, numbering: Int }
+
+pub fn pin<T: Owned>(take value: T) -> Pinned<T> { Pinned { value, numbering: @numbering } }
+
+pub fn unpin<T: Copy + Owned>(pinned: Pinned<T>?) -> T? {
+  if pinned is some(found) and found.numbering == @numbering { found.value } else { none }
 }

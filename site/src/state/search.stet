@@ -5,12 +5,12 @@ import ../rules/plan { Demand, Link }
 import ./document
 
 // All that routing depends on. Moving or renaming something doesn't begin a new search.
-data Wiring { counts: (Int, Int, Int), links: List<Link>, demands: List<Demand> }
+data Wiring { mast_count: Size, links: List<Link>, demands: List<Demand> }
 
 data Search { wiring: Wiring, links_tried: Size = 0, found: List<Suggestion> = [] }
 
 live wiring = Wiring {
-  counts: document.plan.counts(),
+  mast_count: document.plan.masts.size,
   links: document.plan.links,
   demands: document.plan.demands,
 }

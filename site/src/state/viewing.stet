@@ -3,21 +3,25 @@ import ../rules/advice { with_cost }
 import ../rules/outage { Outage }
 import ../rules/plan { Cost, Demand }
 import ../rules/study { study_of }
-import ./document
+import ./document { Pinned, pin, unpin }
+
+// A cost that a link is shown with but doesn't have. Any change to the plan ends it.
+pub data Trial { link: Size, cost: Cost, revision: Int }
 
 // The page opens on the worst failure, since that's what there is to mend.
-var chosen: Outage = document.study.overloads.first()?.outage else :nothing
-
+var chosen_outage: Pinned<Outage> = pin(document.study.overloads.first()?.outage else :nothing)
+var followed_ends: Pinned<(Size, Size)>? = none
+var latest_trial: Trial? = none
 pub var is_touring = false
 
-// The two ends of the traffic that's being followed.
-var followed_ends: (Size, Size)? = none
+pub live trial: Trial? = if @latest_trial?.revision == document.revision {
+  @latest_trial
+} else {
+  none
+}
 
-// A link, and a cost that it's being shown with but doesn't have.
-pub var trial: (Size, Cost)? = none
-
-pub live plan = if @trial is some((link, cost)) and link < document.plan.links.size {
-  with_cost(document.plan, link, cost)
+pub live plan = if @trial is some(tried) {
+  with_cost(document.plan, tried.link, tried.cost)
 } else {
   document.plan
 }
@@ -26,34 +30,28 @@ pub live study = if @trial is none { document.study } else { study_of(@plan) }
 
 // The first routing is the ordinary day's, which every plan has.
 pub live ordinary = @study.routings[0]
-pub live routing = @study.during(@chosen) else @ordinary
+pub live routing = @study.during(unpin(some(@chosen_outage)) else :nothing) else @ordinary
 pub live outage = @routing.outage
 
 pub live followed: Demand? =
-  @plan.demands.first_where(it => some((it.from, it.to)) == @followed_ends)
+  @plan.demands.first_where(it => some((it.from, it.to)) == unpin(@followed_ends))
 
 pub fn show(wanted: Outage) {
   @is_touring = false
-  @chosen = wanted
+  @chosen_outage = pin(wanted)
 }
 
 pub fn follow(demand: Demand?) {
-  @trial = none
-  @followed_ends = demand.map(it => (it.from, it.to))
+  @latest_trial = none
+  @followed_ends = demand.map(it => pin((it.from, it.to)))
 }
 
 pub fn try_cost(link: Size, cost: Cost) {
   @followed_ends = none
-  @trial = (link, cost)
+  @latest_trial = Trial { link, cost, revision: document.revision }
 }
 
-pub fn end_trial() { @trial = none }
-
-// Call this when the plan's routers, masts or links may have been renumbered.
-pub fn forget_positions() {
-  show(:nothing)
-  follow(none)
-}
+pub fn end_trial() { @latest_trial = none }
 
 // Goes to the next outage, or the one before, and round again at the ends.
 pub fn step(by_how_many: Int) { show(outage_after(by_how_many)) }
@@ -63,18 +61,20 @@ fn outage_after(count: Int) -> Outage {
   @study.routings[(at + count).floor_mod(@study.routings.size)].outage
 }
 
+// The tour goes through every failure from the first, and ends back at the ordinary day.
 pub fn toggle_tour() {
   @is_touring = not @is_touring
-  if @is_touring { @chosen = outage_after(1) }
+  if @is_touring {
+    @chosen_outage = pin(@study.routings.get(1)?.outage else :nothing)
+  }
 }
 
-// The tour fails each link and mast in turn, and ends back at the ordinary day.
 task tour {
   run while @is_touring
 
   while @outage != :nothing {
     await sleep(1.6s)
-    @chosen = outage_after(1)
+    @chosen_outage = pin(outage_after(1))
   }
 
   @is_touring = false

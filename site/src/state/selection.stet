@@ -1,0 +1,45 @@
+// The router, mast or link that's open in the inspector.
+import widgets/toasts
+import ../rules/plan { Plan }
+import ../words { link_name }
+import ./document { Pinned, pin, unpin }
+import ./viewing
+
+pub type Thing = router(Size) | mast(Size) | link(Size)
+
+var choice: Pinned<Thing>? = none
+
+pub live chosen = unpin(@choice)
+
+pub fn choose(thing: Thing) {
+  viewing.end_trial()
+  @choice = pin(thing)
+}
+
+pub fn clear() { @choice = none }
+
+pub fn remove_chosen() {
+  thing = copy (@chosen else return)
+  name = name_of(document.plan, thing)
+  document.change(plan => match thing {
+    :router(index) => plan.remove_router(index)
+    :mast(index) => plan.remove_mast(index)
+    :link(index) => plan.remove_link(index)
+  })
+
+  toasts.show(
+    if thing is :router(_) {
+      "Removed {name}, with its links and traffic."
+    } else {
+      "Removed {name}."
+    }
+  )
+}
+
+fn name_of(plan: Plan, thing: Thing) -> Text {
+  match thing {
+    :router(index) => "{plan.routers[index].name}"
+    :mast(index) => "{plan.masts[index].name}"
+    :link(index) => "the {link_name(plan, index)}"
+  }
+}
