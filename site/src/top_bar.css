@@ -9,5 +9,5 @@
   color: #f8f3e3;
 }
 
-h1 { display: flex; flex: 1; align-items: center; gap: 0.55rem; margin: 0; color: inherit; font: 600 1.15rem/1.1 var(--font-heading); letter-spacing: 0.01em; }
+h1 { display: flex; align-items: center; gap: 0.55rem; margin: 0 2rem 0 0; color: inherit; font: 600 1.15rem/1.1 var(--font-heading); letter-spacing: 0.01em; }
 h1 :global(svg) { color: #e3c58f; }

@@ -1,9 +1,11 @@
 import icons { Icon }
 import ./state/document
+import ./tools { Tools }
 
 pub view TopBar() {
   <header class="top dark">
     <h1><Icon name={icons.radio_tower}/>"Island Link Cost Planner"</h1>
+    <Tools/>
     <button
       class="ghost icon"
       aria-label="Undo"

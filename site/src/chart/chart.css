@@ -1,8 +1,4 @@
 .sea { position: relative; min-height: 0; }
-#chart { width: 100%; height: 100%; overflow: visible; user-select: none; }
-
-.handle { outline: none; cursor: pointer; }
-.handle:hover :global(.ring) { stroke: #ffffff66; }
-.handle[aria-pressed="true"] :global(.ring) { stroke: #fff; }
-.handle:focus-visible :global(.ring) { stroke: #fff; stroke-dasharray: 5 3; }
-.handle :global(.ring) { fill: transparent; stroke-width: 2.5; }
+#chart { width: 100%; height: 100%; overflow: visible; user-select: none; touch-action: none; }
+#chart.placing { cursor: crosshair; }
+.loose { stroke: #e3c58f; stroke-width: 3; stroke-dasharray: 8 6; pointer-events: none; }

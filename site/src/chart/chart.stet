@@ -2,21 +2,23 @@
 import extra/zoomable { Zoomable }
 import ../rules/plan { chart_height, chart_width }
 import ../rules/routing { trace_demand }
-import ../state/selection { Thing }
+import ../state/drawing
+import ../state/selection
 import ../state/viewing
 import ../words { link_name }
-import ./geometry { courses_of, has_name_above }
+import ./geometry { courses_of, has_name_above, point_of }
+import ./handle { Handle, point_under }
 import ./links { LinkLine, LinkTag }
 import ./notice { Notice }
 import ./places { Island, MastMark, RouterMark, Tether }
 import ./readings { is_stranded, pick_out, read_loads }
 
-live plan = viewing.plan
+live plan = drawing.plan
 live courses = courses_of(@plan)
-live loads = read_loads(@plan, viewing.routing, viewing.ordinary)
+live loads = read_loads(viewing.plan, viewing.routing, viewing.ordinary)
 
 live readings = match viewing.followed {
-  some(demand) => pick_out(@loads, trace_demand(@plan, viewing.outage, demand).flows)
+  some(demand) => pick_out(@loads, trace_demand(viewing.plan, viewing.outage, demand).flows)
   none => @loads
 }
 
@@ -29,10 +31,23 @@ pub view Chart() {
         viewBox="0 0 {chart_width} {chart_height}"
         role="group"
         aria-label="The network"
-        on.click={if event.target_is_self { selection.clear() }}
+        class.placing={drawing.tool != :select}
+        on.click={
+          if event.target_is_self and point_under(event) is some(at) { drawing.click_sea(at) }
+        }
+        on.pointermove={
+          if drawing.is_following_pointer and point_under(event) is some(at) {
+            drawing.move_pointer(event.id, at)
+          }
+        }
+        on.pointerup={drawing.release(event.id)}
+        on.pointercancel={drawing.drop_grip()}
       >
         for i, router in @plan.routers key i { <Island router={router}/> }
         <Links/>
+        if drawing.link_start is some(start) and drawing.loose_end is some(end) {
+          <path class="loose" d="M{point_of(@plan.routers[start].spot).pair()} L{end.pair()}"/>
+        }
         <Masts/>
         <Routers/>
       </svg>
@@ -82,20 +97,4 @@ view Routers() {
       />
     </Handle>
   }
-}
-
-// Makes something on the chart a button, for the pointer and the keyboard.
-view Handle(thing: Thing, children: view(), ...g) {
-  <g
-    class="handle"
-    role="button"
-    tabindex="0"
-    aria-pressed={selection.chosen == thing}
-    on.click={selection.choose(thing)}
-    on.keydown.enter={selection.choose(thing)}
-    on.keydown.space.prevent={selection.choose(thing)}
-    ...
-  >
-    children()
-  </g>
 }

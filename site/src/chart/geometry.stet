@@ -1,9 +1,21 @@
 // Where things go on the chart, in the chart's own units.
-import ../rules/plan { Plan, Spot }
+import ../rules/plan { Plan, Spot, chart_height, chart_width }
+
+const edge = 30
 
 pub data Point { x: F64, y: F64 }
 
 pub fn point_of(spot: Spot) -> Point { Point { x: F64(spot.x), y: F64(spot.y) } }
+
+// The nearest spot that's far enough from the chart's edges for a router to be seen.
+pub fn spot_near(point: Point) -> Spot {
+  Spot {
+    x: point.x.round().to_int_clamped(edge, chart_width - edge),
+    y: point.y.round().to_int_clamped(edge, chart_height - edge),
+  }
+}
+
+pub fn Point.plus(self, dx: F64, dy: F64) -> Point { Point { x: @x + dx, y: @y + dy } }
 
 pub fn Point.distance_to(self, other: Point) -> F64 { (other.x - @x).hypot(other.y - @y) }
 
@@ -86,6 +98,25 @@ fn free_place_on(curve: Curve, taken: [Point]) -> Point {
         and (other.y - place.y).abs() < tag_height * 1.5
     )
   ) else curve.at(0.5)
+}
+
+// The router that a link would reach if it were dropped here.
+pub fn router_near(plan: Plan, point: Point) -> Size? {
+  nearest = try plan.routers.find_min_by(router => point_of(router.spot).distance_to(point))
+  if point_of(plan.routers[nearest].spot).distance_to(point) < 45.0 { nearest } else { none }
+}
+
+// The place in the sea that's farthest from everything else.
+pub fn free_spot(plan: Plan) -> Spot {
+  taken = marks_of(plan)
+  grid = List.filled_by(45, i => Point { x: F64(100 + i % 9 * 100), y: F64(110 + i / 9 * 100) })
+  spot_near(
+    grid.max_by(point => taken.map(it => it.distance_to(point)).min() else 0.0) else grid[0]
+  )
+}
+
+fn marks_of(plan: Plan) -> List<Point> {
+  plan.routers.map(router => point_of(router.spot)) + plan.masts.map(mast => point_of(mast.spot))
 }
 
 // A router's name goes on the side that its links leave free.

@@ -3,6 +3,7 @@ import ../rules/outage { Outage }
 import ../rules/plan { Demand, Plan }
 import ../rules/routing { trace_demand }
 import ../state/document
+import ../state/drawing { Tool }
 import ../state/viewing
 import ../words { demand_name, link_name }
 
@@ -21,6 +22,14 @@ pub view Notice() {
       <p role="status">{describe_way(viewing.plan, viewing.outage, demand)}</p>
       <button class="small ghost" on.click={viewing.follow(none)}>"Show all traffic"</button>
     </div>
+  } else if drawing.tool != :select {
+    <div class="notice">
+      <p role="status">{instruction(viewing.plan, drawing.tool, drawing.link_start)}</p>
+      if drawing.tool is :router | :mast {
+        <button class="small ghost" on.click={drawing.place_anywhere()}>"Place it for me"</button>
+      }
+      <button class="small" on.click={drawing.pick_tool(:select)}>"Done"</button>
+    </div>
   }
 }
 
@@ -28,4 +37,12 @@ fn describe_way(plan: Plan, outage: Outage, demand: Demand) -> Text {
   subject = "{demand_name(plan, demand)}: {demand.mbps.with_commas()} Mb/s"
   cost = trace_demand(plan, outage, demand).costs[demand.from] else return "{subject} is cut off"
   "{subject} at a path cost of {cost.with_commas()}"
+}
+
+fn instruction(plan: Plan, tool: Tool, link_start: Size?) -> Text {
+  if tool == :router { return "Click the sea to place a router." }
+  if tool == :mast { return "Click the sea to place a mast." }
+  if plan.routers.size < 2 { return "A link joins two routers, so add those first." }
+  start = link_start else return "Choose the router where the link starts."
+  "From {plan.routers[start].name} to which router?"
 }

@@ -22,3 +22,13 @@ fn read_name(typed: Str, names: [Name], own: Size) -> Name {
 
   name
 }
+
+// The first of "Island 1", "Island 2" and so on that's free.
+pub fn unused_name(noun: Str, names: [Name]) -> Name {
+  var number = 1
+  while names.any(name => unicode.name_key(name) == unicode.name_key("{noun} {number}")) {
+    number += 1
+  }
+
+  Name.of("{noun} {number}") else panic("the noun is short")
+}
