@@ -1,4 +1,5 @@
 import icons { Icon }
+import ./plan_menu { PlanMenu }
 import ./state/document
 import ./tools { Tools }
 
@@ -24,5 +25,6 @@ pub view TopBar() {
     >
       <Icon name={icons.redo_2}/>
     </button>
+    <PlanMenu/>
   </header>
 }

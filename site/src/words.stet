@@ -47,6 +47,10 @@ pub fn lane_name(plan: Plan, id: Size) -> Text {
   "{plan.routers[lane.from].name} → {plan.routers[lane.to].name}"
 }
 
+pub fn full_lane_name(plan: Plan, id: Size) -> Text {
+  "{lane_name(plan, id)} {kind_of_link(plan, link_of(id))}"
+}
+
 pub fn demand_name(plan: Plan, demand: Demand) -> Text {
   "{plan.routers[demand.from].name} → {plan.routers[demand.to].name}"
 }

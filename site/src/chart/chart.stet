@@ -29,8 +29,7 @@ pub view Chart() {
       <svg
         id="chart"
         viewBox="0 0 {chart_width} {chart_height}"
-        role="group"
-        aria-label="The network"
+        role="presentation"
         class.placing={drawing.tool != :select}
         on.click={
           if event.target_is_self and point_under(event) is some(at) { drawing.click_sea(at) }

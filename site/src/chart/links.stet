@@ -17,6 +17,7 @@ fn thickness(link: Link) -> F64 { max(F64(link.capacity).log2() * 2.4 - 7.0, 6.0
 pub view LinkLine(link: Link, curve: Curve, reading: Reading, is_lit: Bool, ...g) {
   width = thickness(link)
   <g
+    role="presentation"
     class="wire wire-{link.medium.name}"
     class.down={reading.is_down}
     class.faded={reading.is_faded}

@@ -2,13 +2,13 @@
 import fields
 import extra/data_table
 import ../rules/flows { parts_of }
-import ../rules/outage { Outage, link_of }
+import ../rules/outage { Outage }
 import ../rules/plan { Plan }
 import ../rules/routing { Routing }
 import ../rules/study { Overload }
 import ../state/document
 import ../state/viewing
-import ../words { demand_name, kind_of_link, lane_name, mbps, outage_name, percent }
+import ../words { demand_name, full_lane_name, mbps, outage_name, percent }
 
 data Ranked { rank: Int, place: Text, cause: Text, fullness: Int, excess: Int }
 Ranked is fields.Fields
@@ -22,7 +22,7 @@ const columns = [
 fn ranked_row(plan: Plan, rank: Int, overload: Overload) -> Ranked {
   Ranked {
     rank,
-    place: "{lane_name(plan, overload.lane)} {kind_of_link(plan, link_of(overload.lane))}",
+    place: full_lane_name(plan, overload.lane),
     cause: outage_name(plan, overload.outage),
     fullness: overload.fullness(),
     excess: overload.excess(),

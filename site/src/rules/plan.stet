@@ -75,7 +75,7 @@ fn are_two_of(router_count: Int, a: Int, b: Int) -> Bool {
 
 pub fn Plan.new() -> Plan { Plan { routers: [], masts: [], links: [], demands: [] } }
 
-pub fn Plan.piece_count(self) -> Int { @routers.size + @masts.size + @links.size }
+pub fn Plan.counts(self) -> (Int, Int, Int) { (@routers.size, @masts.size, @links.size) }
 
 pub fn Link.touches(self, router: Int) -> Bool { @a == router or @b == router }
 

@@ -39,8 +39,14 @@ pub fn change(make_change: fn(edit Plan) fails Refusal) -> ignorable Bool {
   }
 
   // What's added goes at the end of its list, so only a removal renumbers anything.
-  save(next, is_renumbered: next.piece_count() < @plan.piece_count())
+  save(next, is_renumbered: next.counts() < @plan.counts())
   true
+}
+
+pub fn replace_with(other: Plan) {
+  if other == @plan { return }
+  @history.record(@plan)
+  save(other, is_renumbered: true)
 }
 
 pub fn step_back() {
@@ -54,7 +60,7 @@ pub fn step_forward() {
 }
 
 fn restore(version: Plan) {
-  save(version, is_renumbered: version.piece_count() != @plan.piece_count())
+  save(version, is_renumbered: version.counts() != @plan.counts())
 }
 
 fn save(version: Plan, is_renumbered: Bool = false) {

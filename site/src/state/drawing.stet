@@ -10,7 +10,14 @@ pub type Tool = select | router | mast | link(Medium)
 
 // A pointer that's down on a router or a mast. `from` is where it first was on the chart, and it's
 // still a click while it stays within `slack` of there.
-data Grip { thing: Thing, pointer_id: Int, from: Point, to: Point, slack: F64, has_moved: Bool = false }
+data Grip {
+  thing: Thing,
+  pointer_id: Int,
+  from: Point,
+  to: Point,
+  slack: F64,
+  has_moved: Bool = false,
+}
 
 pub var tool = Tool.select
 var first_end: Pinned<Size>? = none

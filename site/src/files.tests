@@ -1,0 +1,59 @@
+import csv
+import test_tabs { BrowserTab, css, open_tab, wait }
+import ./reading { open_plan, saved_plan, totals }
+import ./rules/sketch { demand, link, sketch }
+import ./rules/tonga { tonga }
+
+with test_tabs
+
+fn choose(tab: BrowserTab, item: Str) {
+  tab.click("Plan")
+  tab.click(item)
+}
+
+fn open_file(tab: BrowserTab, name: Str, contents: [u8]) {
+  tab.add_file(name, "application/json", contents)
+  tab.type(css("input[type=file]"), name)
+  wait(1s)
+}
+
+test "starting over can be undone" {
+  tab = open_tab("/")
+  choose(tab, "Start with an empty sea")
+  expect totals(tab) == ["0 Mb/s", "0", "0", "0%"]
+    and tab.is_visible("Click the sea to place a router.")
+  tab.click("Undo")
+  expect saved_plan(tab) == tonga()
+}
+
+test "a plan that's downloaded opens again" {
+  plan = sketch(2, [link(0, 1, 5, masts: [0])], [demand(0, 1, 10)], mast_count: 1)
+  tab = open_plan(plan)
+  choose(tab, "Download the plan")
+  choose(tab, "Load the Tonga example")
+  expect totals(tab)[0] == "1,800 Mb/s"
+  open_file(tab, "mine.json", tab.downloads()[0].body)
+  expect saved_plan(tab) == plan
+}
+
+test "a file that isn't a plan changes nothing" {
+  tab = open_tab("/")
+  open_file(
+    tab,
+    "notes.json",
+    `{"routers":[],"masts":[],"links":[],"demands":[{"from":0,"to":1,"mbps":5}]}`.bytes,
+  )
+  expect tab.has_text(css(".toasts"), "notes.json isn't a plan that this page can read.")
+  expect tab.is_disabled("Undo")
+}
+
+test "the findings download with every overload and all that's cut off" {
+  tab = open_plan(sketch(3, [link(1, 0, 1, capacity: 30), link(1, 2, 1)], [demand(0, 2, 50)]))
+  choose(tab, "Download the findings as CSV")
+  text = tab.downloads()[0].body.utf8_lossy()
+  expect csv.rows(text, ',')[1..].map(row => row.join("|")) == [
+    "Overload|Ordinary day|A → B microwave|50.00|30|166.67",
+    "Cut off|B–A microwave out|A → C|50||",
+    "Cut off|B–C microwave out|A → C|50||",
+  ]
+}

@@ -1,0 +1,66 @@
+// Starting over, and taking plans and findings in and out as files.
+import browser
+import icons { Icon }
+import json
+import uploads
+import widgets/menus { Menu, MenuItem }
+import widgets/toasts
+import ./report { findings_csv }
+import ./rules/plan { Plan }
+import ./rules/tonga { tonga }
+import ./state/document
+import ./state/drawing
+
+// The largest plan there can be takes under a fifth of this.
+const max_file_bytes = 1_000_000
+
+pub view PlanMenu() {
+  <uploads.FileButton
+    class="ghost small"
+    aria-label="Open a plan"
+    accept=".json"
+    multiple={false}
+    on.files={for file in value { open_file(file) }}
+  >
+    <Icon name={icons.folder_open}/><span class="wide-only">"Open"</span>
+  </uploads.FileButton>
+  <Menu class="ghost small" aria-label="Plan">
+    view label() { "Plan"<Icon name={icons.chevron_down}/> }
+    <MenuItem on.click={start_blank()}>"Start with an empty sea"</MenuItem>
+    <MenuItem on.click={switch_to(tonga(), "This is the Tonga example.")}>
+      "Load the Tonga example"
+    </MenuItem>
+    <MenuItem on.click={download_plan()}>"Download the plan"</MenuItem>
+    <MenuItem on.click={download_findings()}>"Download the findings as CSV"</MenuItem>
+  </Menu>
+}
+
+fn switch_to(plan: Plan, news: Str) {
+  has_changed = plan != document.plan
+  document.replace_with(plan)
+  drawing.pick_tool(:select)
+  toasts.show(if has_changed { "{news} Undo brings back the last plan." } else { news })
+}
+
+fn start_blank() {
+  switch_to(Plan(), "The sea is empty.")
+  drawing.pick_tool(:router)
+}
+
+action open_file(file: File) {
+  queue if running
+
+  text = if Files.size(file) > max_file_bytes { none } else { await Files.read_text(file) }
+  match json.try_decode<Plan>(text else "") {
+    some(plan) => switch_to(plan, "Opened {Files.name(file)}.")
+    none => toasts.show("{Files.name(file)} isn't a plan that this page can read.", kind: :error)
+  }
+}
+
+fn download_plan() {
+  Files.download(File([json.pretty(json.encode(document.plan))], "island-links.json"))
+}
+
+fn download_findings() {
+  Files.download(File([findings_csv(document.plan, document.study)], "island-link-findings.csv"))
+}
