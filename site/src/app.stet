@@ -3,11 +3,13 @@ import widgets/tooltips { Tooltips }
 import ./chart/chart { Chart }
 import ./chart/headline { Headline }
 import ./chart/strip { Strip }
+import ./commands
+import ./help { Help }
 import ./panel/panel { Panel }
 import ./top_bar { TopBar }
 
 view Page() {
-  <div class="app">
+  <div class="app" on.keydown={commands.press(event)}>
     <TopBar/>
     <main class="stage dark">
       <Headline/>
@@ -15,6 +17,7 @@ view Page() {
       <Strip/>
     </main>
     <Panel/>
+    if commands.is_help_open { <Help/> }
     <Tooltips/>
     <ToastList/>
   </div>

@@ -1,4 +1,5 @@
 import icons { Icon }
+import ./commands
 import ./plan_menu { PlanMenu }
 import ./state/document
 import ./tools { Tools }
@@ -26,5 +27,13 @@ pub view TopBar() {
       <Icon name={icons.redo_2}/>
     </button>
     <PlanMenu/>
+    <button
+      class="ghost icon"
+      aria-label="Help"
+      data-tip="How it works"
+      on.click={commands.run(:help)}
+    >
+      <Icon name={icons.circle_help}/>
+    </button>
   </header>
 }

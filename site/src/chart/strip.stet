@@ -7,6 +7,7 @@ import ../rules/study { Fullness, full, peak }
 import ../state/document
 import ../state/viewing
 import ../words { level_of, outage_name, percent, short_outage_name }
+import ./legend { Legend }
 import ./links { icon_of }
 
 // A bar stops growing here, so that one huge overload doesn't flatten the rest.
@@ -22,6 +23,7 @@ pub view Strip() {
   <section class="strip" aria-label="Outages">
     <div class="caption">
       <h3>"Fullest link in each outage"</h3>
+      <Legend/>
       <button
         class="small"
         disabled={viewing.study.routings.size == 1}

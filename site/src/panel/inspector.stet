@@ -107,7 +107,7 @@ view LinkDetails(plan: Plan, index: Size) {
       <label>
         <input
           type="checkbox"
-          checked={link.masts.has(i)}
+          checked={link.masts.has(Size(i))}
           on.change={document.change(it => it.set_on_mast(index, i, checked))}
         />
         "On {mast.name}"

@@ -1,0 +1,59 @@
+// The keyboard's shortcuts.
+import widgets/shortcuts
+import ./state/document
+import ./state/drawing { Tool }
+import ./state/selection
+import ./state/viewing
+
+pub type Order = previous | next | tour | tool(Tool) | remove | cancel | undo | redo | help
+
+pub const all: List<shortcuts.Command<Order>> = [
+  command(:previous, "Show the outage before", "["),
+  command(:next, "Show the next outage", "]"),
+  command(:tour, "Fail each in turn", "p"),
+  command(:tool(:router), "Add routers", "r"),
+  command(:tool(:link(:undersea)), "Add undersea links", "u"),
+  command(:tool(:link(:microwave)), "Add microwave links", "w"),
+  command(:tool(:link(:satellite)), "Add satellite links", "s"),
+  command(:tool(:mast), "Add a mast", "m"),
+  command(:remove, "Remove what's selected", "delete"),
+  command(:cancel, "Cancel", "escape"),
+  command(:undo, "Undo", "mod+z"),
+  command(:redo, "Redo", "mod+shift+z"),
+  command(:help, "Show this help", "?"),
+]
+
+fn command(id: Order, label: Str, keys: shortcuts.Keys) -> shortcuts.Command<Order> {
+  shortcuts.Command { id, label, keys }
+}
+
+pub var is_help_open = false
+var listener = shortcuts.Listener()
+
+pub fn press(event: KeyEvent) {
+  // A Mac's delete key is called Backspace.
+  key = if event.key == "Backspace" { KeyEvent { ..event, key: "Delete" } } else { event }
+  if @listener.press(key, all) is some(order) { run(order) }
+}
+
+pub fn run(order: Order) {
+  match order {
+    :previous => viewing.step(-1)
+    :next => viewing.step(1)
+    :tour => viewing.toggle_tour()
+    :tool(tool) => drawing.pick_tool(tool)
+    :remove => selection.remove_chosen()
+    :cancel => cancel()
+    :undo => document.step_back()
+    :redo => document.step_forward()
+    :help => @is_help_open = true
+  }
+}
+
+pub fn close_help() { @is_help_open = false }
+
+// Each press backs out of one thing.
+fn cancel() {
+  if viewing.trial is not none or viewing.followed is not none { return viewing.follow(none) }
+  if not drawing.cancel() { selection.clear() }
+}
