@@ -9,6 +9,9 @@
 
 /* These are set again on the chart, which is dark even when the rest of the page is light. */
 :root, .dark {
+  --background: light-dark(#fffefb, #0a1922);
+  --secondary: light-dark(#eef1f0, #173040);
+  --border: light-dark(#e0e4e2, #1f3645);
   --easy: light-dark(#0b7d6e, #55e0c4);
   --busy: light-dark(#9a6200, #ffc555);
   --over: light-dark(#c42532, #ff7676);

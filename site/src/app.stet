@@ -6,7 +6,20 @@ import ./chart/strip { Strip }
 import ./commands
 import ./help { Help }
 import ./panel/panel { Panel }
+import ./state/viewing
 import ./top_bar { TopBar }
+
+var has_opened = false
+
+// On a phone, the lists that choose what the chart shows are a long way below it.
+task keep_chart_in_sight {
+  restart on viewing.outage, viewing.trial, viewing.followed.map(it => (it.from, it.to))
+
+  if not replace(edit @has_opened, true) { return }
+  await next_draw()
+  Window.scroll_into_view("shown-outage")
+  Window.scroll_into_view("chart-top")
+}
 
 view Page() {
   <div class="app" on.keydown={commands.press(event)}>

@@ -98,3 +98,23 @@ test "the outages that cut traffic off are listed, with whose it is" {
   tab.click(css(".cuts button", showing: "15 Mb/s"))
   expect totals(tab)[..3] == ["1,800 Mb/s", "1,785", "15"]
 }
+
+test "every section fits a phone" {
+  tab = open_tab("/")
+  tab.resize(360, 740)
+  wait(1s)
+  for section in ["Findings", "Links", "Traffic"] {
+    tab.click(section)
+    expect not tab.overflows_horizontally(css("html"))
+      and not tab.overflows_horizontally(css(".panel"))
+  }
+}
+
+test "on a phone, choosing an overload brings the chart into sight" {
+  tab = open_tab("/")
+  tab.resize(390, 700)
+  tab.click(in_row("7", css("button")))
+  wait(1s)
+  chart = tab.bounding_box(css("#chart"))
+  expect chart.y >= 0.0 and chart.y + chart.height <= 700.0
+}

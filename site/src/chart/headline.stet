@@ -8,7 +8,7 @@ pub view Headline() {
   live cut_off = viewing.routing.cut_off.sum(parts_of)
   live fullest = peak(viewing.plan, viewing.routing)
 
-  <header class="headline">
+  <header id="chart-top" class="headline">
     <div class="story" role="status">
       <h2>{outage_name(viewing.plan, viewing.outage)}</h2>
       <p>{outcome(viewing.plan, viewing.routing)}</p>

@@ -4,3 +4,11 @@ li { display: flex; align-items: center; gap: 0.3rem; margin: 0; white-space: no
 .sample strong { color: var(--easy); }
 .swatch::before { content: ""; width: 0.8rem; height: 0.25rem; border-radius: 1rem; background: var(--level); }
 .cut :global(svg) { width: 0.85rem; height: 0.85rem; color: var(--cut-off); }
+
+@media (width < 1180px) {
+  .legend { order: 1; width: 100%; }
+}
+
+@media (width < 680px) {
+  .legend { justify-content: space-between; gap: 0.2rem; font-size: 0.72rem; }
+}

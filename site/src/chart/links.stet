@@ -50,20 +50,22 @@ pub view LinkTag(link: Link, at: Point, reading: Reading) {
     class.faded={reading.is_faded}
     transform="translate({at.x} {at.y})"
   >
-    <rect
-      class="ring"
-      x={left - 4.0}
-      y={top - 4.0}
-      width={tag_width + 8.0}
-      height={tag_height + 8.0}
-      rx="17"
-    />
-    <rect class="plate" x={left} y={top} width={tag_width} height={tag_height} rx="13"/>
-    <Icon name={icon_of(link.medium)} x={left + 8.0} y="-7" width="14" height="14"/>
-    <text class="cost" class.long={link.cost > 99} x={left + 26.0} y="5">"{link.cost}"</text>
-    <text class="reading" class.long={reading.figure.size > 4} x={-left - 9.0} y="5">
-      {reading.figure}
-    </text>
-    if not reading.note.is_empty() { <text class="note" y="29">{reading.note}</text> }
+    <g>
+      <rect
+        class="ring"
+        x={left - 4.0}
+        y={top - 4.0}
+        width={tag_width + 8.0}
+        height={tag_height + 8.0}
+        rx="17"
+      />
+      <rect class="plate" x={left} y={top} width={tag_width} height={tag_height} rx="13"/>
+      <Icon name={icon_of(link.medium)} x={left + 8.0} y="-7" width="14" height="14"/>
+      <text class="cost" class.long={link.cost > 99} x={left + 26.0} y="5">"{link.cost}"</text>
+      <text class="reading" class.long={reading.figure.size > 4} x={-left - 9.0} y="5">
+        {reading.figure}
+      </text>
+      if not reading.note.is_empty() { <text class="note" y="29">{reading.note}</text> }
+    </g>
   </g>
 }

@@ -1,6 +1,6 @@
 .strip { padding: 0.5rem 1rem 0.4rem; background: #051823cc; border-top: 1px solid #ffffff14; }
-.caption { display: flex; align-items: center; gap: 1rem; padding: 0 0.25rem 0.3rem; }
-h3 { flex: 1; margin: 0; color: #9bb9c8; font: 500 0.8rem var(--font-sans); letter-spacing: 0; }
+.caption { display: flex; flex-wrap: wrap; align-items: center; gap: 0.3rem 1rem; padding: 0 0.25rem 0.3rem; }
+h3 { flex: 1; white-space: nowrap; margin: 0; color: #9bb9c8; font: 500 0.8rem var(--font-sans); letter-spacing: 0; }
 
 .bars { display: flex; overflow-x: auto; scrollbar-width: thin; }
 

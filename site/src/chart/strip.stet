@@ -14,12 +14,6 @@ import ./links { icon_of }
 const tallest = full * 5 / 2
 
 pub view Strip() {
-  task keep_in_sight {
-    restart on viewing.outage
-
-    if viewing.is_touring { Window.scroll_into_view("shown-outage") }
-  }
-
   <section class="strip" aria-label="Outages">
     <div class="caption">
       <h3>"Fullest link in each outage"</h3>

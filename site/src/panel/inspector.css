@@ -26,3 +26,7 @@ header, .actions { display: flex; align-items: center; justify-content: space-be
 .lane { display: grid; grid-template-columns: 1fr auto; gap: 0.1rem 0.5rem; margin-top: 0.3rem; font-size: 0.92rem; }
 .gauge { grid-column: 1 / -1; height: 5px; border-radius: 3px; background: var(--border); }
 .gauge span { display: block; height: 100%; border-radius: inherit; background: var(--level); transition: width 0.3s; }
+
+@media (width < 1000px) {
+  .inspector { position: fixed; inset: auto 0 0; max-height: 45dvh; box-shadow: 0 -4px 20px #0005; }
+}

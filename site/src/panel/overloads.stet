@@ -43,6 +43,7 @@ pub view Overloads() {
   if not @rows.is_empty() {
     <section class="overloads">
       <h3>"Overloads, worst first"</h3>
+      <p class="hint">"Choose one to see it, and a link on the chart to change it."</p>
       <data_table.Table table={@table} label="Overloads" cards={false}>
         view cell(row, field) {
           outage = @overloads.get(row.rank - 1)?.outage else return
