@@ -1,6 +1,8 @@
 // These read the Tonga example back from the page. The answers were worked out by hand.
 import test_tabs { css, in_row, open_tab, wait }
-import ./reading { story, totals }
+import ./reading { open_plan, story, totals }
+import ./rules/plan { Demand }
+import ./rules/sketch { demand, link, sketch }
 
 with test_tabs
 
@@ -117,4 +119,26 @@ test "on a phone, choosing an overload brings the chart into sight" {
   wait(1s)
   chart = tab.bounding_box(css("#chart"))
   expect chart.y >= 0.0 and chart.y + chart.height <= 700.0
+}
+
+test "the largest numbers that a plan can hold still add up" {
+  var everyone = List<Demand>()
+  for from in 0..30 {
+    for to in 0..30 {
+      if from != to { everyone.push(demand(from, to, 100_000)) }
+    }
+  }
+
+  // The routers are in a line, so 15 times 15 demands cross its middle each way.
+  tab = open_plan(
+    sketch(30, List.filled_by(29, i => link(i, i + 1, 65_535, capacity: 1)), everyone)
+  )
+  expect totals(tab) == ["87,000,000 Mb/s", "87,000,000", "0", "2,250,000,000%"]
+  tab.click("O–P microwave out")
+  expect totals(tab)[..3] == ["87,000,000 Mb/s", "42,000,000", "45,000,000"]
+}
+
+test "clicking and typing at random never breaks the page" {
+  set_time_limit(120s)
+  open_tab("/").run_random_steps(150)
 }

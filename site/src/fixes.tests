@@ -63,7 +63,7 @@ test "a preview can be applied, and any other edit ends it" {
 
 test "an edit during a search leaves only advice about the new plan" {
   tab = open_tab("/")
-  wait(200ms)
+  wait(170ms)
   expect tab.count(css("progress")) == 1
   tab.click("Links")
   enter(tab, "Cost of Fiji–Vavaʻu cable", "10")

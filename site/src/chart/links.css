@@ -11,8 +11,9 @@
 .stream.level-busy { stroke-dasharray: 7 9; }
 .stream.level-over { stroke-dasharray: 11 5; filter: drop-shadow(0 0 5px var(--level)); }
 
+/* The steps spare the browser from painting the chart at every frame. */
 @media (prefers-reduced-motion: no-preference) {
-  .stream { animation: flow 0.7s linear infinite; }
+  .stream { animation: flow 0.7s steps(16) infinite; }
 }
 
 @keyframes flow {

@@ -1,8 +1,11 @@
 // Tries each link's costs in the background, whenever the routing could have changed.
 import worker
 import ../rules/advice { Suggestion, best_change, severity }
-import ../rules/plan { Demand, Link }
+import ../rules/plan { Demand, Link, Plan }
+import ../rules/study { Overload }
 import ./document
+
+const worker_count = 3
 
 // All that routing depends on. Moving or renaming something doesn't begin a new search.
 data Wiring { mast_count: Size, links: List<Link>, demands: List<Demand> }
@@ -25,7 +28,7 @@ pub live is_done = @links_tried == @wiring.links.size
 
 // The best comes first. They're held back until the end, so that no button moves as it's pressed.
 pub live suggestions: List<Suggestion> = if @is_done {
-  @current.found.sorted_by(it => severity(it.overloads))
+  @current.found.sorted_by(it => (severity(it.overloads), it.link))
 } else {
   []
 }
@@ -33,13 +36,19 @@ pub live suggestions: List<Suggestion> = if @is_done {
 task try_each_link {
   restart on @wiring
 
+  try_share.stop()
   @latest = Search { wiring: @wiring }
-  (plan, now) = (copy document.plan, copy document.study.overloads)
-  if now.is_empty() { return }
+  if document.study.overloads.is_empty() { return }
 
   // One edit often follows another, as when someone steps a cost up.
   await sleep(150ms)
-  for link in 0..plan.links.size {
+  for first in 0..worker_count { try_share(document.plan, document.study.overloads, first) }
+}
+
+action try_share(plan: Plan, now: List<Overload>, first: Size) {
+  overlap if running
+
+  for link in first..plan.links.size by worker_count {
     // If the browser can't start a worker, the page does the work itself.
     best = await worker.run(() => best_change(plan, now, link)) else best_change(plan, now, link)
     if best is some(suggestion) { @latest.found.push(suggestion) }
