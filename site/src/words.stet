@@ -69,13 +69,23 @@ pub fn short_outage_name(plan: Plan, outage: Outage) -> Text {
     :nothing => "All up"
     :link(index) => {
       link = plan.links[index]
-      "{first_letters(plan.routers[link.a].name, 3)}–{first_letters(plan.routers[link.b].name, 3)}"
+      "{shortened(plan.routers[link.a].name, 3)}–{shortened(plan.routers[link.b].name, 3)}"
     }
-    :mast(mast) => first_letters(plan.masts[mast].name.replace(" mast", ""), 7)
+    :mast(mast) => shortened(plan.masts[mast].name.replace(" mast", ""), 7)
   }
 }
 
-fn first_letters(name: Str, count: Int) -> Text { name.replace("ʻ", "").first_chars(count) }
+// A number at the end is kept, since it may be all that tells two names apart.
+fn shortened(name: Str, count: Int) -> Text {
+  letters = name.replace("ʻ", "")
+  if letters.char_count() > count
+      and letters.cut_last(' ') is (start, some(number))
+      and number.to_int() is some(0..=99) {
+    return "{start.first_chars(1)}{number}"
+  }
+
+  letters.first_chars(count)
+}
 
 // What an outage does, in a sentence or two.
 pub fn outcome(plan: Plan, routing: Routing) -> Text {

@@ -18,3 +18,8 @@ test "links between the same routers get different names" {
   expect List.filled_by(3, i => link_name(plan, i))
     == ["A–B microwave", "B–C microwave", "B–A microwave 2"]
 }
+
+test "a short name keeps the number that a new router is given" {
+  expect shortened("Island 12", 3) == "I12" and shortened("ʻEua", 3) == "Eua"
+  expect shortened("Mast 1", 7) == "Mast 1" and shortened("Hunga Tonga", 3) == "Hun"
+}

@@ -92,12 +92,12 @@ fn curve_of(plan: Plan, index: Size) -> Curve {
 // A tag goes in the middle of its link, unless sliding along would keep it clear of something.
 fn free_place_on(curve: Curve, taken: [Point]) -> Point {
   places = [0.5, 0.42, 0.58, 0.34, 0.66, 0.26, 0.74].map(share => curve.at(share))
-  places.min_by(
-    place => taken.count(
-      other => (other.x - place.x).abs() < tag_width
-        and (other.y - place.y).abs() < tag_height * 1.5
-    )
-  ) else curve.at(0.5)
+  places.min_by(place => taken.sum(other => overlap(place, other))) else curve.at(0.5)
+}
+
+// How much two tags would cover each other, with the notes under them.
+fn overlap(a: Point, b: Point) -> F64 {
+  max(tag_width - (a.x - b.x).abs(), 0.0) * max(tag_height * 1.5 - (a.y - b.y).abs(), 0.0)
 }
 
 // The router that a link would reach if it were dropped here.
