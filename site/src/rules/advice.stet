@@ -1,6 +1,6 @@
 // Looks for a change to one link's cost that eases the overloads.
 import ./outage { Outage }
-import ./plan { Cost, Plan }
+import ./plan { Cost, Link, Plan }
 import ./routing { route }
 import ./study { Fullness, Overload, is_worst_first, overloads_in, ranked, study_of }
 import ./ties { costs_worth_trying }
@@ -54,6 +54,13 @@ pub fn best_change(plan: Plan, now: [Overload], link: Size) -> Suggestion? {
 
 pub fn with_cost(plan: Plan, link: Size, cost: Cost) -> Plan {
   require link < plan.links.size
+  claim result.routers == plan.routers
+    and result.masts == plan.masts
+    and result.demands == plan.demands
+  claim result.links.size == plan.links.size
+  claim every i, each in plan.links {
+    result.links[i] == if i == link { Link { ..each, cost } } else { each }
+  }
 
   var changed = copy plan
   changed.set_cost(link, cost)

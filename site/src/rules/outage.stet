@@ -17,6 +17,11 @@ pub fn outages_of(plan: Plan) -> List<Outage> {
 }
 
 pub fn Outage.takes_down(self, plan: Plan, link: Size) -> Bool {
+  // A link is never out unless it has failed itself, or one of its own masts has.
+  claim if result {
+    self == :link(link) or any mast in plan.links[link].masts { self == :mast(mast) }
+  }
+
   match self {
     :nothing => false
     :link(failed) => failed == link
@@ -29,6 +34,14 @@ pub fn link_of(lane_id: Size) -> Size { lane_id / 2 }
 
 pub fn lane_of(plan: Plan, id: Size) -> Lane {
   require id < 2 * plan.links.size
+  claim every i, link in plan.links {
+    (if id == 2 * i {
+      result == Lane { id, from: link.a, to: link.b, cost: link.cost }
+    })
+      and (if id == 2 * i + 1 {
+        result == Lane { id, from: link.b, to: link.a, cost: link.cost }
+      })
+  }
 
   link = plan.links[link_of(id)]
   (from, to) = if id % 2 == 0 { (link.a, link.b) } else { (link.b, link.a) }

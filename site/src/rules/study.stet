@@ -31,6 +31,7 @@ pub fn study_of(plan: Plan) -> Study {
     result.routings.map(routing => routing.outage) == outages
   }
 
+  claim every routing in result.routings { routing == route(plan, routing.outage) }
   claim is_permutation(
     result.overloads,
     result.routings.flat_map(routing => overloads_in(plan, routing)),
