@@ -1,4 +1,4 @@
-import test_tabs { BrowserTab, css, open_tab }
+import test_tabs { BrowserTab, css }
 import ./reading { open_plan, saved_plan, totals }
 import ./rules/plan { Plan, Spot }
 import ./rules/sketch { demand, link, sketch }

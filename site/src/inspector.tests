@@ -1,4 +1,4 @@
-import test_tabs { BrowserTab, css, open_tab, role }
+import test_tabs { BrowserTab, css, role }
 import ./reading { enter, open_plan, saved_plan, story, totals }
 import ./rules/sketch { demand, link, sketch }
 

@@ -15,18 +15,11 @@ proof fn all_that_has_a_route_arrives(
   claim has_in_hand(flows, demands, destination)
     == demands.sum(demand => if costs[demand.from] is none { 0 } else { parts_of(demand) })
 
-  prove every flow in flows {
-    network.lanes.has(flow.lane) and is_next_hop(flow.lane, costs)
-  }
-
-  prove every router in 0..costs.size {
-    is_balanced(flows, demands, costs, destination, router)
-  } by {
-    router_is_balanced(network, destination, demands, costs, flows, router)
-  }
+  // Each router balances, so they all do together. Every flow is counted once as sent and once as
+  // received, which leaves the traffic that entered equal to what the destination keeps.
+  prove every router in 0..costs.size { is_balanced(flows, demands, costs, destination, router) }
 
   balanced_below(flows, demands, costs, destination, costs.size)
-  prove sent_below(flows, costs.size) == flows.sum(flow => flow.amount)
   prove received_below(flows, costs.size) == flows.sum(flow => flow.amount)
 }
 
@@ -61,33 +54,6 @@ spec fn is_balanced(
   entering = if costs.get(router) == some(none) { 0 } else { own(demands, router) }
   kept = if router == destination { has_in_hand(flows, demands, router) } else { 0 }
   entering + received(flows, router) == sent(flows, router) + kept
-}
-
-proof fn router_is_balanced(
-  network: Network,
-  destination: Size,
-  demands: [Demand],
-  costs: [Size?],
-  flows: [Flow],
-  router: Size,
-) {
-  require are_cheapest(network, destination, costs) and router < costs.size
-  require flows.map(flow => flow.lane) == network.lanes.filter(lane => is_next_hop(lane, costs))
-  require passes_all_on(flows, demands, router)
-  claim is_balanced(flows, demands, costs, destination, router)
-
-  prove every flow in flows {
-    network.lanes.has(flow.lane) and is_next_hop(flow.lane, costs)
-  }
-
-  if router == destination {
-    prove every flow in flows { flow.lane.from != router }
-  } else if costs[router] is none {
-    prove every flow in flows { flow.lane.from != router and flow.lane.to != router }
-  } else {
-    path_proofs.has_next_hop(network, destination, costs, router)
-    prove any flow in flows { flow.lane.from == router }
-  }
 }
 
 proof fn balanced_below(

@@ -1,5 +1,4 @@
 // Moves all the traffic for one destination, hop by hop, as routers do.
-import ./path_proofs
 import ./paths { Lane, Network, are_cheapest, costs_to, is_next_hop, next_hops }
 import ./plan { Demand }
 

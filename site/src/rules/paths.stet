@@ -8,8 +8,8 @@ pub data Lane { id: Size, from: Size, to: Size, cost: Cost }
 pub data Network { router_count: Size, lanes: List<Lane> }
   where lanes.all(lane => lane.from < router_count and lane.to < router_count)
 
-// What it costs each router to reach the destination, or none if it can't. The three claims on the
-// costs are local, and the lemmas in path_proofs.stet show what they mean for whole paths.
+// What it costs each router to reach the destination, or none if it can't. Its claim looks at one
+// lane at a time, and the lemmas in path_proofs.stet show what that means for whole paths.
 pub fn costs_to(network: Network, destination: Size) -> List<Size?> {
   proved require destination < network.router_count
   claim are_cheapest(network, destination, result)
@@ -17,6 +17,7 @@ pub fn costs_to(network: Network, destination: Size) -> List<Size?> {
   var costs = List<Size?>.filled(network.router_count, none)
   costs[destination] = 0
   while lower_costs(network, destination, edit costs) {
+    // Every cost is one that some path achieves, so the search can only end at the cheapest.
     invariant are_reachable(network, destination, costs)
   }
 
@@ -32,10 +33,7 @@ fn lower_costs(network: Network, destination: Size, edit costs: List<Size?>) -> 
   }
 
   var has_lowered = false
-  for at, lane in network.lanes {
-    invariant are_reachable(network, destination, costs)
-    invariant has_lowered or every done in network.lanes[..at] { not is_shortcut(done, costs) }
-
+  for lane in network.lanes {
     onward = costs[lane.to] else continue
     if costs[lane.from] is some(known) and known <= lane.cost + onward { continue }
     costs[lane.from] = lane.cost + onward

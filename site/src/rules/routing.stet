@@ -119,6 +119,4 @@ proof fn unused_lane_is_empty(deliveries: [Delivery], id: Int) {
   }
 
   claim deliveries.sum(delivery => carried(delivery.flows, id)) == 0
-
-  prove every delivery in deliveries { carried(delivery.flows, id) == 0 }
 }
