@@ -84,3 +84,11 @@ test "it says so when no cost helps, or when only a lesser overload can be eased
     == ["Raise the C–D microwave 2 from 20 to 37", "No. 2: 160% → none", "Overloads: 2 → 1"]
   expect next.has_text(css(".fixes"), "No one change can lower the top load")
 }
+
+test "during a preview, an open link's cost goes with the loads that it shows" {
+  tab = open_tab("/")
+  tab.click("Fiji–Vavaʻu cable, cost 25, 27%")
+  wait(1s)
+  tab.click("Preview the change to Fiji–Vavaʻu cable")
+  expect tab.value("Cost") == "10" and tab.texts(css(".lane"))[0] == "Fiji → Vavaʻu 1,305 Mb/s 87%"
+}

@@ -1,7 +1,7 @@
 // The column beside the chart.
 import widgets/tabs
-import ../state/document
 import ../state/selection
+import ../state/viewing
 import ./findings { Findings }
 import ./inspector { Inspector }
 import ./link_table { LinkTable }
@@ -18,7 +18,7 @@ var section = Section.findings
 pub view Panel() {
   <aside class="panel" aria-label="Details">
     if selection.chosen is some(thing) {
-      <Inspector key={thing} plan={document.plan} thing={thing}/>
+      <Inspector key={thing} plan={viewing.plan} thing={thing}/>
     }
     <tabs.Tabs
       id="sections"
