@@ -6,6 +6,11 @@ pub type Outage = nothing | link(Size) | mast(Size)
 
 // The ordinary day comes first, then each link alone, and then each mast.
 pub fn outages_of(plan: Plan) -> List<Outage> {
+  // Each is there once, and there are no others.
+  claim result.size == 1 + plan.links.size + plan.masts.size
+  claim result.all_distinct(outage => outage)
+  claim every outage in result { is_outage_of(plan, outage) }
+
   claim result.first() == some(Outage.nothing)
   claim every link in 0..plan.links.size { result.has(:link(link)) }
   claim every mast in 0..plan.masts.size { result.has(:mast(mast)) }
@@ -14,6 +19,14 @@ pub fn outages_of(plan: Plan) -> List<Outage> {
   for link in 0..plan.links.size { outages.push(:link(link)) }
   for mast in 0..plan.masts.size { outages.push(:mast(mast)) }
   outages
+}
+
+pub spec fn is_outage_of(plan: Plan, outage: Outage) -> Bool {
+  match outage {
+    :nothing => true
+    :link(link) => link < plan.links.size
+    :mast(mast) => mast < plan.masts.size
+  }
 }
 
 pub fn Outage.takes_down(self, plan: Plan, link: Size) -> Bool {

@@ -1,6 +1,6 @@
 // Fails each link and each mast in turn, and ranks what goes wrong.
 import ./flows { Parts, parts_per_mbps }
-import ./outage { Outage, link_of, outages_of }
+import ./outage { Outage, is_outage_of, link_of, outages_of }
 import ./plan { Mbps, Plan }
 import ./routing { Routing, route }
 
@@ -38,8 +38,36 @@ pub fn study_of(plan: Plan) -> Study {
   )
   claim is_worst_first(result.overloads)
 
+  // The page counts both lists, so neither has anything twice, or an outage that the plan doesn't.
+  claim result.routings.size == 1 + plan.links.size + plan.masts.size
+  claim result.routings.all_distinct(routing => routing.outage)
+  claim every routing in result.routings { is_outage_of(plan, routing.outage) }
+  claim result.overloads.all_distinct(overload => (overload.outage, overload.lane))
+  claim every overload in result.overloads { is_outage_of(plan, overload.outage) }
+
   routings = outages_of(plan).map(outage => route(plan, outage))
-  Study { routings, overloads: ranked(routings.flat_map(routing => overloads_in(plan, routing))) }
+  Study { routings, overloads: ranked(overloads_in_all(plan, routings)) }
+}
+
+fn overloads_in_all(plan: Plan, routings: [Routing]) -> List<Overload> {
+  proved require routings.all_distinct(routing => routing.outage)
+  claim result == routings.flat_map(routing => overloads_in(plan, routing))
+  claim result.all_distinct(overload => (overload.outage, overload.lane))
+  claim every overload in result {
+    any routing in routings { routing.outage == overload.outage }
+  }
+
+  var overloads = List<Overload>()
+  for at, routing in routings {
+    invariant overloads.all_distinct(overload => (overload.outage, overload.lane))
+    invariant every overload in overloads {
+      any done in routings[..at] { done.outage == overload.outage }
+    }
+
+    overloads += overloads_in(plan, routing)
+  }
+
+  overloads
 }
 
 pub fn overloads_in(plan: Plan, routing: Routing) -> List<Overload> {
@@ -47,6 +75,10 @@ pub fn overloads_in(plan: Plan, routing: Routing) -> List<Overload> {
   claim every lane, load in routing.loads {
     (load > plan.links[link_of(lane)].capacity * parts_per_mbps)
       == any found in result { found.lane == lane }
+  }
+
+  claim every i in 0..result.size {
+    every j in 0..i { result[j].lane < result[i].lane }
   }
 
   claim every found in result {
@@ -82,11 +114,17 @@ pub spec fn is_worst_first(overloads: [Overload]) -> Bool {
 // The outages that cut off some traffic, with the one that cuts off the most first.
 pub fn Study.cuts(self) -> List<Routing> {
   claim is_permutation(result, @routings.filter(routing => not routing.cut_off.is_empty()))
+  claim every i in 1..result.size { result[i - 1].routed <= result[i].routed }
 
   @routings.filter(routing => not routing.cut_off.is_empty()).sorted_by(routing => routing.routed)
 }
 
 pub fn Study.during(self, outage: Outage) -> read Routing? {
+  claim match result {
+    some(found) => found.outage == outage and @routings.has(found)
+    none => every routing in @routings { routing.outage != outage }
+  }
+
   @routings.first_where(routing => routing.outage == outage)
 }
 

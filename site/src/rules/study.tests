@@ -53,3 +53,13 @@ test "the peak is the fullest direction of any link" {
   expect peak(plan, route(plan, :nothing)) == full / 2
   expect peak(Plan(), route(Plan(), :nothing)) == 0
 }
+
+test "each outage is tried once, even a mast that has no links or the same links as another" {
+  links = [link(0, 1, 1, masts: [0, 1]), link(0, 1, 1)]
+  study = study_of(sketch(2, links, [demand(0, 1, 150)], mast_count: 3))
+  expect study.routings.map(routing => routing.outage)
+    == [:nothing, :link(0), :link(1), :mast(0), :mast(1), :mast(2)]
+  expect study.overloads.map(overload => (overload.outage, overload.lane))
+    == [(:link(0), 2), (:link(1), 0), (:mast(0), 2), (:mast(1), 2)]
+  expect study.during(:link(2)) is none and study.during(:mast(3)) is none
+}
