@@ -76,3 +76,31 @@ test "removing a router leaves nothing pointing at the wrong link, and Undo brin
   tab.click("Undo")
   expect tab.count(css("#inspector")) == 0 and totals(tab)[0] == "110 Mb/s"
 }
+
+test "each mast keeps its own links as another's are changed, and as another is removed" {
+  links = [link(0, 1, 1, masts: [0, 2]), link(0, 1, 2, masts: [1]), link(0, 1, 3, masts: [2])]
+  tab = open_plan(sketch(2, links, [demand(0, 1, 10)], mast_count: 3))
+  tab.press_in("Mast 2", "enter")
+  tab.type("Links that fail with it", "microwave 3")
+  tab.click(role(:option, "A–B microwave 3"))
+  expect saved_plan(tab).links.map(it => it.masts) == [[0, 2], [1], [2, 1]]
+
+  tab.press_in("Mast 1", "enter")
+  tab.click("Remove mast")
+  tab.click("Mast 2 out")
+  expect tab.texts(css(".tag .reading")) == ["10%", "out", "out"]
+  tab.click("Mast 3 out")
+  expect tab.texts(css(".tag .reading")) == ["out", "10%", "out"]
+
+  tab.press_in("A–B microwave, cost 1, out", "enter")
+  tab.click("On Mast 3")
+  expect tab.texts(css(".tag .reading")) == ["10%", "0%", "out"]
+}
+
+test "a saved link that names its mast twice is drawn, and comes off at once" {
+  tab = open_plan(sketch(2, [link(0, 1, 1, masts: [0, 0])], [demand(0, 1, 10)], mast_count: 1))
+  tab.click("Mast 1 out")
+  tab.press_in("A–B microwave, cost 1, out", "enter")
+  tab.click("On Mast 1")
+  expect totals(tab) == ["10 Mb/s", "10", "0", "10%"]
+}

@@ -64,7 +64,7 @@ view Links() {
       is_lit={is_lit}
       on.click={selection.choose(:link(i))}
     />
-    for mast in link.masts {
+    for j, mast in link.masts key j {
       <Tether mast={@plan.masts[mast]} curve={@courses[i].curve}/>
     }
   }

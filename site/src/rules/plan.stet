@@ -87,16 +87,46 @@ pub fn Link.runs_beside(self, other: Link) -> Bool { @touches(other.a) and @touc
 
 pub fn Demand.touches(self, router: Int) -> Bool { @from == router or @to == router }
 
+// Each edit claims all that it does, and that the rest of the plan stays as it was. One that's
+// refused changes nothing.
+
 pub fn Plan.add_router(edit self, router: Router) {
+  claim fails == (old @routers.size == max_routers)
+  claim if fails { self == old self } else { @routers == old @routers + [router] }
+  claim @masts == old @masts and @links == old @links and @demands == old @demands
+
   if @routers.size == max_routers { fail Refusal.too_many_routers }
   @routers.push(router)
 }
 
-pub fn Plan.set_router(edit self, index: Size, router: Router) { @routers[index] = router }
+pub fn Plan.set_router(edit self, index: Size, router: Router) {
+  require index < @routers.size
+  claim @routers == (old @routers).with_item_at(index, router)
+  claim @masts == old @masts and @links == old @links and @demands == old @demands
+
+  @routers[index] = router
+}
 
 // The router's links and traffic go with it.
 pub fn Plan.remove_router(edit self, index: Size) {
   require index < @routers.size
+  spec kept_links = (old @links).filter(link => link.a != index and link.b != index)
+  spec kept_demands = (old @demands).filter(demand => demand.from != index and demand.to != index)
+  claim @routers == (old @routers).without(index) and @masts == old @masts
+  claim @links.size == kept_links.size and @demands.size == kept_demands.size
+
+  // What's left is between the same routers as before, whatever their numbers are now.
+  claim every i, link in @links {
+    link == Link { ..kept_links[i], a: link.a, b: link.b }
+      and @routers[link.a] == (old @routers)[kept_links[i].a]
+      and @routers[link.b] == (old @routers)[kept_links[i].b]
+  }
+
+  claim every i, demand in @demands {
+    demand.mbps == kept_demands[i].mbps
+      and @routers[demand.from] == (old @routers)[kept_demands[i].from]
+      and @routers[demand.to] == (old @routers)[kept_demands[i].to]
+  }
 
   @links = @links
     .filter(link => not link.touches(index))
@@ -118,32 +148,77 @@ fn closed_up(position: Size, removed: Size) -> Size {
 pub fn Plan.add_link(edit self, link: Link) {
   require link.a < @routers.size and link.b < @routers.size
   require link.masts.all(mast => mast < @masts.size)
+  claim fails == (link.a == link.b or old @links.size == max_links)
+  claim if fails { self == old self } else { @links == old @links + [link] }
+  claim @has_all_but_links_of(old self)
 
   if link.a == link.b { fail Refusal.same_router }
   if @links.size == max_links { fail Refusal.too_many_links }
   @links.push(link)
 }
 
-pub fn Plan.set_cost(edit self, index: Size, cost: Cost) { @links[index].cost = cost }
+pub spec fn Plan.has_all_but_links_of(self, other: Plan) -> Bool {
+  @routers == other.routers and @masts == other.masts and @demands == other.demands
+}
+
+pub fn Plan.set_cost(edit self, index: Size, cost: Cost) {
+  require index < @links.size
+  claim @links == (old @links).with_item_at(index, Link { ..(old @links)[index], cost })
+  claim @has_all_but_links_of(old self)
+
+  @links[index].cost = cost
+}
 
 pub fn Plan.set_capacity(edit self, index: Size, capacity: Mbps) {
+  require index < @links.size
+  claim @links == (old @links).with_item_at(index, Link { ..(old @links)[index], capacity })
+  claim @has_all_but_links_of(old self)
+
   @links[index].capacity = capacity
 }
 
-pub fn Plan.set_medium(edit self, index: Size, medium: Medium) { @links[index].medium = medium }
+pub fn Plan.set_medium(edit self, index: Size, medium: Medium) {
+  require index < @links.size
+  claim @links == (old @links).with_item_at(index, Link { ..(old @links)[index], medium })
+  claim @has_all_but_links_of(old self)
 
-pub fn Plan.remove_link(edit self, index: Size) { _ = @links.remove(index) }
+  @links[index].medium = medium
+}
+
+pub fn Plan.remove_link(edit self, index: Size) {
+  require index < @links.size
+  claim @links == (old @links).without(index) and @has_all_but_links_of(old self)
+
+  _ = @links.remove(index)
+}
 
 pub fn Plan.add_mast(edit self, mast: Mast) {
+  claim fails == (old @masts.size == max_masts)
+  claim if fails { self == old self } else { @masts == old @masts + [mast] }
+  claim @routers == old @routers and @links == old @links and @demands == old @demands
+
   if @masts.size == max_masts { fail Refusal.too_many_masts }
   @masts.push(mast)
 }
 
-pub fn Plan.set_mast(edit self, index: Size, mast: Mast) { @masts[index] = mast }
+pub fn Plan.set_mast(edit self, index: Size, mast: Mast) {
+  require index < @masts.size
+  claim @masts == (old @masts).with_item_at(index, mast)
+  claim @routers == old @routers and @links == old @links and @demands == old @demands
+
+  @masts[index] = mast
+}
 
 // Hangs a link from a mast, or takes it off.
 pub fn Plan.set_on_mast(edit self, link: Size, mast: Size, is_on: Bool) {
-  require mast < @masts.size
+  require link < @links.size and mast < @masts.size
+  claim @has_all_but_links_of(old self) and @links.size == old @links.size
+  claim @links
+    == (old @links).with_item_at(link, Link { ..(old @links)[link], masts: @links[link].masts })
+  claim every each in 0..@masts.size {
+    @links[link].masts.has(each)
+      == if each == mast { is_on } else { (old @links)[link].masts.has(each) }
+  }
 
   var masts = @links[link].masts.filter(other => other != mast)
   if is_on { masts.push(mast) }
@@ -153,6 +228,16 @@ pub fn Plan.set_on_mast(edit self, link: Size, mast: Size, is_on: Bool) {
 // The mast's links stay.
 pub fn Plan.remove_mast(edit self, index: Size) {
   require index < @masts.size
+  claim @masts == (old @masts).without(index) and @links.size == old @links.size
+  claim @routers == old @routers and @demands == old @demands
+  claim every i, link in @links { link == Link { ..(old @links)[i], masts: link.masts } }
+
+  // Every mast that's left takes down the same links as before.
+  claim every i, link in @links {
+    every mast in 0..@masts.size {
+      link.masts.has(mast) == (old @links)[i].masts.has(if mast < index { mast } else { mast + 1 })
+    }
+  }
 
   @links = @links.map(link => Link {
     ..link,
@@ -169,6 +254,11 @@ pub fn Plan.find_demand(self, from: Size, to: Size) -> Size? {
 // This replaces any traffic that the same two routers already have in that direction.
 pub fn Plan.set_demand(edit self, demand: Demand) {
   require demand.from < @routers.size and demand.to < @routers.size
+  claim fails == (demand.from == demand.to)
+  claim if fails { self == old self } else { @demands.has(demand) }
+  claim @routers == old @routers and @masts == old @masts and @links == old @links
+  claim @demands.filter(other => other.from != demand.from or other.to != demand.to)
+    == (old @demands).filter(other => other.from != demand.from or other.to != demand.to)
 
   if demand.from == demand.to { fail Refusal.same_router }
   match @find_demand(demand.from, demand.to) {
@@ -177,4 +267,10 @@ pub fn Plan.set_demand(edit self, demand: Demand) {
   }
 }
 
-pub fn Plan.remove_demand(edit self, index: Size) { _ = @demands.remove(index) }
+pub fn Plan.remove_demand(edit self, index: Size) {
+  require index < @demands.size
+  claim @demands == (old @demands).without(index)
+  claim @routers == old @routers and @masts == old @masts and @links == old @links
+
+  _ = @demands.remove(index)
+}

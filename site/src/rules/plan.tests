@@ -1,4 +1,5 @@
-import ./sketch { demand, link, sketch }
+import ./routing { route }
+import ./sketch { DrawnDemand, DrawnLink, Few, demand, drawn_plan, link, sketch }
 
 test "removing a router takes its links and traffic, and leaves the rest between the same routers" {
   var plan = sketch(
@@ -18,6 +19,41 @@ test "removing a mast leaves its links on their other masts" {
   plan.remove_mast(1)
   expect plan.masts.map(mast => "{mast.name}") == ["Mast 1", "Mast 3"]
   expect plan.links == [link(0, 1, 5, masts: [0, 1]), link(0, 1, 6)]
+}
+
+test "removing one mast doesn't change what the other's failure does" (
+  links: List<DrawnLink>,
+  demands: List<DrawnDemand>,
+  is_first: Bool,
+) {
+  before = drawn_plan(links, demands)
+  (removed, kept) = if is_first { (0, 1) } else { (1, 0) }
+  var after = copy before
+  after.remove_mast(removed)
+  expect after.masts == [before.masts[kept]]
+  expect route(after, :mast(0)).loads == route(before, :mast(kept)).loads
+}
+
+// Each link and each demand, with the names of the routers at its ends.
+fn by_name(plan: Plan) -> List<(Name, Name, Text)> {
+  links = plan.links.map(it => (it.a, it.b, "{it.cost} {it.capacity} {json.encode(it.masts)}"))
+  demands = plan.demands.map(it => (it.from, it.to, "{it.mbps} Mb/s"))
+  (links + demands).map(((a, b, rest)) => (plan.routers[a].name, plan.routers[b].name, rest))
+}
+
+test "removing routers one after another leaves the rest joined by the same names" (
+  links: List<DrawnLink>,
+  demands: List<DrawnDemand>,
+  picks: List<Few>,
+) {
+  var plan = drawn_plan(links, demands), expected = by_name(plan)
+  for pick in picks.first_items(6) {
+    index = pick % plan.routers.size
+    gone = copy plan.routers[index].name
+    expected.retain(((a, b, _)) => a != gone and b != gone)
+    plan.remove_router(index)
+    expect by_name(plan) == expected
+  }
 }
 
 test "a link that's hung from a mast twice comes off at once" {
