@@ -1,5 +1,6 @@
 import csv
-import test_tabs { BrowserTab, css, open_tab, wait }
+import json
+import test_tabs { BrowserTab, css, open_blank_tab, open_tab, wait }
 import ./reading { open_plan, saved_plan, totals }
 import ./rules/sketch { demand, link, sketch }
 import ./rules/tonga { tonga }
@@ -45,6 +46,26 @@ test "a file that isn't a plan changes nothing" {
   )
   expect tab.has_text(css(".toasts"), "notes.json isn't a plan that this page can read.")
   expect tab.is_disabled("Undo")
+}
+
+fn three_called_x() -> Text {
+  plan = sketch(3, [link(0, 1, 5)], [demand(0, 2, 10)])
+  json.encode(plan).replace(`"A"`, `"X"`).replace(`"B"`, `"X"`).replace(`"C"`, `"X"`)
+}
+
+test "a file with three routers called X is refused, and the page says why" {
+  tab = open_tab("/")
+  open_file(tab, "x.json", three_called_x().bytes)
+  expect tab.has_text(css(".toasts"), "x.json has two routers or two masts with the same name.")
+  expect tab.is_disabled("Undo") and totals(tab)[0] == "1,800 Mb/s"
+}
+
+test "a plan that was saved with three routers called X isn't lost" {
+  tab = open_blank_tab()
+  tab.store(:local, "plan", three_called_x())
+  tab.visit("/")
+  expect tab.texts(css(".router .name")) == ["X", "X 1", "X 2"]
+  expect tab.texts(css(".cuts li"))[0] == "Ordinary day X → X 2 10 Mb/s"
 }
 
 test "the findings download with every overload and all that's cut off" {

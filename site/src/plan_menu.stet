@@ -6,6 +6,7 @@ import uploads
 import widgets/menus { Menu, MenuItem }
 import widgets/toasts
 import ./report { findings_csv }
+import ./rules/naming { read_numbering_repeats, read_plan }
 import ./rules/plan { Plan }
 import ./rules/tonga { tonga }
 import ./state/document
@@ -51,10 +52,16 @@ action open_file(file: File) {
   queue if running
 
   text = if Files.size(file) > max_file_bytes { none } else { await Files.read_text(file) }
-  match json.try_decode<Plan>(text else "") {
+  match read_plan(text else "") {
     some(plan) => switch_to(plan, "Opened {Files.name(file)}.")
-    none => toasts.show("{Files.name(file)} isn't a plan that this page can read.", kind: :error)
+    none => toasts.show("{Files.name(file)} {fault_of(text else "")}", kind: :error)
   }
+}
+
+// Why some text was refused as a plan.
+fn fault_of(text: Str) -> Str {
+  if read_numbering_repeats(text) is none { return "isn't a plan that this page can read." }
+  "has two routers or two masts with the same name. Give each its own, and open it again."
 }
 
 fn download_plan() {

@@ -2,7 +2,7 @@
 import icons { Icon }
 import text_search
 import widgets/combobox { MultiSelect, Option }
-import ../rules/naming { rename_mast, rename_router }
+import ../rules/naming { read_name }
 import ../rules/outage { Outage }
 import ../rules/plan { Link, Medium, Plan }
 import ../rules/study { full, fullness_of }
@@ -35,7 +35,7 @@ view RouterDetails(plan: Plan, index: Size) {
       id="name"
       maxlength="20"
       value={"{router.name}"}
-      on.change={document.change(it => rename_router(edit it, index, value))}
+      on.change={document.change(it => it.rename_router(index, read_name(value)))}
     />
   </label>
   <p class="hint">
@@ -69,7 +69,7 @@ view MastDetails(plan: Plan, index: Size) {
       id="name"
       maxlength="20"
       value={"{mast.name}"}
-      on.change={document.change(it => rename_mast(edit it, index, value))}
+      on.change={document.change(it => it.rename_mast(index, read_name(value)))}
     />
   </label>
   <div class="field">

@@ -1,34 +1,76 @@
-// Every list and sentence on the page goes by names, so no two routers or masts get the same one.
+// Names that are typed, made up by the page, or read from a file.
+import json { Json }
 import unicode
-import ./plan { Mast, Name, Plan, Refusal, Router }
-
-pub fn rename_router(edit plan: Plan, index: Size, typed: Str) {
-  name = read_name(typed, plan.routers.map(router => router.name), index)
-  plan.set_router(index, Router { ..plan.routers[index], name })
+import ./plan {
+  Demand, Link, Mast, Name, Plan, Refusal, Router, is_same_name, max_masts, max_routers,
 }
 
-pub fn rename_mast(edit plan: Plan, index: Size, typed: Str) {
-  name = read_name(typed, plan.masts.map(mast => mast.name), index)
-  plan.set_mast(index, Mast { ..plan.masts[index], name })
-}
+pub fn read_name(typed: Str) -> Name { Name.of(unicode.trim(typed)) else fail Refusal.bad_name }
 
-fn read_name(typed: Str, names: [Name], own: Size) -> Name {
-  name = Name.of(unicode.trim(typed)) else fail Refusal.bad_name
-  for index, other in names {
-    if index != own and unicode.name_key(other) == unicode.name_key(name) {
-      fail Refusal.name_taken
-    }
-  }
-
-  name
-}
-
-// The first of "Island 1", "Island 2" and so on that's free.
+// The first of "Island 1", "Island 2" and so on that's free. A long noun is cut to leave room.
 pub fn unused_name(noun: Str, names: [Name]) -> Name {
+  claim every name in names { not is_same_name(name, result) }
+
   var number = 1
-  while names.any(name => unicode.name_key(name) == unicode.name_key("{noun} {number}")) {
+  loop {
+    numbered = Name.of("{noun.first_bytes(56)} {number}") else panic("there are few names")
+    if not names.any(name => is_same_name(name, numbered)) { return numbered }
     number += 1
   }
+}
 
-  Name.of("{noun} {number}") else panic("the noun is short")
+pub fn read_plan(text: Str) -> Plan? {
+  claim if result is some(plan) {
+    are_different(plan.routers.map(router => router.name))
+      and are_different(plan.masts.map(mast => mast.name))
+  }
+
+  plan = try json.try_decode<Plan>(text)
+  if has_repeats(plan.routers.map(router => router.name)) { return none }
+  if has_repeats(plan.masts.map(mast => mast.name)) { return none }
+  plan
+}
+
+pub spec fn are_different(names: [Name]) -> Bool {
+  every i, name in names {
+    every j in 0..i { not is_same_name(names[j], name) }
+  }
+}
+
+fn has_repeats(names: [Name]) -> Bool {
+  claim result == not are_different(names)
+
+  for i in 0..names.size {
+    if is_repeat(names, i) { return true }
+  }
+
+  false
+}
+
+fn is_repeat(names: [Name], at: Size) -> Bool {
+  names[..at].any(earlier => is_same_name(earlier, names[at]))
+}
+
+// A plan's parts as they're written, before its rules are checked.
+data Draft { routers: List<Router>, masts: List<Mast>, links: List<Link>, demands: List<Demand> }
+  where routers.size <= max_routers and masts.size <= max_masts
+
+Draft is Json
+
+// Reads a plan whose names may repeat, so that X, X and X become X, X 1 and X 2. It has to keep all
+// the other rules.
+pub fn read_numbering_repeats(text: Str) -> Plan? {
+  var draft = try json.try_decode<Draft>(text)
+  for i, name in numbered(draft.routers.map(router => router.name)) { draft.routers[i].name = name }
+  for i, name in numbered(draft.masts.map(mast => mast.name)) { draft.masts[i].name = name }
+  read_plan(json.encode(draft))
+}
+
+fn numbered(names: [Name]) -> List<Name> {
+  var settled: List<Name> = copy names
+  for i, name in names {
+    if is_repeat(names, i) { settled[i] = unused_name(name, settled) }
+  }
+
+  settled
 }

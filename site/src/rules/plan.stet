@@ -1,6 +1,7 @@
 // What the engineers draw and enter. Routers, masts and links are known by their positions in the
 // plan's lists.
 import json { Json }
+import unicode
 
 // Every failure is routed again at each edit, and these limits keep that quick.
 pub const max_routers = 30
@@ -66,8 +67,21 @@ pub type Plan {
       @demands[j].from != demand.from or @demands[j].to != demand.to
     }
   }
+  // Every list and sentence on the page goes by names, so no two routers have the same one.
+  // allow(slow-guard): The first claim has limited the routers to 30.
+  claim every i, router in @routers {
+    every j in 0..i { @routers[j].name != router.name }
+  }
+  // allow(slow-guard): The first claim has limited the masts to 20.
+  claim every i, mast in @masts {
+    every j in 0..i { @masts[j].name != mast.name }
+  }
 
 pub Plan is Json
+
+// The edits and `read_plan` also refuse a name that differs from another only in case, or in spaces
+// at its ends. Plan can't claim that, since `name_key` isn't proved never to panic.
+pub fn is_same_name(a: Str, b: Str) -> Bool { a == b or unicode.name_key(a) == unicode.name_key(b) }
 
 fn are_two_of(router_count: Int, a: Int, b: Int) -> Bool {
   a != b and a < router_count and b < router_count
@@ -91,20 +105,40 @@ pub fn Demand.touches(self, router: Int) -> Bool { @from == router or @to == rou
 // refused changes nothing.
 
 pub fn Plan.add_router(edit self, router: Router) {
-  claim fails == (old @routers.size == max_routers)
+  spec is_taken = any other in old @routers { is_same_name(other.name, router.name) }
+  claim fails == (is_taken or old @routers.size == max_routers)
   claim if fails { self == old self } else { @routers == old @routers + [router] }
   claim @masts == old @masts and @links == old @links and @demands == old @demands
 
   if @routers.size == max_routers { fail Refusal.too_many_routers }
+  if @routers.any(other => is_same_name(other.name, router.name)) { fail Refusal.name_taken }
   @routers.push(router)
 }
 
-pub fn Plan.set_router(edit self, index: Size, router: Router) {
+pub fn Plan.move_router(edit self, index: Size, spot: Spot) {
   require index < @routers.size
-  claim @routers == (old @routers).with_item_at(index, router)
+  claim @routers == (old @routers).with_item_at(index, Router { ..(old @routers)[index], spot })
   claim @masts == old @masts and @links == old @links and @demands == old @demands
 
-  @routers[index] = router
+  @routers[index].spot = spot
+}
+
+pub fn Plan.rename_router(edit self, index: Size, name: Name) {
+  require index < @routers.size
+  claim fails == any i, other in old @routers { i != index and is_same_name(other.name, name) }
+  claim if fails {
+    self == old self
+  } else {
+    @routers == (old @routers).with_item_at(index, Router { ..(old @routers)[index], name })
+  }
+
+  claim @masts == old @masts and @links == old @links and @demands == old @demands
+
+  for i, other in @routers {
+    if i != index and is_same_name(other.name, name) { fail Refusal.name_taken }
+  }
+
+  @routers[index].name = name
 }
 
 // The router's links and traffic go with it.
@@ -193,20 +227,40 @@ pub fn Plan.remove_link(edit self, index: Size) {
 }
 
 pub fn Plan.add_mast(edit self, mast: Mast) {
-  claim fails == (old @masts.size == max_masts)
+  spec is_taken = any other in old @masts { is_same_name(other.name, mast.name) }
+  claim fails == (is_taken or old @masts.size == max_masts)
   claim if fails { self == old self } else { @masts == old @masts + [mast] }
   claim @routers == old @routers and @links == old @links and @demands == old @demands
 
   if @masts.size == max_masts { fail Refusal.too_many_masts }
+  if @masts.any(other => is_same_name(other.name, mast.name)) { fail Refusal.name_taken }
   @masts.push(mast)
 }
 
-pub fn Plan.set_mast(edit self, index: Size, mast: Mast) {
+pub fn Plan.move_mast(edit self, index: Size, spot: Spot) {
   require index < @masts.size
-  claim @masts == (old @masts).with_item_at(index, mast)
+  claim @masts == (old @masts).with_item_at(index, Mast { ..(old @masts)[index], spot })
   claim @routers == old @routers and @links == old @links and @demands == old @demands
 
-  @masts[index] = mast
+  @masts[index].spot = spot
+}
+
+pub fn Plan.rename_mast(edit self, index: Size, name: Name) {
+  require index < @masts.size
+  claim fails == any i, other in old @masts { i != index and is_same_name(other.name, name) }
+  claim if fails {
+    self == old self
+  } else {
+    @masts == (old @masts).with_item_at(index, Mast { ..(old @masts)[index], name })
+  }
+
+  claim @routers == old @routers and @links == old @links and @demands == old @demands
+
+  for i, other in @masts {
+    if i != index and is_same_name(other.name, name) { fail Refusal.name_taken }
+  }
+
+  @masts[index].name = name
 }
 
 // Hangs a link from a mast, or takes it off.

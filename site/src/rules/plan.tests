@@ -92,6 +92,7 @@ test "a saved plan reads back, unless it has been made to break a rule" {
     (`"b":1`, `"b":2`),
     (`"masts":[0]`, `"masts":[1]`),
     (`"to":0`, `"to":1`),
+    (`"mbps":7}`, `"mbps":7},{"from":1,"to":0,"mbps":8}`),
   ] {
     expect json.try_decode<Plan>(saved.replace(good, bad)) is none
   }

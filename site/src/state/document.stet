@@ -2,6 +2,7 @@
 import storage
 import extra/undo
 import widgets/toasts
+import ../rules/naming { read_numbering_repeats }
 import ../rules/plan { Plan, Refusal }
 import ../rules/study { study_of }
 import ../rules/tonga { tonga }
@@ -13,7 +14,14 @@ var history = undo.History<Plan>.new(max_steps: 200)
 pub var revision = 0
 pub var numbering = 0
 
-live saved = storage.slot("plan", tonga(), on.outside_change: take_other_tabs_plan())
+// The page once opened files whose names repeat. What it saved of one may be the only copy of
+// someone's work, so that's mended and not refused.
+live saved = storage.slot(
+  "plan",
+  tonga(),
+  from_text: read_numbering_repeats,
+  on.outside_change: take_other_tabs_plan(),
+)
 
 pub live plan = @saved.value
 pub live study = study_of(@plan)

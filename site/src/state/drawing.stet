@@ -157,14 +157,8 @@ fn dragged(before: Plan, held: Grip) -> Plan {
 
 fn shift(edit changed: Plan, thing: Thing, dx: F64, dy: F64) {
   match thing {
-    :router(i) => changed.set_router(i, Router {
-      ..changed.routers[i],
-      spot: spot_near(point_of(changed.routers[i].spot).plus(dx, dy)),
-    })
-    :mast(i) => changed.set_mast(i, Mast {
-      ..changed.masts[i],
-      spot: spot_near(point_of(changed.masts[i].spot).plus(dx, dy)),
-    })
+    :router(i) => changed.move_router(i, spot_near(point_of(changed.routers[i].spot).plus(dx, dy)))
+    :mast(i) => changed.move_mast(i, spot_near(point_of(changed.masts[i].spot).plus(dx, dy)))
     :link(_) => {}
   }
 }
