@@ -1,7 +1,7 @@
 import csv
 import json
 import test_tabs { BrowserTab, css, open_blank_tab, open_tab, wait }
-import ./reading { open_plan, saved_plan, totals }
+import ./reading { open_plan, saved_plan, story, totals }
 import ./rules/sketch { demand, link, sketch }
 import ./rules/tonga { tonga }
 
@@ -77,4 +77,18 @@ test "the findings download with every overload and all that's cut off" {
     "Cut off|B–A microwave out|A → C|50||",
     "Cut off|B–C microwave out|A → C|50||",
   ]
+}
+
+test "the findings never write an overload as if it fitted" {
+  // One Mb/s is halved ten times, and a thousandth of it lands on a link that's exactly full.
+  var links = List.filled(1, link(10, 11, 1, capacity: 500))
+  for i in 0..10 { links += [link(i, i + 1, 1), link(i, 11, 11 - i)] }
+  tab = open_plan(sketch(12, links, [demand(0, 11, 1), demand(10, 11, 500)]))
+  choose(tab, "Download the findings as CSV")
+  rows = csv.rows(tab.downloads()[0].body.utf8_lossy(), ',').map(row => row.join("|"))
+  expect rows.filter(row => row.contains("Ordinary day"))
+    == ["Overload|Ordinary day|K → L microwave|500.01|500|100.01"]
+
+  tab.click("Ordinary day")
+  expect totals(tab)[3] == ">100%" and story(tab)[1] == "<0.1 Mb/s won't fit on the K–L microwave."
 }

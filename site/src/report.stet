@@ -3,7 +3,7 @@ import csv
 import ./rules/flows { parts_per_mbps }
 import ./rules/plan { Plan }
 import ./rules/study { Study, full }
-import ./words { demand_name, full_lane_name, outage_name }
+import ./words { demand_name, full_lane_name, hundredths_over, outage_name }
 
 pub fn findings_csv(plan: Plan, study: Study) -> Text {
   var sheet = csv.Writer.for_people(',')
@@ -13,9 +13,9 @@ pub fn findings_csv(plan: Plan, study: Study) -> Text {
       "Overload",
       outage_name(plan, overload.outage),
       full_lane_name(plan, overload.lane),
-      (F64(overload.load) / F64(parts_per_mbps)).to_fixed(2),
+      two_places(hundredths_over(overload.load, parts_per_mbps, overload.capacity)),
       "{overload.capacity}",
-      (F64(overload.fullness()) * 100.0 / F64(full)).to_fixed(2),
+      two_places(hundredths_over(overload.fullness() * 100, full, 100)),
     ])
   }
 
@@ -35,3 +35,5 @@ pub fn findings_csv(plan: Plan, study: Study) -> Text {
   // Excel needs this mark, or it garbles the ʻ in Tongan names.
   "\u{feff}{sheet.take_text()}"
 }
+
+fn two_places(hundredths: Int) -> Text { "{hundredths / 100}.{(hundredths % 100).zero_pad(2)}" }

@@ -1,6 +1,6 @@
 // What failing each link and mast has found.
 import ../rules/plan { Plan }
-import ../rules/study { Study, peak }
+import ../rules/study { Study }
 import ../state/document
 import ../words { percent }
 import ./fixes { Fixes }
@@ -34,7 +34,7 @@ fn verdict(plan: Plan, study: Study) -> (Text, Text) {
   }
 
   tried = "Tried an ordinary day and {(study.routings.size - 1).with_noun("failure", "failures")}."
-  fullest = percent(study.routings.map(routing => peak(plan, routing)).max() else 0)
+  fullest = percent(study.worst(plan))
   if study.overloads.is_empty() {
     title = if study.cuts().is_empty() {
       "Every failure is covered"

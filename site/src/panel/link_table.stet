@@ -2,7 +2,7 @@
 import fields
 import extra/data_table
 import ../rules/plan { Plan }
-import ../rules/study { Study, link_fullness }
+import ../rules/study { Study }
 import ../state/document
 import ../state/selection
 import ../words { kind_of_link, level_of, link_name, percent }
@@ -25,7 +25,7 @@ fn link_row(plan: Plan, study: Study, index: Size) -> LinkRow {
     ends: "{plan.routers[link.a].name}–{plan.routers[link.b].name}",
     cost: link.cost,
     capacity: link.capacity,
-    worst: study.routings.map(routing => link_fullness(plan, routing, index)).max() else 0,
+    worst: study.worst_for(plan, index),
   }
 }
 

@@ -20,9 +20,17 @@ pub fn fullness_of(load: Parts, capacity: Mbps) -> Fullness {
 pub data Overload { outage: Outage, lane: Size, load: Parts, capacity: Mbps }
   where load > capacity * parts_per_mbps
 
-pub fn Overload.fullness(self) -> Fullness { fullness_of(@load, @capacity) }
+pub fn Overload.fullness(self) -> Fullness {
+  claim result > full and (result - 1) * @capacity < @load <= result * @capacity
 
-pub fn Overload.excess(self) -> Parts { @load - @capacity * parts_per_mbps }
+  fullness_of(@load, @capacity)
+}
+
+pub fn Overload.excess(self) -> Parts {
+  claim result > 0 and @capacity * parts_per_mbps + result == @load
+
+  @load - @capacity * parts_per_mbps
+}
 
 pub data Study { routings: List<Routing>, overloads: List<Overload> }
 
@@ -130,10 +138,52 @@ pub fn Study.during(self, outage: Outage) -> read Routing? {
 
 // The fuller of a link's two directions.
 pub fn link_fullness(plan: Plan, routing: Routing, link: Size) -> Fullness {
+  require link < plan.links.size and routing.loads.size == 2 * plan.links.size
+  spec forward = lane_fullness(plan, routing, 2 * link)
+  spec back = lane_fullness(plan, routing, 2 * link + 1)
+  claim result >= forward and result >= back and (result == forward or result == back)
+
   fullness_of(max(routing.loads[2 * link], routing.loads[2 * link + 1]), plan.links[link].capacity)
+}
+
+pub spec fn lane_fullness(plan: Plan, routing: Routing, lane: Int) -> Int {
+  require 0 <= lane < routing.loads.size and routing.loads.size == 2 * plan.links.size
+
+  routing.loads[lane].ceil_div(plan.links[lane / 2].capacity)
 }
 
 // How full the fullest link is.
 pub fn peak(plan: Plan, routing: Routing) -> Fullness {
+  require routing.loads.size == 2 * plan.links.size
+  claim every lane in 0..routing.loads.size { lane_fullness(plan, routing, lane) <= result }
+  claim result == 0
+    or any lane in 0..routing.loads.size { lane_fullness(plan, routing, lane) == result }
+
+  // An outage never looks safe while something overflows in it, or idle while traffic moves.
+  claim (result > full) == any lane, load in routing.loads {
+    load > plan.links[link_of(lane)].capacity * parts_per_mbps
+  }
+
+  claim (result == 0) == every load in routing.loads { load == 0 }
+
   List.filled_by(plan.links.size, link => link_fullness(plan, routing, link)).max() else 0
+}
+
+// The fullest that one link gets in any outage.
+pub fn Study.worst_for(self, plan: Plan, link: Size) -> Fullness {
+  require link < plan.links.size
+  require @routings.all(routing => routing.loads.size == 2 * plan.links.size)
+  claim every routing in @routings { link_fullness(plan, routing, link) <= result }
+  claim result == 0 or any routing in @routings { link_fullness(plan, routing, link) == result }
+
+  @routings.map(routing => link_fullness(plan, routing, link)).max() else 0
+}
+
+// The fullest that any link gets in any outage.
+pub fn Study.worst(self, plan: Plan) -> Fullness {
+  require @routings.all(routing => routing.loads.size == 2 * plan.links.size)
+  claim every routing in @routings { peak(plan, routing) <= result }
+  claim result == 0 or any routing in @routings { peak(plan, routing) == result }
+
+  @routings.map(routing => peak(plan, routing)).max() else 0
 }
