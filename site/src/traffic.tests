@@ -76,3 +76,25 @@ test "traffic that's cut off is marked in the table, and says so when it's follo
   tab.click("Remove A → C")
   expect tab.count(css(".notice")) == 0
 }
+
+test "traffic that's followed keeps up with the outage and with edits, and shows only its own share" {
+  links = [link(0, 1, 1), link(2, 1, 1), link(0, 2, 2), link(2, 3, 1)]
+  tab = open_plan(sketch(4, links, [demand(0, 2, 40), demand(1, 2, 30), demand(2, 0, 10)]))
+  tab.click("Traffic")
+  tab.click("Follow A → C")
+  expect tab.texts(css(".tag:not(.faded) text"))
+    == ["1", "20%", "20 Mb/s", "1", "50%", "20 Mb/s", "2", "20%", "20 Mb/s"]
+  expect tab.count(css(".stream")) == 3
+
+  tab.click("A–C microwave out")
+  enter(tab, "Mb/s from A → C", "60")
+  expect tab.texts(css(".notice p")) == ["A → C: 60 Mb/s at a path cost of 2"]
+  expect tab.texts(css(".tag:not(.faded) text"))
+    == ["1", "60%", "60 Mb/s", "1", "90%", "60 Mb/s", "2", "out"]
+
+  tab.click("Follow B → C")
+  tab.click("C–B microwave out")
+  expect tab.texts(css(".notice p")) == ["B → C: 30 Mb/s at a path cost of 3"]
+  expect tab.texts(css(".tag:not(.faded) text"))
+    == ["1", "30%", "30 Mb/s", "1", "out", "2", "90%", "30 Mb/s"]
+}

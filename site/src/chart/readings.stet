@@ -22,6 +22,19 @@ pub fn read_loads(plan: Plan, routing: Routing, ordinary: Routing) -> List<Readi
 }
 
 fn read_load(plan: Plan, routing: Routing, ordinary: Routing, link: Size) -> Reading {
+  require link < plan.links.size and routing.loads.size == 2 * plan.links.size
+  claim result.is_down == routing.outage.takes_down(plan, link)
+  claim if not result.is_down {
+    fullness = link_fullness(plan, routing, link)
+    result.figure == percent(fullness) and result.level == level_of(fullness)
+  }
+
+  // Traffic is drawn moving in each direction that has any.
+  claim if not result.is_down {
+    (result.forward == :idle) == (routing.loads[2 * link] == 0)
+      and (result.back == :idle) == (routing.loads[2 * link + 1] == 0)
+  }
+
   if routing.outage.takes_down(plan, link) { return Reading { figure: "out", is_down: true } }
 
   (forward, back) = (2 * link, 2 * link + 1)
@@ -40,6 +53,9 @@ fn read_load(plan: Plan, routing: Routing, ordinary: Routing, link: Size) -> Rea
 
 // Picks out the links that these flows use, and says how much each takes.
 pub fn pick_out(readings: [Reading], flows: [Flow]) -> List<Reading> {
+  claim result.size == readings.size
+  claim every link, reading in result { is_picked_out(reading, readings[link], link, flows) }
+
   var picked = readings.map(it => Reading {
     ..it,
     note: "",
@@ -48,7 +64,13 @@ pub fn pick_out(readings: [Reading], flows: [Flow]) -> List<Reading> {
     is_faded: not it.is_down,
   })
 
-  for flow in flows.filter(flow => flow.amount > 0) {
+  for at, flow in flows {
+    invariant picked.size == readings.size
+    invariant every link, reading in picked {
+      is_picked_out(reading, readings[link], link, flows[..at])
+    }
+
+    if flow.amount == 0 { continue }
     link = link_of(flow.lane.id)
     edit reading = picked[link]
     reading.note = "{mbps(flow.amount)} Mb/s"
@@ -61,6 +83,19 @@ pub fn pick_out(readings: [Reading], flows: [Flow]) -> List<Reading> {
   }
 
   picked
+}
+
+// A link keeps its figure, and shows traffic in just the directions that these flows take.
+pub spec fn is_picked_out(after: Reading, before: Reading, link: Int, flows: [Flow]) -> Bool {
+  goes_forward = any flow in flows { flow.amount > 0 and flow.lane.id == 2 * link }
+  goes_back = any flow in flows { flow.amount > 0 and flow.lane.id == 2 * link + 1 }
+  after == Reading {
+    ..before,
+    note: after.note,
+    forward: if goes_forward { before.forward } else { :idle },
+    back: if goes_back { before.back } else { :idle },
+    is_faded: not (before.is_down or goes_forward or goes_back),
+  }
 }
 
 // Whether a router has traffic to send or receive, and all of it is cut off.

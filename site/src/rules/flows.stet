@@ -46,6 +46,7 @@ pub spec fn is_delivery(
     // Traffic takes the next hops, and no other lanes.
     and flows.map(flow => flow.lane) == network.lanes.filter(lane => is_next_hop(lane, costs))
     and are_even(flows)
+    and favors_the_first(flows)
     and (every router in 0..network.router_count { passes_all_on(flows, demands, router) })
     and delivery.arrived == has_in_hand(flows, demands, destination)
     and delivery.cut_off == demands.filter(demand => costs.get(demand.from) == some(none))
@@ -56,6 +57,15 @@ pub spec fn are_even(flows: [Flow]) -> Bool {
   every a in flows {
     every b in flows {
       if a.lane.from == b.lane.from { a.amount <= b.amount + 1 }
+    }
+  }
+}
+
+// Such a part goes to the earlier hop, so the rules leave just one way to divide any amount.
+pub spec fn favors_the_first(flows: [Flow]) -> Bool {
+  every i in 0..flows.size {
+    every j in 0..i {
+      if flows[j].lane.from == flows[i].lane.from { flows[j].amount >= flows[i].amount }
     }
   }
 }
@@ -91,14 +101,14 @@ fn spread(hops: [Lane], costs: [Size?], demands: [Demand]) -> List<Flow> {
   }
 
   claim result.map(flow => flow.lane) == hops
-  claim are_even(result)
+  claim are_even(result) and favors_the_first(result)
   claim every router in 0..costs.size { passes_all_on(result, demands, router) }
 
   var flows = hops.map(lane => Flow { lane, amount: 0 })
   order = farthest_first(costs)
   for turn, router in order {
     invariant flows.size == hops.size and every i, flow in flows { flow.lane == hops[i] }
-    invariant are_even(flows)
+    invariant are_even(flows) and favors_the_first(flows)
     invariant every done in order[..turn] { passes_all_on(flows, demands, done) }
 
     divide(edit flows, router, gathered(flows, demands, router))
@@ -132,6 +142,7 @@ fn divide(edit flows: List<Flow>, router: Int, amount: Parts) {
   claim every i, flow in flows { flow.lane == (old flows)[i].lane }
   claim every i, flow in flows { flow.lane.from == router or flow == (old flows)[i] }
   claim if are_even(old flows) { are_even(flows) }
+  claim if favors_the_first(old flows) { favors_the_first(flows) }
   claim if any flow in flows { flow.lane.from == router } { sent(flows, router) == amount }
 
   ties = flows.count(flow => flow.lane.from == router)
@@ -148,6 +159,14 @@ fn divide(edit flows: List<Flow>, router: Int, amount: Parts) {
 
     invariant every flow in flows[..at] {
       if flow.lane.from == router { share <= flow.amount <= share + 1 }
+    }
+
+    invariant every i in 0..at {
+      if flows[i].lane.from == router {
+        (left_over == 0 or flows[i].amount == share + 1) and every j in 0..i {
+          flows[j].lane.from != router or flows[j].amount >= flows[i].amount
+        }
+      }
     }
 
     invariant 0 <= left_over <= hop_count((old flows)[at..], router)

@@ -1,5 +1,5 @@
 // What can fail, and the network that's left when it does.
-import ./paths { Lane, Network }
+import ./paths { Lane, Network, are_in_order }
 import ./plan { Plan }
 
 pub type Outage = nothing | link(Size) | mast(Size)
@@ -75,7 +75,7 @@ pub fn network_during(plan: Plan, outage: Outage) -> Network {
     outage.takes_down(plan, link_of(id)) or result.lanes.has(lane_of(plan, id))
   }
 
-  claim every i in 1..result.lanes.size { result.lanes[i - 1].id < result.lanes[i].id }
+  claim are_in_order(result.lanes)
 
   var lanes = List<Lane>()
   for id in 0..2 * plan.links.size {

@@ -1,5 +1,5 @@
 // What the costs from paths.stet mean for whole paths, of any length.
-import ./paths { Lane, Network, are_cheapest, is_next_hop }
+import ./paths { Lane, Network, are_cheapest, are_reachable, is_next_hop }
 
 // Whether these lanes lead from one router to another, each beginning where the last one ended.
 pub spec fn is_path(network: Network, path: [Lane], from: Int, to: Int) -> Bool {
@@ -50,4 +50,41 @@ pub proof fn has_next_hop(network: Network, to: Size, costs: [Size?], from: Size
   require are_cheapest(network, to, costs) and from < network.router_count
   require from != to and costs[from] is not none
   claim any lane in network.lanes { lane.from == from and is_next_hop(lane, costs) }
+}
+
+// A router's cost as a number, which is more than any path's if it has none.
+pub spec fn distance(costs: [Size?], router: Int) -> Int {
+  if costs.get(router) is some(some(cost)) { cost } else { 1 << 60 }
+}
+
+// If no lane lowers some measure by more than the lane's cost, then no path does.
+pub proof fn falls_by_at_most_the_cost(
+  network: Network,
+  to: Size,
+  costs: [Size?],
+  measure: fn(Int) -> Int,
+  from: Size,
+) {
+  require are_reachable(network, to, costs) and from < network.router_count
+  require every lane in network.lanes { measure(lane.from) <= lane.cost + measure(lane.to) }
+  decreases distance(costs, from)
+  claim if costs[from] is some(cost) { measure(from) <= cost + measure(to) }
+
+  prove every lane in network.lanes {
+    if lane.from == from and costs[lane.to] is some(onward) and onward < distance(costs, from) {
+      measure(lane.to) <= onward + measure(to)
+    }
+  } by {
+    falls_by_at_most_the_cost(network, to, costs, measure, lane.to)
+  }
+}
+
+pub proof fn costs_are_unique(network: Network, to: Size, a: [Size?], b: [Size?]) {
+  require are_cheapest(network, to, a) and are_cheapest(network, to, b)
+  claim a == b
+
+  prove every from in 0..network.router_count { a[from] == b[from] } by {
+    falls_by_at_most_the_cost(network, to, a, router => distance(b, router), from)
+    falls_by_at_most_the_cost(network, to, b, router => distance(a, router), from)
+  }
 }

@@ -55,6 +55,12 @@ pub fn next_hops(network: Network, costs: [Size?]) -> List<Lane> {
   )
 }
 
+pub spec fn are_in_order(lanes: [Lane]) -> Bool {
+  every i in 0..lanes.size {
+    every j in 0..i { lanes[j].id < lanes[i].id }
+  }
+}
+
 pub spec fn is_next_hop(lane: Lane, costs: [Size?]) -> Bool {
   costs.get(lane.from) is some(some(here))
     and costs.get(lane.to) is some(some(onward))

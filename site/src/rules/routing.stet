@@ -1,7 +1,8 @@
 // Routes all of a plan's traffic during one outage.
 import ./flows { Delivery, Flow, Parts, deliver, is_delivery, parts_of }
+import ./load_proofs { alone_is_part_of_all, carried }
 import ./outage { Outage, link_of, network_during }
-import ./paths { Network }
+import ./paths { Network, are_in_order }
 import ./plan { Demand, Plan }
 
 // `loads` has the traffic on each lane, by its id. Routers don't know when a link is full, so a
@@ -50,8 +51,69 @@ pub fn route(plan: Plan, outage: Outage) -> Routing {
 // The way that one demand takes, as if it were the only one.
 pub fn trace_demand(plan: Plan, outage: Outage, demand: Demand) -> Delivery {
   require demand.from < plan.routers.size and demand.to < plan.routers.size
+  claim is_delivery(network_during(plan, outage), demand.to, [demand], result)
+  claim result.arrived == if result.costs[demand.from] is none { 0 } else { parts_of(demand) }
 
-  deliver(network_during(plan, outage), demand.to, [demand])
+  // It never crosses a link that's out.
+  claim every flow in result.flows {
+    flow.lane.id < 2 * plan.links.size and not outage.takes_down(plan, link_of(flow.lane.id))
+  }
+
+  // It's cut off just when the outage's totals say so, and is part of the load wherever it goes.
+  claim if plan.demands.has(demand) and route(plan, outage) returns routing {
+    routing.cut_off.has(demand) == (result.costs[demand.from] is none)
+      and every flow in result.flows { flow.amount <= routing.loads[flow.lane.id] }
+  }
+
+  network = network_during(plan, outage)
+  alone = deliver(network, demand.to, [demand])
+  prove if plan.demands.has(demand) and deliver_all(network, plan.demands) returns deliveries {
+    is_part_of(deliveries, demand, alone)
+  } by {
+    if deliver_all(network, plan.demands) returns all {
+      trace_is_part_of_all(network, plan.demands, all, demand, alone)
+    }
+  }
+
+  alone
+}
+
+spec fn is_part_of(deliveries: [Delivery], demand: Demand, alone: Delivery) -> Bool {
+  deliveries.flat_map(delivery => delivery.cut_off).has(demand)
+      == (alone.costs.get(demand.from) == some(none))
+    and every flow in alone.flows {
+      flow.amount <= deliveries.sum(delivery => carried(delivery.flows, flow.lane.id))
+    }
+}
+
+spec fn are_deliveries(network: Network, demands: [Demand], deliveries: [Delivery]) -> Bool {
+  deliveries.size == network.router_count and every to, delivery in deliveries {
+    is_delivery(network, to, demands.filter(demand => demand.to == to), delivery)
+  }
+}
+
+proof fn trace_is_part_of_all(
+  network: Network,
+  demands: [Demand],
+  deliveries: [Delivery],
+  demand: Demand,
+  alone: Delivery,
+) {
+  require are_in_order(network.lanes) and are_deliveries(network, demands, deliveries)
+  require demands.has(demand) and demand.from < network.router_count
+  require is_delivery(network, demand.to, [demand], alone)
+  claim is_part_of(deliveries, demand, alone)
+
+  all = deliveries[demand.to]
+  alone_is_part_of_all(network, demand, alone, demands.filter(other => other.to == demand.to), all)
+  prove every to, delivery in deliveries {
+    delivery.cut_off.has(demand) == (to == demand.to and alone.costs[demand.from] is none)
+  }
+
+  prove every flow in alone.flows {
+    carried(all.flows, flow.lane.id)
+      <= deliveries.sum(delivery => carried(delivery.flows, flow.lane.id))
+  }
 }
 
 fn deliver_all(network: Network, demands: [Demand]) -> List<Delivery> {
@@ -97,10 +159,6 @@ fn add_flows(edit loads: List<Parts>, flows: [Flow]) {
   claim every id, load in loads { load == (old loads)[id] + carried(flows, id) }
 
   for flow in flows { loads[flow.lane.id] += flow.amount }
-}
-
-spec fn carried(flows: [Flow], lane_id: Int) -> Int {
-  flows.sum(flow => if flow.lane.id == lane_id { flow.amount } else { 0 })
 }
 
 spec fn accounted_for(delivery: Delivery) -> Int {

@@ -84,3 +84,28 @@ test "routing agrees with a slow model" (links: List<DrawnLink>, demands: List<D
     }
   }
 }
+
+test "a demand that's followed goes the model's way, and all of them add up to the loads" (
+  links: List<DrawnLink>,
+  demands: List<DrawnDemand>,
+) {
+  plan = drawn_plan(links, demands)
+  for outage in outages_of(plan) {
+    var totals = List.filled(2 * plan.links.size, 0)
+    for each in plan.demands {
+      var expected = List.filled(totals.size, 0.0), traced = List.filled(totals.size, 0)
+      pour(edit expected, working_hops(plan, outage), each.from, each.to, F64(each.mbps))
+      way = trace_demand(plan, outage, each)
+      for flow in way.flows { traced[flow.lane.id] += flow.amount }
+      expect way.costs[each.from] == cheapest(working_hops(plan, outage), each.from, each.to)
+      for id, amount in traced {
+        expect (F64(amount) / F64(parts_per_mbps) - expected[id]).abs() < 0.000_01
+        totals[id] += amount
+      }
+    }
+
+    for id, load in route(plan, outage).loads {
+      expect F64((load - totals[id]).abs()) / F64(parts_per_mbps) < 0.000_01
+    }
+  }
+}
