@@ -1,4 +1,5 @@
-import ./sketch { DrawnDemand, DrawnLink, demand, drawn_plan, link, sketch }
+import ./plan { Mbps }
+import ./sketch { DrawnDemand, DrawnLink, Small, demand, drawn_plan, link, sketch }
 import ./study { full }
 
 fn advise(plan: Plan, link: Size) -> (Int, List<Int>)? {
@@ -49,6 +50,26 @@ test "it won't ease a failure by overloading an ordinary day" {
     == 1
 }
 
+// Tries all of these costs, with none of the search's shortcuts, and expects the search to pick the
+// same one: the mildest, and of those the nearest to the present cost.
+fn expect_best_of(plan: Plan, link: Size, costs: [Int]) {
+  now = study_of(plan).overloads
+  ordinary_peak = severity(now.filter(overload => overload.outage == :nothing)).max() else 0
+  present = plan.links[link].cost
+
+  var best = (severity(now), 0, Int(present))
+  for cost in costs {
+    after = study_of(with_cost(plan, link, cost)).overloads
+    if after.any(it => it.outage == :nothing and it.fullness() > ordinary_peak) { continue }
+    tried = (severity(after), (cost - present).abs(), cost)
+    if tried < best { best = tried }
+  }
+
+  change = best_change(plan, now, link)
+  expect severity(change?.overloads else now) == best.0
+  expect (change?.cost else present) == best.2
+}
+
 test "no cost that was skipped would have done better" (
   links: List<DrawnLink>,
   demands: List<DrawnDemand>,
@@ -56,17 +77,76 @@ test "no cost that was skipped would have done better" (
 ) {
   plan = drawn_plan(links, demands)
   if plan.links.is_empty() { return }
-  chosen = Int(pick) % plan.links.size
-  now = study_of(plan).overloads
-  ordinary_peak = severity(now.filter(overload => overload.outage == :nothing)).max() else 0
 
   // No path here costs more than 20, so every cost above 21 routes as 21 does.
-  var mildest = severity(now)
-  for cost in 1..=21 {
-    after = study_of(with_cost(plan, chosen, cost)).overloads
-    if after.any(it => it.outage == :nothing and it.fullness() > ordinary_peak) { continue }
-    if severity(after) < mildest { mildest = severity(after) }
+  expect_best_of(plan, Int(pick) % plan.links.size, List.filled_by(21, i => i + 1))
+}
+
+// A cost is up to four of these, and 1 to 3 more. So the dearest is 65,535.
+const quarter = 16_383
+
+data DearLink { a: Corner, b: Corner, quarters: Quarters, more: More, size: Small }
+type Corner = Int where 0 <= it <= 3
+type Quarters = Int where 0 <= it <= 4
+type More = Int where 1 <= it <= 3
+
+test "nor would one when costs go up to the limit, and paths cost more than any link may" (
+  drawn: [DearLink; 6],
+  size: Small,
+  pick: u8,
+) {
+  links = drawn.map(
+    it => link(
+      it.a,
+      if it.a == it.b { (it.a + 1) % 4 } else { it.b },
+      it.quarters * quarter + it.more,
+      capacity: it.size * 25,
+    )
+  )
+  plan = sketch(4, links, [demand(0, 1, size * 23), demand(3, 0, 46), demand(2, 1, 23)])
+
+  // A path has at most three links, so two can only tie within 9 of a whole number of quarters.
+  var costs = List<Int>()
+  for quarters in 0..=4 {
+    for cost in max(quarters * quarter - 10, 1)..=min(quarters * quarter + 10, 65_535) {
+      costs.push(cost)
+    }
   }
 
-  expect severity(best_change(plan, now, chosen)?.overloads else now) == mildest
+  expect_best_of(plan, Int(pick) % 6, costs)
+}
+
+// If the big link fails, the traffic takes link 1, or goes round by two links that cost this much.
+fn with_way_round(cost: Int, capacity: Mbps) -> Plan {
+  round = [link(0, 2, 40_000, capacity: capacity), link(2, 1, cost - 40_000, capacity: capacity)]
+  sketch(3, [link(0, 1, 1, capacity: 1000), link(0, 1, 20)][..] + round, [demand(0, 1, 160)])
+}
+
+test "it goes up to a cost of 65,535 and no further" {
+  // The traffic fits only if it's divided, which takes a tie.
+  expect advise(with_way_round(65_535, 100), 1) == some((65_535, []))
+  expect advise(with_way_round(65_536, 100), 1) is none
+
+  // Half of it is still too much for link 1, so it's better to go past the tie if that's allowed.
+  for (round, advice) in [(65_534, (65_535, List<Int>())), (65_535, (65_535, [160]))] {
+    var plan = with_way_round(round, 500)
+    plan.set_capacity(1, 50)
+    expect advise(plan, 1) == advice
+  }
+}
+
+test "it comes down from 65,535 to a cost of 1 and no further" {
+  // Against another link that costs 1, a tie is the most that can be had.
+  for (other, advice) in [(2, (1, List<Int>())), (1, (1, [160, 160, 106]))] {
+    links = [
+      link(0, 1, 1, capacity: 1000),
+      link(0, 1, other, capacity: 50),
+      link(0, 1, 65_535, capacity: 500),
+    ]
+    expect advise(sketch(2, links, [demand(0, 1, 160)]), 2) == advice
+  }
+}
+
+test "it agrees with trying all 65,535 costs" {
+  expect_best_of(with_way_round(65_535, 100), 1, List.filled_by(65_535, i => i + 1))
 }
