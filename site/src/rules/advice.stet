@@ -1,6 +1,6 @@
 // Looks for a change to one link's cost that eases the overloads.
 import ./outage { Outage }
-import ./plan { Cost, Link, Plan }
+import ./plan { Cost, Plan, with_cost }
 import ./routing { route }
 import ./study { Fullness, Overload, is_worst_first, overloads_in, ranked, study_of }
 import ./ties { costs_worth_trying }
@@ -50,21 +50,6 @@ pub fn best_change(plan: Plan, now: [Overload], link: Size) -> Suggestion? {
   }
 
   best
-}
-
-pub fn with_cost(plan: Plan, link: Size, cost: Cost) -> Plan {
-  require link < plan.links.size
-  claim result.routers == plan.routers
-    and result.masts == plan.masts
-    and result.demands == plan.demands
-  claim result.links.size == plan.links.size
-  claim every i, each in plan.links {
-    result.links[i] == if i == link { Link { ..each, cost } } else { each }
-  }
-
-  var changed = copy plan
-  changed.set_cost(link, cost)
-  changed
 }
 
 // Two rankings are compared from the top, and the first place where they differ decides. So easing

@@ -203,6 +203,21 @@ pub fn Plan.set_cost(edit self, index: Size, cost: Cost) {
   @links[index].cost = cost
 }
 
+pub fn with_cost(plan: Plan, link: Size, cost: Cost) -> Plan {
+  require link < plan.links.size
+  claim result.routers == plan.routers
+    and result.masts == plan.masts
+    and result.demands == plan.demands
+  claim result.links.size == plan.links.size
+  claim every i, each in plan.links {
+    result.links[i] == if i == link { Link { ..each, cost } } else { each }
+  }
+
+  var changed = copy plan
+  changed.set_cost(link, cost)
+  changed
+}
+
 pub fn Plan.set_capacity(edit self, index: Size, capacity: Mbps) {
   require index < @links.size
   claim @links == (old @links).with_item_at(index, Link { ..(old @links)[index], capacity })

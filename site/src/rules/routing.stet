@@ -86,7 +86,7 @@ spec fn is_part_of(deliveries: [Delivery], demand: Demand, alone: Delivery) -> B
     }
 }
 
-spec fn are_deliveries(network: Network, demands: [Demand], deliveries: [Delivery]) -> Bool {
+pub spec fn are_deliveries(network: Network, demands: [Demand], deliveries: [Delivery]) -> Bool {
   deliveries.size == network.router_count and every to, delivery in deliveries {
     is_delivery(network, to, demands.filter(demand => demand.to == to), delivery)
   }
@@ -116,7 +116,7 @@ proof fn trace_is_part_of_all(
   }
 }
 
-fn deliver_all(network: Network, demands: [Demand]) -> List<Delivery> {
+pub fn deliver_all(network: Network, demands: [Demand]) -> List<Delivery> {
   require every demand in demands {
     demand.from < network.router_count and demand.to < network.router_count
   }

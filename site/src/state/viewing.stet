@@ -1,7 +1,6 @@
 // What the chart is showing. None of this is saved.
-import ../rules/advice { with_cost }
 import ../rules/outage { Outage }
-import ../rules/plan { Cost, Demand }
+import ../rules/plan { Cost, Demand, with_cost }
 import ../rules/study { study_of }
 import ./document { Pinned, pin, unpin }
 
