@@ -1,9 +1,14 @@
 // Looks for a change to one link's cost that eases the overloads.
-import ./outage { Outage }
+import ./outage { Outage, is_outage_of }
 import ./plan { Cost, Plan, with_cost }
 import ./routing { route }
-import ./study { Fullness, Overload, is_worst_first, overloads_in, ranked, study_of }
-import ./ties { costs_worth_trying }
+import ./study {
+  Fullness, Overload, is_overload_of, is_part_of_ranking, is_ranking_of, is_worst_first,
+  overloads_in, ranked, study_of,
+}
+import ./ties { costs_worth_trying, is_covered, route_alike }
+
+part advice_proofs
 
 // `overloads` is the ranking as it would be after the change.
 pub data Suggestion { link: Size, cost: Cost, overloads: List<Overload> }
@@ -34,19 +39,62 @@ pub fn best_change(plan: Plan, now: [Overload], link: Size) -> Suggestion? {
     }
   }
 
+  // No cost from 1 to 65,535 does better without harming the ordinary day. So if there's no
+  // suggestion, then none helps.
+  claim if is_ranking_of(plan, now) {
+    every cost: Cost {
+      if study_of(with_cost(plan, link, cost)) returns other {
+        not (is_milder(other.overloads, result?.overloads else now)
+          and spares_ordinary_day(other.overloads, now))
+      }
+    }
+  }
+
+  // In plainer terms, nobody is left with the worst overload if this link's cost could have eased
+  // it.
+  claim if is_ranking_of(plan, now) and now.first() is some(worst) {
+    every cost: Cost {
+      if study_of(with_cost(plan, link, cost)) returns other
+          and (every after in other.overloads {
+            after.outage != :nothing and after.fullness() < worst.fullness()
+          }) {
+        result is some(change)
+          and every after in change.overloads { after.fullness() < worst.fullness() }
+      }
+    }
+  }
+
   var best: Suggestion? = none
-  for cost in costs_worth_trying(plan, link) {
+  costs = costs_worth_trying(plan, link)
+  for at, cost in costs {
     invariant if best is some(change) { is_milder(change.overloads, now) }
+    invariant if is_ranking_of(plan, now) {
+      (every overload in best?.overloads else now { is_outage_of(plan, overload.outage) })
+        and every done in costs[..at] {
+          is_ruled_out(with_cost(plan, link, done), now, best?.overloads else now)
+        }
+    }
 
     trial = with_cost(plan, link, cost)
     to_beat = copy (best?.overloads else now)
-    if is_hopeless(trial, to_beat) { continue }
+    if not is_milder(first_look(trial, to_beat), to_beat) { continue }
 
     overloads = study_of(trial).overloads
     if is_milder(overloads, to_beat) and spares_ordinary_day(overloads, now) {
       proof milder_is_transitive(severity(overloads), severity(to_beat), severity(now))
+      proof stays_ruled_out(now, to_beat, overloads)
       best = Suggestion { link, cost, overloads }
     }
+
+    proof rules_out(trial, overloads, now, best?.overloads else now)
+  }
+
+  prove every cost: Cost {
+    if is_ranking_of(plan, now) {
+      cannot_beat(with_cost(plan, link, cost), now, best?.overloads else now)
+    }
+  } by {
+    no_cost_is_better(plan, link, costs, now, best?.overloads else now, cost)
   }
 
   best
@@ -54,7 +102,18 @@ pub fn best_change(plan: Plan, now: [Overload], link: Size) -> Suggestion? {
 
 // Two rankings are compared from the top, and the first place where they differ decides. So easing
 // the worst overload beats anything else, and where that can't be done, the next one counts.
-pub fn is_milder(a: [Overload], b: [Overload]) -> Bool { severity(a) < severity(b) }
+pub fn is_milder(a: [Overload], b: [Overload]) -> Bool {
+  claim result == any place in 0..b.size { is_eased_at(a, b, place) }
+
+  severity(a) < severity(b)
+}
+
+pub spec fn is_eased_at(a: [Overload], b: [Overload], place: Int) -> Bool {
+  0 <= place < b.size
+    and place <= a.size
+    and (every i in 0..place { a[i].fullness() == b[i].fullness() })
+    and (place == a.size or a[place].fullness() < b[place].fullness())
+}
 
 pub fn severity(ranking: [Overload]) -> List<Fullness> {
   ranking.map(overload => overload.fullness())
@@ -62,24 +121,43 @@ pub fn severity(ranking: [Overload]) -> List<Fullness> {
 
 // A failure is rare, so easing one isn't worth congestion on every other day.
 fn spares_ordinary_day(after: [Overload], before: [Overload]) -> Bool {
+  claim result == every new in after {
+    if new.outage == :nothing {
+      any was in before { was.outage == :nothing and was.fullness() >= new.fullness() }
+    }
+  }
+
   after.all(
     new => new.outage != :nothing
       or before.any(was => was.outage == :nothing and was.fullness() >= new.fullness())
   )
 }
 
-// Most costs don't help, and the outages that already have overloads soon show it. The outages that
-// are left could only add to the ranking.
-fn is_hopeless(trial: Plan, to_beat: [Overload]) -> Bool {
+// Most costs don't help, and the outages that already have overloads soon show it. So this ranks
+// just those, and stops once the trial is no milder. The rest could only add to the ranking.
+fn first_look(trial: Plan, to_beat: [Overload]) -> List<Overload> {
+  spec are_its_outages = every overload in to_beat { is_outage_of(trial, overload.outage) }
+  claim if are_its_outages { is_part_of_ranking(trial, result) }
+
   var so_far = List<Overload>()
-  for outage in Set<Outage>.of(to_beat.map(overload => overload.outage)) {
-    so_far = ranked(so_far + overloads_in(trial, route(trial, outage)))
-    if not is_milder(so_far, to_beat) { return true }
+  outages = Set<Outage>.of(to_beat.map(overload => overload.outage)).keys()
+  for at, outage in outages {
+    invariant every overload in so_far { outages[..at].has(overload.outage) }
+    invariant if are_its_outages { is_part_of_ranking(trial, so_far) }
+
+    more = overloads_in(trial, route(trial, outage))
+    prove if are_its_outages {
+      every overload in more { is_overload_of(trial, overload) }
+    }
+
+    prove every overload in so_far { overload.outage != outage }
+    prove if are_its_outages {
+      (so_far + more).all_distinct(overload => (overload.outage, overload.lane))
+    }
+
+    so_far = ranked(so_far + more)
+    if not is_milder(so_far, to_beat) { break }
   }
 
-  to_beat.is_empty()
-}
-
-proof fn milder_is_transitive(a: [Int], b: [Int], c: [Int]) {
-  claim if a < b and b < c { a < c }
+  so_far
 }

@@ -52,24 +52,62 @@ pub fn study_of(plan: Plan) -> Study {
   claim every routing in result.routings { is_outage_of(plan, routing.outage) }
   claim result.overloads.all_distinct(overload => (overload.outage, overload.lane))
   claim every overload in result.overloads { is_outage_of(plan, overload.outage) }
+  claim is_ranking_of(plan, result.overloads)
 
   routings = outages_of(plan).map(outage => route(plan, outage))
-  Study { routings, overloads: ranked(overloads_in_all(plan, routings)) }
+  found = overloads_in_all(plan, routings)
+  prove every outage: Outage {
+    if is_outage_of(plan, outage) {
+      any routing in routings { routing.outage == outage }
+    }
+  }
+
+  prove every overload: Overload { found.has(overload) == is_overload_of(plan, overload) }
+  Study { routings, overloads: ranked(found) }
+}
+
+// Every overload that the plan has, once each, with the fullest first.
+pub spec fn is_ranking_of(plan: Plan, ranking: [Overload]) -> Bool {
+  is_part_of_ranking(plan, ranking)
+    and (every outage: Outage {
+      if is_outage_of(plan, outage) { route(plan, outage) returns _ }
+    })
+    and every overload: Overload {
+      if is_overload_of(plan, overload) { ranking.has(overload) }
+    }
+}
+
+pub spec fn is_part_of_ranking(plan: Plan, overloads: [Overload]) -> Bool {
+  is_worst_first(overloads)
+    and overloads.all_distinct(overload => (overload.outage, overload.lane))
+    and every overload in overloads { is_overload_of(plan, overload) }
+}
+
+pub spec fn is_overload_of(plan: Plan, overload: Overload) -> Bool {
+  is_outage_of(plan, overload.outage)
+    and route(plan, overload.outage) returns _
+    and if route(plan, overload.outage) returns routing { is_overload_in(plan, routing, overload) }
+}
+
+pub spec fn is_overload_in(plan: Plan, routing: Routing, overload: Overload) -> Bool {
+  routing.outage == overload.outage
+    and routing.loads.get(overload.lane) == overload.load
+    and plan.links.get(link_of(overload.lane))?.capacity == overload.capacity
 }
 
 fn overloads_in_all(plan: Plan, routings: [Routing]) -> List<Overload> {
   proved require routings.all_distinct(routing => routing.outage)
   claim result == routings.flat_map(routing => overloads_in(plan, routing))
   claim result.all_distinct(overload => (overload.outage, overload.lane))
-  claim every overload in result {
-    any routing in routings { routing.outage == overload.outage }
+  claim every overload: Overload {
+    result.has(overload) == any routing in routings { is_overload_in(plan, routing, overload) }
   }
 
   var overloads = List<Overload>()
   for at, routing in routings {
     invariant overloads.all_distinct(overload => (overload.outage, overload.lane))
-    invariant every overload in overloads {
-      any done in routings[..at] { done.outage == overload.outage }
+    invariant every overload: Overload {
+      overloads.has(overload) == any done in routings[..at] { is_overload_in(plan, done, overload) }
     }
 
     overloads += overloads_in(plan, routing)
@@ -93,6 +131,10 @@ pub fn overloads_in(plan: Plan, routing: Routing) -> List<Overload> {
     found.outage == routing.outage
       and routing.loads.get(found.lane) == found.load
       and plan.links.get(link_of(found.lane))?.capacity == found.capacity
+  }
+
+  claim every overload: Overload {
+    result.has(overload) == is_overload_in(plan, routing, overload)
   }
 
   var overloads = List<Overload>()
