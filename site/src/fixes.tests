@@ -1,5 +1,6 @@
 import test_tabs { BrowserTab, css, open_tab, wait }
 import ./reading { enter, open_plan, story, totals }
+import ./rules/plan { Link }
 import ./rules/sketch { demand, link, sketch }
 
 with test_tabs
@@ -91,4 +92,22 @@ test "during a preview, an open link's cost goes with the loads that it shows" {
   wait(1s)
   tab.click("Preview the change to Fiji–Vavaʻu cable")
   expect tab.value("Cost") == "10" and tab.texts(css(".lane"))[0] == "Fiji → Vavaʻu 1,305 Mb/s 87%"
+}
+
+test "the only change that helps is found, wherever its link comes in the plan" {
+  // If the big link fails, the traffic fits only if it's divided between the small one and the way
+  // round, and that way costs too much for a change to one of its own links to make a tie.
+  for place in 0..=4 {
+    var links: List<Link> = [
+      link(0, 1, 1, capacity: 1000),
+      link(0, 2, 5),
+      link(2, 1, 5),
+      link(2, 3, 1),
+    ]
+    links.insert(place, Link { ..link(0, 1, 2), medium: :satellite })
+    tab = open_plan(sketch(4, links, [demand(0, 1, 160)]))
+    expect best_fix(tab)[0] == "Raise the A–B satellite from 2 to 10"
+    expect tab.count(css(".fix")) == 1
+    tab.close()
+  }
 }

@@ -1,6 +1,6 @@
 // The cost changes that the search has found, to preview or apply.
 import icons { Icon }
-import ../rules/advice { Suggestion, severity }
+import ../rules/advice { Suggestion, first_eased }
 import ../rules/plan { Plan }
 import ../rules/study { Overload }
 import ../state/document
@@ -83,11 +83,6 @@ view Fix(plan: Plan, now: [Overload], suggestion: Suggestion, is_best: Bool = fa
       </button>
     </div>
   </article>
-}
-
-// The first place in the ranking that a change improves, counting from 0.
-fn first_eased(before: [Overload], after: [Overload]) -> Size {
-  severity(before).common_prefix(severity(after)).size
 }
 
 fn describe_easing(before: [Overload], after: [Overload]) -> Text {

@@ -100,6 +100,23 @@ pub fn best_change(plan: Plan, now: [Overload], link: Size) -> Suggestion? {
   best
 }
 
+// The page offers the first as the best change, and goes by it to say if the worst can be eased.
+pub fn best_first(suggestions: [Suggestion]) -> List<Suggestion> {
+  claim is_permutation(result, suggestions)
+  claim every i in 0..result.size {
+    every j in 0..i { not is_milder(result[i].overloads, result[j].overloads) }
+  }
+
+  suggestions.sorted_by(it => (severity(it.overloads), it.link))
+}
+
+// The first place in the ranking that a change improves, counting from 0.
+pub fn first_eased(before: [Overload], after: [Overload]) -> Size {
+  claim if is_milder(after, before) { is_eased_at(after, before, result) }
+
+  severity(before).common_prefix(severity(after)).size
+}
+
 // Two rankings are compared from the top, and the first place where they differ decides. So easing
 // the worst overload beats anything else, and where that can't be done, the next one counts.
 pub fn is_milder(a: [Overload], b: [Overload]) -> Bool {

@@ -1,6 +1,6 @@
 // Tries each link's costs in the background, whenever the routing could have changed.
 import worker
-import ../rules/advice { Suggestion, best_change, severity }
+import ../rules/advice { Suggestion, best_change, best_first }
 import ../rules/plan { Demand, Link, Plan }
 import ../rules/study { Overload }
 import ./document
@@ -27,11 +27,7 @@ pub live links_tried = @current.links_tried
 pub live is_done = @links_tried == @wiring.links.size
 
 // The best comes first. They're held back until the end, so that no button moves as it's pressed.
-pub live suggestions: List<Suggestion> = if @is_done {
-  @current.found.sorted_by(it => (severity(it.overloads), it.link))
-} else {
-  []
-}
+pub live suggestions: List<Suggestion> = if @is_done { best_first(@current.found) } else { [] }
 
 task try_each_link {
   restart on @wiring
