@@ -1,4 +1,5 @@
 // These read the Tonga example back from the page. The answers were worked out by hand.
+import csv
 import test_tabs { css, in_row, open_tab, wait }
 import ./reading { open_plan, story, totals }
 import ./rules/plan { Demand }
@@ -136,6 +137,11 @@ test "the largest numbers that a plan can hold still add up" {
   expect totals(tab) == ["87,000,000 Mb/s", "87,000,000", "0", "2,250,000,000%"]
   tab.click("O–P microwave out")
   expect totals(tab)[..3] == ["87,000,000 Mb/s", "42,000,000", "45,000,000"]
+
+  tab.click("Plan")
+  tab.click("Download the findings as CSV")
+  expect csv.rows(tab.downloads()[0].body.utf8_lossy(), ',')[1].join("|")
+    == "Overload|Ordinary day|O → P microwave|22500000.00|1|2250000000.00"
 }
 
 test "clicking and typing at random never breaks the page" {

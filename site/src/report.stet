@@ -15,7 +15,7 @@ pub fn findings_csv(plan: Plan, study: Study) -> Text {
       full_lane_name(plan, overload.lane),
       two_places(hundredths_over(overload.load, parts_per_mbps, overload.capacity)),
       "{overload.capacity}",
-      two_places(hundredths_over(overload.fullness() * 100, full, 100)),
+      two_places(hundredths_over(overload.fullness(), full / 100, 100)),
     ])
   }
 

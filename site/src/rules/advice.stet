@@ -17,6 +17,7 @@ pub data Suggestion { link: Size, cost: Cost, overloads: List<Overload> }
 // much, it's the one that's nearest to the present cost. `now` is the plan's ranking as it stands.
 pub fn best_change(plan: Plan, now: [Overload], link: Size) -> Suggestion? {
   require link < plan.links.size
+  claim terminates
   claim if result is some(change) {
     change.link == link
       and is_worst_first(change.overloads)

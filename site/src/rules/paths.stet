@@ -13,12 +13,14 @@ pub data Network { router_count: Size, lanes: List<Lane> }
 pub fn costs_to(network: Network, destination: Size) -> List<Size?> {
   proved require destination < network.router_count
   claim are_cheapest(network, destination, result)
+  claim terminates
 
   var costs = List<Size?>.filled(network.router_count, none)
   costs[destination] = 0
   while lower_costs(network, destination, edit costs) {
     // Every cost is one that some path achieves, so the search can only end at the cheapest.
     invariant are_reachable(network, destination, costs)
+    decreases total_of(costs)
   }
 
   costs
@@ -32,8 +34,12 @@ fn lower_costs(network: Network, destination: Size, edit costs: List<Size?>) -> 
     every lane in network.lanes { not is_shortcut(lane, costs) }
   }
 
+  claim if result { total_of(costs) < total_of(old costs) }
+
   var has_lowered = false
   for lane in network.lanes {
+    invariant total_of(costs) + Int(has_lowered) <= total_of(old costs)
+
     onward = costs[lane.to] else continue
     if costs[lane.from] is some(known) and known <= lane.cost + onward { continue }
     costs[lane.from] = lane.cost + onward
@@ -41,6 +47,11 @@ fn lower_costs(network: Network, destination: Size, edit costs: List<Size?>) -> 
   }
 
   has_lowered
+}
+
+// A router that has no cost yet counts as more than any cost, so each change lowers this.
+spec fn total_of(costs: [Size?]) -> Int {
+  costs.sum(cost => if cost is some(known) { Int(known) } else { 1 << 60 })
 }
 
 // The lanes that begin a cheapest path from their routers.

@@ -51,6 +51,7 @@ pub fn route(plan: Plan, outage: Outage) -> Routing {
 // The way that one demand takes, as if it were the only one.
 pub fn trace_demand(plan: Plan, outage: Outage, demand: Demand) -> Delivery {
   require demand.from < plan.routers.size and demand.to < plan.routers.size
+  claim terminates
   claim is_delivery(network_during(plan, outage), demand.to, [demand], result)
   claim result.arrived == if result.costs[demand.from] is none { 0 } else { parts_of(demand) }
 

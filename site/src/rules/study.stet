@@ -35,6 +35,7 @@ pub fn Overload.excess(self) -> Parts {
 pub data Study { routings: List<Routing>, overloads: List<Overload> }
 
 pub fn study_of(plan: Plan) -> Study {
+  claim terminates
   claim if outages_of(plan) returns outages {
     result.routings.map(routing => routing.outage) == outages
   }
