@@ -86,8 +86,6 @@ pub fn best_change(plan: Plan, now: [Overload], link: Size) -> Suggestion? {
       proof stays_ruled_out(now, to_beat, overloads)
       best = Suggestion { link, cost, overloads }
     }
-
-    proof rules_out(trial, overloads, now, best?.overloads else now)
   }
 
   prove every cost: Cost {

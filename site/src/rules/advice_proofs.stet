@@ -21,11 +21,6 @@ spec fn cannot_beat(plan: Plan, now: [Overload], best: [Overload]) -> Bool {
   }
 }
 
-proof fn rules_out(plan: Plan, found: List<Overload>, now: [Overload], best: [Overload]) {
-  require is_part_of_ranking(plan, found) and is_no_gain(found, now, best)
-  claim is_ruled_out(plan, now, best)
-}
-
 proof fn stays_ruled_out(now: [Overload], best: [Overload], better: [Overload]) {
   require is_milder(better, best)
   claim every plan: Plan {
@@ -34,8 +29,6 @@ proof fn stays_ruled_out(now: [Overload], best: [Overload], better: [Overload]) 
 
   prove every found: List<Overload> {
     if is_milder(found, better) { is_milder(found, best) }
-  } by {
-    milder_is_transitive(severity(found), severity(better), severity(best))
   }
 }
 
@@ -104,8 +97,6 @@ proof fn more_is_no_gain(
   require is_ranking_of(other, ranking)
   claim is_no_gain(ranking, now, best)
 
-  prove every overload in found { is_overload_of(other, overload) }
-  prove every overload in found { ranking.has(overload) }
   prove every place in 0..found.size {
     place < ranking.size and found[place].fullness() <= ranking[place].fullness()
   } by {
@@ -129,6 +120,7 @@ proof fn more_is_fuller(found: [Overload], ranking: [Overload], place: Int) {
 
   pigeonhole(found, overload => overload, ranking)
   if found[place].fullness() > ranking[place].fullness() {
+    // Then the ranking would have to fit one overload too many above this place.
     prove every overload in found[..place + 1] { ranking[..place].has(overload) }
     pigeonhole(found[..place + 1], overload => overload, ranking[..place])
   }

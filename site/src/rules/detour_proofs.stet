@@ -58,6 +58,8 @@ pub spec fn keeps_its_way(detours: Detours, first: Cost, second: Cost, router: I
   (first < tie and second < tie) or (first > tie and second > tie)
 }
 
+// If the traffic's own routers keep their ways, so do all that it passes, and so their next hops
+// stay. Used both ways round, this shows that the loads are equal.
 pub proof fn loads_stay(
   detours: Detours,
   demands: [Demand],
@@ -73,8 +75,9 @@ pub proof fn loads_stay(
   claim carried(first.2.flows, id) <= carried(second.2.flows, id)
 
   delivery_is_spread(first.1, detours.to, demands, first.2)
-  delivery_is_spread(second.1, detours.to, demands, second.2)
   hops_stay(detours, first, second, demands)
+
+  // A hop that only the second had would take a share, so the hops have to match both ways.
   hops_stay(detours, second, first, demands)
   carries_no_more(
     Side { flows: first.2.flows, demands },
@@ -139,16 +142,6 @@ proof fn hop_stays(detours: Detours, first: Cost, second: Cost, lane: Lane, twin
   }
 
   claim keeps_its_way(detours, first, second, lane.to) and begins_cheaper_way(detours, second, twin)
-
-  no_detour_is_a_shortcut(detours)
-}
-
-proof fn no_detour_is_a_shortcut(detours: Detours) {
-  require is_measured(detours)
-  claim every lane in detours.network.lanes {
-    distance(detours.round, lane.from) <= lane.cost + distance(detours.round, lane.to)
-      and through(detours, lane.from) <= lane.cost + through(detours, lane.to)
-  }
 }
 
 proof fn takes_the_cheaper_way(detours: Detours, cost: Cost, network: Network, costs: [Size?]) {
@@ -159,10 +152,6 @@ proof fn takes_the_cheaper_way(detours: Detours, cost: Cost, network: Network, c
   }
 
   (a, b) = (detours.forward.from, detours.forward.to)
-  no_detour_is_a_shortcut(detours)
-  prove every lane in network.lanes {
-    cheaper_way(detours, cost, lane.from) <= lane.cost + cheaper_way(detours, cost, lane.to)
-  }
 
   prove every router in 0..network.router_count {
     cheaper_way(detours, cost, router) <= distance(costs, router)
@@ -176,12 +165,6 @@ proof fn takes_the_cheaper_way(detours: Detours, cost: Cost, network: Network, c
     )
   }
 
-  prove every lane in network.lanes {
-    distance(costs, lane.from) <= lane.cost + distance(costs, lane.to)
-  }
-
-  prove distance(costs, a) <= cost + distance(costs, b)
-    and distance(costs, b) <= cost + distance(costs, a)
   prove every router in 0..network.router_count {
     distance(costs, router) <= distance(detours.round, router)
       and distance(costs, router) <= distance(detours.to_a, router) + distance(costs, a)

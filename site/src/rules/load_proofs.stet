@@ -48,9 +48,6 @@ pub proof fn delivery_is_spread(network: Network, to: Size, demands: [Demand], d
       any flow in delivery.flows { flow.lane == lane }
     }
   }
-
-  prove are_in_order(network.lanes.filter(lane => is_next_hop(lane, delivery.costs)))
-  prove are_in_order(delivery.flows.map(flow => flow.lane))
 }
 
 pub spec data Side { flows: [Flow], demands: [Demand] }
@@ -72,7 +69,6 @@ pub proof fn carries_no_more(a: Side, b: Side, costs: [Size?], reaches: fn(Int) 
 
   if a.flows.find_where(flow => flow.lane.id == id) is some(i) {
     hop_carries_no_more(a, b, costs, reaches, i)
-    carried_by_one(a.flows, i)
   }
 }
 
@@ -95,7 +91,6 @@ pub proof fn alone_is_part_of_all(
   delivery_is_spread(network, demand.to, demands, all)
   a = Side { flows: alone.flows, demands: [demand] }
   b = Side { flows: all.flows, demands }
-  prove every router in 0..network.router_count { own([demand], router) <= own(demands, router) }
   prove is_within(a, b, alone.costs, _ => true)
   prove every i, flow in alone.flows { flow.amount <= carried(all.flows, flow.lane.id) } by {
     carries_no_more(a, b, alone.costs, _ => true, flow.lane.id)
@@ -106,8 +101,6 @@ pub proof fn alone_is_part_of_all(
 pub proof fn carried_by_one(flows: [Flow], at: Int) {
   require are_by_id(flows) and 0 <= at < flows.size
   claim carried(flows, flows[at].lane.id) == flows[at].amount
-
-  prove carried(flows.without(at), flows[at].lane.id) == 0
 }
 
 spec fn is_matched(x: Flow, b: [Flow]) -> Bool {
@@ -137,9 +130,6 @@ proof fn hop_carries_no_more(a: Side, b: Side, costs: [Size?], reaches: fn(Int) 
     if b.flows.find_where(y => is_twin(x.lane, y.lane)) is some(twin) {
       smaller_share(a.flows, b.flows, at, twin)
     }
-  } else {
-    prove received(a.flows, router) == 0 and own(a.demands, router) == 0
-    prove x.amount <= sent(a.flows, router)
   }
 }
 
@@ -159,8 +149,9 @@ proof fn smaller_share(a: [Flow], b: [Flow], i: Int, j: Int) {
 
   router = a[i].lane.from
   if a[i].amount > b[j].amount {
-    prove every m, x in a {
-      every n, y in b {
+    // Then the router would send more in `a` than in `b`, which it doesn't.
+    prove every x in a {
+      every y in b {
         if is_twin(x.lane, y.lane) and x.lane.from == router { y.amount <= x.amount }
       }
     }

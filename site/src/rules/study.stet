@@ -105,14 +105,7 @@ fn overloads_in_all(plan: Plan, routings: [Routing]) -> List<Overload> {
   }
 
   var overloads = List<Overload>()
-  for at, routing in routings {
-    invariant overloads.all_distinct(overload => (overload.outage, overload.lane))
-    invariant every overload: Overload {
-      overloads.has(overload) == any done in routings[..at] { is_overload_in(plan, done, overload) }
-    }
-
-    overloads += overloads_in(plan, routing)
-  }
+  for routing in routings { overloads += overloads_in(plan, routing) }
 
   overloads
 }

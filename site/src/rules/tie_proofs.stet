@@ -101,9 +101,7 @@ proof fn unused_cost_is_ignored(plan: Plan, link: Size, outage: Outage, first: C
   if network_during(with_cost(plan, link, first), outage) returns a
       and network_during(with_cost(plan, link, second), outage) returns b {
     prove every lane in a.lanes { b.lanes.has(lane) }
-    prove every lane in b.lanes { a.lanes.has(lane) }
     same_members_sorted(a.lanes, b.lanes, (x, y) => x.id < y.id)
-    prove a == b
   }
 }
 
@@ -140,10 +138,6 @@ proof fn link_is_put_back(
   require detours.forward == lane_of(plan, 2 * link) and detours.back == lane_of(plan, 2 * link + 1)
   require has_all_but(network, with_cost(plan, link, cost), outage, -1)
   claim has_link(network, detours, cost)
-
-  only_its_lanes_change(plan, link, outage, cost)
-  prove network.lanes.has(lane_of(with_cost(plan, link, cost), 2 * link))
-  prove network.lanes.has(lane_of(with_cost(plan, link, cost), 2 * link + 1))
 }
 
 proof fn loads_change_only_at_ties(
@@ -167,14 +161,11 @@ proof fn loads_change_only_at_ties(
       and network_during(with_cost(plan, link, second), outage) returns b
       and deliver_all(a, plan.demands) returns in_a
       and deliver_all(b, plan.demands) returns in_b {
-    prove has_all_but(a, with_cost(plan, link, first), outage, -1)
-    prove has_all_but(b, with_cost(plan, link, second), outage, -1)
     prove every to in 0..costs.size { carry_the_same(in_a[to], in_b[to]) } by {
       ways = detours_to(plan, link, detours, costs, to)
       demands = plan.demands.filter(demand => demand.to == to)
       link_is_put_back(plan, link, outage, first, ways, a)
       link_is_put_back(plan, link, outage, second, ways, b)
-      prove is_measured(ways)
       prove every demand in demands { keeps_its_way(ways, first, second, demand.from) } by {
         no_tie_is_missed(ways, costs, ties, demand, first, second)
       }

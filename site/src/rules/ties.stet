@@ -112,9 +112,7 @@ fn tie_costs(demands: [Demand], costs: [List<Size?>], link: Link) -> List<Int> {
   claim every demand in demands { has_ties_of(result, costs, demand, link) }
 
   var ties = List<Int>()
-  for at, demand in demands {
-    invariant every done in demands[..at] { has_ties_of(ties, costs, done, link) }
-
+  for demand in demands {
     if tie_by(costs, demand, link.a, link.b) is some(tie) { ties.push(tie) }
     if tie_by(costs, demand, link.b, link.a) is some(tie) { ties.push(tie) }
   }
