@@ -35,6 +35,12 @@ pub fn Outage.takes_down(self, plan: Plan, link: Size) -> Bool {
     self == :link(link) or any mast in plan.links[link].masts { self == :mast(mast) }
   }
 
+  // And it's always out if one of those has.
+  claim if self == :link(link) { result }
+  claim if plan.links.get(link) is some(found) {
+    every mast in found.masts { result or self != :mast(mast) }
+  }
+
   match self {
     :nothing => false
     :link(failed) => failed == link
