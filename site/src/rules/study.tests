@@ -37,6 +37,21 @@ test "a link that's exactly full isn't overloaded, even after a three-way tie" {
   expect study_of(sketch(3, links, [demand(0, 2, 101)])).overloads.size == 4
 }
 
+fn ordinary_overloads(plan: Plan) -> List<Overload> { overloads_in(plan, route(plan, :nothing)) }
+
+test "nor is one after a tie that leaves parts over" {
+  // Eleven links of 100 Mb/s share 1,100 Mb/s, which is for two different routers.
+  eleven = List.filled(11, link(0, 1, 1)) + [link(1, 2, 1, capacity: 1000)]
+  expect ordinary_overloads(sketch(3, eleven, [demand(0, 1, 500), demand(0, 2, 600)])).is_empty()
+  expect ordinary_overloads(sketch(3, eleven, [demand(0, 1, 500), demand(0, 2, 601)])).size == 11
+
+  // A seventh of 4,900 Mb/s goes by way of B, where seven more links of 100 Mb/s share it.
+  sevens = [link(0, 1, 1, capacity: 1000), link(2, 3, 1, capacity: 5000)][..]
+    + List.filled(6, link(0, 2, 2, capacity: 1000))
+    + List.filled(7, link(1, 2, 1))
+  expect ordinary_overloads(sketch(4, sevens, [demand(0, 2, 2000), demand(0, 3, 2900)])).is_empty()
+}
+
 test "the outage that cuts off the most comes first" {
   plan = sketch(
     3,
