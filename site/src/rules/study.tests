@@ -1,3 +1,4 @@
+import ./plan { Demand, Link }
 import ./sketch { demand, link, sketch }
 
 fn summary(overload: Overload) -> (Outage, Int, Int, Int) {
@@ -50,6 +51,37 @@ test "nor is one after a tie that leaves parts over" {
     + List.filled(6, link(0, 2, 2, capacity: 1000))
     + List.filled(7, link(1, 2, 1))
   expect ordinary_overloads(sketch(4, sevens, [demand(0, 2, 2000), demand(0, 3, 2900)])).is_empty()
+}
+
+type Width = Int where 1 <= it <= 16
+type Amount = Int where 1 <= it <= 3000
+
+test "tied links are equally full, and overflow just when together they're too small" (
+  first: Width,
+  second: Width,
+  amounts: List<Amount>,
+  is_over: Bool,
+) {
+  // The traffic crosses two bundles of tied links, and then parts for up to 27 routers.
+  var demands = List<Demand>(), spurs = List<Link>()
+  for i, amount in amounts.first_items(27) {
+    demands.push(demand(0, 3 + i, amount))
+    spurs.push(link(2, 3 + i, 1, capacity: 3000))
+  }
+
+  // More is added until it fills both bundles exactly, or is 1 Mb/s too much for them.
+  onward = demands.sum(it => it.mbps)
+  total = (onward / (first * second) + 1) * first * second
+  demands.push(demand(0, 2, total - onward + Int(is_over)))
+  bundles = List.filled(first, link(0, 1, 1, capacity: total / first))
+    + List.filled(second, link(1, 2, 1, capacity: total / second))
+  plan = sketch(30, bundles + spurs, demands)
+
+  routing = route(plan, :nothing)
+  fullness = List.filled_by(bundles.size, i => link_fullness(plan, routing, i))
+  expect fullness == List.filled(first, fullness[0]) + List.filled(second, fullness[first])
+  expect overloads_in(plan, routing).size == if is_over { bundles.size } else { 0 }
+  expect is_over or fullness.all(it => it == full)
 }
 
 test "the outage that cuts off the most comes first" {
