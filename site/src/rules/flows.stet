@@ -4,9 +4,11 @@ import ./plan { Demand }
 
 part flow_proofs
 
-// Traffic is counted in whole parts, so that none is lost to rounding. A part is about a quarter
-// of a bit per second, and this number, 10!, is one that most ties divide with nothing left over.
-pub const parts_per_mbps = 3_628_800
+// Traffic is counted in whole parts, so that none is lost at a tie, and a link's load is rounded to
+// whole grains. A grain is about a quarter of a bit per second. There are 10! of them in 1 Mb/s,
+// which most ties divide with nothing left over.
+pub const parts_per_grain = 1000
+pub const parts_per_mbps = 3_628_800 * parts_per_grain
 
 pub type Parts = Int where it >= 0
 

@@ -19,7 +19,7 @@ test "a router divides its own traffic together with what it's passing on" {
 
 test "nothing is lost at a tie that leaves parts over" {
   delivery = deliver(one_way(2, List.filled(11, (0, 1))), 1, [demand(0, 1, 1)])
-  expect delivery.flows.map(flow => flow.amount) == List.filled(10, 329_891) + [329_890]
+  expect delivery.flows.map(flow => flow.amount) == [329_890_910] + List.filled(10, 329_890_909)
   expect delivery.arrived == parts_per_mbps
 }
 

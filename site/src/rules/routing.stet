@@ -1,5 +1,5 @@
 // Routes all of a plan's traffic during one outage.
-import ./flows { Delivery, Flow, Parts, deliver, is_delivery, parts_of }
+import ./flows { Delivery, Flow, Parts, deliver, is_delivery, parts_of, parts_per_grain }
 import ./load_proofs { alone_is_part_of_all, carried }
 import ./outage { Outage, link_of, network_during }
 import ./paths { Network, are_in_order }
@@ -12,11 +12,12 @@ pub data Routing { outage: Outage, loads: List<Parts>, routed: Parts, cut_off: L
 pub fn route(plan: Plan, outage: Outage) -> Routing {
   claim result.outage == outage and result.loads.size == 2 * plan.links.size
 
-  // Each load is the sum of what the rules of routing send that way for each destination.
+  // Each load is the sum of what the rules of routing send that way for each destination,
+  // rounded to a grain.
   claim if deliver_all(network_during(plan, outage), plan.demands) returns deliveries {
     result.cut_off == deliveries.flat_map(delivery => delivery.cut_off)
       and every id, load in result.loads {
-        load == deliveries.sum(delivery => carried(delivery.flows, id))
+        is_rounded(load, deliveries.sum(delivery => carried(delivery.flows, id)))
       }
   }
 
@@ -42,9 +43,28 @@ pub fn route(plan: Plan, outage: Outage) -> Routing {
 
   Routing {
     outage,
-    loads: add_up(deliveries, 2 * plan.links.size),
+    loads: add_up(deliveries, 2 * plan.links.size).map(sum => rounded(sum)),
     routed: deliveries.sum(delivery => delivery.arrived),
     cut_off: deliveries.flat_map(delivery => delivery.cut_off),
+  }
+}
+
+// The parts that ties leave over must not make a link that's exactly full look overloaded, or one
+// tied link look fuller than another. A tie of n hops misplaces at most n / 4 parts, so 60 links
+// and 30 destinations misplace at most 450, which is under half a grain.
+fn rounded(sum: Parts) -> Parts {
+  claim is_rounded(result, sum)
+
+  if sum == 0 { return 0 }
+  max((sum + parts_per_grain / 2) / parts_per_grain, 1) * parts_per_grain
+}
+
+// To the nearest grain, except that some traffic is never rounded to none.
+pub spec fn is_rounded(load: Int, sum: Int) -> Bool {
+  if 0 < 2 * sum < parts_per_grain {
+    load == parts_per_grain
+  } else {
+    load % parts_per_grain == 0 and -parts_per_grain <= 2 * (sum - load) < parts_per_grain
   }
 }
 
@@ -63,7 +83,10 @@ pub fn trace_demand(plan: Plan, outage: Outage, demand: Demand) -> Delivery {
   // It's cut off just when the outage's totals say so, and is part of the load wherever it goes.
   claim if plan.demands.has(demand) and route(plan, outage) returns routing {
     routing.cut_off.has(demand) == (result.costs[demand.from] is none)
-      and every flow in result.flows { flow.amount <= routing.loads[flow.lane.id] }
+      and every flow in result.flows {
+        load = routing.loads[flow.lane.id]
+        flow.amount < load + parts_per_grain / 2 and (flow.amount == 0 or load > 0)
+      }
   }
 
   network = network_during(plan, outage)

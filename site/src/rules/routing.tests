@@ -29,6 +29,10 @@ test "a mast takes all its links with it, and what's cut off is still counted" {
   expect routing.routed == 30 * parts_per_mbps and routing.cut_off == [demand(0, 2, 80)]
 }
 
+test "a load is rounded to the nearest grain, but never to nothing" {
+  expect [0, 1, 499, 1499, 1500].map(sum => rounded(sum)) == [0, 1000, 1000, 1000, 2000]
+}
+
 test "an empty plan routes nothing" {
   expect route(Plan(), :nothing) == Routing { outage: :nothing, loads: [], routed: 0, cut_off: [] }
 }
