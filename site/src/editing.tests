@@ -53,6 +53,14 @@ test "an edit can be undone and redone, and lasts through a reload" {
   expect tab.value(satellite_cost) == "36"
 }
 
+// A test can't kill its browser, but this is the one area that outlasts that.
+test "an edit is saved where a crash can't take it" {
+  tab = open_tab("/")
+  tab.click("Links")
+  enter(tab, satellite_cost, "36")
+  expect (tab.stored(:unsent, "plan") else "").contains(`"cost":36`)
+}
+
 test "another tab's edit shows here, and Undo can't erase it" {
   (first, second) = (open_tab("/"), open_tab("/"))
   first.click("Links")
