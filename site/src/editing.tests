@@ -1,5 +1,7 @@
-import test_tabs { css, open_blank_tab, open_tab, wait }
+import json
+import test_tabs { TabStorageArea, css, open_blank_tab, open_tab, wait }
 import ./reading { enter, story, totals }
+import ./rules/sketch { demand, link, sketch }
 
 with test_tabs
 
@@ -80,10 +82,20 @@ test "edits still work when the browser can't save them" {
   expect totals(tab)[3] == "87%"
 }
 
-test "a saved plan that's damaged gives way to the example, and the page says so" {
+test "a plan that was saved in the old place is carried on with" {
   tab = open_blank_tab()
-  tab.store(:local, "plan", `{"routers":7}`)
+  tab.store(:local, "plan", json.encode(sketch(2, [link(0, 1, 5)], [demand(0, 1, 10)])))
   tab.visit("/")
+  tab.click("Links")
+  enter(tab, "Capacity of A–B microwave", "20")
+  tab.reload()
+  expect totals(tab) == ["10 Mb/s", "10", "0", "50%"]
+}
+
+test "a saved plan that's damaged gives way to the example, and the page says so" {
+  tab = open_tab("/")
+  tab.store(each(TabStorageArea.unsent, TabStorageArea.local), "plan", `{"routers":7}`)
+  tab.reload()
   expect totals(tab)[0] == "1,800 Mb/s"
   expect tab.has_text(css("body"), "couldn't be read")
 }

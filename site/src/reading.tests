@@ -1,17 +1,17 @@
 // What the page tests share.
 import json
-import test_tabs { BrowserTab, css, open_blank_tab }
+import test_tabs { BrowserTab, css, open_tab }
 import ./rules/plan { Plan }
 
 pub fn open_plan(plan: Plan) -> BrowserTab {
-  tab = open_blank_tab()
-  tab.store(:local, "plan", json.encode(plan))
-  tab.visit("/")
+  tab = open_tab("/")
+  tab.store(:unsent, "plan", json.encode(plan), is_heard: false)
+  tab.reload()
   tab
 }
 
 pub fn saved_plan(tab: BrowserTab) -> Plan {
-  json.try_decode<Plan>(tab.stored(:local, "plan") else "") else panic("no plan has been saved")
+  json.try_decode<Plan>(tab.stored(:unsent, "plan") else "") else panic("no plan has been saved")
 }
 
 pub fn totals(tab: BrowserTab) -> List<Text> { tab.texts(css(".totals dd")) }

@@ -14,12 +14,18 @@ var history = undo.History<Plan>.new(max_steps: 200)
 pub var revision = 0
 pub var numbering = 0
 
+// The page used to save in :local, which loses the last minute if the browser is killed. A plan
+// that's there stands in until the next edit is saved.
+var old_text = Storage.get(:local, "plan")
+live old_plan = read_numbering_repeats(@old_text else "")
+
 // The page once opened files whose names repeat. What it saved of one may be the only copy of
 // someone's work, so that's mended and not refused.
 live saved = storage.slot(
   "plan",
-  tonga(),
+  @old_plan else tonga(),
   from_text: read_numbering_repeats,
+  area: :unsent,
   on.outside_change: take_other_tabs_plan(),
 )
 
@@ -29,9 +35,11 @@ pub live can_undo = @history.can_undo()
 pub live can_redo = @history.can_redo()
 
 task report_damage {
-  if @saved.is_unreadable {
+  is_old_one_unreadable = @old_text is not none and @old_plan is none
+  if @saved.is_unreadable or (@saved.found is none and is_old_one_unreadable) {
+    stand_in = if @old_plan is none { "the example" } else { "an earlier one" }
     toasts.show(
-      "The plan that was saved here couldn't be read, so this is the example.",
+      "The plan that was saved here couldn't be read, so this is {stand_in}.",
       kind: :warning,
       duration: 0s,
     )
