@@ -1,6 +1,7 @@
 import json
-import test_tabs { TabStorageArea, css, open_blank_tab, open_tab, wait }
-import ./reading { enter, story, totals }
+import test_tabs { BrowserTab, TabStorageArea, css, open_blank_tab, open_tab, wait }
+import ./reading { enter, saved_plan, story, totals }
+import ./rules/plan { Plan }
 import ./rules/sketch { demand, link, sketch }
 
 with test_tabs
@@ -72,6 +73,20 @@ test "another tab's edit shows here, and Undo can't erase it" {
   wait(1s)
   expect first.value("Cost of Fiji–Vavaʻu cable") == "10" and second.value(satellite_cost) == "36"
   expect first.is_disabled("Undo")
+}
+
+fn others_work() -> Plan { sketch(2, [link(0, 1, 5)], [demand(0, 1, 10)]) }
+
+// A tab that the browser has put to sleep isn't told of what other tabs save.
+fn sleep_through_others_work(tab: BrowserTab) {
+  tab.store(:unsent, "plan", json.encode(others_work()), is_heard: false)
+}
+
+test "a tab that slept through another's work doesn't erase it" {
+  tab = open_tab("/")
+  sleep_through_others_work(tab)
+  tab.press_in("Router Fiji", "left")
+  expect saved_plan(tab) == others_work()
 }
 
 test "edits still work when the browser can't save them" {
