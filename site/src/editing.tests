@@ -89,12 +89,45 @@ test "a tab that slept through another's work doesn't erase it" {
   expect saved_plan(tab) == others_work()
 }
 
+type Saving = edit_cost | remove | undo | redo | start_over
+
+test "whatever such a tab tries to save, it catches up instead, says so, and can then go on" {
+  tab = open_tab("/")
+  tab.click("Links")
+  enter(tab, satellite_cost, "36")
+  enter(tab, satellite_cost, "37")
+  tab.click("Undo")
+  tab.press_in("Router Fiji", "enter")
+
+  sleep_through_others_work(tab)
+  match each(Saving.all) {
+    :edit_cost => enter(tab, satellite_cost, "38")
+    :remove => tab.click("Remove router")
+    :undo => tab.click("Undo")
+    :redo => tab.click("Redo")
+    :start_over => {
+      tab.click("Plan")
+      tab.click("Start with an empty sea")
+    }
+  }
+
+  expect saved_plan(tab) == others_work() and totals(tab)[0] == "10 Mb/s"
+  expect tab.is_disabled("Undo") and tab.is_disabled("Redo")
+  expect tab.texts(css(".toasts"))
+    == ["Another tab had changed the plan. This is the latest, so try that again."]
+
+  enter(tab, "Cost of A–B microwave", "6")
+  expect saved_plan(tab).links[0].cost == 6
+}
+
 test "edits still work when the browser can't save them" {
   tab = open_tab("/")
   tab.set_storage_full(true)
   tab.click("Links")
   enter(tab, satellite_cost, "36")
   expect totals(tab)[3] == "87%"
+  enter(tab, "Cost of Fiji–Vavaʻu cable", "24")
+  expect tab.value(satellite_cost) == "36" and tab.value("Cost of Fiji–Vavaʻu cable") == "24"
 }
 
 test "a plan that was saved in the old place is carried on with" {
