@@ -114,7 +114,7 @@ test "whatever such a tab tries to save, it catches up instead, says so, and can
   expect saved_plan(tab) == others_work() and totals(tab)[0] == "10 Mb/s"
   expect tab.is_disabled("Undo") and tab.is_disabled("Redo")
   expect tab.texts(css(".toasts"))
-    == ["Another tab had changed the plan. This is the latest, so try that again."]
+    == ["Another tab had changed the plan. This is the latest, so try that again. ×"]
 
   enter(tab, "Cost of A–B microwave", "6")
   expect saved_plan(tab).links[0].cost == 6

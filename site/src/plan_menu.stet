@@ -10,7 +10,7 @@ import ./rules/naming { read_numbering_repeats, read_plan }
 import ./rules/plan { Plan }
 import ./rules/tonga { tonga }
 import ./state/document
-import ./state/drawing
+import ./state/drawing { Tool }
 
 // The largest plan there can be takes under a fifth of this.
 const max_file_bytes = 1_000_000
@@ -36,17 +36,14 @@ pub view PlanMenu() {
   </Menu>
 }
 
-fn switch_to(plan: Plan, news: Str) {
+fn switch_to(plan: Plan, news: Str, tool: Tool = :select) {
   has_changed = plan != document.plan
-  document.replace_with(plan)
-  drawing.pick_tool(:select)
+  if not document.replace_with(plan) { return }
+  drawing.pick_tool(tool)
   toasts.show(if has_changed { "{news} Undo brings back the last plan." } else { news })
 }
 
-fn start_blank() {
-  switch_to(Plan(), "The sea is empty.")
-  drawing.pick_tool(:router)
-}
+fn start_blank() { switch_to(Plan(), "The sea is empty.", tool: :router) }
 
 action open_file(file: File) {
   queue if running

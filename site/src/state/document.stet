@@ -46,7 +46,7 @@ task report_damage {
   }
 }
 
-// Makes an edit as one step of Undo. If the plan refuses it, this says why and returns false.
+// Makes an edit as one step of Undo. If it's refused, this says why and returns false.
 pub fn change(make_change: fn(edit Plan) fails Refusal) -> ignorable Bool {
   var next = copy @plan
   @history.change(edit next, it => make_change(edit it)) catch refusal {
@@ -56,11 +56,10 @@ pub fn change(make_change: fn(edit Plan) fails Refusal) -> ignorable Bool {
 
   // What's added goes at the end of its list, so only a removal renumbers anything.
   save(next, is_renumbered: next.counts() < @plan.counts())
-  true
 }
 
-pub fn replace_with(other: Plan) {
-  if other == @plan { return }
+pub fn replace_with(other: Plan) -> Bool {
+  if other == @plan { return true }
   @history.record(@plan)
   save(other, is_renumbered: true)
 }
@@ -79,10 +78,22 @@ fn restore(version: Plan) {
   save(version, is_renumbered: version.counts() != @plan.counts())
 }
 
-fn save(version: Plan, is_renumbered: Bool = false) {
+fn save(version: Plan, is_renumbered: Bool) -> ignorable Bool {
+  // A tab that was asleep hasn't heard what another has saved, and would erase it.
+  known = @revision
+  @saved.read_again()
+  if @revision != known {
+    toasts.show(
+      "Another tab had changed the plan. This is the latest, so try that again.",
+      kind: :warning,
+    )
+    return false
+  }
+
   @revision += 1
   if is_renumbered { @numbering += 1 }
   @saved.set(version)
+  true
 }
 
 fn take_other_tabs_plan() {

@@ -21,12 +21,13 @@ pub fn clear() { @choice = none }
 pub fn remove_chosen() {
   thing = copy (@chosen else return)
   name = name_of(document.plan, thing)
-  document.change(plan => match thing {
+  is_removed = document.change(plan => match thing {
     :router(index) => plan.remove_router(index)
     :mast(index) => plan.remove_mast(index)
     :link(index) => plan.remove_link(index)
   })
 
+  if not is_removed { return }
   toasts.show(
     if thing is :router(_) {
       "Removed {name}, with its links and traffic."
