@@ -27,6 +27,20 @@ test "starting over can be undone" {
   expect saved_plan(tab) == tonga()
 }
 
+test "a look at the example in a second tab doesn't lose the plan in the first" {
+  mine = sketch(2, [link(0, 1, 5)], [demand(0, 1, 10)])
+  first = open_plan(mine)
+  second = open_tab("/")
+  choose(second, "Load the Tonga example")
+  second.close()
+  wait(1s)
+  expect totals(first)[0] == "1,800 Mb/s"
+
+  first.click("Plan")
+  first.click(css("[role=menuitem]", showing: "Bring back"))
+  expect saved_plan(first) == mine
+}
+
 test "a plan that's downloaded opens again" {
   plan = sketch(2, [link(0, 1, 5, masts: [0])], [demand(0, 1, 10)], mast_count: 1)
   tab = open_plan(plan)
