@@ -2,6 +2,7 @@ import csv
 import json
 import test_tabs { BrowserTab, css, open_blank_tab, open_tab, wait }
 import ./reading { open_plan, saved_plan, story, totals }
+import ./rules/plan { Plan }
 import ./rules/sketch { demand, link, sketch }
 import ./rules/tonga { tonga }
 
@@ -39,6 +40,41 @@ test "a look at the example in a second tab doesn't lose the plan in the first" 
   first.click("Plan")
   first.click(css("[role=menuitem]", showing: "Bring back"))
   expect saved_plan(first) == mine
+}
+
+type Replacing = start_empty | load_example | open_another
+
+fn own_plan(router_count: Size) -> Plan { sketch(router_count, [link(0, 1, 5)], []) }
+
+fn bring_back(tab: BrowserTab, plan: Plan) {
+  tab.click("Plan")
+  tab.click(css("[role=menuitem]", showing: "{plan.routers.size} routers"))
+}
+
+test "however plans are replaced, each of one's own can be brought back after a reload" {
+  tab = open_plan(own_plan(2))
+  var own: List<Plan> = [own_plan(2)]
+  for way in [each(Replacing.all), each(Replacing.all)] {
+    match way {
+      :start_empty => choose(tab, "Start with an empty sea")
+      :load_example => choose(tab, "Load the Tonga example")
+      :open_another => {
+        another = own_plan(own.size + 2)
+        open_file(tab, "{own.size}.json", json.encode(another).bytes)
+        own.push(another)
+      }
+    }
+  }
+
+  // Bringing one back replaces a plan too, and the list has nothing but one's own.
+  for plan in own {
+    tab.reload()
+    bring_back(tab, plan)
+    expect saved_plan(tab) == plan
+  }
+
+  tab.click("Plan")
+  expect tab.count(css("[role=menuitem]", showing: "Bring back")) == own.size - 1
 }
 
 test "a plan that's downloaded opens again" {
