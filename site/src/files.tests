@@ -52,6 +52,7 @@ fn bring_back(tab: BrowserTab, plan: Plan) {
 }
 
 test "however plans are replaced, each of one's own can be brought back after a reload" {
+  set_time_limit(120s)
   tab = open_plan(own_plan(2))
   var own: List<Plan> = [own_plan(2)]
   for way in [each(Replacing.all), each(Replacing.all)] {

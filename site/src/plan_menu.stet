@@ -2,6 +2,7 @@
 import browser
 import icons { Icon }
 import json
+import locale
 import uploads
 import widgets/menus { Menu, MenuItem }
 import widgets/toasts
@@ -33,7 +34,20 @@ pub view PlanMenu() {
     </MenuItem>
     <MenuItem on.click={download_plan()}>"Download the plan"</MenuItem>
     <MenuItem on.click={download_findings()}>"Download the findings as CSV"</MenuItem>
+    for i, item in document.shelved key i {
+      <MenuItem on.click={switch_to(item.plan, "This is the earlier plan.")}>
+        <span style.padding-block="0.25rem">
+          "Bring back the plan with {size_of(item.plan)}"<br/>
+          <small class="muted">"Replaced on {locale.date_time(item.at)}"</small>
+        </span>
+      </MenuItem>
+    }
   </Menu>
+}
+
+fn size_of(plan: Plan) -> Text {
+  routers = plan.routers.size.with_noun("router", "routers")
+  "{routers} and {plan.links.size.with_noun("link", "links")}"
 }
 
 fn switch_to(plan: Plan, news: Str, tool: Tool = :select) {

@@ -4,6 +4,7 @@ import extra/undo
 import widgets/toasts
 import ../rules/naming { read_numbering_repeats }
 import ../rules/plan { Plan, Refusal }
+import ../rules/shelf { Shelf, Shelved }
 import ../rules/study { study_of }
 import ../rules/tonga { tonga }
 import ../words { explain }
@@ -29,7 +30,11 @@ live saved = storage.slot(
   on.outside_change: take_other_tabs_plan(),
 )
 
+// Undo doesn't outlast the tab, so a plan that's replaced is saved here too.
+live shelf = storage.slot("shelf", Shelf {}, area: :unsent)
+
 pub live plan = @saved.value
+pub live shelved = @shelf.value.items.filter(item => item.plan != @plan)
 pub live study = study_of(@plan)
 pub live can_undo = @history.can_undo()
 pub live can_redo = @history.can_redo()
@@ -60,6 +65,11 @@ pub fn change(make_change: fn(edit Plan) fails Refusal) -> ignorable Bool {
 
 pub fn replace_with(other: Plan) -> Bool {
   if other == @plan { return true }
+  if @plan != Plan() and @plan != tonga() {
+    replaced = Shelved { plan: @plan, at: Clock.now() }
+    @shelf.change(it => it.put(replaced))
+  }
+
   @history.record(@plan)
   save(other, is_renumbered: true)
 }
