@@ -88,6 +88,14 @@ test "a plan that's downloaded opens again" {
   expect saved_plan(tab) == plan
 }
 
+test "undoing an Open doesn't move the outage to another link" {
+  tab = open_plan(sketch(3, [link(0, 1, 5), link(1, 2, 7)], []))
+  open_file(tab, "b.json", json.encode(sketch(3, [link(1, 2, 7), link(0, 1, 5)], [])).bytes)
+  tab.click("B–C microwave out")
+  tab.click("Undo")
+  expect story(tab)[0] == "Ordinary day"
+}
+
 test "a file that isn't a plan changes nothing" {
   tab = open_tab("/")
   open_file(
