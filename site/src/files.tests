@@ -96,6 +96,37 @@ test "undoing an Open doesn't move the outage to another link" {
   expect story(tab)[0] == "Ordinary day"
 }
 
+type Crossing = open | undo | redo | other_tab
+
+test "nothing that was chosen in one plan carries over to another of the same size" {
+  set_time_limit(120s)
+  first = sketch(3, [link(0, 1, 5)], [demand(0, 1, 10)])
+  second = json.encode(first).replace(`"A"`, `"X"`).replace(`"B"`, `"Y"`).replace(`"C"`, `"Z"`)
+  tab = open_plan(first)
+  crossing = each(Crossing.all)
+  if crossing is :undo | :redo { open_file(tab, "b.json", second.bytes) }
+  if crossing == :redo { tab.click("Undo") }
+
+  (a, b, c) = if crossing == :undo { ("X", "Y", "Z") } else { ("A", "B", "C") }
+  tab.click("{a}–{b} microwave out")
+  tab.press_in("Router {b}", "enter")
+  tab.click("Traffic")
+  tab.type("To", c)
+  tab.click("Follow {a} → {b}")
+  expect tab.count(css("#inspector, .notice")) == 2 and tab.value("To") == "2"
+
+  match crossing {
+    :open => open_file(tab, "b.json", second.bytes)
+    :undo => tab.click("Undo")
+    :redo => tab.click("Redo")
+    :other_tab => tab.store(:unsent, "plan", second)
+  }
+
+  wait(1s)
+  expect story(tab)[0] == "Ordinary day" and tab.count(css("#inspector, .notice")) == 0
+  expect tab.value("To") == "1"
+}
+
 test "a file that isn't a plan changes nothing" {
   tab = open_tab("/")
   open_file(
