@@ -31,7 +31,7 @@ pub view Traffic() {
     <p class="hint">"Traffic goes from one router to another, so put at least two on the chart."</p>
   } else {
     // The form starts over if its routers may have been renumbered.
-    <TrafficForm key={document.plan.routers.size} plan={document.plan}/>
+    <TrafficForm key={document.numbering} plan={document.plan}/>
     <TrafficTable plan={document.plan}/>
   }
 }

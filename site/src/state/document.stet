@@ -9,7 +9,11 @@ import ../rules/study { study_of }
 import ../rules/tonga { tonga }
 import ../words { explain }
 
-var history = undo.History<Plan>.new(max_steps: 200)
+// The edition goes up when the whole plan is replaced, so that Undo can tell that from an edit.
+data Version { plan: Plan, edition: Int }
+
+var history = undo.History<Version>.new(max_steps: 200)
+var edition = 0
 
 // These two count the changes to the plan, and those that may have renumbered what's in it.
 pub var revision = 0
@@ -35,6 +39,7 @@ live shelf = storage.slot("shelf", Shelf {}, area: :unsent)
 
 pub live plan = @saved.value
 pub live shelved = @shelf.value.items.filter(item => item.plan != @plan)
+live version = Version { plan: @plan, edition: @edition }
 pub live study = study_of(@plan)
 pub live can_undo = @history.can_undo()
 pub live can_redo = @history.can_redo()
@@ -53,14 +58,14 @@ task report_damage {
 
 // Makes an edit as one step of Undo. If it's refused, this says why and returns false.
 pub fn change(make_change: fn(edit Plan) fails Refusal) -> ignorable Bool {
-  var next = copy @plan
-  @history.change(edit next, it => make_change(edit it)) catch refusal {
+  var next = copy @version
+  @history.change(edit next, it => make_change(edit it.plan)) catch refusal {
     toasts.show(explain(refusal), kind: :warning)
     return false
   }
 
   // What's added goes at the end of its list, so only a removal renumbers anything.
-  save(next, is_renumbered: next.counts() < @plan.counts())
+  save(next, is_renumbered: next.plan.counts() < @plan.counts())
 }
 
 pub fn replace_with(other: Plan) -> Bool {
@@ -70,25 +75,25 @@ pub fn replace_with(other: Plan) -> Bool {
     @shelf.change(it => it.put(replaced))
   }
 
-  @history.record(@plan)
-  save(other, is_renumbered: true)
+  @history.record(@version)
+  save(Version { plan: other, edition: @edition + 1 }, is_renumbered: true)
 }
 
 pub fn step_back() {
-  var earlier = copy @plan
+  var earlier = copy @version
   if @history.undo(edit earlier) { restore(earlier) }
 }
 
 pub fn step_forward() {
-  var later = copy @plan
+  var later = copy @version
   if @history.redo(edit later) { restore(later) }
 }
 
-fn restore(version: Plan) {
-  save(version, is_renumbered: version.counts() != @plan.counts())
+fn restore(other: Version) {
+  save(other, is_renumbered: other.edition != @edition or other.plan.counts() != @plan.counts())
 }
 
-fn save(version: Plan, is_renumbered: Bool) -> ignorable Bool {
+fn save(next: Version, is_renumbered: Bool) -> ignorable Bool {
   // A tab that was asleep hasn't heard what another has saved, and would erase it.
   known = @revision
   @saved.read_again()
@@ -102,7 +107,8 @@ fn save(version: Plan, is_renumbered: Bool) -> ignorable Bool {
 
   @revision += 1
   if is_renumbered { @numbering += 1 }
-  @saved.set(version)
+  @edition = next.edition
+  @saved.set(next.plan)
   true
 }
 
