@@ -158,6 +158,13 @@ test "a plan that was saved with three routers called X isn't lost" {
   expect tab.texts(css(".cuts li"))[0] == "Ordinary day X → X 2 10 Mb/s"
 }
 
+test "a file that names a link's mast over and over draws one thread" {
+  tab = open_tab("/")
+  plan = sketch(2, [link(0, 1, 1, masts: List.filled(100, 0))], [], mast_count: 1)
+  open_file(tab, "many.json", json.encode(plan).bytes)
+  expect tab.count(css(".tether")) == 1
+}
+
 test "the findings download with every overload and all that's cut off" {
   tab = open_plan(sketch(3, [link(1, 0, 1, capacity: 30), link(1, 2, 1)], [demand(0, 2, 50)]))
   choose(tab, "Download the findings as CSV")
