@@ -25,6 +25,11 @@ pub fn read_plan(text: Str) -> Plan? {
       and are_different(plan.masts.map(mast => mast.name))
   }
 
+  // Plan limits all its other lists, so nothing that's read can be larger than the page can draw.
+  claim if result is some(plan) {
+    every link in plan.links { link.masts.size <= max_masts }
+  }
+
   plan = try json.try_decode<Plan>(text)
   if has_repeats(plan.routers.map(router => router.name)) { return none }
   if has_repeats(plan.masts.map(mast => mast.name)) { return none }
