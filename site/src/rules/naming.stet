@@ -30,7 +30,8 @@ pub fn read_plan(text: Str) -> Plan? {
     every link in plan.links { link.masts.size <= max_masts }
   }
 
-  plan = try json.try_decode<Plan>(text)
+  var plan = try json.try_decode<Plan>(text)
+  plan.drop_repeated_masts()
   if has_repeats(plan.routers.map(router => router.name)) { return none }
   if has_repeats(plan.masts.map(mast => mast.name)) { return none }
   plan

@@ -294,6 +294,27 @@ pub fn Plan.set_on_mast(edit self, link: Size, mast: Size, is_on: Bool) {
   @links[link].masts = masts
 }
 
+// A file may name a link's mast any number of times.
+pub fn Plan.drop_repeated_masts(edit self) {
+  claim @has_all_but_links_of(old self) and @links.size == old @links.size
+  claim every i, link in @links {
+    link == Link { ..(old @links)[i], masts: link.masts }
+      and link.masts.size <= @masts.size
+      and every mast: Size { link.masts.has(mast) == (old @links)[i].masts.has(mast) }
+  }
+
+  @links = @links.map(link => Link { ..link, masts: once_each(link.masts, @masts.size) })
+}
+
+fn once_each(masts: [Size], mast_count: Size) -> List<Size> {
+  proved require every mast in masts { mast < mast_count }
+  claim result.size <= mast_count and every mast: Size { result.has(mast) == masts.has(mast) }
+
+  different = Set<Size>.of(masts).keys()
+  proof pigeonhole_in_range(different, mast => mast, 0, mast_count)
+  different
+}
+
 // The mast's links stay.
 pub fn Plan.remove_mast(edit self, index: Size) {
   require index < @masts.size
