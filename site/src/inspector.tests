@@ -64,6 +64,15 @@ test "a name is trimmed, and can't be blank or taken" {
   expect tab.is_visible("Tofua–B microwave out")
 }
 
+test "a second space doesn't make a name different" {
+  tab = open_triangle()
+  tab.click("Router A")
+  enter(tab, "Name", "Hunga Tonga")
+  tab.click("Router B")
+  enter(tab, "Name", "Hunga  Tonga")
+  expect tab.texts(css(".router .name")) == ["Hunga Tonga", "B", "C", "D"]
+}
+
 test "removing a router leaves nothing pointing at the wrong link, and Undo brings it all back" {
   tab = open_triangle()
   tab.click("A–B microwave out")
