@@ -35,6 +35,44 @@ test "a name that's taken is refused, unless it's the thing's own" {
   expect plan.rename_mast(0, "B") succeeds
 }
 
+table Gap    | spelled: Str {
+  space      | " "
+  tab        | "\t"
+  line_break | "\n"
+  no_break   | "\u{a0}"
+}
+
+fn spaced(gaps: [Gap]) -> Text { gaps.first_items(3).map(gap => gap.spelled).join("") }
+
+test "names are the same if their words are, whatever is between and around them" (
+  before: List<Gap>,
+  between: List<Gap>,
+  after: List<Gap>,
+) {
+  twin = "{spaced(before)}hunga{spaced(between)}TONGA{spaced(after)}"
+  var plan = example()
+  plan.rename_router(0, "Hunga Tonga")
+  plan.rename_mast(0, "Hunga Tonga")
+  is_router_refused = {
+    plan.rename_router(1, twin)
+    false
+  } catch _ {
+    true
+  }
+
+  is_mast_refused = {
+    plan.add_mast(Mast { ..plan.masts[0], name: twin })
+    false
+  } catch _ {
+    true
+  }
+
+  is_file_refused = read_plan(
+    json.encode(example()).replace(`"A"`, `"Hunga Tonga"`).replace(`"B"`, json.encode(twin))
+  ) is none
+  expect [is_router_refused, is_mast_refused, is_file_refused].all(it => it != between.is_empty())
+}
+
 test "repeats are numbered, and the names that were already their own are kept" {
   expect names_read(["X", "X", "x", "X 1"]) == ["X", "X 2", "x 3", "X 1"]
   long = "ʻ".repeat(30)
