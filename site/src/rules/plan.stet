@@ -79,9 +79,12 @@ pub type Plan {
 
 pub Plan is Json
 
-// The edits and `read_plan` also refuse a name that differs from another only in case, or in spaces
-// at its ends. Plan can't claim that, since `name_key` isn't proved never to panic.
-pub fn is_same_name(a: Str, b: Str) -> Bool { a == b or unicode.name_key(a) == unicode.name_key(b) }
+// The edits and `read_plan` also refuse a name that differs from another only in case, or in the
+// spaces round its words. Plan can't claim that, since `name_key` isn't proved never to panic.
+pub fn is_same_name(a: Str, b: Str) -> Bool { a == b or key_of(a) == key_of(b) }
+
+// A page shows a run of spaces as one.
+fn key_of(name: Str) -> Text { unicode.words(unicode.name_key(name)).join(" ") }
 
 fn are_two_of(router_count: Int, a: Int, b: Int) -> Bool {
   a != b and a < router_count and b < router_count
