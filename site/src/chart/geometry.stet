@@ -74,25 +74,50 @@ pub fn courses_of(plan: Plan) -> List<Course> {
   courses
 }
 
-// Links between the same two routers fan out, so that each can be seen.
+// Links between the same two routers fan out, so that each can be seen. Beside an edge the fan
+// moves over, and it closes up if it's still too wide.
 fn curve_of(plan: Plan, index: Size) -> Curve {
   link = plan.links[index]
-  rank = plan.links[..index].count(other => other.runs_beside(link))
-  count = plan.links.count(other => other.runs_beside(link))
-  bow = (F64(rank) - F64(count - 1) / 2.0) * fan_spacing
-    * (if link.a < link.b { -1.0 } else { 1.0 })
+  rank = F64(plan.links[..index].count(other => other.runs_beside(link)))
+  gaps = F64(plan.links.count(other => other.runs_beside(link)) - 1)
 
   (start, end) = (point_of(plan.routers[link.a].spot), point_of(plan.routers[link.b].spot))
-  straight = Curve { start, control: start.toward(end, 0.5), end }
+  middle = start.toward(end, 0.5)
+  beside = Curve { start, control: middle, end }.to_left(if link.a < link.b { -1.0 } else { 1.0 })
+  (dx, dy) = (beside.control.x - middle.x, beside.control.y - middle.y)
+
+  (behind, ahead) = (room_from(middle, -dx, -dy), room_from(middle, dx, dy))
+  width = min(gaps * fan_spacing, behind + ahead)
+  first = min(max(-width / 2.0, -behind), ahead - width)
+  bow = first + width * rank / max(gaps, 1.0)
 
   // A quadratic curve gets only half of the way to its control point.
-  Curve { start, control: straight.to_left(2.0 * bow).control, end }
+  Curve { start, control: middle.plus(2.0 * bow * dx, 2.0 * bow * dy), end }
+}
+
+// How many steps of this size lead from a point to the chart's margin.
+fn room_from(point: Point, dx: F64, dy: F64) -> F64 {
+  min(room_along(point.x, dx, chart_width), room_along(point.y, dy, chart_height))
+}
+
+fn room_along(from: F64, step: F64, size: Int) -> F64 {
+  if step == 0.0 { return F64(chart_width) }
+  margin = if step < 0.0 { F64(edge) } else { F64(size - edge) }
+  max((margin - from) / step, 0.0)
 }
 
 // A tag goes in the middle of its link, unless sliding along would keep it clear of something.
 fn free_place_on(curve: Curve, taken: [Point]) -> Point {
-  places = [0.5, 0.42, 0.58, 0.34, 0.66, 0.26, 0.74].map(share => curve.at(share))
-  places.min_by(place => taken.sum(other => overlap(place, other))) else curve.at(0.5)
+  places = [0.5, 0.42, 0.58, 0.34, 0.66, 0.26, 0.74].map(share => tag_near(curve.at(share)))
+  places.min_by(place => taken.sum(other => overlap(place, other))) else places[0]
+}
+
+// The nearest place where all of a tag shows, with the note under it.
+fn tag_near(point: Point) -> Point {
+  Point {
+    x: point.x.clamp(tag_width / 2.0, F64(chart_width) - tag_width / 2.0),
+    y: point.y.clamp(tag_height / 2.0, F64(chart_height) - tag_height * 1.25),
+  }
 }
 
 // How much two tags would cover each other, with the notes under them.
