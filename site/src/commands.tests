@@ -34,6 +34,15 @@ test "keys that are typed in a field are left to it" {
   expect saved_plan(tab).links.size == 1 and tab.count(css(".notice")) == 0
 }
 
+test "Backspace in the Plan menu doesn't remove the router behind it" {
+  tab = open_tab("/")
+  tab.click("Router Fiji")
+  tab.click("Plan")
+  tab.press("s")
+  tab.press("backspace")
+  expect tab.is_visible("Router Fiji") and tab.is_disabled("Undo")
+}
+
 test "Escape backs out of one thing at a time" {
   tab = open_plan(sketch(2, [], []))
   tab.click("Router B")
