@@ -43,6 +43,26 @@ test "Backspace in the Plan menu doesn't remove the router behind it" {
   expect tab.is_visible("Router Fiji") and tab.is_disabled("Undo")
 }
 
+test "no shortcut reaches the page from inside the menu or the help" {
+  tab = open_plan(sketch(2, [link(0, 1, 5)], []))
+  tab.press_in("Router A", "left")
+  tab.press("left")
+  tab.press("ctrl+z")
+  tab.press("enter")
+  (plan, screen) = (saved_plan(tab), tab.screen())
+
+  tab.click(each("Plan", "Help"))
+  for command in all.filter(command => command.id != :cancel) {
+    tab.press(command.keys.replace("mod", "ctrl"))
+    expect saved_plan(tab) == plan
+  }
+
+  tab.press("escape")
+  expect tab.screen() == screen
+  tab.press("delete")
+  expect saved_plan(tab).routers.size == 1
+}
+
 test "Escape backs out of one thing at a time" {
   tab = open_plan(sketch(2, [], []))
   tab.click("Router B")
