@@ -31,6 +31,9 @@ pub var is_help_open = false
 var listener = shortcuts.Listener()
 
 pub fn press(event: KeyEvent) {
+  // An open menu passes on the keys that it has no use for, and they aren't meant for the chart.
+  if not Window.find("[role=menu]", "role").is_empty() { return }
+
   // A Mac's delete key is called Backspace.
   key = if event.key == "Backspace" { KeyEvent { ..event, key: "Delete" } } else { event }
   if @listener.press(key, all) is some(order) { run(order) }
