@@ -1,7 +1,7 @@
 import test_tabs { BrowserTab, css, open_tab, wait }
 import ./reading { enter, open_plan, story, totals }
-import ./rules/plan { Link }
-import ./rules/sketch { demand, link, sketch }
+import ./rules/plan { Demand, Link, Plan }
+import ./rules/sketch { cable, demand, link, sketch }
 
 with test_tabs
 
@@ -110,4 +110,18 @@ test "the only change that helps is found, wherever its link comes in the plan" 
     expect tab.count(css(".fix")) == 1
     tab.close()
   }
+}
+
+// A, B and C have these links. Two more routers have a cable of their own, at 110% every day.
+fn beside_a_full_cable(links: [Link], traffic: Demand) -> Plan {
+  sketch(5, links + [cable(3, 4, 1)], [traffic, demand(3, 4, 110)])
+}
+
+test "a link that's full elsewhere is no excuse to congest a healthy one every day" {
+  // Raising the microwave to 2 would take the worst to 110%, and the A–B cable from 55% to 109%.
+  round = [cable(0, 2, 1, capacity: 1000), cable(2, 1, 1, capacity: 1000)]
+  links = [link(0, 1, 1), cable(0, 1, 1, capacity: 110)][..] + round
+  tab = open_plan(beside_a_full_cable(links, demand(0, 1, 120)))
+  expect verdict(tab) == "7 overloads, the worst at 120%"
+  expect best_fix(tab) == [] and tab.has_text(css(".fixes"), "No change to one cost helps")
 }

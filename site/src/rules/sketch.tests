@@ -5,6 +5,10 @@ pub fn link(a: Size, b: Size, cost: Cost, capacity: Mbps = 100, masts: List<Size
   Link { a, b, medium: :microwave, capacity, cost, masts }
 }
 
+pub fn cable(a: Size, b: Size, cost: Cost, capacity: Mbps = 100) -> Link {
+  Link { a, b, medium: :undersea, capacity, cost }
+}
+
 pub fn demand(from: Size, to: Size, mbps: Mbps) -> Demand { Demand { from, to, mbps } }
 
 // The routers are named A, B, C and so on, and stand in rows of three.
