@@ -40,6 +40,11 @@ pub fn best_change(plan: Plan, now: [Overload], link: Size) -> Suggestion? {
     }
   }
 
+  // Nor does it make the rest of that day harsher.
+  claim if result is some(change) {
+    not is_milder(on_ordinary_day(now), on_ordinary_day(change.overloads))
+  }
+
   // No cost from 1 to 65,535 does better without harming the ordinary day. So if there's no
   // suggestion, then none helps.
   claim if is_ranking_of(plan, now) {
@@ -133,6 +138,10 @@ pub spec fn is_eased_at(a: [Overload], b: [Overload], place: Int) -> Bool {
 
 pub fn severity(ranking: [Overload]) -> List<Fullness> {
   ranking.map(overload => overload.fullness())
+}
+
+pub fn on_ordinary_day(ranking: [Overload]) -> List<Overload> {
+  ranking.filter(overload => overload.outage == :nothing)
 }
 
 // A failure is rare, so easing one isn't worth congestion on every other day.

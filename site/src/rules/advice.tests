@@ -1,5 +1,5 @@
 import ./plan { Mbps }
-import ./sketch { DrawnDemand, DrawnLink, Small, demand, drawn_plan, link, sketch }
+import ./sketch { DrawnDemand, DrawnLink, Few, Small, demand, drawn_plan, link, sketch }
 import ./study { full }
 
 fn advise(plan: Plan, link: Size) -> (Int, List<Int>)? {
@@ -50,17 +50,28 @@ test "it won't ease a failure by overloading an ordinary day" {
     == 1
 }
 
+// Goes down both ordinary days, fullest first, until they differ or one of them ends.
+fn is_harsher_day(after: [Overload], before: [Overload]) -> Bool {
+  was = before.filter(it => it.outage == :nothing).map(it => it.fullness()).sorted().reversed()
+  will_be = after.filter(it => it.outage == :nothing).map(it => it.fullness()).sorted().reversed()
+  for place, fullness in will_be {
+    if place == was.size { return true }
+    if fullness != was[place] { return fullness > was[place] }
+  }
+
+  false
+}
+
 // Tries all of these costs, with none of the search's shortcuts, and expects the search to pick the
 // same one: the mildest, and of those the nearest to the present cost.
 fn expect_best_of(plan: Plan, link: Size, costs: [Int]) {
   now = study_of(plan).overloads
-  ordinary_peak = severity(now.filter(overload => overload.outage == :nothing)).max() else 0
   present = plan.links[link].cost
 
   var best = (severity(now), 0, Int(present))
   for cost in costs {
     after = study_of(with_cost(plan, link, cost)).overloads
-    if after.any(it => it.outage == :nothing and it.fullness() > ordinary_peak) { continue }
+    if is_harsher_day(after, now) { continue }
     tried = (severity(after), (cost - present).abs(), cost)
     if tried < best { best = tried }
   }
@@ -80,6 +91,36 @@ test "no cost that was skipped would have done better" (
 
   // No path here costs more than 20, so every cost above 21 routes as 21 does.
   expect_best_of(plan, Int(pick) % plan.links.size, List.filled_by(21, i => i + 1))
+}
+
+data CloseLink { a: Few, cost: Small, size: Small }
+
+// Three routers with many ways between them, and a link elsewhere that's always the fullest.
+fn crowded_plan(drawn: [CloseLink], sizes: [Small]) -> Plan {
+  links = drawn.map(it => link(it.a % 3, (it.a + 1) % 3, it.cost, capacity: it.size * 25))
+  traffic = List.filled_by(sizes.size, i => demand(i, (i + 1) % 3, sizes[i] * 46))
+  sketch(5, links + [link(3, 4, 1)], traffic + [demand(3, 4, 5000)])
+}
+
+test "a link only gets more congested every day if one that was as full is relieved" (
+  drawn: [CloseLink; 6],
+  sizes: [Small; 2],
+) {
+  plan = crowded_plan(drawn, sizes)
+  (now, before) = (study_of(plan).overloads, route(plan, :nothing).loads)
+  for link in 0..drawn.size {
+    expect_best_of(plan, link, List.filled_by(9, i => i + 1))
+    change = best_change(plan, now, link) else continue
+    after = route(with_cost(plan, link, change.cost), :nothing).loads
+    for hurt in change.overloads {
+      if hurt.outage != :nothing or after[hurt.lane] <= before[hurt.lane] { continue }
+      expect now.any(
+        was => was.outage == :nothing
+          and was.fullness() >= hurt.fullness()
+          and after[was.lane] < was.load
+      )
+    }
+  }
 }
 
 // A cost is up to four of these, and 1 to 3 more. So the dearest is 65,535.
