@@ -1,13 +1,19 @@
 import test_tabs { BrowserTab, css, open_tab, wait }
 import ./reading { enter, open_plan, story, totals }
 import ./rules/plan { Demand, Link, Plan }
-import ./rules/sketch { cable, demand, link, sketch }
+import ./rules/sketch { cable, demand, link, satellite, sketch }
 
 with test_tabs
 
 fn best_fix(tab: BrowserTab) -> List<Text> {
   wait(1s)
   tab.texts(css(".fix.best :is(p, li)"))
+}
+
+fn all_fixes(tab: BrowserTab) -> List<Text> {
+  wait(1s)
+  if tab.count(css(".fixes summary")) == 1 { tab.click(css(".fixes summary")) }
+  tab.texts(css(".fix p"))
 }
 
 fn verdict(tab: BrowserTab) -> Text { tab.texts(css(".verdict h2"))[0] }
@@ -28,12 +34,17 @@ test "two changes clear the example's overloads, and each does what it says" {
 
 test "the other changes are listed, best first" {
   tab = open_tab("/")
-  wait(1s)
-  tab.click("7 other changes help")
-  expect tab.texts(css("details .fix p"))[..2] == [
+  expect all_fixes(tab) == [
+    "Lower the Fiji–Vavaʻu cable from 25 to 10",
     "Lower the Tongatapu–Vavaʻu cable from 10 to 4",
     "Raise the Fiji–Tongatapu satellite from 30 to 36",
+    "Raise the Tongatapu–Nomuka microwave from 10 to 26",
+    "Raise the Nomuka–Haʻafeva microwave from 10 to 20",
+    "Raise the Fiji–Tongatapu cable from 10 to 25",
+    "Lower the Vavaʻu–Lifuka cable from 20 to 10",
+    "Raise the Haʻafeva–Lifuka microwave from 10 to 15",
   ]
+  expect tab.is_visible("7 other changes help")
 }
 
 test "a preview changes the chart and not the plan" {
@@ -124,4 +135,20 @@ test "a link that's full elsewhere is no excuse to congest a healthy one every d
   tab = open_plan(beside_a_full_cable(links, demand(0, 1, 120)))
   expect verdict(tab) == "7 overloads, the worst at 120%"
   expect best_fix(tab) == [] and tab.has_text(css(".fixes"), "No change to one cost helps")
+}
+
+test "where a link's best cost would harm the ordinary day, its next best is suggested" {
+  links = [
+    cable(0, 1, 3, capacity: 1000),
+    cable(0, 2, 2),
+    cable(1, 2, 2, capacity: 110),
+    satellite(0, 2, 3, capacity: 1000),
+    satellite(1, 2, 3, capacity: 1000),
+  ]
+  expect all_fixes(open_plan(beside_a_full_cable(links, demand(0, 1, 240)))) == [
+    "Raise the A–C cable from 2 to 4",
+    "Lower the A–C satellite from 3 to 2",
+    "Raise the B–C cable from 2 to 4",
+    "Lower the B–C satellite from 3 to 2",
+  ]
 }

@@ -141,21 +141,40 @@ pub fn severity(ranking: [Overload]) -> List<Fullness> {
 }
 
 pub fn on_ordinary_day(ranking: [Overload]) -> List<Overload> {
+  claim every overload: Overload {
+    result.has(overload) == (ranking.has(overload) and overload.outage == :nothing)
+  }
+
+  claim if is_worst_first(ranking) { is_worst_first(result) }
+  claim if ranking.all_distinct(overload => (overload.outage, overload.lane)) {
+    result.all_distinct(overload => (overload.outage, overload.lane))
+  }
+
   ranking.filter(overload => overload.outage == :nothing)
 }
 
-// A failure is rare, so easing one isn't worth congestion on every other day.
+// A failure is rare, so easing one isn't worth a harsher day on all the others.
 fn spares_ordinary_day(after: [Overload], before: [Overload]) -> Bool {
-  claim result == every new in after {
-    if new.outage == :nothing {
-      any was in before { was.outage == :nothing and was.fullness() >= new.fullness() }
+  claim result == not is_milder(on_ordinary_day(before), on_ordinary_day(after))
+  claim if every new in after { new.outage != :nothing } { result }
+  claim if result and is_worst_first(after) {
+    every new in after {
+      if new.outage == :nothing {
+        any was in before { was.outage == :nothing and was.fullness() >= new.fullness() }
+      }
     }
   }
 
-  after.all(
-    new => new.outage != :nothing
-      or before.any(was => was.outage == :nothing and was.fullness() >= new.fullness())
-  )
+  (was, will_be) = (on_ordinary_day(before), on_ordinary_day(after))
+  prove if will_be.size > 0 and not is_milder(was, will_be) {
+    was.size > 0 and was[0].fullness() >= will_be[0].fullness() and before.has(was[0])
+  }
+
+  prove if is_worst_first(after) {
+    every new in will_be { new.fullness() <= will_be[0].fullness() }
+  }
+
+  not is_milder(was, will_be)
 }
 
 // Most costs don't help, and the outages that already have overloads soon show it. So this ranks

@@ -97,6 +97,23 @@ proof fn more_is_no_gain(
   require is_ranking_of(other, ranking)
   claim is_no_gain(ranking, now, best)
 
+  prove every overload in found { ranking.has(overload) }
+
+  more_is_no_milder(found, ranking, best)
+
+  // Nor can the overloads that weren't found make the ordinary day any milder.
+  (found_daily, daily) = (on_ordinary_day(found), on_ordinary_day(ranking))
+  more_is_no_milder(found_daily, daily, found_daily)
+  prove severity(found_daily) <= severity(daily)
+  prove if is_milder(on_ordinary_day(now), found_daily) { is_milder(on_ordinary_day(now), daily) }
+}
+
+proof fn more_is_no_milder(found: [Overload], ranking: [Overload], best: [Overload]) {
+  require is_worst_first(found) and is_worst_first(ranking)
+  require found.all_distinct(overload => (overload.outage, overload.lane))
+  require every overload in found { ranking.has(overload) }
+  claim if is_milder(ranking, best) { is_milder(found, best) }
+
   prove every place in 0..found.size {
     place < ranking.size and found[place].fullness() <= ranking[place].fullness()
   } by {

@@ -9,6 +9,10 @@ pub fn cable(a: Size, b: Size, cost: Cost, capacity: Mbps = 100) -> Link {
   Link { a, b, medium: :undersea, capacity, cost }
 }
 
+pub fn satellite(a: Size, b: Size, cost: Cost, capacity: Mbps = 100) -> Link {
+  Link { a, b, medium: :satellite, capacity, cost }
+}
+
 pub fn demand(from: Size, to: Size, mbps: Mbps) -> Demand { Demand { from, to, mbps } }
 
 // The routers are named A, B, C and so on, and stand in rows of three.
