@@ -10,10 +10,11 @@ fn best_fix(tab: BrowserTab) -> List<Text> {
   tab.texts(css(".fix.best :is(p, li)"))
 }
 
+// Each change, followed by its warnings.
 fn all_fixes(tab: BrowserTab) -> List<Text> {
   wait(1s)
   if tab.count(css(".fixes summary")) == 1 { tab.click(css(".fixes summary")) }
-  tab.texts(css(".fix p"))
+  tab.texts(css(".fix :is(p, .warnings li)"))
 }
 
 fn verdict(tab: BrowserTab) -> Text { tab.texts(css(".verdict h2"))[0] }
@@ -151,4 +152,59 @@ test "where a link's best cost would harm the ordinary day, its next best is sug
     "Raise the B–C cable from 2 to 4",
     "Lower the B–C satellite from 3 to 2",
   ]
+}
+
+test "a card warns of each direction that it leaves overloaded and fuller every day" {
+  // The cable is still overloaded, but it's less full.
+  tab = open_plan(
+    sketch(2, [cable(0, 1, 1), link(0, 1, 2)], [demand(0, 1, 240), demand(1, 0, 220)])
+  )
+  cards: List<Text> = [
+    "Raise the A–B cable from 1 to 2",
+    "Every day: A → B microwave 0% → 120%",
+    "Every day: B → A microwave 0% → 110%",
+    "Lower the A–B microwave from 2 to 1",
+    "Every day: A → B microwave 0% → 120%",
+    "Every day: B → A microwave 0% → 110%",
+  ]
+  expect all_fixes(tab) == cards
+
+  // The warnings are about the plan as it is, whatever the chart is showing.
+  tab.click("A–B cable out")
+  tab.click("Preview the change to A–B cable")
+  expect tab.texts(css(".fix :is(p, .warnings li)")) == cards
+
+  tab.press_in("Router A", "enter")
+  tab.press("delete")
+  expect all_fixes(tab) == [] and verdict(tab) == "Start with the routers"
+}
+
+test "it warns of a link that was overloaded already" {
+  links = [cable(0, 1, 1), cable(0, 2, 1), cable(2, 1, 1, capacity: 1000)]
+  tab = open_plan(sketch(3, links, [demand(0, 1, 300), demand(0, 2, 110)]))
+  expect all_fixes(tab) == ["Raise the A–B cable from 1 to 2", "Every day: A → C cable 110% → 260%"]
+}
+
+test "a rise that's too small for the figures is still a warning" {
+  links = [cable(0, 1, 1, capacity: 1), cable(0, 2, 1, capacity: 1000), cable(2, 1, 1)]
+  tab = open_plan(sketch(3, links, [demand(0, 1, 2), demand(0, 2, 1100)]))
+  expect all_fixes(tab)[..2]
+    == ["Raise the A–B cable from 1 to 2", "Every day: A → C cable 110% → a little more"]
+}
+
+test "a card shows three warnings, fullest first and then by link, and counts the rest" {
+  // The cable is so small that it's best to go round, which puts 240 Mb/s on each microwave.
+  count = each(3, 4, 5)
+  var links = List.filled(count, link(0, 2, 1, capacity: 200))
+  links[2].capacity = 150
+  round = [cable(0, 1, 1, capacity: 1), cable(2, 1, 1, capacity: 100_000)]
+  tab = open_plan(sketch(3, round[..] + links, [demand(0, 1, 240 * count)]))
+  wait(1s)
+  shown: List<Text> = [
+    "Every day: A → C microwave 3 0% → 160%",
+    "Every day: A → C microwave 0% → 120%",
+    "Every day: A → C microwave 2 0% → 120%",
+  ]
+  expect tab.texts(css(".best .warnings li"))
+    == if count == 3 { shown } else { shown + ["and {count - 3} more"] }
 }

@@ -3,10 +3,13 @@ import icons { Icon }
 import ../rules/advice { Suggestion, first_eased }
 import ../rules/plan { Plan }
 import ../rules/study { Overload }
+import ../rules/warnings { Warning, warnings_of }
 import ../state/document
 import ../state/search
 import ../state/viewing
-import ../words { link_name, percent }
+import ../words { full_lane_name, link_name, percent }
+
+const max_warnings = 3
 
 pub view Fixes() {
   live now = document.study.overloads
@@ -47,6 +50,7 @@ pub view Fixes() {
 view Fix(plan: Plan, now: [Overload], suggestion: Suggestion, is_best: Bool = false) {
   link = plan.links.get(suggestion.link) else return
   name = link_name(plan, suggestion.link)
+  ordinary = document.study.routings[0]
   is_previewed = viewing.trial?.link == suggestion.link
 
   <article class="fix" class.best={is_best}>
@@ -54,6 +58,7 @@ view Fix(plan: Plan, now: [Overload], suggestion: Suggestion, is_best: Bool = fa
       "{if suggestion.cost > link.cost { "Raise" } else { "Lower" }} the {name} from {link.cost} to "
       <strong>"{suggestion.cost}"</strong>
     </p>
+    <Warnings plan={plan} warnings={warnings_of(ordinary, suggestion.overloads)}/>
     <ul class="gains">
       <li>{describe_easing(now, suggestion.overloads)}</li>
       <li>"Overloads: {now.size} → {suggestion.overloads.size}"</li>
@@ -83,6 +88,28 @@ view Fix(plan: Plan, now: [Overload], suggestion: Suggestion, is_best: Bool = fa
       </button>
     </div>
   </article>
+}
+
+view Warnings(plan: Plan, warnings: [Warning]) {
+  if warnings.is_empty() { return }
+
+  <div class="warnings">
+    <Icon name={icons.triangle_alert}/>
+    <ul>
+      for warning in warnings.first_items(max_warnings) key warning.lane {
+        <li>
+          "Every day: {full_lane_name(plan, warning.lane)} "
+          <strong>{describe_rise(warning)}</strong>
+        </li>
+      }
+      if warnings.size > max_warnings { <li>"and {warnings.size - max_warnings} more"</li> }
+    </ul>
+  </div>
+}
+
+fn describe_rise(warning: Warning) -> Text {
+  (was, will_be) = (percent(warning.was), percent(warning.will_be))
+  if was == will_be { "{was} → a little more" } else { "{was} → {will_be}" }
 }
 
 fn describe_easing(before: [Overload], after: [Overload]) -> Text {
