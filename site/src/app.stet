@@ -1,3 +1,4 @@
+import browser
 import widgets/toasts { ToastList }
 import widgets/tooltips { Tooltips }
 import ./chart/chart { Chart }
@@ -6,6 +7,7 @@ import ./chart/strip { Strip }
 import ./commands
 import ./help { Help }
 import ./panel/panel { Panel }
+import ./state/selection
 import ./state/viewing
 import ./top_bar { TopBar }
 
@@ -21,8 +23,13 @@ task keep_chart_in_sight {
   Window.scroll_into_view("chart-top")
 }
 
+// A look at another window doesn't move the focus, which comes back to where it was.
+fn note_focus_leaving() {
+  if browser.document.has_focus() { selection.note_focus(:other) }
+}
+
 view Page() {
-  <div class="app" on.keydown={commands.press(event)}>
+  <div class="app" on.keydown={commands.press(event)} on.focusout={note_focus_leaving()}>
     <TopBar/>
     <main class="stage dark">
       <Headline/>

@@ -45,7 +45,7 @@ pub fn run(order: Order) {
     :next => viewing.step(1)
     :tour => viewing.toggle_tour()
     :tool(tool) => drawing.pick_tool(tool)
-    :remove => selection.remove_chosen()
+    :remove => if not selection.has_moved_away { selection.remove_chosen() }
     :cancel => cancel()
     :undo => document.step_back()
     :redo => document.step_forward()

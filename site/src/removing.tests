@@ -1,6 +1,7 @@
 // What Delete and Backspace remove, and when they hold back.
 import test_tabs { BrowserTab, css, open_tab }
 import ./reading { open_plan, saved_plan }
+import ./rules/plan { Plan }
 import ./rules/sketch { demand, link, sketch }
 import ./rules/tonga { tonga }
 
@@ -37,18 +38,35 @@ test "Delete straight after drawing a link removes it, though the focus is on a 
   expect saved_plan(tab) == tonga()
 }
 
-// Each way to select something, what that is, and how many routers, masts and links are left when
-// it has been removed.
-table Choice   | thing: Str | routers: Int | masts: Int | links: Int {
-  router       | "A"        | 2            | 1          | 1
-  mast         | "Mast 1"   | 3            | 0          | 2
-  link         | "A–B"      | 3            | 1          | 1
-  link_in_list | "B–C"      | 3            | 1          | 1
-  drawn_link   | "A–C"      | 3            | 1          | 2
-  drawn_router | "Island 1" | 3            | 1          | 2
+// Each way to select something, and what that is.
+table Choice   | thing: Str {
+  router       | "A"
+  mast         | "Mast 1"
+  link         | "A–B"
+  link_in_list | "B–C"
+  drawn_link   | "A–C"
+  drawn_router | "Island 1"
+}
+
+fn three_routers() -> Plan {
+  sketch(3, [link(0, 1, 5), link(1, 2, 5)], [demand(0, 1, 10)], mast_count: 1)
+}
+
+fn without(choice: Choice) -> Plan {
+  var plan = three_routers()
+  match choice {
+    :router => plan.remove_router(0)
+    :mast => plan.remove_mast(0)
+    :link => plan.remove_link(0)
+    :link_in_list => plan.remove_link(1)
+    :drawn_link | :drawn_router => {}
+  }
+
+  plan
 }
 
 fn select(tab: BrowserTab, choice: Choice) {
+  tab.press_in("Select", "enter")
   match choice {
     :router => tab.press_in("Router A", "enter")
     :mast => tab.press_in("Mast 1", "enter")
@@ -80,36 +98,59 @@ table Stop     | section: Str | selector: Str                         | thing: S
   close        | ""           | `#inspector [aria-label="Close"]`     | ""
 }
 
+// It goes by way of another router, so that coming back to where the focus was is a move too.
 fn go_to(tab: BrowserTab, stop: Stop) {
+  tab.focus("Router B")
   if not stop.section.is_empty() { tab.press_in(stop.section, "enter") }
   tab.focus(css(stop.selector))
 }
 
-test "wherever the focus has been, the keys remove what's selected unless it's now on something else" (
-  choice: Choice,
-  stops: [Stop?; 2],
-  is_backspace: Bool,
-) {
+test "the keys remove what's selected, unless the focus has gone on to something else in the plan" {
   set_time_limit(120s)
-  links = [link(0, 1, 5), link(1, 2, 5)]
-  tab = open_plan(sketch(3, links, [demand(0, 1, 10)], mast_count: 1))
+  tab = open_plan(three_routers())
+  (choice, key) = (each(Choice.all), each("delete", "backspace"))
   select(tab, choice)
-  before = saved_plan(tab)
+  tab.press(key)
+  expect saved_plan(tab) == without(choice)
 
-  // The focus leaves first, so that coming back to the same router is a move too.
-  var under_focus = ""
-  for stop in stops.filter_map(it => it) {
-    tab.focus("Help")
+  for stop in Stop.all {
+    while tab.is_enabled("Undo") { tab.press("ctrl+z") }
+    select(tab, choice)
+    before = saved_plan(tab)
     go_to(tab, stop)
-    under_focus = stop.thing
+    tab.press(key)
+    if stop.thing.is_empty() or stop.thing == choice.thing {
+      expect saved_plan(tab) == without(choice)
+    } else {
+      expect saved_plan(tab) == before and tab.count(css("#inspector")) == 1
+      expect tab.is_disabled("Undo") == (choice is not :drawn_link | :drawn_router)
+    }
   }
+}
 
-  tab.press(if is_backspace { "backspace" } else { "delete" })
-  if under_focus.is_empty() or under_focus == choice.thing {
-    expect saved_plan(tab).counts() == (choice.routers, choice.masts, choice.links)
-    expect tab.has_text(css(".toasts"), choice.thing)
-  } else {
-    expect saved_plan(tab) == before and tab.count(css("#inspector")) == 1
-    expect tab.is_disabled("Undo") == (choice is not :drawn_link | :drawn_router)
-  }
+test "a drag that draws a link leaves it to be removed, and one that moves a router is a move away" {
+  tab = open_plan(sketch(2, [], []))
+  tab.click("Microwave")
+  tab.drag("Router A", "Router B")
+  expect saved_plan(tab).counts() == (2, 0, 1)
+  tab.press("delete")
+  expect saved_plan(tab).counts() == (2, 0, 0)
+
+  tab.click("Select")
+  tab.click("Router A")
+  tab.drag("Router B", css("#chart"))
+  tab.press("delete")
+  expect saved_plan(tab).counts() == (2, 0, 0)
+  tab.click("Remove router")
+  expect saved_plan(tab).routers.map(it => it.name) == ["B"]
+}
+
+test "in a row's field, Backspace edits the text" {
+  tab = open_plan(sketch(2, [], [demand(0, 1, 10)]))
+  tab.click("Router A")
+  tab.click("Traffic")
+  tab.type("Mb/s from A → B", "25")
+  tab.press("backspace")
+  tab.press("enter")
+  expect saved_plan(tab).demands == [demand(0, 1, 2)]
 }

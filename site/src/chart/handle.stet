@@ -19,6 +19,7 @@ pub view Handle(thing: Thing, children: view(), ...g) {
     on.click={drawing.click(thing)}
     on.pointerdown={press(thing, event)}
     on.pointermove={}
+    on.focusin={selection.note_focus(:thing(thing))}
     on.keydown={press_key(thing, event)}
     ...
   >
