@@ -1,6 +1,6 @@
 import csv
 import json
-import test_tabs { BrowserTab, css, open_blank_tab, open_tab, wait }
+import test_tabs { BrowserTab, TabStorageArea, css, open_blank_tab, open_tab, wait }
 import ./reading { open_plan, saved_plan, story, totals }
 import ./rules/plan { Plan }
 import ./rules/sketch { demand, link, sketch }
@@ -156,6 +156,28 @@ test "a plan that was saved with three routers called X isn't lost" {
   tab.visit("/")
   expect tab.texts(css(".router .name")) == ["X", "X 1", "X 2"]
   expect tab.texts(css(".cuts li"))[0] == "Ordinary day X → X 2 10 Mb/s"
+}
+
+test "a file with a router whose name is a space is refused, and the page says why" {
+  tab = open_tab("/")
+  plan = sketch(2, [link(0, 1, 5)], [demand(0, 1, 150)])
+  open_file(tab, "x.json", json.encode(plan).replace(`"A"`, `" "`).bytes)
+  expect tab.is_disabled("Undo") and totals(tab)[0] == "1,800 Mb/s"
+  expect tab.has_text(css(".toasts"), "x.json has a router or a mast with a blank name.")
+}
+
+fn with_blank_names() -> Text {
+  plan = sketch(2, [link(0, 1, 5, masts: [0])], [demand(0, 1, 150)], mast_count: 1)
+  json.encode(plan).replace(`"A"`, `" "`).replace(`"B"`, `"Island 1"`).replace(`"Mast 1"`, `" "`)
+}
+
+test "a plan that was saved with blank names gets those of new routers and masts" {
+  tab = open_blank_tab()
+  tab.store(each(TabStorageArea.unsent, TabStorageArea.local), "plan", with_blank_names())
+  tab.visit("/")
+  expect tab.texts(css(".router .name")) == ["Island 2", "Island 1"]
+  expect tab.texts(css(".mast .name")) == ["Mast 1"] and tab.count(css(".tether")) == 1
+  expect story(tab)[1] == "50 Mb/s won't fit on the Island 2–Island 1 microwave."
 }
 
 test "a file that names a link's mast over and over draws one thread" {
