@@ -1,6 +1,6 @@
 import csv
 import json
-import test_tabs { BrowserTab, TabStorageArea, css, open_blank_tab, open_tab, wait }
+import test_tabs { BrowserTab, css, open_blank_tab, open_tab, wait }
 import ./reading { open_plan, saved_plan, story, totals }
 import ./rules/plan { Plan }
 import ./rules/sketch { demand, link, sketch }
@@ -166,18 +166,52 @@ test "a file with a router whose name is a space is refused, and the page says w
   expect tab.has_text(css(".toasts"), "x.json has a router or a mast with a blank name.")
 }
 
-fn with_blank_names() -> Text {
+// The other router is called Island 1.
+fn with_names(router: Str, mast: Str) -> Text {
   plan = sketch(2, [link(0, 1, 5, masts: [0])], [demand(0, 1, 150)], mast_count: 1)
-  json.encode(plan).replace(`"A"`, `" "`).replace(`"B"`, `"Island 1"`).replace(`"Mast 1"`, `" "`)
+  json.encode(plan)
+    .replace(`"A"`, "\"{router}\"")
+    .replace(`"B"`, `"Island 1"`)
+    .replace("Mast 1", mast)
 }
 
+fn with_blank_names() -> Text { with_names(" ", " ") }
+
 test "a plan that was saved with blank names gets those of new routers and masts" {
-  tab = open_blank_tab()
-  tab.store(each(TabStorageArea.unsent, TabStorageArea.local), "plan", with_blank_names())
-  tab.visit("/")
+  tab = open_tab("/")
+  tab.store(:unsent, "plan", with_blank_names(), is_heard: false)
+  tab.reload()
   expect tab.texts(css(".router .name")) == ["Island 2", "Island 1"]
   expect tab.texts(css(".mast .name")) == ["Mast 1"] and tab.count(css(".tether")) == 1
   expect story(tab)[1] == "50 Mb/s won't fit on the Island 2–Island 1 microwave."
+}
+
+type Source = saved | saved_long_ago | other_tab | shelf
+
+test "wherever the browser has kept a plan with blank names, it comes back whole and with none" {
+  tab = open_tab("/")
+  source = each(Source.all)
+  match source {
+    :saved | :other_tab => tab.store(:unsent, "plan", with_blank_names())
+    :saved_long_ago => tab.store(:local, "plan", with_blank_names())
+    :shelf => {
+      items = [with_blank_names(), json.encode(own_plan(3))].map(
+        plan => `{"at":"2027-01-01T00:00:00Z","plan":` + plan + "}"
+      )
+      tab.store(:unsent, "shelf", `{"items":[` + items.join(",") + "]}")
+    }
+  }
+
+  if source != :other_tab { tab.reload() }
+  if source == :shelf { bring_back(tab, own_plan(2)) }
+  choose(tab, "Download the plan")
+  expect json.decode<Plan>(tab.downloads()[0].body.utf8_lossy())
+    == json.decode<Plan>(with_names("Island 2", "Mast 1"))
+
+  if source == :shelf {
+    bring_back(tab, own_plan(3))
+    expect saved_plan(tab) == own_plan(3)
+  }
 }
 
 test "a file that names a link's mast over and over draws one thread" {

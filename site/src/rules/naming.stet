@@ -5,7 +5,17 @@ import ./plan {
   Demand, Link, Mast, Name, Plan, Refusal, Router, is_same_name, max_masts, max_routers,
 }
 
-pub fn read_name(typed: Str) -> Name { Name.of(unicode.trim(typed)) else fail Refusal.bad_name }
+pub fn read_name(typed: Str) -> Name {
+  claim if is_blank(typed) { fails }
+
+  Name.of(unicode.trim(typed)) else fail Refusal.bad_name
+}
+
+pub fn is_blank(name: Str) -> Bool { unicode.trim(name).is_empty() }
+
+pub fn has_blank_name(plan: Plan) -> Bool {
+  plan.routers.any(router => is_blank(router.name)) or plan.masts.any(mast => is_blank(mast.name))
+}
 
 // The first of "Island 1", "Island 2" and so on that's free. A long noun is cut to leave room.
 pub fn unused_name(noun: Str, names: [Name]) -> Name {
@@ -24,6 +34,8 @@ pub fn read_plan(text: Str) -> Plan? {
     are_different(plan.routers.map(router => router.name))
       and are_different(plan.masts.map(mast => mast.name))
   }
+
+  claim if result is some(plan) { not has_blank_name(plan) }
 
   // Plan limits all its other lists, so nothing that's read can be larger than the page can draw.
   claim if result is some(plan) {

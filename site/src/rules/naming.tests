@@ -73,6 +73,39 @@ test "names are the same if their words are, whatever is between and around them
   expect [is_router_refused, is_mast_refused, is_file_refused].all(it => it != between.is_empty())
 }
 
+// The last three can't be seen either, but the name field takes them.
+table Unseen  | spelled: Str {
+  space       | " "
+  tab         | "\t"
+  line_break  | "\n"
+  no_break    | "\u{a0}"
+  wide_space  | "\u{3000}"
+  order_mark  | "\u{feff}"
+  zero_width  | "\u{200b}"
+  joiner      | "\u{2060}"
+  soft_hyphen | "\u{ad}"
+}
+
+test "a name that the field would refuse is refused in a file, and replaced in a saved plan" (
+  first: Unseen,
+  more: List<Unseen>,
+  is_mast: Bool,
+) {
+  name = first.spelled + more.first_items(3).map(it => it.spelled).join("")
+  is_refused = {
+    _ = read_name(name)
+    false
+  } catch _ {
+    true
+  }
+
+  (was, fresh) = if is_mast { (`"Mast 1"`, `"Mast 1"`) } else { (`"B"`, `"Island 1"`) }
+  text = json.encode(example()).replace(was, json.encode(name))
+  expect (read_plan(text) is none) == is_refused
+  expect read_numbering_repeats(text)
+    == json.decode<Plan>(if is_refused { json.encode(example()).replace(was, fresh) } else { text })
+}
+
 test "repeats are numbered, and the names that were already their own are kept" {
   expect names_read(["X", "X", "x", "X 1"]) == ["X", "X 2", "x 3", "X 1"]
   long = "ʻ".repeat(30)
