@@ -7,7 +7,7 @@ import uploads
 import widgets/menus { Menu, MenuItem }
 import widgets/toasts
 import ./report { findings_csv }
-import ./rules/naming { read_numbering_repeats, read_plan }
+import ./rules/naming { has_blank_name, read_mending_names, read_plan }
 import ./rules/plan { Plan }
 import ./rules/tonga { tonga }
 import ./state/document
@@ -71,7 +71,11 @@ action open_file(file: File) {
 
 // Why some text was refused as a plan.
 fn fault_of(text: Str) -> Str {
-  if read_numbering_repeats(text) is none { return "isn't a plan that this page can read." }
+  if read_mending_names(text) is none { return "isn't a plan that this page can read." }
+  if json.try_decode<Plan>(text) is some(plan) and has_blank_name(plan) {
+    return "has a router or a mast with a blank name. Give it a name, and open it again."
+  }
+
   "has two routers or two masts with the same name. Give each its own, and open it again."
 }
 

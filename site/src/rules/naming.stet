@@ -5,8 +5,12 @@ import ./plan {
   Demand, Link, Mast, Name, Plan, Refusal, Router, is_same_name, max_masts, max_routers,
 }
 
+// What a new router or mast is called, before its number.
+pub const router_noun = "Island"
+pub const mast_noun = "Mast"
+
 pub fn read_name(typed: Str) -> Name {
-  claim if is_blank(typed) { fails }
+  claim fails == (is_blank(typed) or unicode.trim(typed).size > 60)
 
   Name.of(unicode.trim(typed)) else fail Refusal.bad_name
 }
@@ -44,6 +48,7 @@ pub fn read_plan(text: Str) -> Plan? {
 
   var plan = try json.try_decode<Plan>(text)
   plan.drop_repeated_masts()
+  if has_blank_name(plan) { return none }
   if has_repeats(plan.routers.map(router => router.name)) { return none }
   if has_repeats(plan.masts.map(mast => mast.name)) { return none }
   plan
@@ -75,19 +80,27 @@ data Draft { routers: List<Router>, masts: List<Mast>, links: List<Link>, demand
 
 Draft is Json
 
-// Reads a plan whose names may repeat, so that X, X and X become X, X 1 and X 2. It has to keep all
-// the other rules.
-pub fn read_numbering_repeats(text: Str) -> Plan? {
+// Reads a plan whose names may repeat or be blank. X, X and X become X, X 1 and X 2, and a blank
+// name becomes that of a new router or mast. It has to keep all the other rules.
+pub fn read_mending_names(text: Str) -> Plan? {
+  claim if result is some(plan) { not has_blank_name(plan) }
+
   var draft = try json.try_decode<Draft>(text)
-  for i, name in numbered(draft.routers.map(router => router.name)) { draft.routers[i].name = name }
-  for i, name in numbered(draft.masts.map(mast => mast.name)) { draft.masts[i].name = name }
+  routers = mended(draft.routers.map(router => router.name), router_noun)
+  masts = mended(draft.masts.map(mast => mast.name), mast_noun)
+  for i, name in routers { draft.routers[i].name = name }
+  for i, name in masts { draft.masts[i].name = name }
   read_plan(json.encode(draft))
 }
 
-fn numbered(names: [Name]) -> List<Name> {
+fn mended(names: [Name], noun: Str) -> List<Name> {
   var settled: List<Name> = copy names
   for i, name in names {
-    if is_repeat(names, i) { settled[i] = unused_name(name, settled) }
+    if is_blank(name) {
+      settled[i] = unused_name(noun, settled)
+    } else if is_repeat(names, i) {
+      settled[i] = unused_name(name, settled)
+    }
   }
 
   settled

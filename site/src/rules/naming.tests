@@ -12,7 +12,7 @@ fn with_names(names: [Text]) -> Text {
 }
 
 fn names_read(names: [Text]) -> List<Text>? {
-  read_numbering_repeats(with_names(names)).map(plan => plan.routers.map(it => "{it.name}"))
+  read_mending_names(with_names(names)).map(plan => plan.routers.map(it => "{it.name}"))
 }
 
 test "a plan whose names repeat isn't read, however they're spelled" {
@@ -102,7 +102,7 @@ test "a name that the field would refuse is refused in a file, and replaced in a
   (was, fresh) = if is_mast { (`"Mast 1"`, `"Mast 1"`) } else { (`"B"`, `"Island 1"`) }
   text = json.encode(example()).replace(was, json.encode(name))
   expect (read_plan(text) is none) == is_refused
-  expect read_numbering_repeats(text)
+  expect read_mending_names(text)
     == json.decode<Plan>(if is_refused { json.encode(example()).replace(was, fresh) } else { text })
 }
 
@@ -112,10 +112,15 @@ test "repeats are numbered, and the names that were already their own are kept" 
   expect names_read([long, long, "Y", "Z"]) == [long, "{"ʻ".repeat(28)} 1", "Y", "Z"]
 }
 
+test "each blank name gets the first that's free, and isn't numbered as a repeat" {
+  expect names_read([" ", " ", "island 2", "  "])
+    == ["Island 1", "Island 3", "island 2", "Island 4"]
+}
+
 test "numbering changes nothing else, and lets no other fault through" {
   saved = json.encode(example())
-  expect read_numbering_repeats(saved) == example()
-  expect read_numbering_repeats(saved.replace("Mast 2", "Mast 1"))
+  expect read_mending_names(saved) == example()
+  expect read_mending_names(saved.replace("Mast 2", "Mast 1"))
     == json.decode<Plan>(saved.replace("Mast 2", "Mast 1 1"))
-  expect read_numbering_repeats(saved.replace(`"b":2`, `"b":4`)) is none
+  expect read_mending_names(saved.replace(`"b":2`, `"b":4`)) is none
 }

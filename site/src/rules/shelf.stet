@@ -1,5 +1,6 @@
 // The plans that have been replaced by another, which are kept so that they can be brought back.
 import json { Json }
+import ./naming { has_blank_name, read_mending_names }
 import ./plan { Plan }
 
 // Ten of the largest plans take about a tenth of what a browser lets a site store.
@@ -11,6 +12,21 @@ pub data Shelved { plan: Plan, at: Moment }
 pub data Shelf { items: List<Shelved> = [] }
 
 pub Shelf is Json
+
+// These plans' names are mended as those of the open plan are.
+pub fn read_shelf(text: Str) -> Shelf? {
+  claim if result is some(shelf) {
+    every item in shelf.items { not has_blank_name(item.plan) }
+  }
+
+  saved = try json.try_decode<Shelf>(text)
+  var shelf = Shelf {}
+  for item in saved.items {
+    shelf.items.push(Shelved { ..item, plan: try read_mending_names(json.encode(item.plan)) })
+  }
+
+  shelf
+}
 
 pub fn Shelf.put(edit self, latest: Shelved) {
   claim @items.first() == latest and @items.size <= max_shelved

@@ -2,9 +2,9 @@
 import storage
 import extra/undo
 import widgets/toasts
-import ../rules/naming { read_numbering_repeats }
+import ../rules/naming { read_mending_names }
 import ../rules/plan { Plan, Refusal }
-import ../rules/shelf { Shelf, Shelved }
+import ../rules/shelf { Shelf, Shelved, read_shelf }
 import ../rules/study { study_of }
 import ../rules/tonga { tonga }
 import ../words { explain }
@@ -22,20 +22,20 @@ pub var numbering = 0
 // The page used to save in :local, which loses the last minute if the browser is killed. A plan
 // that's there stands in until the next edit is saved.
 var old_text = Storage.get(:local, "plan")
-live old_plan = read_numbering_repeats(@old_text else "")
+live old_plan = read_mending_names(@old_text else "")
 
-// The page once opened files whose names repeat. What it saved of one may be the only copy of
-// someone's work, so that's mended and not refused.
+// The page once opened files whose names repeat or are blank. What it saved of one may be the only
+// copy of someone's work, so that's mended and not refused.
 live saved = storage.slot(
   "plan",
   @old_plan else tonga(),
-  from_text: read_numbering_repeats,
+  from_text: read_mending_names,
   area: :unsent,
   on.outside_change: take_other_tabs_plan(),
 )
 
 // Undo doesn't outlast the tab, so a plan that's replaced is saved here too.
-live shelf = storage.slot("shelf", Shelf {}, area: :unsent)
+live shelf = storage.slot("shelf", Shelf {}, from_text: read_shelf, area: :unsent)
 
 pub live plan = @saved.value
 pub live shelved = @shelf.value.items.filter(item => item.plan != @plan)

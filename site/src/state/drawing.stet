@@ -1,6 +1,6 @@
 // The tools that add routers, masts and links, and dragging things about the chart.
 import ../chart/geometry { Point, free_spot, point_of, router_near, spot_near }
-import ../rules/naming { unused_name }
+import ../rules/naming { mast_noun, router_noun, unused_name }
 import ../rules/plan { Link, Mast, Medium, Plan, Router, Spot }
 import ./document { Pinned, pin, unpin }
 import ./selection { Thing }
@@ -94,10 +94,10 @@ fn place(spot: Spot) {
   (routers, masts) =
     (document.plan.routers.map(it => it.name), document.plan.masts.map(it => it.name))
   if @tool == :router {
-    if document.change(it => it.add_router(Router { name: unused_name("Island", routers), spot })) {
+    if document.change(it => it.add_router(Router { name: unused_name(router_noun, routers), spot })) {
       selection.choose(:router(routers.size))
     }
-  } else if document.change(it => it.add_mast(Mast { name: unused_name("Mast", masts), spot })) {
+  } else if document.change(it => it.add_mast(Mast { name: unused_name(mast_noun, masts), spot })) {
     selection.choose(:mast(masts.size))
     @tool = :select
   }
