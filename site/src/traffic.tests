@@ -67,6 +67,15 @@ test "following some traffic shows how it divides at a tie" {
   expect tab.count(css(".faded")) == 0
 }
 
+test "traffic that has a link to itself reads the same when it's followed as the link's load does" {
+  tab = open_plan(sketch(2, List.filled(11, link(0, 1, 1)), [demand(0, 1, 16)]))
+  tab.click("Traffic")
+  tab.click("Follow A → B")
+  tab.press_in("A–B microwave, cost 1, 1%", "enter")
+  expect tab.texts(css(".tag .note")) == List<Text>.filled(11, "1.5 Mb/s")
+  expect tab.texts(css(".lane"))[0] == "A → B 1.5 Mb/s 1%"
+}
+
 test "traffic that's cut off is marked in the table, and says so when it's followed" {
   tab = open_traffic()
   tab.click("B–C microwave out")

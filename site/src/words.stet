@@ -65,6 +65,14 @@ pub spec fn is_nearest(count: Int, amount: Int, unit: Int) -> Bool {
   -unit <= 2 * (amount - count * unit) < unit
 }
 
+// A smaller amount is never written as more tenths than a larger one.
+pub proof fn tenths_keep_order(less: Parts, more: Parts, less_tenths: Int, more_tenths: Int) {
+  require less <= more
+  require is_nearest(less_tenths, less * 10, parts_per_mbps)
+  require is_nearest(more_tenths, more * 10, parts_per_mbps)
+  claim less_tenths <= more_tenths
+}
+
 pub spec fn in_tenths(tenths: Int) -> [u8] {
   whole = decimal_with_commas(tenths / 10)
   if tenths % 10 == 0 { whole } else { whole + ".".bytes + signed_decimal(tenths % 10) }

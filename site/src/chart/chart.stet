@@ -1,7 +1,7 @@
 // The diagram: the sea, the islands, and the traffic on each link during the outage that's shown.
 import extra/zoomable { Zoomable }
 import ../rules/plan { chart_height, chart_width }
-import ../rules/routing { trace_demand }
+import ../rules/routing { followed_flows }
 import ../state/drawing
 import ../state/selection
 import ../state/viewing
@@ -18,7 +18,7 @@ live courses = courses_of(@plan)
 live loads = read_loads(viewing.plan, viewing.routing, viewing.ordinary)
 
 live readings = match viewing.followed {
-  some(demand) => pick_out(@loads, trace_demand(viewing.plan, viewing.outage, demand).flows)
+  some(demand) => pick_out(@loads, followed_flows(viewing.plan, viewing.outage, demand))
   none => @loads
 }
 

@@ -55,6 +55,7 @@ fn read_load(plan: Plan, routing: Routing, ordinary: Routing, link: Size) -> Rea
 pub fn pick_out(readings: [Reading], flows: [Flow]) -> List<Reading> {
   claim result.size == readings.size
   claim every link, reading in result { is_picked_out(reading, readings[link], link, flows) }
+  claim every link, reading in result { is_note_of(reading.note, link, flows) }
 
   var picked = readings.map(it => Reading {
     ..it,
@@ -69,6 +70,8 @@ pub fn pick_out(readings: [Reading], flows: [Flow]) -> List<Reading> {
     invariant every link, reading in picked {
       is_picked_out(reading, readings[link], link, flows[..at])
     }
+
+    invariant every link, reading in picked { is_note_of(reading.note, link, flows[..at]) }
 
     if flow.amount == 0 { continue }
     link = link_of(flow.lane.id)
@@ -95,6 +98,15 @@ pub spec fn is_picked_out(after: Reading, before: Reading, link: Int, flows: [Fl
     forward: if goes_forward { before.forward } else { :idle },
     back: if goes_back { before.back } else { :idle },
     is_faded: not (before.is_down or goes_forward or goes_back),
+  }
+}
+
+// A link that these flows use says how much one of them takes, and any other says nothing.
+pub spec fn is_note_of(note: Str, link: Int, flows: [Flow]) -> Bool {
+  if any flow in flows { flow.amount > 0 and link_of(flow.lane.id) == link } {
+    any flow in flows { flow.amount > 0 and link_of(flow.lane.id) == link and note == "{mbps(flow.amount)} Mb/s" }
+  } else {
+    note == ""
   }
 }
 

@@ -102,6 +102,24 @@ pub fn trace_demand(plan: Plan, outage: Outage, demand: Demand) -> Delivery {
   alone
 }
 
+// What's shown of one demand. Each amount is rounded just as a load is, so the two can be compared.
+pub fn followed_flows(plan: Plan, outage: Outage, demand: Demand) -> List<Flow> {
+  require demand.from < plan.routers.size and demand.to < plan.routers.size
+  claim if trace_demand(plan, outage, demand) returns way {
+    result.size == way.flows.size and every i, flow in result {
+      flow.lane == way.flows[i].lane and is_rounded(flow.amount, way.flows[i].amount)
+    }
+  }
+
+  // Followed traffic is never more than a link's load.
+  claim if plan.demands.has(demand) and route(plan, outage) returns routing {
+    every flow in result { flow.amount <= routing.loads[flow.lane.id] }
+  }
+
+  trace_demand(plan, outage, demand).flows
+    .map(flow => Flow { ..flow, amount: rounded(flow.amount) })
+}
+
 spec fn is_part_of(deliveries: [Delivery], demand: Demand, alone: Delivery) -> Bool {
   deliveries.flat_map(delivery => delivery.cut_off).has(demand)
       == (alone.costs.get(demand.from) == some(none))

@@ -33,6 +33,15 @@ test "a load is rounded to the nearest grain, but never to nothing" {
   expect [0, 1, 499, 1499, 1500].map(sum => rounded(sum)) == [0, 1000, 1000, 1000, 2000]
 }
 
+test "traffic that's followed is no more than the load, even where that was rounded down" {
+  // An eleventh of this isn't a whole number of grains.
+  mbps = each(1..=10)
+  plan = sketch(2, List.filled(11, link(0, 1, 1)), [demand(0, 1, mbps)])
+  loads = route(plan, :nothing).loads
+  expect followed_flows(plan, :nothing, demand(0, 1, mbps)).map(flow => flow.amount)
+    == List.filled_by(11, i => loads[2 * i])
+}
+
 test "an empty plan routes nothing" {
   expect route(Plan(), :nothing) == Routing { outage: :nothing, loads: [], routed: 0, cut_off: [] }
 }
