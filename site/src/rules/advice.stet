@@ -170,10 +170,6 @@ fn spares_ordinary_day(after: [Overload], before: [Overload]) -> Bool {
     was.size > 0 and was[0].fullness() >= will_be[0].fullness() and before.has(was[0])
   }
 
-  prove if is_worst_first(after) {
-    every new in will_be { new.fullness() <= will_be[0].fullness() }
-  }
-
   not is_milder(was, will_be)
 }
 

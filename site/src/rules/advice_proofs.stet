@@ -97,8 +97,6 @@ proof fn more_is_no_gain(
   require is_ranking_of(other, ranking)
   claim is_no_gain(ranking, now, best)
 
-  prove every overload in found { ranking.has(overload) }
-
   more_is_no_milder(found, ranking, best)
 
   // Nor can the overloads that weren't found make the ordinary day any milder.
@@ -120,7 +118,6 @@ proof fn more_is_no_milder(found: [Overload], ranking: [Overload], best: [Overlo
     more_is_fuller(found, ranking, place)
   }
 
-  pigeonhole(found, overload => overload, ranking)
   prove every place in 0..best.size {
     if is_eased_at(ranking, best, place) { is_milder(found, best) }
   } by {
