@@ -104,7 +104,9 @@ pub spec fn is_picked_out(after: Reading, before: Reading, link: Int, flows: [Fl
 // A link that these flows use says how much one of them takes, and any other says nothing.
 pub spec fn is_note_of(note: Str, link: Int, flows: [Flow]) -> Bool {
   if any flow in flows { flow.amount > 0 and link_of(flow.lane.id) == link } {
-    any flow in flows { flow.amount > 0 and link_of(flow.lane.id) == link and note == "{mbps(flow.amount)} Mb/s" }
+    any flow in flows {
+      flow.amount > 0 and link_of(flow.lane.id) == link and note == "{mbps(flow.amount)} Mb/s"
+    }
   } else {
     note == ""
   }

@@ -50,7 +50,7 @@ pub view Fixes() {
 view Fix(plan: Plan, now: [Overload], suggestion: Suggestion, is_best: Bool = false) {
   link = plan.links.get(suggestion.link) else return
   name = link_name(plan, suggestion.link)
-  ordinary = document.study.routings[0]
+  ordinary = document.study.routings[0]  // Not the chart's, which a preview changes.
   is_previewed = viewing.trial?.link == suggestion.link
 
   <article class="fix" class.best={is_best}>

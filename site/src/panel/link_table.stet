@@ -48,7 +48,11 @@ pub view LinkTable() {
         link = @plan.links.get(row.index) else return
         name = link_name(@plan, row.index)
         match field {
-          "ends" => <button class="plain" on.click={selection.choose(:link(row.index))} on.focusin={selection.note_focus(:thing(:link(row.index)))}>
+          "ends" => <button
+            class="plain"
+            on.click={selection.choose(:link(row.index))}
+            on.focusin={selection.note_focus(:thing(:link(row.index)))}
+          >
             {row.ends}<small>{kind_of_link(@plan, row.index)}</small>
           </button>
           "cost" => <CostField index={row.index} link={link} aria-label="Cost of {name}"/>

@@ -80,7 +80,13 @@ view TrafficTable(plan: Plan) {
     if not @rows.is_empty() {
       <p class="hint">"Choose a row's name to follow that traffic on the chart."</p>
     }
-    <data_table.Table table={@table} label="Traffic" cards={false} empty="There's no traffic yet." on.focusin={selection.note_focus(:traffic)}>
+    <data_table.Table
+      table={@table}
+      label="Traffic"
+      cards={false}
+      empty="There's no traffic yet."
+      on.focusin={selection.note_focus(:traffic)}
+    >
       view cell(row, field) {
         demand = plan.demands.get(row.index) else return
         match field {

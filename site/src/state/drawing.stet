@@ -94,9 +94,8 @@ fn place(spot: Spot) {
   (routers, masts) =
     (document.plan.routers.map(it => it.name), document.plan.masts.map(it => it.name))
   if @tool == :router {
-    if document.change(it => it.add_router(Router { name: unused_name(router_noun, routers), spot })) {
-      selection.choose(:router(routers.size))
-    }
+    router = Router { name: unused_name(router_noun, routers), spot }
+    if document.change(it => it.add_router(router)) { selection.choose(:router(routers.size)) }
   } else if document.change(it => it.add_mast(Mast { name: unused_name(mast_noun, masts), spot })) {
     selection.choose(:mast(masts.size))
     @tool = :select
