@@ -2,7 +2,7 @@
 import json { Json }
 import unicode
 import ./plan {
-  Demand, Link, Mast, Name, Plan, Refusal, Router, is_same_name, max_masts, max_routers,
+  Demand, Link, Mast, Name, Outlook, Plan, Refusal, Router, is_same_name, max_masts, max_routers,
 }
 
 // What a new router or mast is called, before its number.
@@ -75,8 +75,13 @@ fn is_repeat(names: [Name], at: Size) -> Bool {
 }
 
 // A plan's parts as they're written, before its rules are checked.
-data Draft { routers: List<Router>, masts: List<Mast>, links: List<Link>, demands: List<Demand> }
-  where routers.size <= max_routers and masts.size <= max_masts
+data Draft {
+  routers: List<Router>,
+  masts: List<Mast>,
+  links: List<Link>,
+  demands: List<Demand>,
+  outlook: Outlook = Outlook {},
+} where routers.size <= max_routers and masts.size <= max_masts
 
 Draft is Json
 

@@ -1,4 +1,4 @@
-import ./sketch { demand, link, sketch }
+import ./sketch { demand, link, sketch, upgraded }
 
 fn example() -> Plan {
   sketch(4, [link(0, 2, 5, masts: [1])], [demand(1, 2, 7)], mast_count: 2)
@@ -123,4 +123,42 @@ test "numbering changes nothing else, and lets no other fault through" {
   expect read_mending_names(saved.replace("Mast 2", "Mast 1"))
     == json.decode<Plan>(saved.replace("Mast 2", "Mast 1 1"))
   expect read_mending_names(saved.replace(`"b":2`, `"b":4`)) is none
+}
+
+fn with_forecast() -> Plan {
+  outlook = Outlook { growth: 7, years: 3, limit: 65 }
+  sketch(2, [upgraded(link(0, 1, 5), 2, 500)], [demand(0, 1, 10, growth: 0)], outlook: outlook)
+}
+
+test "the settings, a row's growth and an upgrade are read back, even if names are mended" {
+  saved = json.encode(with_forecast())
+  expect read_plan(saved) == with_forecast() and read_mending_names(saved) == with_forecast()
+}
+
+test "a plan is refused if any of those is out of range, or isn't whole" {
+  saved = json.encode(with_forecast())
+  for (good, bad_values) in [
+    (`"growth":7`, ["-1", "101", "7.5"]),
+    (`"growth":0`, ["-1", "101", "0.5"]),
+    (`"years":3`, ["0", "11", "2.5"]),
+    (`"limit":65`, ["49", "101", "65.5"]),
+    (`"year":2`, ["0", "11", "1.5"]),
+    (`"capacity":500`, ["0", "100001", "500.5"]),
+  ] {
+    for value in bad_values {
+      text = saved.replace(good, "{good.cut(':').0}:{value}")
+      expect read_plan(text) is none and read_mending_names(text) is none
+    }
+  }
+}
+
+test "an older plan has no growth, 5 years, a limit of 80% and no upgrades" {
+  older =
+    `{"routers":[{"name":"A","spot":{"x":200,"y":150}},{"name":"B","spot":{"x":500,"y":150}}],`
+      + `"masts":[],"links":[{"a":0,"b":1,"medium":"microwave","capacity":100,"cost":5,"masts":[]}],`
+      + `"demands":[{"from":0,"to":1,"mbps":10}]}`
+  outlook = Outlook { growth: 0, years: 5, limit: 80 }
+  plan = sketch(2, [link(0, 1, 5)], [demand(0, 1, 10)], outlook: outlook)
+  expect read_plan(older) == plan and read_mending_names(older) == plan
+  expect Plan().outlook == outlook
 }

@@ -15,6 +15,12 @@ pub const chart_height = 620
 pub type Cost = Int where 1 <= it <= 65_535, "A cost is a whole number from 1 to 65,535."
 pub type Mbps = Int where 1 <= it <= 100_000, "Enter a whole number of Mb/s from 1 to 100,000."
 pub type Name = Text where 1 <= it.size <= 60, "A name takes 1 to 60 bytes."
+pub type Growth = Int where 0 <= it <= 100, "Growth is a whole number from 0 to 100%."
+pub type Limit = Int where 50 <= it <= 100, "The limit is a whole number from 50 to 100%."
+pub type YearsAhead = Int where 1 <= it <= 10, "Enter a whole number of years from 1 to 10."
+
+// Today is year 0.
+pub type Year = Int where 0 <= it <= 10
 
 pub data Spot { x: Int, y: Int } where 0 <= x <= chart_width and 0 <= y <= chart_height
 
@@ -27,6 +33,8 @@ pub table Medium | label: Str  | noun: Str   | usual_capacity: Mbps | usual_cost
 pub data Router { name: Name, spot: Spot }
 pub data Mast { name: Name, spot: Spot }
 
+pub data Upgrade { year: YearsAhead, capacity: Mbps }
+
 // A link has its whole capacity in each direction, and the same cost both ways. It may hang from
 // several masts, since it has two ends.
 pub data Link {
@@ -36,10 +44,15 @@ pub data Link {
   capacity: Mbps,
   cost: Cost,
   masts: List<Size> = [],
+  upgrade: Upgrade? = none,
 }
 
-// Traffic that one router has for another, in that direction only.
-pub data Demand { from: Size, to: Size, mbps: Mbps }
+// Traffic that one router has for another, in that direction only. Unless it has a growth of its
+// own, it has the plan's.
+pub data Demand { from: Size, to: Size, mbps: Mbps, growth: Growth? = none }
+
+// How fast traffic grows each year, how far to look, and how full a link is planned to get.
+pub data Outlook { growth: Growth = 0, years: YearsAhead = 5, limit: Limit = 80 }
 
 pub type Refusal =
   | too_many_routers
@@ -54,6 +67,7 @@ pub type Plan {
   pub readonly masts: List<Mast>,
   pub readonly links: List<Link>,
   pub readonly demands: List<Demand>,
+  pub readonly outlook: Outlook = Outlook {},
 }
   claim @routers.size <= max_routers and @links.size <= max_links and @masts.size <= max_masts
   claim every link in @links { are_two_of(@routers.size, link.a, link.b) }
@@ -112,6 +126,7 @@ pub fn Plan.add_router(edit self, router: Router) {
   claim fails == (is_taken or old @routers.size == max_routers)
   claim if fails { self == old self } else { @routers == old @routers + [router] }
   claim @masts == old @masts and @links == old @links and @demands == old @demands
+  claim @outlook == old @outlook
 
   if @routers.size == max_routers { fail Refusal.too_many_routers }
   if @routers.any(other => is_same_name(other.name, router.name)) { fail Refusal.name_taken }
@@ -122,6 +137,7 @@ pub fn Plan.move_router(edit self, index: Size, spot: Spot) {
   require index < @routers.size
   claim @routers == (old @routers).with_item_at(index, Router { ..(old @routers)[index], spot })
   claim @masts == old @masts and @links == old @links and @demands == old @demands
+  claim @outlook == old @outlook
 
   @routers[index].spot = spot
 }
@@ -136,6 +152,7 @@ pub fn Plan.rename_router(edit self, index: Size, name: Name) {
   }
 
   claim @masts == old @masts and @links == old @links and @demands == old @demands
+  claim @outlook == old @outlook
 
   for i, other in @routers {
     if i != index and is_same_name(other.name, name) { fail Refusal.name_taken }
@@ -151,6 +168,7 @@ pub fn Plan.remove_router(edit self, index: Size) {
   spec kept_demands = (old @demands).filter(demand => demand.from != index and demand.to != index)
   claim @routers == (old @routers).without(index) and @masts == old @masts
   claim @links.size == kept_links.size and @demands.size == kept_demands.size
+  claim @outlook == old @outlook
 
   // What's left is between the same routers as before, whatever their numbers are now.
   claim every i, link in @links {
@@ -160,7 +178,7 @@ pub fn Plan.remove_router(edit self, index: Size) {
   }
 
   claim every i, demand in @demands {
-    demand.mbps == kept_demands[i].mbps
+    demand == Demand { ..kept_demands[i], from: demand.from, to: demand.to }
       and @routers[demand.from] == (old @routers)[kept_demands[i].from]
       and @routers[demand.to] == (old @routers)[kept_demands[i].to]
   }
@@ -195,7 +213,10 @@ pub fn Plan.add_link(edit self, link: Link) {
 }
 
 pub spec fn Plan.has_all_but_links_of(self, other: Plan) -> Bool {
-  @routers == other.routers and @masts == other.masts and @demands == other.demands
+  @routers == other.routers
+    and @masts == other.masts
+    and @demands == other.demands
+    and @outlook == other.outlook
 }
 
 pub fn Plan.set_cost(edit self, index: Size, cost: Cost) {
@@ -208,9 +229,7 @@ pub fn Plan.set_cost(edit self, index: Size, cost: Cost) {
 
 pub fn with_cost(plan: Plan, link: Size, cost: Cost) -> Plan {
   require link < plan.links.size
-  claim result.routers == plan.routers
-    and result.masts == plan.masts
-    and result.demands == plan.demands
+  claim result.has_all_but_links_of(plan)
   claim result.links.size == plan.links.size
   claim every i, each in plan.links {
     result.links[i] == if i == link { Link { ..each, cost } } else { each }
@@ -227,6 +246,14 @@ pub fn Plan.set_capacity(edit self, index: Size, capacity: Mbps) {
   claim @has_all_but_links_of(old self)
 
   @links[index].capacity = capacity
+}
+
+pub fn Plan.set_upgrade(edit self, index: Size, upgrade: Upgrade?) {
+  require index < @links.size
+  claim @links == (old @links).with_item_at(index, Link { ..(old @links)[index], upgrade })
+  claim @has_all_but_links_of(old self)
+
+  @links[index].upgrade = upgrade
 }
 
 pub fn Plan.set_medium(edit self, index: Size, medium: Medium) {
@@ -249,6 +276,7 @@ pub fn Plan.add_mast(edit self, mast: Mast) {
   claim fails == (is_taken or old @masts.size == max_masts)
   claim if fails { self == old self } else { @masts == old @masts + [mast] }
   claim @routers == old @routers and @links == old @links and @demands == old @demands
+  claim @outlook == old @outlook
 
   if @masts.size == max_masts { fail Refusal.too_many_masts }
   if @masts.any(other => is_same_name(other.name, mast.name)) { fail Refusal.name_taken }
@@ -259,6 +287,7 @@ pub fn Plan.move_mast(edit self, index: Size, spot: Spot) {
   require index < @masts.size
   claim @masts == (old @masts).with_item_at(index, Mast { ..(old @masts)[index], spot })
   claim @routers == old @routers and @links == old @links and @demands == old @demands
+  claim @outlook == old @outlook
 
   @masts[index].spot = spot
 }
@@ -273,6 +302,7 @@ pub fn Plan.rename_mast(edit self, index: Size, name: Name) {
   }
 
   claim @routers == old @routers and @links == old @links and @demands == old @demands
+  claim @outlook == old @outlook
 
   for i, other in @masts {
     if i != index and is_same_name(other.name, name) { fail Refusal.name_taken }
@@ -322,7 +352,7 @@ fn once_each(masts: [Size], mast_count: Size) -> List<Size> {
 pub fn Plan.remove_mast(edit self, index: Size) {
   require index < @masts.size
   claim @masts == (old @masts).without(index) and @links.size == old @links.size
-  claim @routers == old @routers and @demands == old @demands
+  claim @routers == old @routers and @demands == old @demands and @outlook == old @outlook
   claim every i, link in @links { link == Link { ..(old @links)[i], masts: link.masts } }
 
   // Every mast that's left takes down the same links as before.
@@ -350,6 +380,7 @@ pub fn Plan.set_demand(edit self, demand: Demand) {
   claim fails == (demand.from == demand.to)
   claim if fails { self == old self } else { @demands.has(demand) }
   claim @routers == old @routers and @masts == old @masts and @links == old @links
+  claim @outlook == old @outlook
   claim @demands.filter(other => other.from != demand.from or other.to != demand.to)
     == (old @demands).filter(other => other.from != demand.from or other.to != demand.to)
 
@@ -364,6 +395,14 @@ pub fn Plan.remove_demand(edit self, index: Size) {
   require index < @demands.size
   claim @demands == (old @demands).without(index)
   claim @routers == old @routers and @masts == old @masts and @links == old @links
+  claim @outlook == old @outlook
 
   _ = @demands.remove(index)
+}
+
+pub fn Plan.set_outlook(edit self, outlook: Outlook) {
+  claim @outlook == outlook and @demands == old @demands
+  claim @routers == old @routers and @masts == old @masts and @links == old @links
+
+  @outlook = outlook
 }

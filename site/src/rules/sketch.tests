@@ -1,5 +1,7 @@
 // Short ways to write a plan in a test.
-import ./plan { Cost, Demand, Link, Mast, Mbps, Plan, Router, Spot }
+import ./plan {
+  Cost, Demand, Link, Growth, Mast, Mbps, Outlook, Plan, Router, Spot, Upgrade, YearsAhead,
+}
 
 pub fn link(a: Size, b: Size, cost: Cost, capacity: Mbps = 100, masts: List<Size> = []) -> Link {
   Link { a, b, medium: :microwave, capacity, cost, masts }
@@ -13,11 +15,24 @@ pub fn satellite(a: Size, b: Size, cost: Cost, capacity: Mbps = 100) -> Link {
   Link { a, b, medium: :satellite, capacity, cost }
 }
 
-pub fn demand(from: Size, to: Size, mbps: Mbps) -> Demand { Demand { from, to, mbps } }
+pub fn upgraded(before: Link, year: YearsAhead, capacity: Mbps) -> Link {
+  Link { ..before, upgrade: Upgrade { year, capacity } }
+}
+
+pub fn demand(from: Size, to: Size, mbps: Mbps, growth: Growth? = none) -> Demand {
+  Demand { from, to, mbps, growth }
+}
 
 // The routers are named A, B, C and so on, and stand in rows of three.
-pub fn sketch(router_count: Size, links: [Link], demands: [Demand], mast_count: Size = 0) -> Plan {
+pub fn sketch(
+  router_count: Size,
+  links: [Link],
+  demands: [Demand],
+  mast_count: Size = 0,
+  outlook: Outlook = Outlook {},
+) -> Plan {
   var plan = Plan()
+  plan.set_outlook(outlook)
   for i in 0..router_count {
     spot = Spot { x: 200 + i % 3 * 300, y: 150 + i / 3 % 3 * 200 }
     plan.add_router(Router { name: "{Char(u8(65 + i))}", spot })

@@ -1,6 +1,6 @@
 // The plan that the page opens with. The islands are real, and the links and numbers are imagined.
 // North is to the right, so that the long chain of islands fits a screen.
-import ./plan { Cost, Demand, Link, Mast, Mbps, Medium, Name, Plan, Router, Spot }
+import ./plan { Cost, Demand, Link, Mast, Mbps, Medium, Name, Outlook, Plan, Router, Spot }
 
 table Island   | label: Name    | x: Int | y: Int {
   fiji         | "Fiji"         | 400    | 80
@@ -82,5 +82,6 @@ fn build() -> Plan {
 
   for each in links { plan.add_link(each) }
   for each in demands { plan.set_demand(each) }
+  plan.set_outlook(Outlook { growth: 20 })
   plan
 }
