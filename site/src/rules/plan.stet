@@ -8,6 +8,8 @@ pub const max_routers = 30
 pub const max_links = 60
 pub const max_masts = 20
 
+pub const max_mbps = 100_000
+
 pub const chart_width = 1000
 pub const chart_height = 620
 
@@ -405,4 +407,24 @@ pub fn Plan.set_outlook(edit self, outlook: Outlook) {
   claim @routers == old @routers and @masts == old @masts and @links == old @links
 
   @outlook = outlook
+}
+
+// The same network with these capacities and amounts of traffic, and no growth or upgrades to come.
+pub fn Plan.with_figures(self, capacities: [Mbps], amounts: [Mbps]) -> Plan {
+  require capacities.size == @links.size and amounts.size == @demands.size
+  claim result.routers == @routers and result.masts == @masts and result.outlook == Outlook {}
+  claim result.links.size == @links.size and every i, link in @links {
+    result.links[i] == Link { ..link, capacity: capacities[i], upgrade: none }
+  }
+
+  claim result.demands.size == @demands.size and every i, demand in @demands {
+    result.demands[i] == Demand { ..demand, mbps: amounts[i], growth: none }
+  }
+
+  Plan {
+    ..self,
+    links: List.filled_by(@links.size, i => Link { ..@links[i], capacity: capacities[i], upgrade: none }),
+    demands: List.filled_by(@demands.size, i => Demand { ..@demands[i], mbps: amounts[i], growth: none }),
+    outlook: Outlook {},
+  }
 }
