@@ -15,8 +15,9 @@ pub data Suggestion { link: Size, cost: Cost, overloads: List<Overload> }
 
 // Returns the cost for this link that helps most, or none if no cost helps. Of several that help as
 // much, it's the one that's nearest to the present cost. `now` is the plan's ranking as it stands.
-pub fn best_change(plan: Plan, now: [Overload], link: Size) -> Suggestion? {
-  require link < plan.links.size
+// If the plan is that of a later year, `earlier` has those of the years before, from today on.
+pub fn best_change(plan: Plan, now: [Overload], link: Size, earlier: [Plan] = []) -> Suggestion? {
+  require link < plan.links.size and earlier.all(past => link < past.links.size)
   claim terminates
   claim if result is some(change) {
     change.link == link
@@ -45,11 +46,14 @@ pub fn best_change(plan: Plan, now: [Overload], link: Size) -> Suggestion? {
     not is_milder(on_ordinary_day(now), on_ordinary_day(change.overloads))
   }
 
-  // No cost from 1 to 65,535 does better without harming the ordinary day. So if there's no
+  // A cost takes effect today, so the same goes for the ordinary day of each earlier year.
+  claim if result is some(change) { spares_years(earlier, link, change.cost) }
+
+  // No cost from 1 to 65,535 does better without harming an ordinary day. So if there's no
   // suggestion, then none helps.
   claim if is_ranking_of(plan, now) {
     every cost: Cost {
-      if study_of(with_cost(plan, link, cost)) returns other {
+      if spares_years(earlier, link, cost) and study_of(with_cost(plan, link, cost)) returns other {
         not (is_milder(other.overloads, result?.overloads else now)
           and spares_ordinary_day(other.overloads, now))
       }
@@ -60,7 +64,8 @@ pub fn best_change(plan: Plan, now: [Overload], link: Size) -> Suggestion? {
   // it.
   claim if is_ranking_of(plan, now) and now.first() is some(worst) {
     every cost: Cost {
-      if study_of(with_cost(plan, link, cost)) returns other
+      if spares_years(earlier, link, cost)
+          and study_of(with_cost(plan, link, cost)) returns other
           and (every after in other.overloads {
             after.outage != :nothing and after.fullness() < worst.fullness()
           }) {
@@ -71,19 +76,21 @@ pub fn best_change(plan: Plan, now: [Overload], link: Size) -> Suggestion? {
   }
 
   var best: Suggestion? = none
-  costs = costs_worth_trying(plan, link)
+  costs = costs_worth_trying(plan, earlier, link)
   for at, cost in costs {
     invariant if best is some(change) { is_milder(change.overloads, now) }
     invariant if is_ranking_of(plan, now) {
       (every overload in best?.overloads else now { is_outage_of(plan, overload.outage) })
         and every done in costs[..at] {
-          is_ruled_out(with_cost(plan, link, done), now, best?.overloads else now)
+          is_barred(earlier, link, done)
+            or is_ruled_out(with_cost(plan, link, done), now, best?.overloads else now)
         }
     }
 
     trial = with_cost(plan, link, cost)
     to_beat = copy (best?.overloads else now)
     if not is_milder(first_look(trial, to_beat), to_beat) { continue }
+    if not earlier.all(past => spares_year(past, link, cost)) { continue }
 
     overloads = study_of(trial).overloads
     if is_milder(overloads, to_beat) and spares_ordinary_day(overloads, now) {
@@ -94,11 +101,11 @@ pub fn best_change(plan: Plan, now: [Overload], link: Size) -> Suggestion? {
   }
 
   prove every cost: Cost {
-    if is_ranking_of(plan, now) {
+    if is_ranking_of(plan, now) and spares_years(earlier, link, cost) {
       cannot_beat(with_cost(plan, link, cost), now, best?.overloads else now)
     }
   } by {
-    no_cost_is_better(plan, link, costs, now, best?.overloads else now, cost)
+    no_cost_is_better(plan, earlier, link, costs, now, best?.overloads else now, cost)
   }
 
   best
@@ -171,6 +178,30 @@ fn spares_ordinary_day(after: [Overload], before: [Overload]) -> Bool {
   }
 
   not is_milder(was, will_be)
+}
+
+pub spec fn spares_years(earlier: [Plan], link: Size, cost: Cost) -> Bool {
+  require earlier.all(past => link < past.links.size)
+
+  every past in earlier {
+    spares_year(past, link, cost) returns _ and spares_year(past, link, cost)
+  }
+}
+
+fn spares_year(past: Plan, link: Size, cost: Cost) -> Bool {
+  require link < past.links.size
+
+  not is_milder(daily_ranking(past), daily_ranking(with_cost(past, link, cost)))
+}
+
+// The ordinary day's part of a plan's ranking.
+fn daily_ranking(plan: Plan) -> List<Overload> {
+  claim is_part_of_ranking(plan, result)
+  claim every overload: Overload {
+    result.has(overload) == (overload.outage == :nothing and is_overload_of(plan, overload))
+  }
+
+  ranked(overloads_in(plan, route(plan, :nothing)))
 }
 
 // Most costs don't help, and the outages that already have overloads soon show it. So this ranks

@@ -1,6 +1,9 @@
-import ./plan { Mbps }
-import ./sketch { DrawnDemand, DrawnLink, Few, Small, demand, drawn_plan, link, sketch }
+import ./plan { Mbps, Outlook }
+import ./sketch {
+  DrawnDemand, DrawnLink, Few, Small, cable, demand, drawn_plan, link, sketch, upgraded,
+}
 import ./study { full }
+import ./years { plan_in }
 
 fn advise(plan: Plan, link: Size) -> (Int, List<Int>)? {
   change = try best_change(plan, study_of(plan).overloads, link)
@@ -62,21 +65,25 @@ fn is_harsher_day(after: [Overload], before: [Overload]) -> Bool {
   false
 }
 
+fn harms(plan: Plan, link: Size, cost: Cost) -> Bool {
+  is_harsher_day(study_of(with_cost(plan, link, cost)).overloads, study_of(plan).overloads)
+}
+
 // Tries all of these costs, with none of the search's shortcuts, and expects the search to pick the
 // same one: the mildest, and of those the nearest to the present cost.
-fn expect_best_of(plan: Plan, link: Size, costs: [Int]) {
+fn expect_best_of(plan: Plan, link: Size, costs: [Int], earlier: [Plan] = []) {
   now = study_of(plan).overloads
   present = plan.links[link].cost
 
   var best = (severity(now), 0, Int(present))
   for cost in costs {
     after = study_of(with_cost(plan, link, cost)).overloads
-    if is_harsher_day(after, now) { continue }
+    if is_harsher_day(after, now) or earlier.any(past => harms(past, link, cost)) { continue }
     tried = (severity(after), (cost - present).abs(), cost)
     if tried < best { best = tried }
   }
 
-  change = best_change(plan, now, link)
+  change = best_change(plan, now, link, earlier: earlier)
   expect severity(change?.overloads else now) == best.0
   expect (change?.cost else present) == best.2
 }
@@ -190,4 +197,51 @@ test "it comes down from 65,535 to a cost of 1 and no further" {
 
 test "it agrees with trying all 65,535 costs" {
   expect_best_of(with_way_round(65_535, 100), 1, List.filled_by(65_535, i => i + 1))
+}
+
+// The cost that's suggested for each link in one year.
+fn costs_in(plan: Plan, year: Size) -> List<Cost?> {
+  (shown, earlier) = (plan_in(plan, year), List.filled_by(year, past => plan_in(plan, past)))
+  now = study_of(shown).overloads
+  List.filled_by(plan.links.size, link => best_change(shown, now, link, earlier: earlier)?.cost)
+}
+
+fn with_microwave(capacity: Mbps, upgrade_year: Size) -> Plan {
+  links = [cable(0, 1, 1), upgraded(link(0, 1, 2, capacity: capacity), upgrade_year, 1000)]
+  sketch(2, links, [demand(0, 1, 90)], outlook: Outlook { growth: 20 })
+}
+
+test "a later year isn't eased by a cost that would overload a link today" {
+  expect costs_in(with_microwave(40, 1), 2) == [none, none]
+  expect costs_in(with_microwave(40, 2), 2) == [none, none]
+  expect costs_in(with_microwave(60, 2), 2) == [some(2), some(1)]
+}
+
+test "where the best cost for a later year is barred, the next best is suggested" {
+  // In Year 5, even half of the traffic overloads the cable. At a cost of 3 it takes none.
+  expect costs_in(with_microwave(200, 2), 5) == [some(3), some(1)]
+  expect costs_in(with_microwave(60, 2), 5) == [some(2), some(1)]
+}
+
+test "nor by one that would harm only a year in between" {
+  // Half of the traffic is 45 today, and 54 in Year 1, when the cable alone is at 108%.
+  expect costs_in(with_microwave(49, 2), 2) == [none, none]
+  expect costs_in(with_microwave(49, 1), 2) == [some(2), some(1)]
+}
+
+test "in a later year, each link gets the best cost that spares every year up to it" (
+  drawn: [CloseLink; 6],
+  sizes: [Small; 2],
+  upgrades: [Small; 3],
+) {
+  var today = crowded_plan(drawn, sizes)
+  today.set_outlook(Outlook { growth: 30 })
+  for i, year in upgrades {
+    today.set_upgrade(i, upgraded(today.links[i], year, 400).upgrade)
+  }
+
+  earlier = List.filled_by(3, year => plan_in(today, year))
+  for link in 0..drawn.size {
+    expect_best_of(plan_in(today, 3), link, List.filled_by(9, i => i + 1), earlier: earlier)
+  }
 }

@@ -15,6 +15,14 @@ spec fn is_ruled_out(plan: Plan, now: [Overload], best: [Overload]) -> Bool {
   }
 }
 
+spec fn is_barred(earlier: [Plan], link: Size, cost: Cost) -> Bool {
+  require earlier.all(past => link < past.links.size)
+
+  any past in earlier {
+    spares_year(past, link, cost) returns _ and not spares_year(past, link, cost)
+  }
+}
+
 spec fn cannot_beat(plan: Plan, now: [Overload], best: [Overload]) -> Bool {
   every ranking: List<Overload> {
     if is_ranking_of(plan, ranking) { is_no_gain(ranking, now, best) }
@@ -34,15 +42,20 @@ proof fn stays_ruled_out(now: [Overload], best: [Overload], better: [Overload]) 
 
 proof fn no_cost_is_better(
   plan: Plan,
+  earlier: [Plan],
   link: Size,
   costs: [Cost],
   now: [Overload],
   best: [Overload],
   cost: Cost,
 ) {
-  require link < plan.links.size and is_covered(plan, link, costs, cost)
+  require link < plan.links.size and earlier.all(past => link < past.links.size)
+  require is_covered(plan, earlier, link, costs, cost) and spares_years(earlier, link, cost)
   require is_ranking_of(plan, now) and not is_milder(now, best)
-  require every done in costs { is_ruled_out(with_cost(plan, link, done), now, best) }
+  require every done in costs {
+    is_barred(earlier, link, done) or is_ruled_out(with_cost(plan, link, done), now, best)
+  }
+
   claim cannot_beat(with_cost(plan, link, cost), now, best)
 
   other = with_cost(plan, link, cost)

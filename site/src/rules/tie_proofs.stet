@@ -50,14 +50,15 @@ spec fn stand_in(ties: [Int], present: Cost, cost: Cost) -> Cost {
   if ties.has(cost) or ties.has(next) { cost } else { stand_in(ties, present, next) }
 }
 
-proof fn is_covered_by_ties(plan: Plan, link: Size, ties: [Int], costs: [Cost], cost: Cost) {
-  require link < plan.links.size
+proof fn is_covered_by_ties(plan: Plan, earlier: [Plan], link: Size, ties: [Int], costs: [Cost], cost: Cost) {
+  require link < plan.links.size and earlier.all(past => link < past.links.size)
+  require every past in earlier { has_every_tie(past, link, :nothing, ties) }
   require every outage: Outage {
     if is_outage_of(plan, outage) { has_every_tie(plan, link, outage, ties) }
   }
 
   require every tie in ties { has_those_beside(costs, tie, plan.links[link].cost) }
-  claim is_covered(plan, link, costs, cost)
+  claim is_covered(plan, earlier, link, costs, cost)
 
   other = stand_in(ties, plan.links[link].cost, cost)
   prove route_alike(with_cost(plan, link, other), with_cost(plan, link, cost))

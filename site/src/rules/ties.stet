@@ -11,10 +11,10 @@ part tie_proofs
 
 // A demand's paths only change where the link's cost makes the way through it tie with the way
 // round it. So the costs at each tie, and on either side, give every routing that there is. Those
-// nearest to the present cost come first.
-pub fn costs_worth_trying(plan: Plan, link: Size) -> List<Cost> {
-  require link < plan.links.size
-  claim every cost: Cost { is_covered(plan, link, result, cost) }
+// nearest to the present cost come first. Of the `earlier` years, only the ordinary day matters.
+pub fn costs_worth_trying(plan: Plan, earlier: [Plan], link: Size) -> List<Cost> {
+  require link < plan.links.size and earlier.all(past => link < past.links.size)
+  claim every cost: Cost { is_covered(plan, earlier, link, result, cost) }
 
   var ties = List<Int>()
   outages = outages_of(plan)
@@ -24,24 +24,34 @@ pub fn costs_worth_trying(plan: Plan, link: Size) -> List<Cost> {
     ties += ties_during(plan, link, outage)
   }
 
+  for at, past in earlier {
+    invariant every outage in outages { has_every_tie(plan, link, outage, ties) }
+    invariant every done in earlier[..at] { has_every_tie(done, link, :nothing, ties) }
+
+    ties += ties_during(past, link, :nothing)
+  }
+
   costs = costs_beside(ties, plan.links[link].cost)
   prove every outage: Outage {
     if is_outage_of(plan, outage) { has_every_tie(plan, link, outage, ties) }
   }
 
-  prove every cost: Cost { is_covered(plan, link, costs, cost) } by {
-    is_covered_by_ties(plan, link, ties, costs, cost)
+  prove every cost: Cost { is_covered(plan, earlier, link, costs, cost) } by {
+    is_covered_by_ties(plan, earlier, link, ties, costs, cost)
   }
 
   costs
 }
 
 // Whether a cost routes as the present one does, or as one of those that are tried does.
-pub spec fn is_covered(plan: Plan, link: Size, tried: [Cost], cost: Cost) -> Bool {
-  require link < plan.links.size
+pub spec fn is_covered(plan: Plan, earlier: [Plan], link: Size, tried: [Cost], cost: Cost) -> Bool {
+  require link < plan.links.size and earlier.all(past => link < past.links.size)
 
   route_alike(plan, with_cost(plan, link, cost)) or any other in tried {
     route_alike(with_cost(plan, link, other), with_cost(plan, link, cost))
+      and every past in earlier {
+        have_same_loads(with_cost(past, link, other), with_cost(past, link, cost), :nothing)
+      }
   }
 }
 
