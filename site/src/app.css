@@ -2,7 +2,7 @@
 
 .stage {
   display: grid;
-  grid-template: auto minmax(0, 1fr) auto / minmax(0, 1fr);
+  grid-template: auto minmax(0, 1fr) auto auto / minmax(0, 1fr);
   color: #dcebf2;
   background:
     linear-gradient(#ffffff07 1px, transparent 1px) center / 80px 80px,
@@ -13,7 +13,7 @@
 /* On a narrow screen, the panel goes under the chart and the whole page scrolls. */
 @media (width < 1000px) {
   .app { display: block; height: auto; }
-  .stage { grid-template-rows: auto calc(62vw + 5.5rem) auto; }
+  .stage { grid-template-rows: auto calc(62vw + 5.5rem) auto auto; }
   .app:has(#inspector) { padding-bottom: 45dvh; }
 }
 

@@ -4,10 +4,12 @@ import widgets/tooltips { Tooltips }
 import ./chart/chart { Chart }
 import ./chart/headline { Headline }
 import ./chart/strip { Strip }
+import ./chart/year_picker { YearPicker }
 import ./commands
 import ./help { Help }
 import ./panel/panel { Panel }
 import ./state/selection
+import ./state/timeline
 import ./state/viewing
 import ./top_bar { TopBar }
 
@@ -15,10 +17,14 @@ var has_opened = false
 
 // On a phone, the lists that choose what the chart shows are a long way below it.
 task keep_chart_in_sight {
-  restart on viewing.outage, viewing.trial, viewing.followed.map(it => (it.from, it.to))
+  restart on timeline.year,
+    viewing.outage,
+    viewing.trial,
+    viewing.followed.map(it => (it.from, it.to))
 
   if not replace(edit @has_opened, true) { return }
   await next_draw()
+  Window.scroll_into_view("shown-year")
   Window.scroll_into_view("shown-outage")
   Window.scroll_into_view("chart-top")
 }
@@ -34,6 +40,7 @@ view Page() {
     <main class="stage dark">
       <Headline/>
       <Chart/>
+      <YearPicker/>
       <Strip/>
     </main>
     <Panel/>

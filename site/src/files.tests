@@ -1,23 +1,12 @@
 import csv
 import json
 import test_tabs { BrowserTab, css, open_blank_tab, open_tab, wait }
-import ./reading { open_plan, saved_plan, story, totals }
+import ./reading { choose, open_file, open_plan, saved_plan, story, totals }
 import ./rules/plan { Plan }
 import ./rules/sketch { demand, link, sketch }
 import ./rules/tonga { tonga }
 
 with test_tabs
-
-fn choose(tab: BrowserTab, item: Str) {
-  tab.click("Plan")
-  tab.click(item)
-}
-
-fn open_file(tab: BrowserTab, name: Str, contents: [u8]) {
-  tab.add_file(name, "application/json", contents)
-  tab.type(css("input[type=file]"), name)
-  wait(1s)
-}
 
 test "starting over can be undone" {
   tab = open_tab("/")

@@ -12,6 +12,7 @@ import ./rules/plan { Plan }
 import ./rules/tonga { tonga }
 import ./state/document
 import ./state/drawing { Tool }
+import ./state/timeline
 
 // The largest plan there can be takes under a fifth of this.
 const max_file_bytes = 1_000_000
@@ -84,5 +85,7 @@ fn download_plan() {
 }
 
 fn download_findings() {
-  Files.download(File([findings_csv(document.plan, document.study)], "island-link-findings.csv"))
+  year = if timeline.year == 0 { "" } else { "-year-{timeline.year}" }
+  sheet = findings_csv(timeline.plan, timeline.study)
+  Files.download(File([sheet], "island-link-findings{year}.csv"))
 }

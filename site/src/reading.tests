@@ -1,6 +1,6 @@
 // What the page tests share.
 import json
-import test_tabs { BrowserTab, css, open_tab }
+import test_tabs { BrowserTab, css, open_tab, wait }
 import ./rules/plan { Plan }
 
 pub fn open_plan(plan: Plan) -> BrowserTab {
@@ -21,4 +21,15 @@ pub fn story(tab: BrowserTab) -> List<Text> { tab.texts(css(".story > *")) }
 pub fn enter(tab: BrowserTab, field: Str, text: Str) {
   tab.type(field, text)
   tab.press("enter")
+}
+
+pub fn choose(tab: BrowserTab, item: Str) {
+  tab.click("Plan")
+  tab.click(item)
+}
+
+pub fn open_file(tab: BrowserTab, name: Str, contents: [u8]) {
+  tab.add_file(name, "application/json", contents)
+  tab.type(css("input[type=file]"), name)
+  wait(1s)
 }

@@ -1,9 +1,10 @@
 // How the page names things and writes its numbers.
 import ./rules/flows { Parts, parts_of, parts_per_mbps }
 import ./rules/outage { Outage, lane_of, link_of }
-import ./rules/plan { Demand, Plan, Refusal, max_links, max_masts, max_routers }
+import ./rules/plan { Demand, Plan, Refusal, Year, max_links, max_masts, max_mbps, max_routers }
 import ./rules/routing { Routing }
 import ./rules/study { Fullness, full, overloads_in, ranked }
+import ./rules/years { too_large_in }
 
 // To the nearest tenth, with no unit. Some traffic is never written as none.
 pub fn mbps(amount: Parts) -> Text {
@@ -112,6 +113,29 @@ pub fn full_lane_name(plan: Plan, id: Size) -> Text {
 
 pub fn demand_name(plan: Plan, demand: Demand) -> Text {
   "{plan.routers[demand.from].name} → {plan.routers[demand.to].name}"
+}
+
+// The first three by name, and a count of the rest.
+pub fn demand_names(plan: Plan, demands: [Demand]) -> Text {
+  named = demands.first_items(3).map(demand => demand_name(plan, demand))
+  unnamed = demands.size - named.size
+  if unnamed == 0 { named.join(", ") } else { "{named.join(", ")} and {unnamed} more" }
+}
+
+pub fn year_name(year: Year) -> Text {
+  if year == 0 { "Today" } else { "Year {year}" }
+}
+
+// What's said of a later year begins with that year.
+pub fn dated(year: Year, text: Str) -> Text {
+  if year == 0 { text } else { "{year_name(year)}: {text}" }
+}
+
+// Why a forecast stops short of the years that its plan asks for.
+pub fn early_end(plan: Plan, last: Year) -> Text {
+  end = if last == 0 { "today" } else { "at {year_name(last)}" }
+  traffic = demand_names(plan, too_large_in(plan, last + 1))
+  "The forecast ends {end}: {traffic} would pass {max_mbps.with_commas()} Mb/s in {year_name(last + 1)}."
 }
 
 pub fn outage_name(plan: Plan, outage: Outage) -> Text {

@@ -1,8 +1,9 @@
-// Above the chart: which outage it shows, and the totals, which always add up.
+// Above the chart: which year and outage it shows, and the totals, which always add up.
 import ../rules/flows { parts_of }
 import ../rules/study { peak }
+import ../state/timeline
 import ../state/viewing
-import ../words { level_of, mbps, outage_name, outcome, percent }
+import ../words { dated, level_of, mbps, outage_name, outcome, percent }
 
 pub view Headline() {
   live cut_off = viewing.routing.cut_off.sum(parts_of)
@@ -10,7 +11,7 @@ pub view Headline() {
 
   <header id="chart-top" class="headline">
     <div class="story" role="status">
-      <h2>{outage_name(viewing.plan, viewing.outage)}</h2>
+      <h2>{dated(timeline.year, outage_name(viewing.plan, viewing.outage))}</h2>
       <p>{outcome(viewing.plan, viewing.routing)}</p>
     </div>
     <dl class="totals">

@@ -4,7 +4,7 @@ import ../rules/outage { Outage }
 import ../rules/plan { Plan }
 import ../rules/routing { Routing }
 import ../rules/study { Fullness, full, peak }
-import ../state/document
+import ../state/timeline
 import ../state/viewing
 import ../words { level_of, outage_name, percent, short_outage_name }
 import ./legend { Legend }
@@ -53,8 +53,8 @@ view Bar(plan: Plan, routing: Routing) {
   >
     <span class="figure">{percent(@fullest)}</span>
     <span class="well">
-      if viewing.trial is not none and document.study.during(routing.outage) is some(before) {
-        <span class="before" style.height="{height_of(peak(document.plan, before))}%"></span>
+      if viewing.trial is not none and timeline.study.during(routing.outage) is some(before) {
+        <span class="before" style.height="{height_of(peak(timeline.plan, before))}%"></span>
       }
       <span class="fill" style.height="{height_of(@fullest)}%"></span>
     </span>

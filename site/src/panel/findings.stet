@@ -1,16 +1,16 @@
 // What failing each link and mast has found.
 import ../rules/plan { Plan }
 import ../rules/study { Study }
-import ../state/document
-import ../words { percent }
+import ../state/timeline
+import ../words { dated, percent }
 import ./fixes { Fixes }
 import ./overloads { Cuts, Overloads }
 
 pub view Findings() {
-  (title, detail) = verdict(document.plan, document.study)
+  (title, detail) = verdict(timeline.plan, timeline.study)
 
-  <hgroup class="verdict" class.clear={document.study.overloads.is_empty()}>
-    <h2>{title}</h2><p>{detail}</p>
+  <hgroup class="verdict" class.clear={timeline.study.overloads.is_empty()}>
+    <h2>{dated(timeline.year, title)}</h2><p>{detail}</p>
   </hgroup>
   <Fixes/>
   <Overloads/>

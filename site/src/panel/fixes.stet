@@ -6,21 +6,27 @@ import ../rules/study { Overload }
 import ../rules/warnings { Warning, warnings_of }
 import ../state/document
 import ../state/search
+import ../state/timeline
 import ../state/viewing
-import ../words { full_lane_name, link_name, percent }
+import ../words { full_lane_name, link_name, percent, year_name }
 
 const max_warnings = 3
 
 pub view Fixes() {
-  live now = document.study.overloads
+  live now = timeline.study.overloads
 
   if @now.is_empty() { return }
   <section class="fixes" tabindex="-1">
     <h3>"Best single cost change"</h3>
+    if timeline.year > 0 {
+      <p class="hint">
+        "The figures are for {year_name(timeline.year)}. A cost takes effect today, so it has to spare the ordinary day in every year until then."
+      </p>
+    }
     if not search.is_done {
       <label class="searching">
         "Trying the costs of each link…"
-        <progress value={search.links_tried} max={document.plan.links.size}></progress>
+        <progress value={search.links_tried} max={timeline.plan.links.size}></progress>
       </label>
     } else if search.suggestions.first() is some(best) {
       if first_eased(@now, best.overloads) > 0 {
@@ -28,14 +34,14 @@ pub view Fixes() {
           "No one change can lower the top load without harm elsewhere. This eases another."
         </p>
       }
-      <Fix plan={document.plan} now={@now} suggestion={best} is_best={true}/>
+      <Fix plan={timeline.plan} now={@now} suggestion={best} is_best={true}/>
       if search.suggestions.size > 1 {
         <details>
           <summary>
             {(search.suggestions.size - 1).with_noun("other change helps", "other changes help")}
           </summary>
           for other in search.suggestions[1..] key other.link {
-            <Fix plan={document.plan} now={@now} suggestion={other}/>
+            <Fix plan={timeline.plan} now={@now} suggestion={other}/>
           }
         </details>
       }
@@ -50,7 +56,7 @@ pub view Fixes() {
 view Fix(plan: Plan, now: [Overload], suggestion: Suggestion, is_best: Bool = false) {
   link = plan.links.get(suggestion.link) else return
   name = link_name(plan, suggestion.link)
-  ordinary = document.study.routings[0]  // Not the chart's, which a preview changes.
+  ordinary = timeline.study.routings[0]  // Not the chart's, which a preview changes.
   is_previewed = viewing.trial?.link == suggestion.link
 
   <article class="fix" class.best={is_best}>

@@ -8,8 +8,9 @@ import ../rules/plan { Link, Medium, Plan }
 import ../rules/study { full, fullness_of }
 import ../state/document
 import ../state/selection { Thing }
+import ../state/timeline
 import ../state/viewing
-import ../words { lane_name, level_of, link_name, mbps, outage_name, percent }
+import ../words { dated, lane_name, level_of, link_name, mbps, outage_name, percent }
 import ./link_fields { CapacityField, CostField }
 
 pub view Inspector(plan: Plan, thing: Thing) {
@@ -27,6 +28,7 @@ view RouterDetails(plan: Plan, index: Size) {
   sent = plan.demands.filter(demand => demand.from == index).sum(demand => demand.mbps)
   received = plan.demands.filter(demand => demand.to == index).sum(demand => demand.mbps)
   link_count = plan.links.count(link => link.touches(index))
+  summary = "It has {link_count.with_noun("link", "links")}, offers {sent.with_commas()} Mb/s, and is offered {received.with_commas()} Mb/s."
 
   <Title text={router.name}/>
   <label>
@@ -38,9 +40,7 @@ view RouterDetails(plan: Plan, index: Size) {
       on.change={document.change(it => it.rename_router(index, read_name(value)))}
     />
   </label>
-  <p class="hint">
-    "It has {link_count.with_noun("link", "links")}, offers {sent.with_commas()} Mb/s, and is offered {received.with_commas()} Mb/s."
-  </p>
+  <p class="hint">{dated(timeline.year, summary)}</p>
   <Actions noun="router"/>
 }
 
@@ -94,7 +94,9 @@ view LinkDetails(plan: Plan, index: Size) {
   <Title text={link_name(plan, index)}/>
   <div class="numbers">
     <label>"Cost" <CostField index={index} link={link}/></label>
-    <label>"Capacity, Mb/s" <CapacityField index={index} link={link}/></label>
+    <label>
+      "Capacity, Mb/s" <CapacityField index={index} link={link} aria-label="Capacity, Mb/s"/>
+    </label>
     <label>
       "Kind"
       <select value={link.medium} on.change={document.change(it => it.set_medium(index, value))}>
@@ -115,7 +117,7 @@ view LinkDetails(plan: Plan, index: Size) {
     }
   </div>
   <div>
-    <p class="hint">{outage_name(plan, viewing.outage)}</p>
+    <p class="hint">{dated(timeline.year, outage_name(plan, viewing.outage))}</p>
     for lane in 2 * index..2 * index + 2 { <LaneLoad plan={plan} link={link} lane={lane}/> }
   </div>
   <Actions noun="link" outage={Outage.link(index)}/>

@@ -1,6 +1,7 @@
 // The fields for a link's two numbers, which the table and the inspector both have.
 import ../rules/plan { Link }
 import ../state/document
+import ./year_figure { YearFigure }
 
 pub view CostField(index: Size, link: Link, ...input) {
   <input
@@ -13,13 +14,17 @@ pub view CostField(index: Size, link: Link, ...input) {
   />
 }
 
+// Whichever year's link this is given, it edits today's capacity.
 pub view CapacityField(index: Size, link: Link, ...input) {
+  today = document.plan.links.get(index) else return
+
   <input
     type="number"
     min="1"
     max="100000"
-    value={link.capacity}
+    value={today.capacity}
     on.change={document.change(plan => plan.set_capacity(index, value))}
     ...
   />
+  <YearFigure mbps={link.capacity}/>
 }

@@ -3,8 +3,8 @@ import fields
 import extra/data_table
 import ../rules/plan { Plan }
 import ../rules/study { Study }
-import ../state/document
 import ../state/selection
+import ../state/timeline
 import ../words { kind_of_link, level_of, link_name, percent }
 import ./link_fields { CapacityField, CostField }
 
@@ -30,8 +30,8 @@ fn link_row(plan: Plan, study: Study, index: Size) -> LinkRow {
 }
 
 pub view LinkTable() {
-  live plan = document.plan
-  live rows = List.filled_by(@plan.links.size, index => link_row(@plan, document.study, index))
+  live plan = timeline.plan
+  live rows = List.filled_by(@plan.links.size, index => link_row(@plan, timeline.study, index))
   live table = data_table.table(@rows, row => "{row.index}", columns)
 
   <section class="links">

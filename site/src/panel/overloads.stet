@@ -6,9 +6,9 @@ import ../rules/outage { Outage }
 import ../rules/plan { Plan }
 import ../rules/routing { Routing }
 import ../rules/study { Overload }
-import ../state/document
+import ../state/timeline
 import ../state/viewing
-import ../words { demand_name, full_lane_name, mbps, outage_name, percent }
+import ../words { demand_names, full_lane_name, mbps, outage_name, percent }
 
 data Ranked { rank: Int, place: Text, cause: Text, fullness: Int, excess: Int }
 Ranked is fields.Fields
@@ -36,8 +36,8 @@ fn show(outage: Outage) {
 }
 
 pub view Overloads() {
-  live overloads = document.study.overloads
-  live rows = List.filled_by(@overloads.size, i => ranked_row(document.plan, i + 1, @overloads[i]))
+  live overloads = timeline.study.overloads
+  live rows = List.filled_by(@overloads.size, i => ranked_row(timeline.plan, i + 1, @overloads[i]))
   live table = data_table.table(@rows, row => "{row.rank}", columns)
 
   if not @rows.is_empty() {
@@ -71,7 +71,7 @@ pub view Overloads() {
 }
 
 pub view Cuts() {
-  live cuts = document.study.cuts()
+  live cuts = timeline.study.cuts()
 
   if not @cuts.is_empty() {
     <section class="cuts">
@@ -80,7 +80,7 @@ pub view Cuts() {
         "This traffic has no route at all. It needs another link, since no cost can help."
       </p>
       <ul>
-        for i, routing in @cuts key i { <Cut plan={document.plan} routing={routing}/> }
+        for i, routing in @cuts key i { <Cut plan={timeline.plan} routing={routing}/> }
       </ul>
     </section>
   }
@@ -93,14 +93,10 @@ view Cut(plan: Plan, routing: Routing) {
       aria-current={routing.outage == viewing.outage}
       on.click={show(routing.outage)}
     >
-      <span>{outage_name(plan, routing.outage)}<small>{who_is_cut_off(plan, routing)}</small></span>
+      <span>
+        {outage_name(plan, routing.outage)}<small>{demand_names(plan, routing.cut_off)}</small>
+      </span>
       <strong>"{mbps(routing.cut_off.sum(parts_of))} Mb/s"</strong>
     </button>
   </li>
-}
-
-fn who_is_cut_off(plan: Plan, routing: Routing) -> Text {
-  named = routing.cut_off.first_items(3).map(demand => demand_name(plan, demand))
-  unnamed = routing.cut_off.size - named.size
-  if unnamed == 0 { named.join(", ") } else { "{named.join(", ")} and {unnamed} more" }
 }

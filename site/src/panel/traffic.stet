@@ -5,8 +5,10 @@ import extra/data_table
 import ../rules/plan { Demand, Mbps, Plan }
 import ../state/document
 import ../state/selection
+import ../state/timeline
 import ../state/viewing
 import ../words { demand_name }
+import ./year_figure { YearFigure }
 
 data TrafficRow { index: Size, pair: Text, name: Text, mbps: Int }
 TrafficRow is fields.Fields
@@ -89,16 +91,20 @@ view TrafficTable(plan: Plan) {
     >
       view cell(row, field) {
         demand = plan.demands.get(row.index) else return
+        in_year = timeline.plan.demands.get(row.index) else return
         match field {
-          "name" => <FollowButton demand={demand} name={row.name}/>
-          "mbps" => <input
-            type="number"
-            min="1"
-            max="100000"
-            aria-label="Mb/s from {row.name}"
-            value={demand.mbps}
-            on.change={document.change(it => it.set_demand(Demand { ..demand, mbps: value }))}
-          />
+          "name" => <FollowButton demand={in_year} name={row.name}/>
+          "mbps" => {
+            <input
+              type="number"
+              min="1"
+              max="100000"
+              aria-label="Mb/s from {row.name}"
+              value={demand.mbps}
+              on.change={document.change(it => it.set_demand(Demand { ..demand, mbps: value }))}
+            />
+            <YearFigure mbps={in_year.mbps}/>
+          }
           else => <button
             class="ghost icon small"
             aria-label="Remove {row.name}"

@@ -423,8 +423,16 @@ pub fn Plan.with_figures(self, capacities: [Mbps], amounts: [Mbps]) -> Plan {
 
   Plan {
     ..self,
-    links: List.filled_by(@links.size, i => Link { ..@links[i], capacity: capacities[i], upgrade: none }),
-    demands: List.filled_by(@demands.size, i => Demand { ..@demands[i], mbps: amounts[i], growth: none }),
+    links: List.filled_by(@links.size, i => Link {
+      ..@links[i],
+      capacity: capacities[i],
+      upgrade: none,
+    }),
+    demands: List.filled_by(@demands.size, i => Demand {
+      ..@demands[i],
+      mbps: amounts[i],
+      growth: none,
+    }),
     outlook: Outlook {},
   }
 }

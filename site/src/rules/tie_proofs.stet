@@ -50,7 +50,14 @@ spec fn stand_in(ties: [Int], present: Cost, cost: Cost) -> Cost {
   if ties.has(cost) or ties.has(next) { cost } else { stand_in(ties, present, next) }
 }
 
-proof fn is_covered_by_ties(plan: Plan, earlier: [Plan], link: Size, ties: [Int], costs: [Cost], cost: Cost) {
+proof fn is_covered_by_ties(
+  plan: Plan,
+  earlier: [Plan],
+  link: Size,
+  ties: [Int],
+  costs: [Cost],
+  cost: Cost,
+) {
   require link < plan.links.size and earlier.all(past => link < past.links.size)
   require every past in earlier { has_every_tie(past, link, :nothing, ties) }
   require every outage: Outage {

@@ -1,11 +1,10 @@
-// The plan that's being worked on, which is saved at each change, and what each failure does to it.
+// The plan that's being worked on, which is saved at each change.
 import storage
 import extra/undo
 import widgets/toasts
 import ../rules/naming { read_mending_names }
 import ../rules/plan { Plan, Refusal }
 import ../rules/shelf { Shelf, Shelved, read_shelf }
-import ../rules/study { study_of }
 import ../rules/tonga { tonga }
 import ../words { explain }
 
@@ -18,6 +17,9 @@ var edition = 0
 // These two count the changes to the plan, and those that may have renumbered what's in it.
 pub var revision = 0
 pub var numbering = 0
+
+// This counts the times that a whole plan has been opened, or brought back by Undo or Redo.
+pub var opening = 0
 
 // The page used to save in :local, which loses the last minute if the browser is killed. A plan
 // that's there stands in until the next edit is saved.
@@ -40,7 +42,6 @@ live shelf = storage.slot("shelf", Shelf {}, from_text: read_shelf, area: :unsen
 pub live plan = @saved.value
 pub live shelved = @shelf.value.items.filter(item => item.plan != @plan)
 live version = Version { plan: @plan, edition: @edition }
-pub live study = study_of(@plan)
 pub live can_undo = @history.can_undo()
 pub live can_redo = @history.can_redo()
 
@@ -69,7 +70,11 @@ pub fn change(make_change: fn(edit Plan) fails Refusal) -> ignorable Bool {
 }
 
 pub fn replace_with(other: Plan) -> Bool {
-  if other == @plan { return true }
+  if other == @plan {
+    @opening += 1
+    return true
+  }
+
   if @plan != Plan() and @plan != tonga() {
     replaced = Shelved { plan: @plan, at: Clock.now() }
     @shelf.change(it => it.put(replaced))
@@ -107,6 +112,7 @@ fn save(next: Version, is_renumbered: Bool) -> ignorable Bool {
 
   @revision += 1
   if is_renumbered { @numbering += 1 }
+  if next.edition != @edition { @opening += 1 }
   @edition = next.edition
   @saved.set(next.plan)
   true
@@ -116,6 +122,7 @@ fn take_other_tabs_plan() {
   @history.clear()  // Undo would erase the other tab's work.
   @revision += 1
   @numbering += 1
+  @opening += 1
 }
 
 // Routers, masts and links are known by their positions, which move when one is removed. So state

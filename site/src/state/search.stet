@@ -3,20 +3,21 @@ import worker
 import ../rules/advice { Suggestion, best_change, best_first }
 import ../rules/plan { Demand, Link, Plan }
 import ../rules/study { Overload }
-import ./document
+import ./timeline
 
 const worker_count = 3
 
 // All that routing depends on. Moving or renaming something doesn't begin a new search.
 data Wiring { mast_count: Size, links: List<Link>, demands: List<Demand> }
 
-data Search { wiring: Wiring, links_tried: Size = 0, found: List<Suggestion> = [] }
-
-live wiring = Wiring {
-  mast_count: document.plan.masts.size,
-  links: document.plan.links,
-  demands: document.plan.demands,
+fn wiring_of(plan: Plan) -> Wiring {
+  Wiring { mast_count: plan.masts.size, links: plan.links, demands: plan.demands }
 }
+
+data Search { wiring: List<Wiring>, links_tried: Size = 0, found: List<Suggestion> = [] }
+
+// The advice for a year depends on each year up to it.
+live wiring: List<Wiring> = timeline.earlier.map(wiring_of) + [wiring_of(timeline.plan)]
 
 var latest = Search { wiring: @wiring }
 
@@ -24,7 +25,7 @@ var latest = Search { wiring: @wiring }
 live current = if @latest.wiring == @wiring { @latest } else { Search { wiring: @wiring } }
 
 pub live links_tried = @current.links_tried
-pub live is_done = @links_tried == @wiring.links.size
+pub live is_done = @links_tried == timeline.plan.links.size
 
 // The best comes first. They're held back until the end, so that no button moves as it's pressed.
 pub live suggestions: List<Suggestion> = if @is_done { best_first(@current.found) } else { [] }
@@ -34,19 +35,22 @@ task try_each_link {
 
   try_share.stop()
   @latest = Search { wiring: @wiring }
-  if document.study.overloads.is_empty() { return }
+  if timeline.study.overloads.is_empty() { return }
 
   // One edit often follows another, as when someone steps a cost up.
   await sleep(150ms)
-  for first in 0..worker_count { try_share(document.plan, document.study.overloads, first) }
+  for first in 0..worker_count {
+    try_share(timeline.plan, timeline.earlier, timeline.study.overloads, first)
+  }
 }
 
-action try_share(plan: Plan, now: List<Overload>, first: Size) {
+action try_share(plan: Plan, earlier: List<Plan>, now: List<Overload>, first: Size) {
   overlap if running
 
   for link in first..plan.links.size by worker_count {
     // If the browser can't start a worker, the page does the work itself.
-    best = await worker.run(() => best_change(plan, now, link)) else best_change(plan, now, link)
+    best = await worker.run(() => best_change(plan, now, link, earlier: earlier))
+      else best_change(plan, now, link, earlier: earlier)
     if best is some(suggestion) { @latest.found.push(suggestion) }
     @latest.links_tried += 1
   }

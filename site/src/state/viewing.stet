@@ -1,14 +1,15 @@
 // What the chart is showing. None of this is saved.
 import ../rules/outage { Outage }
-import ../rules/plan { Cost, Demand, with_cost }
+import ../rules/plan { Cost, Demand, Year, with_cost }
 import ../rules/study { study_of }
 import ./document { Pinned, pin, unpin }
+import ./timeline
 
 // A cost that a link is shown with but doesn't have. Any change to the plan ends it.
 pub data Trial { link: Size, cost: Cost, revision: Int }
 
 // The page opens on the worst failure, since that's what there is to mend.
-var chosen_outage: Pinned<Outage> = pin(document.study.overloads.first()?.outage else :nothing)
+var chosen_outage: Pinned<Outage> = pin(timeline.study.overloads.first()?.outage else :nothing)
 var followed_ends: Pinned<(Size, Size)>? = none
 var latest_trial: Trial? = none
 pub var is_touring = false
@@ -20,12 +21,12 @@ pub live trial: Trial? = if @latest_trial?.revision == document.revision {
 }
 
 pub live plan = if @trial is some(tried) {
-  with_cost(document.plan, tried.link, tried.cost)
+  with_cost(timeline.plan, tried.link, tried.cost)
 } else {
-  document.plan
+  timeline.plan
 }
 
-pub live study = if @trial is none { document.study } else { study_of(@plan) }
+pub live study = if @trial is none { timeline.study } else { study_of(@plan) }
 
 // The first routing is the ordinary day's, which every plan has.
 pub live ordinary = @study.routings[0]
@@ -38,6 +39,12 @@ pub live followed: Demand? =
 pub fn show(wanted: Outage) {
   @is_touring = false
   @chosen_outage = pin(wanted)
+}
+
+// A cost that's allowed in one year may be barred in another, so its preview ends.
+pub fn show_year(wanted: Year) {
+  if wanted != timeline.year { end_trial() }
+  timeline.choose(wanted)
 }
 
 pub fn follow(demand: Demand?) {
