@@ -106,7 +106,7 @@ test "every section fits a phone" {
   tab = open_tab("/")
   tab.resize(360, 740)
   wait(1s)
-  for section in ["Findings", "Links", "Traffic"] {
+  for section in ["Findings", "Links", "Traffic", "To buy"] {
     tab.click(section)
     expect not tab.overflows_horizontally(css("html"))
       and not tab.overflows_horizontally(css(".panel"))

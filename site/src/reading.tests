@@ -18,6 +18,8 @@ pub fn totals(tab: BrowserTab) -> List<Text> { tab.texts(css(".totals dd")) }
 
 pub fn story(tab: BrowserTab) -> List<Text> { tab.texts(css(".story > *")) }
 
+pub fn shown_year(tab: BrowserTab) -> Text { tab.texts(css("#shown-year span"))[0] }
+
 pub fn enter(tab: BrowserTab, field: Str, text: Str) {
   tab.type(field, text)
   tab.press("enter")

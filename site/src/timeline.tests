@@ -1,13 +1,11 @@
 // Choosing a year, and what the page shows then.
 import json
 import test_tabs { BrowserTab, css, open_tab, wait }
-import ./reading { choose, enter, open_file, open_plan, saved_plan, story, totals }
+import ./reading { choose, enter, open_file, open_plan, saved_plan, shown_year, story, totals }
 import ./rules/plan { Mbps, Outlook, Plan }
 import ./rules/sketch { cable, demand, link, sketch, upgraded }
 
 with test_tabs
-
-fn shown_year(tab: BrowserTab) -> Text { tab.texts(css("#shown-year span"))[0] }
 
 test "the example's totals and ranking are those of the year that's chosen, which isn't an edit" {
   tab = open_tab("/")

@@ -17,9 +17,9 @@ header, .actions { display: flex; align-items: center; justify-content: space-be
 .remove { margin-inline-start: auto; color: var(--over); }
 
 .field { display: grid; gap: 0.4rem; }
-.numbers { display: grid; grid-template-columns: 5fr 7fr 8fr; align-items: start; gap: 0.5rem; }
+.numbers { display: grid; grid-template-columns: 6fr 7fr 7fr; align-items: start; gap: 0.5rem; }
 .numbers :global(:is(input, select)) { width: 100%; min-width: 0; }
-.numbers label { min-width: 0; white-space: nowrap; }
+.numbers :global(label) { min-width: 0; white-space: nowrap; }
 .masts { display: flex; flex-wrap: wrap; gap: 0.2rem 1rem; }
 .masts:empty { display: none; }
 

@@ -11,7 +11,7 @@ import ../state/selection { Thing }
 import ../state/timeline
 import ../state/viewing
 import ../words { dated, lane_name, level_of, link_name, mbps, outage_name, percent }
-import ./link_fields { CapacityField, CostField }
+import ./link_fields { CapacityField, CostField, UpgradeFields }
 
 pub view Inspector(plan: Plan, thing: Thing) {
   <section id="inspector" class="inspector" aria-label="Selected">
@@ -103,6 +103,7 @@ view LinkDetails(plan: Plan, index: Size) {
         for medium in Medium.all { <option value={medium.name}>{medium.label}</option> }
       </select>
     </label>
+    <UpgradeFields index={index}/>
   </div>
   <div class="masts">
     for i, mast in plan.masts key i {

@@ -1,6 +1,7 @@
-// The fields for a link's two numbers, which the table and the inspector both have.
-import ../rules/plan { Link }
+// The fields for a link's numbers. The table and the inspector both have the first two.
+import ../rules/plan { Link, Upgrade, YearsAhead }
 import ../state/document
+import ../words { year_name }
 import ./year_figure { YearFigure }
 
 pub view CostField(index: Size, link: Link, ...input) {
@@ -27,4 +28,38 @@ pub view CapacityField(index: Size, link: Link, ...input) {
     ...
   />
   <YearFigure mbps={link.capacity}/>
+}
+
+pub view UpgradeFields(index: Size) {
+  // A new upgrade begins at the link's own capacity, so it changes nothing until that's raised.
+  fn set_year(chosen: YearsAhead?) {
+    link = copy document.plan.links[index]
+    capacity = link.upgrade?.capacity else link.capacity
+    document.change(it => it.set_upgrade(index, chosen.map(year => Upgrade { year, capacity })))
+  }
+
+  today = document.plan.links.get(index) else return
+
+  <label>
+    "Upgrade"
+    <select value={today.upgrade?.year} on.change={set_year(value)}>
+      <option value="">"None"</option>
+      for year in 1..=10 { <option value={year}>{year_name(year)}</option> }
+    </select>
+  </label>
+  if today.upgrade is some(upgrade) {
+    <label>
+      "Upgrade to, Mb/s"
+      <input
+        type="number"
+        min="1"
+        max="100000"
+        value={upgrade.capacity}
+        on.change={document.change(it => it.set_upgrade(index, Upgrade {
+          ..upgrade,
+          capacity: value,
+        }))}
+      />
+    </label>
+  }
 }

@@ -3,9 +3,10 @@ import fields
 import extra/data_table
 import ../rules/plan { Plan }
 import ../rules/study { Study }
+import ../state/document
 import ../state/selection
 import ../state/timeline
-import ../words { kind_of_link, level_of, link_name, percent }
+import ../words { kind_of_link, level_of, link_name, percent, year_name }
 import ./link_fields { CapacityField, CostField }
 
 data LinkRow { index: Size, ends: Text, cost: Int, capacity: Int, worst: Int }
@@ -54,6 +55,11 @@ pub view LinkTable() {
             on.focusin={selection.note_focus(:thing(:link(row.index)))}
           >
             {row.ends}<small>{kind_of_link(@plan, row.index)}</small>
+            if document.plan.links.get(row.index)?.upgrade is some(upgrade) {
+              <small>
+                "Upgrade to {upgrade.capacity.with_commas()} in {year_name(upgrade.year)}"
+              </small>
+            }
           </button>
           "cost" => <CostField index={row.index} link={link} aria-label="Cost of {name}"/>
           "capacity" => <CapacityField

@@ -1,16 +1,19 @@
 // The column beside the chart.
 import widgets/tabs
+import ../state/document
 import ../state/selection
 import ../state/viewing
 import ./findings { Findings }
 import ./inspector { Inspector }
 import ./link_table { LinkTable }
+import ./outlook { OutlookFields }
 import ./traffic { Traffic }
 
 table Section | label: Str {
   findings    | "Findings"
   links       | "Links"
   traffic     | "Traffic"
+  to_buy      | "To buy"
 }
 
 var section = Section.findings
@@ -34,6 +37,7 @@ pub view Panel() {
         :findings => <Findings/>
         :links => <LinkTable/>
         :traffic => <Traffic/>
+        :to_buy => <OutlookFields outlook={document.plan.outlook}/>
       }
     </tabs.Panel>
   </aside>

@@ -10,12 +10,13 @@ import ../state/viewing
 import ../words { demand_name }
 import ./year_figure { YearFigure }
 
-data TrafficRow { index: Size, pair: Text, name: Text, mbps: Int }
+data TrafficRow { index: Size, pair: Text, name: Text, mbps: Int, growth: Int }
 TrafficRow is fields.Fields
 
 const columns = [
   data_table.column("name", "From and to", cell_class: "wrap"),
   data_table.column("mbps", "Mb/s"),
+  data_table.column("growth", "Growth, %"),
   data_table.actions_column("Remove", width: 48),
 ]
 
@@ -26,6 +27,7 @@ fn traffic_row(plan: Plan, index: Size) -> TrafficRow {
     pair: "{demand.from} {demand.to}",
     name: demand_name(plan, demand),
     mbps: demand.mbps,
+    growth: demand.growth else plan.outlook.growth,
   }
 }
 
@@ -49,10 +51,13 @@ view TrafficForm(plan: Plan) {
     or (@is_both_ways and plan.find_demand(@to, @from) is not none)
 
   fn submit() {
-    there = Demand { from: @from, to: @to, mbps: @amount else return }
-    back = Demand { ..there, from: there.to, to: there.from }
-    entered: List<Demand> = if @is_both_ways { [there, back] } else { [there] }
-    if document.change(it => for demand in entered { it.set_demand(demand) }) { @amount = none }
+    mbps = @amount else return
+    is_entered = document.change(it => {
+      it.set_amount(@from, @to, mbps)
+      if @is_both_ways { it.set_amount(@to, @from, mbps) }
+    })
+
+    if is_entered { @amount = none }
   }
 
   <form on.submit={submit()}>
@@ -80,7 +85,9 @@ view TrafficTable(plan: Plan) {
 
   <section class="traffic" tabindex="-1">
     if not @rows.is_empty() {
-      <p class="hint">"Choose a row's name to follow that traffic on the chart."</p>
+      <p class="hint">
+        "Choose a row's name to follow that traffic on the chart. A row with no growth of its own has the plan's, which is set under To buy."
+      </p>
     }
     <data_table.Table
       table={@table}
@@ -105,6 +112,16 @@ view TrafficTable(plan: Plan) {
             />
             <YearFigure mbps={in_year.mbps}/>
           }
+          "growth" => <input
+            class="growth"
+            type="number"
+            min="0"
+            max="100"
+            aria-label="Growth of {row.name}"
+            placeholder="{plan.outlook.growth}"
+            value={demand.growth}
+            on.change={document.change(it => it.set_demand(Demand { ..demand, growth: value }))}
+          />
           else => <button
             class="ghost icon small"
             aria-label="Remove {row.name}"

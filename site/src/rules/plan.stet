@@ -393,6 +393,23 @@ pub fn Plan.set_demand(edit self, demand: Demand) {
   }
 }
 
+// Traffic that's entered again keeps any growth of its own.
+pub fn Plan.set_amount(edit self, from: Size, to: Size, mbps: Mbps) {
+  require from < @routers.size and to < @routers.size
+  spec growth = (old @demands).first_where(it => it.from == from and it.to == to)?.growth
+  claim fails == (from == to)
+  claim if fails { self == old self } else { @demands.has(Demand { from, to, mbps, growth }) }
+  claim @routers == old @routers and @masts == old @masts and @links == old @links
+  claim @outlook == old @outlook
+  claim @demands.filter(other => other.from != from or other.to != to)
+    == (old @demands).filter(other => other.from != from or other.to != to)
+
+  match @find_demand(from, to) {
+    some(index) => @set_demand(Demand { ..@demands[index], mbps })
+    none => @set_demand(Demand { from, to, mbps })
+  }
+}
+
 pub fn Plan.remove_demand(edit self, index: Size) {
   require index < @demands.size
   claim @demands == (old @demands).without(index)
