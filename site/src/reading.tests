@@ -20,6 +20,8 @@ pub fn story(tab: BrowserTab) -> List<Text> { tab.texts(css(".story > *")) }
 
 pub fn shown_year(tab: BrowserTab) -> Text { tab.texts(css("#shown-year span"))[0] }
 
+pub fn worst_loads(tab: BrowserTab) -> Text { tab.texts(css(".year strong")).join(" ") }
+
 pub fn enter(tab: BrowserTab, field: Str, text: Str) {
   tab.type(field, text)
   tab.press("enter")

@@ -1,7 +1,9 @@
 // Choosing a year, and what the page shows then.
 import json
 import test_tabs { BrowserTab, css, open_tab, wait }
-import ./reading { choose, enter, open_file, open_plan, saved_plan, shown_year, story, totals }
+import ./reading {
+  choose, enter, open_file, open_plan, saved_plan, shown_year, story, totals, worst_loads,
+}
 import ./rules/plan { Mbps, Outlook, Plan }
 import ./rules/sketch { cable, demand, link, sketch, upgraded }
 
@@ -176,4 +178,54 @@ test "a preview is of the year that's shown, and doesn't carry over to another" 
   wait(1s)
   tab.click("Apply the change to A–B cable")
   expect saved_plan(tab).links == [cable(0, 1, 2), with_microwave(60).links[1]]
+}
+
+test "each year is labeled with its worst load, whichever is shown" {
+  tab = open_tab("/")
+  wait(1s)
+  expect worst_loads(tab) == "225% 270% 324% 389% 467% 560%"
+  tab.click("Year 4")
+  tab.click("Ordinary day")
+  expect worst_loads(tab) == "225% 270% 324% 389% 467% 560%"
+}
+
+table Change | worst: Str {
+  traffic    | "50% 100%"
+  own_growth | "100% 110%"
+  growth     | "100% 150%"
+  years      | "100% 200% 400%"
+  cost       | "200% 400%"
+  mast       | "200% 400%"
+  removal    | "200% 400%"
+  other_tab  | "0% 0% 0% 0% 0% 0%"
+}
+
+test "a label never has an older plan's figure, even if an edit comes during the work" {
+  // With any one cable out, the other two are exactly full today.
+  cables = List.filled(3, cable(0, 1, 2))
+  var plan = sketch(2, cables, [demand(0, 1, 200)], mast_count: 1, outlook: Outlook {
+    growth: 100,
+    years: 1,
+  })
+
+  plan.set_on_mast(0, 0, true)
+  tab = open_plan(plan)
+  tab.press_in(css(`.handle[aria-label^="A–B cable 2"]`), "enter")
+  wait(each(100ms, 1s))
+
+  change = each(Change.all)
+  tab.click(if change is :traffic | :own_growth { "Traffic" } else { "To buy" })
+  match change {
+    :traffic => enter(tab, "Mb/s from A → B", "100")
+    :own_growth => enter(tab, "Growth of A → B", "10")
+    :growth => enter(tab, "Yearly growth, %", "50")
+    :years => enter(tab, "Years ahead", "2")
+    :cost => enter(tab, "Cost", "1")
+    :mast => tab.click("On Mast 1")
+    :removal => tab.click("Remove link")
+    :other_tab => tab.store(:unsent, "plan", json.encode(sketch(2, [], [])))
+  }
+
+  always(() => worst_loads(tab) == change.worst or not worst_loads(tab).has('%'), () => wait(1s))
+  expect worst_loads(tab) == change.worst
 }

@@ -18,4 +18,5 @@
 
 .year:hover { background: #ffffff0f; }
 .year[aria-pressed="true"] { background: #ffffff1f; color: #fff; box-shadow: inset 0 -2px #e3c58f; }
+strong { color: var(--level); font-weight: 600; font-variant-numeric: tabular-nums; }
 p { margin: 0.25rem 0.25rem 0; color: var(--busy); font-size: 0.82rem; line-height: 1.3; }

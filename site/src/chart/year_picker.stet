@@ -1,9 +1,10 @@
-// Under the chart: a button for each year of the forecast.
+// Under the chart: a button for each year of the forecast, with that year's worst load.
 import ../rules/plan { Year }
 import ../state/document
+import ../state/looking_ahead
 import ../state/timeline
 import ../state/viewing
-import ../words { early_end, year_name }
+import ../words { early_end, level_of, percent, year_name }
 
 pub view YearPicker() {
   <section class="years" aria-label="Years">
@@ -19,13 +20,18 @@ pub view YearPicker() {
 view YearButton(year: Year) {
   live is_shown = timeline.year == year
 
+  if year > timeline.last { return }
+  worst = looking_ahead.forecast.map(it => it.worst_in(document.plan, year))
+
   <button
-    class="plain year"
+    class="plain year level-{level_of(worst else 0).name}"
     id={if @is_shown { "shown-year" } else { none }}
     aria-label={year_name(year)}
+    aria-description={worst.map(it => "Worst load {percent(it)}")}
     aria-pressed={@is_shown}
     on.click={viewing.show_year(year)}
   >
     <span>{year_name(year)}</span>
+    <strong>{worst.map(percent) else "…"}</strong>
   </button>
 }

@@ -12,6 +12,7 @@ pub fn outages_of(plan: Plan) -> List<Outage> {
   claim every outage in result { is_outage_of(plan, outage) }
 
   claim result.first() == some(Outage.nothing)
+  claim every place, outage in result { place_of(plan, outage) == place }
   claim every link in 0..plan.links.size { result.has(:link(link)) }
   claim every mast in 0..plan.masts.size { result.has(:mast(mast)) }
 
@@ -19,6 +20,15 @@ pub fn outages_of(plan: Plan) -> List<Outage> {
   for link in 0..plan.links.size { outages.push(:link(link)) }
   for mast in 0..plan.masts.size { outages.push(:mast(mast)) }
   outages
+}
+
+// Where an outage comes among the bars.
+pub spec fn place_of(plan: Plan, outage: Outage) -> Int {
+  match outage {
+    :nothing => 0
+    :link(link) => 1 + link
+    :mast(mast) => 1 + plan.links.size + mast
+  }
 }
 
 pub spec fn is_outage_of(plan: Plan, outage: Outage) -> Bool {

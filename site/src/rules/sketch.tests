@@ -1,6 +1,6 @@
 // Short ways to write a plan in a test.
 import ./plan {
-  Cost, Demand, Link, Growth, Mast, Mbps, Outlook, Plan, Router, Spot, Upgrade, YearsAhead,
+  Cost, Demand, Link, Growth, Limit, Mast, Mbps, Outlook, Plan, Router, Spot, Upgrade, YearsAhead,
 }
 
 pub fn link(a: Size, b: Size, cost: Cost, capacity: Mbps = 100, masts: List<Size> = []) -> Link {
@@ -74,6 +74,31 @@ pub fn drawn_plan(links: [DrawnLink], demands: [DrawnDemand]) -> Plan {
 
   for each in demands {
     if each.from != each.to { plan.set_demand(demand(each.from, each.to, each.size * 23)) }
+  }
+
+  plan
+}
+
+// The first links get these upgrades, and the first demands these growths.
+pub data DrawnYears {
+  growth: Growth,
+  years: Small,
+  limit: Limit,
+  upgrades: List<DrawnUpgrade?>,
+  growths: List<Growth?>,
+}
+
+pub data DrawnUpgrade { year: Small, size: Small }
+
+pub fn growing_plan(links: [DrawnLink], demands: [DrawnDemand], drawn: DrawnYears) -> Plan {
+  var plan = drawn_plan(links, demands)
+  plan.set_outlook(Outlook { growth: drawn.growth, years: drawn.years, limit: drawn.limit })
+  for i, each in drawn.upgrades.first_items(plan.links.size) {
+    plan.set_upgrade(i, each.map(it => Upgrade { year: it.year, capacity: it.size.pow(3) * 25 }))
+  }
+
+  for i, growth in drawn.growths.first_items(plan.demands.size) {
+    plan.set_demand(Demand { ..plan.demands[i], growth })
   }
 
   plan

@@ -1,0 +1,108 @@
+// Fails each link and mast in every year, and keeps the most that's asked of each link.
+import ./flows { Parts }
+import ./outage { Outage, is_outage_of, outages_of, place_of }
+import ./plan { Cost, Demand, Growth, Plan, Year, YearsAhead }
+import ./routing { Routing, route }
+import ./study { Fullness, fullness_of }
+import ./years { capacity_in, last_year, plan_in }
+
+// The most that a link carries in either direction during one year, and the first outage in which
+// it does.
+pub data Peak { load: Parts, outage: Outage }
+
+// `peaks` goes by year, and then by link.
+pub data Forecast { peaks: List<List<Peak>> }
+
+pub fn forecast_of(plan: Plan) -> Forecast {
+  claim terminates
+  claim is_forecast_of(plan, result)
+
+  Forecast { peaks: List.filled_by(last_year(plan) + 1, year => peaks_of(plan_in(plan, year))) }
+}
+
+pub spec fn is_forecast_of(plan: Plan, forecast: Forecast) -> Bool {
+  forecast.peaks.size == last_year(plan) + 1 and every year, peaks in forecast.peaks {
+    plan_in(plan, year) returns _ and are_peaks_of(plan_in(plan, year), peaks)
+  }
+}
+
+pub spec fn are_peaks_of(plan: Plan, peaks: [Peak]) -> Bool {
+  peaks.size == plan.links.size and every link, peak in peaks { is_peak_of(plan, link, peak) }
+}
+
+pub spec fn is_peak_of(plan: Plan, link: Size, peak: Peak) -> Bool {
+  require link < plan.links.size
+
+  is_outage_of(plan, peak.outage) and every outage: Outage {
+    if is_outage_of(plan, outage) {
+      route(plan, outage) returns _ and is_under(plan, route(plan, outage), link, peak)
+    }
+  }
+}
+
+spec fn is_under(plan: Plan, routing: Routing, link: Size, peak: Peak) -> Bool {
+  require 2 * link + 1 < routing.loads.size
+
+  load = max(routing.loads[2 * link], routing.loads[2 * link + 1])
+  load <= peak.load
+    and (if routing.outage == peak.outage { load == peak.load })
+    and (if place_of(plan, routing.outage) < place_of(plan, peak.outage) { load < peak.load })
+}
+
+fn peaks_of(plan: Plan) -> List<Peak> {
+  claim are_peaks_of(plan, result)
+
+  routings = outages_of(plan).map(outage => route(plan, outage))
+  List.filled_by(plan.links.size, link => peak_among(routings, link))
+}
+
+fn peak_among(routings: [Routing], link: Size) -> Peak {
+  var peak = Peak { load: 0, outage: :nothing }
+  for routing in routings {
+    load = max(routing.loads[2 * link], routing.loads[2 * link + 1])
+    if load > peak.load { peak = Peak { load, outage: routing.outage } }
+  }
+
+  peak
+}
+
+// The fullest that any link gets in any outage of one year.
+pub fn Forecast.worst_in(self, plan: Plan, year: Year) -> Fullness {
+  require year < @peaks.size and @peaks[year].size == plan.links.size
+  claim every link in 0..plan.links.size { @fullness(plan, link, year) <= result }
+  claim result == 0 or any link in 0..plan.links.size { @fullness(plan, link, year) == result }
+
+  List.filled_by(plan.links.size, link => @fullness(plan, link, year)).max() else 0
+}
+
+pub fn Forecast.fullness(self, plan: Plan, link: Size, year: Year) -> Fullness {
+  require link < plan.links.size and year < @peaks.size and link < @peaks[year].size
+
+  fullness_of(@peaks[year][link].load, capacity_in(plan.links[link], year))
+}
+
+// All that a forecast depends on. Routers don't look at capacity, so buying more changes no load.
+pub data Basis {
+  counts: (Int, Int, Int),
+  wires: List<Wire>,
+  demands: List<Demand>,
+  growth: Growth,
+  years: YearsAhead,
+}
+
+pub data Wire { a: Size, b: Size, cost: Cost, masts: List<Size> }
+
+pub fn basis_of(plan: Plan) -> Basis {
+  Basis {
+    counts: plan.counts(),
+    wires: plan.links.map(link => Wire {
+      a: link.a,
+      b: link.b,
+      cost: link.cost,
+      masts: link.masts,
+    }),
+    demands: plan.demands,
+    growth: plan.outlook.growth,
+    years: plan.outlook.years,
+  }
+}

@@ -1,0 +1,24 @@
+// Works out the forecast in the background, whenever a load in any year could have changed.
+import worker
+import ../rules/forecast { Basis, Forecast, basis_of, forecast_of }
+import ./document
+
+data Finished { basis: Basis, forecast: Forecast }
+
+live basis = basis_of(document.plan)
+var latest: Finished? = none
+
+// An earlier plan's forecast is never shown, even for a moment.
+pub live forecast: Forecast? = if @latest?.basis == @basis { @latest?.forecast } else { none }
+
+task run_each_year {
+  restart on @basis
+
+  // One edit often follows another. The search waits longer, so that this has a worker first.
+  await sleep(100ms)
+  plan = copy document.plan
+
+  // If the browser can't start a worker, the page does the work itself.
+  found = await worker.run(() => forecast_of(plan)) else forecast_of(plan)
+  @latest = Finished { basis: basis_of(plan), forecast: found }
+}
