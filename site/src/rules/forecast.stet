@@ -66,9 +66,13 @@ fn peak_among(routings: [Routing], link: Size) -> Peak {
   peak
 }
 
+pub fn Forecast.has_shape_of(self, plan: Plan) -> Bool {
+  @peaks.size <= 11 and @peaks.all(peaks => peaks.size == plan.links.size)
+}
+
 // The fullest that any link gets in any outage of one year.
 pub fn Forecast.worst_in(self, plan: Plan, year: Year) -> Fullness {
-  require year < @peaks.size and @peaks[year].size == plan.links.size
+  require @has_shape_of(plan) and year < @peaks.size
   claim every link in 0..plan.links.size { @fullness(plan, link, year) <= result }
   claim result == 0 or any link in 0..plan.links.size { @fullness(plan, link, year) == result }
 

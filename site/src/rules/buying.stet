@@ -1,0 +1,151 @@
+// Which links go over the planning limit, when, and what they need.
+import ./flows { Parts, parts_per_mbps }
+import ./forecast { Forecast }
+import ./outage { Outage }
+import ./plan { Limit, Link, Plan, Upgrade, Year, max_mbps }
+import ./study { Fullness }
+import ./years { capacity_in }
+
+// `fullness` and `outage` are the link's worst in the year that it's due. `need` is in Mb/s.
+pub data Purchase { link: Size, due: Year, fullness: Fullness, outage: Outage, need: Int }
+
+pub fn to_buy(plan: Plan, forecast: Forecast) -> List<Purchase> {
+  require forecast.has_shape_of(plan)
+  claim every row in result { is_purchase_of(plan, forecast, row) }
+  claim every link in 0..plan.links.size {
+    stays_within(plan, forecast, link) or any row in result { row.link == link }
+  }
+
+  // The soonest come first, then the fullest, and then they're in the order of the plan's links.
+  claim result.all_distinct(row => row.link)
+  claim every i in 0..result.size {
+    every j in 0..i {
+      (a, b) = (result[j], result[i])
+      a.due < b.due
+        or (a.due == b.due and a.fullness > b.fullness)
+        or (a.due == b.due and a.fullness == b.fullness and a.link < b.link)
+    }
+  }
+
+  var rows = List<Purchase>()
+  for link in 0..plan.links.size {
+    if purchase_for(plan, forecast, link) is some(row) { rows.push(row) }
+  }
+
+  rows.sorted_by(row => (row.due, -row.fullness, row.link))
+}
+
+// Exactly at the limit is fine.
+pub spec fn is_within(load: Int, capacity: Int, limit: Int) -> Bool {
+  load * 100 <= capacity * parts_per_mbps * limit
+}
+
+pub spec fn is_within_in(plan: Plan, forecast: Forecast, link: Size, year: Year) -> Bool {
+  require forecast.has_shape_of(plan) and link < plan.links.size and year < forecast.peaks.size
+
+  capacity = capacity_in(plan.links[link], year)
+  is_within(forecast.peaks[year][link].load, capacity, plan.outlook.limit)
+}
+
+pub spec fn stays_within(plan: Plan, forecast: Forecast, link: Size) -> Bool {
+  require forecast.has_shape_of(plan) and link < plan.links.size
+
+  every year in 0..forecast.peaks.size { is_within_in(plan, forecast, link, year) }
+}
+
+pub spec fn is_purchase_of(plan: Plan, forecast: Forecast, row: Purchase) -> Bool {
+  require forecast.has_shape_of(plan)
+
+  (link, limit) = (row.link, plan.outlook.limit)
+  link < plan.links.size
+    and row.due < forecast.peaks.size
+    // It's due in the first year that's over the limit.
+    and not is_within_in(plan, forecast, link, row.due)
+    and (every year in 0..row.due { is_within_in(plan, forecast, link, year) })
+    and row.fullness == forecast.fullness(plan, link, row.due)
+    and row.outage == forecast.peaks[row.due][link].outage
+    // Its need is enough for every year, and 1 Mb/s less isn't.
+    and (every peaks in forecast.peaks { is_within(peaks[link].load, row.need, limit) })
+    and any peaks in forecast.peaks { not is_within(peaks[link].load, row.need - 1, limit) }
+}
+
+fn purchase_for(plan: Plan, forecast: Forecast, link: Size) -> Purchase? {
+  proved require forecast.has_shape_of(plan) and link < plan.links.size
+  claim match result {
+    some(row) => row.link == link and is_purchase_of(plan, forecast, row)
+    none => stays_within(plan, forecast, link)
+  }
+
+  needs = forecast.peaks.map(peaks => capacity_for(peaks[link].load, plan.outlook.limit))
+  for year, need in needs {
+    if need <= capacity_in(plan.links[link], year) { continue }
+    return Purchase {
+      link,
+      due: year,
+      fullness: forecast.fullness(plan, link, year),
+      outage: forecast.peaks[year][link].outage,
+      need: needs.max() else need,
+    }
+  }
+
+  none
+}
+
+// The smallest whole capacity that keeps a load within the limit.
+fn capacity_for(load: Parts, limit: Limit) -> Int {
+  claim every capacity: Int { is_within(load, capacity, limit) == (capacity >= result) }
+
+  load.ceil_div(limit * (parts_per_mbps / 100))
+}
+
+pub fn Purchase.can_be_booked(self) -> Bool {
+  claim result == (1 <= @need <= 100_000)
+
+  1 <= @need <= max_mbps
+}
+
+// Books each of these rows that can be booked.
+pub fn book(edit plan: Plan, rows: [Purchase]) {
+  require rows.all(row => row.link < plan.links.size)
+  claim plan.has_all_but_links_of(old plan) and plan.links.size == old plan.links.size
+  claim if rows.all_distinct(row => row.link) {
+    every row in rows {
+      is_booked((old plan).links[row.link], row, plan.links[row.link])
+    }
+  }
+
+  claim every i, link in old plan.links {
+    plan.links[i] == link or any row in rows { row.link == i }
+  }
+
+  // Nobody ends up with less capacity in any year than they had planned on.
+  claim every i, link in old plan.links {
+    every year: Year { capacity_in(plan.links[i], year) >= capacity_in(link, year) }
+  }
+
+  for row in rows {
+    if not row.can_be_booked() { continue }
+    if row.due == 0 {
+      plan.set_capacity(row.link, max(plan.links[row.link].capacity, row.need))
+    } else {
+      was = plan.links[row.link].upgrade else Upgrade { year: row.due, capacity: row.need }
+      upgrade = Upgrade { year: min(was.year, row.due), capacity: max(was.capacity, row.need) }
+      plan.set_upgrade(row.link, upgrade)
+    }
+  }
+}
+
+pub spec fn is_booked(before: Link, row: Purchase, after: Link) -> Bool {
+  if not (1 <= row.need <= 100_000) { return after == before }
+  if row.due == 0 {
+    return after == Link { ..before, capacity: max(before.capacity, row.need) }
+  }
+
+  after == Link { ..before, upgrade: after.upgrade }
+    and after.upgrade is some(now)
+    and match before.upgrade {
+      some(was) =>
+        now.year == min(was.year, row.due) and now.capacity == max(was.capacity, row.need)
+      none => now.year == row.due and now.capacity == row.need
+    }
+}

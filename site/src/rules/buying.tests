@@ -1,0 +1,127 @@
+import ./forecast { forecast_of }
+import ./outage { outages_of }
+import ./plan { Outlook }
+import ./routing { route }
+import ./sketch {
+  DrawnDemand, DrawnLink, DrawnYears, cable, demand, growing_plan, link, sketch, upgraded,
+}
+import ./study { full }
+import ./years { plan_in }
+
+fn rows_of(plan: Plan) -> List<Purchase> { to_buy(plan, forecast_of(plan)) }
+
+// Each row's link, year, whole percentage and need.
+fn summary(plan: Plan) -> List<(Int, Int, Int, Int)> {
+  rows_of(plan).map(it => (Int(it.link), Int(it.due), it.fullness * 100 / full, it.need))
+}
+
+fn booked(plan: Plan, rows: [Purchase]) -> Plan {
+  var after = copy plan
+  book(edit after, rows)
+  after
+}
+
+// The traffic is 64, 80, 100 and 125.
+fn one_cable(only: Link) -> Plan {
+  sketch(2, [only], [demand(0, 1, 64)], outlook: Outlook { growth: 25, years: 3 })
+}
+
+test "a link is due in the first year over the limit, and an upgrade never gets later or smaller" {
+  plain = cable(0, 1, 1)
+  for (before, row, after) in [
+    (plain, (0, 2, 100, 157), upgraded(plain, 2, 157)),
+    (upgraded(plain, 3, 500), (0, 2, 100, 157), upgraded(plain, 2, 500)),
+    (upgraded(plain, 1, 130), (0, 3, 96, 157), upgraded(plain, 1, 157)),
+    (upgraded(plain, 9, 20), (0, 2, 100, 157), upgraded(plain, 2, 157)),
+  ] {
+    plan = one_cable(before)
+    expect summary(plan) == [row] and booked(plan, rows_of(plan)).links == [after]
+  }
+
+  expect summary(one_cable(upgraded(plain, 2, 157))) == []
+}
+
+test "a link that's due today has its own capacity raised, and keeps its upgrade" {
+  plan = one_cable(upgraded(cable(0, 1, 1, capacity: 79), 2, 120))
+  expect summary(plan) == [(0, 0, 81, 157)]
+  expect booked(plan, rows_of(plan)).links == [upgraded(cable(0, 1, 1, capacity: 157), 2, 120)]
+}
+
+test "a need of 100,000 Mb/s can be booked, and one that's larger can't" {
+  plan = sketch(3, [link(0, 1, 1), link(0, 2, 1)], [demand(0, 1, 80_001), demand(0, 2, 80_000)])
+  expect rows_of(plan).map(row => row.need) == [100_002, 100_000]
+  expect booked(plan, rows_of(plan)).links.map(it => it.capacity) == [100, 100_000]
+}
+
+test "links that a tie leaves exactly at the limit aren't listed" {
+  eleven = List.filled(11, link(0, 1, 1)) + [link(1, 2, 1, capacity: 1000)]
+  outlook = Outlook { limit: 77 }
+
+  // With one link out, the other ten share the traffic.
+  expect summary(sketch(3, eleven, [demand(0, 1, 333), demand(0, 2, 437)], outlook: outlook)) == []
+  expect rows_of(sketch(3, eleven, [demand(0, 1, 333), demand(0, 2, 438)], outlook: outlook))
+      .map(row => row.link)
+    == List.filled_by(11, i => i)
+}
+
+// The slow model routes each year afresh, and counts up to each need.
+data Seen { year: Int, outage: Outage, load: Int, capacity: Int }
+
+fn all_seen(plan: Plan, link: Size) -> List<Seen> {
+  var seen = List<Seen>()
+  for year in 0..=plan.outlook.years {
+    typed = plan_in(plan, year)
+    for outage in outages_of(typed) {
+      for load in route(typed, outage).loads[2 * link..2 * link + 2] {
+        seen.push(Seen { year, outage, load, capacity: typed.links[link].capacity })
+      }
+    }
+  }
+
+  seen
+}
+
+fn is_over(seen: Seen, capacity: Int, plan: Plan) -> Bool {
+  seen.load * 100 > capacity * parts_per_mbps * plan.outlook.limit
+}
+
+fn slow_rows(plan: Plan) -> List<Purchase> {
+  var rows = List<Purchase>()
+  for link in 0..plan.links.size {
+    seen = all_seen(plan, link)
+    var worst = copy (seen.first_where(it => is_over(it, it.capacity, plan)) else continue)
+    for each in seen {
+      if each.year == worst.year and each.load > worst.load { worst = each }
+    }
+
+    var need = 1
+    for each in seen {
+      while is_over(each, need, plan) { need += 1 }
+    }
+
+    (due, fullness) = (worst.year, worst.load.ceil_div(worst.capacity))
+    place = rows.count(it => it.due < due or (it.due == due and it.fullness >= fullness))
+    rows.insert(place, Purchase { link, due, fullness, outage: worst.outage, need })
+  }
+
+  rows
+}
+
+test "the list agrees with a slow model, and booking a row takes just that row off" (
+  links: List<DrawnLink>,
+  demands: List<DrawnDemand>,
+  years: DrawnYears,
+) {
+  plan = growing_plan(links, demands, years)
+  rows = rows_of(plan)
+  expect rows == slow_rows(plan)
+  expect rows_of(booked(plan, rows)) == []
+  for row in rows {
+    expect rows_of(booked(plan, [row])) == rows.filter(other => other != row)
+
+    var short = copy plan
+    short.set_upgrade(row.link, none)
+    short.set_capacity(row.link, row.need - 1)
+    expect rows_of(short).any(other => other.link == row.link)
+  }
+}
