@@ -1,7 +1,7 @@
 // How the page names things and writes its numbers.
 import ./rules/flows { Parts, parts_of, parts_per_mbps }
 import ./rules/outage { Outage, lane_of, link_of }
-import ./rules/plan { Demand, Plan, Refusal, Year, max_links, max_masts, max_mbps, max_routers }
+import ./rules/plan { Demand, Limit, Plan, Refusal, Year, max_links, max_masts, max_mbps, max_routers }
 import ./rules/routing { Routing }
 import ./rules/study { Fullness, full, overloads_in, ranked }
 import ./rules/years { too_large_in }
@@ -42,6 +42,15 @@ pub fn percent(fullness: Fullness) -> Text {
   if rounded == 100 and fullness > full { return ">100%" }
   if rounded == 0 and fullness > 0 { return "<1%" }
   "{rounded.with_commas()}%"
+}
+
+// The same, for a load that's over a limit. It's never written as that limit.
+pub fn percent_over(fullness: Fullness, limit: Limit) -> Text {
+  claim result != "{limit}%"
+  claim if percent(fullness) == "{limit}%" { result == ">{limit}%" } else { result == percent(fullness) }
+
+  written = percent(fullness)
+  if written == "{limit}%" { ">{written}" } else { written }
 }
 
 // How many units an amount is, to the nearest hundredth, for an amount that's over a whole limit.

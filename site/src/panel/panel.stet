@@ -7,6 +7,7 @@ import ./findings { Findings }
 import ./inspector { Inspector }
 import ./link_table { LinkTable }
 import ./outlook { OutlookFields }
+import ./to_buy { ToBuy }
 import ./traffic { Traffic }
 
 table Section | label: Str {
@@ -37,7 +38,10 @@ pub view Panel() {
         :findings => <Findings/>
         :links => <LinkTable/>
         :traffic => <Traffic/>
-        :to_buy => <OutlookFields outlook={document.plan.outlook}/>
+        :to_buy => {
+          <OutlookFields outlook={document.plan.outlook}/>
+          <ToBuy/>
+        }
       }
     </tabs.Panel>
   </aside>

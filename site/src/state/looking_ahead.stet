@@ -1,5 +1,6 @@
 // Works out the forecast in the background, whenever a load in any year could have changed.
 import worker
+import ../rules/buying { Purchase, to_buy }
 import ../rules/forecast { Basis, Forecast, basis_of, forecast_of }
 import ./document
 
@@ -10,6 +11,7 @@ var latest: Finished? = none
 
 // An earlier plan's forecast is never shown, even for a moment.
 pub live forecast: Forecast? = if @latest?.basis == @basis { @latest?.forecast } else { none }
+pub live purchases: List<Purchase>? = @forecast.map(it => to_buy(document.plan, it))
 
 task run_each_year {
   restart on @basis

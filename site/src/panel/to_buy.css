@@ -1,0 +1,15 @@
+.to-buy { outline: none; }
+header { display: flex; align-items: center; justify-content: space-between; min-height: 2.3rem; }
+.to-buy header h3 { margin: 0; }
+
+.clear { margin: 0; font-weight: 500; }
+.early, .lost { margin: 0.6rem 0 0; font-size: 0.87rem; }
+.early { color: var(--busy); }
+.lost { color: var(--cut-off); }
+
+.due { white-space: nowrap; }
+.need { display: flex; align-items: center; justify-content: end; gap: 0.6rem; }
+
+/* The row's own button covers all of it, and this one has to be above that. */
+.need button { position: relative; z-index: 1; }
+.too-large { width: 3.6rem; color: var(--over); font-size: 0.82rem; line-height: 1.15; text-align: center; white-space: normal; }

@@ -1,0 +1,121 @@
+// The links that go over the planning limit, with what each needs and a button to book it.
+import fields
+import extra/data_table
+import ../rules/buying { Purchase, book }
+import ../rules/plan { Plan }
+import ../state/document
+import ../state/looking_ahead
+import ../state/selection
+import ../state/timeline
+import ../state/viewing
+import ../words { early_end, level_of, link_name, outage_name, percent_over, year_name }
+
+data BuyRow { place: Size, link: Text, due: Text, worst: Text, need: Int }
+BuyRow is fields.Fields
+
+const columns = [
+  data_table.column("due", "Due", sortable: false),
+  data_table.column("link", "Link, and its worst then", sortable: false, cell_class: "wrap"),
+  data_table.column("need", "Needs", sortable: false),
+]
+
+fn buy_row(plan: Plan, place: Size, purchase: Purchase) -> BuyRow {
+  BuyRow {
+    place,
+    link: link_name(plan, purchase.link),
+    due: year_name(purchase.due),
+    worst: percent_over(purchase.fullness, plan.outlook.limit),
+    need: purchase.need,
+  }
+}
+
+fn show(purchase: Purchase) {
+  viewing.end_trial()
+  viewing.show_year(purchase.due)
+  viewing.show(purchase.outage)
+}
+
+pub view ToBuy() {
+  live purchases = looking_ahead.purchases
+  live limit = document.plan.outlook.limit
+  live span = if timeline.last == 0 { "today" } else { "from today to {year_name(timeline.last)}" }
+
+  <section class="to-buy" tabindex="-1">
+    <header>
+      <h3>"To buy"</h3>
+      if @purchases is some(all) and not all.is_empty() {
+        <button
+          class="small primary"
+          disabled={not all.any(it => it.can_be_booked())}
+          on.click={document.change(it => book(edit it, all))}
+        >
+          "Book all"
+        </button>
+      }
+    </header>
+    match @purchases {
+      none => <p class="hint" role="status">"Trying each outage in each year…"</p>
+      some([]) => <p class="clear">"Nothing to buy. No link goes over {@limit}% {@span}."</p>
+      some(all) => {
+        <p class="hint">
+          "These links go over {@limit}% {@span}. Choose one to see it. Book gives it what it needs, in time."
+        </p>
+        <Purchases plan={document.plan} purchases={all}/>
+      }
+    }
+    if timeline.last < document.plan.outlook.years {
+      <p class="early">{early_end(document.plan, timeline.last)}</p>
+    }
+    if not timeline.study.cuts().is_empty() {
+      <p class="lost">
+        "Some traffic can be cut off, and capacity won't help it. That needs another link."
+      </p>
+    }
+  </section>
+}
+
+view Purchases(plan: Plan, purchases: [Purchase]) {
+  live rows = List.filled_by(purchases.size, i => buy_row(plan, i, purchases[i]))
+  live table = data_table.table(@rows, row => "{purchases[row.place].link}", columns)
+
+  <data_table.Table table={@table} label="To buy" cards={false}>
+    view cell(row, field) {
+      purchase = purchases.get(row.place) else return
+      match field {
+        "due" => <span class="due">{row.due}</span>
+        "link" => <button
+          class="plain row-link"
+          aria-current={purchase.due == timeline.year and purchase.outage == viewing.outage}
+          on.click={show(purchase)}
+          on.focusin={selection.note_focus(:thing(:link(purchase.link)))}
+        >
+          {row.link}
+          <small>
+            <strong class="load level-{level_of(purchase.fullness).name}">{row.worst}</strong>
+            ", {outage_name(plan, purchase.outage)}"
+          </small>
+        </button>
+        else => <Need purchase={purchase} name={row.link}/>
+      }
+    }
+  </data_table.Table>
+  if @table.page_count > 1 { <data_table.Footer table={@table}/> }
+}
+
+view Need(purchase: Purchase, name: Str) {
+  <div class="need">
+    <span><strong>{purchase.need.with_commas()}</strong><small>"Mb/s"</small></span>
+    if purchase.can_be_booked() {
+      <button
+        class="small"
+        aria-label="Book {name}"
+        on.click={document.change(it => book(edit it, [purchase]))}
+        on.focusin={selection.note_focus(:thing(:link(purchase.link)))}
+      >
+        "Book"
+      </button>
+    } else {
+      <span class="too-large">"Add another link"</span>
+    }
+  </div>
+}

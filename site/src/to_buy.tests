@@ -1,0 +1,154 @@
+// The list of what to buy, and booking from it.
+import test_tabs { BrowserTab, css, open_tab, wait }
+import ./reading { enter, open_plan, saved_plan, story, totals, worst_loads }
+import ./rules/plan { Demand, Link, Outlook, Plan }
+import ./rules/sketch { cable, demand, sketch, upgraded }
+
+with test_tabs
+
+fn rows(tab: BrowserTab) -> List<Text> {
+  tab.click("To buy")
+  wait(1s)
+  tab.texts(css(".to-buy tbody tr"))
+}
+
+fn remarks(tab: BrowserTab) -> List<Text> { tab.texts(css(".to-buy > p")) }
+
+const example_rows: List<Text> = [
+  "Today Fiji–Tongatapu satellite 225%, Fiji–Tongatapu cable out 2,800 Mb/s Book",
+  "Today Nomuka–Haʻafeva microwave 133%, Tongatapu–Vavaʻu cable out 623 Mb/s Book",
+  "Today Haʻafeva–Vavaʻu microwave 120%, Popua mast out 374 Mb/s Book",
+  "Today Tongatapu–Nomuka microwave 115%, Tongatapu–Vavaʻu cable out 717 Mb/s Book",
+  "Today Haʻafeva–Lifuka microwave 90%, Tongatapu–Vavaʻu cable out 560 Mb/s Book",
+  "Year 1 ʻEua–Nomuka microwave 84%, Tongatapu–ʻEua microwave out 218 Mb/s Book",
+  "Year 2 Fiji–Tongatapu cable 94%, Ordinary day 4,060 Mb/s Book",
+  "Year 3 Tongatapu–Vavaʻu cable 94%, Popua mast out 2,038 Mb/s Book",
+  "Year 3 Tongatapu–ʻEua microwave 87%, Tongatapu–Nomuka microwave out 312 Mb/s Book",
+  "Year 3 Vavaʻu–Niuatoputapu satellite 86%, Ordinary day 78 Mb/s Book",
+  "Year 4 Vavaʻu–Lifuka cable 93%, Tongatapu–Nomuka microwave out 560 Mb/s Book",
+]
+
+test "the example has 11 rows, whatever the chart shows, and each leads to its year and outage" {
+  tab = open_tab("/")
+  wait(1s)
+  tab.click("Preview the change to Fiji–Vavaʻu cable")
+  expect rows(tab) == example_rows
+  tab.click(css(".to-buy .row-link", showing: "94%, Popua"))
+  expect story(tab)[0] == "Year 3: Popua mast out" and not tab.is_visible("End preview")
+  expect tab.texts(css(".tag .reading"))[2] == "94%" and rows(tab) == example_rows
+}
+
+test "Book all leaves nothing to buy, and is one step of Undo" {
+  tab = open_tab("/")
+  expect rows(tab).size == 11
+  tab.click("Book all")
+  expect remarks(tab) == [
+    "Nothing to buy. No link goes over 80% from today to Year 5.",
+    "Some traffic can be cut off, and capacity won't help it. That needs another link.",
+  ]
+  expect worst_loads(tab) == "70% 78% 79% 78% 67% 80%" and rows(tab) == []
+
+  tab.click("Year 5")
+  tab.click("Vavaʻu–Niuatoputapu satellite out")
+  expect totals(tab)[..3] == ["4,479 Mb/s", "4,417", "62"]
+  tab.click("Undo")
+  expect rows(tab) == example_rows and tab.is_disabled("Undo")
+}
+
+test "Book takes just its own row off, even with a double click, and doesn't choose it" {
+  tab = open_tab("/")
+  expect rows(tab).size == 11
+  tab.double_click("Book Fiji–Tongatapu cable")
+  expect rows(tab) == example_rows[..6] + example_rows[7..]
+  expect story(tab)[0] == "Fiji–Tongatapu cable out"
+  tab.click("Undo")
+  expect rows(tab) == example_rows and tab.is_disabled("Undo")
+}
+
+fn one_cable() -> Plan {
+  sketch(2, [cable(0, 1, 1)], [demand(0, 1, 64)], outlook: Outlook { growth: 25, years: 3 })
+}
+
+test "a link that's exactly at the limit in Year 1 is due in Year 2" {
+  tab = open_plan(one_cable())
+  expect rows(tab) == ["Year 2 A–B cable 100%, Ordinary day 157 Mb/s Book"]
+  expect worst_loads(tab) == "64% 80% 100% 125%"
+  expect tab.texts(css(".year.level-over span")) == ["Year 3"]
+  tab.click("Book A–B cable")
+  expect saved_plan(tab).links == [upgraded(cable(0, 1, 1), 2, 157)]
+  expect worst_loads(tab) == "64% 80% 64% 80%"
+}
+
+test "the list follows the limit at once, and is withheld while new loads are worked out" {
+  tab = open_plan(one_cable())
+  expect rows(tab).size == 1
+  enter(tab, "Planning limit, %", "100")
+  expect tab.texts(css(".to-buy tbody tr")) == ["Year 3 A–B cable 125%, Ordinary day 125 Mb/s Book"]
+
+  enter(tab, "Years ahead", "2")
+  expect remarks(tab)[0] == "Trying each outage in each year…"
+  expect tab.count(css(".to-buy button")) == 0
+  expect rows(tab) == []
+}
+
+test "a load that's just over the limit isn't written as the limit" {
+  tab = open_plan(sketch(2, List.filled(2, cable(0, 1, 1, capacity: 1000)), [demand(0, 1, 801)]))
+  expect rows(tab) == [
+    "Today A–B cable >80%, A–B cable 2 out 1,002 Mb/s Book",
+    "Today A–B cable 2 >80%, A–B cable out 1,002 Mb/s Book",
+  ]
+
+  // Nothing can be cut off here.
+  tab.click("Book all")
+  expect remarks(tab) == ["Nothing to buy. No link goes over 80% from today to Year 5."]
+}
+
+test "a need above 100,000 Mb/s is shown, and can't be booked" {
+  links = [cable(0, 1, 1, capacity: 100_000)]
+  tab = open_plan(sketch(2, links, [demand(0, 1, 60_000)], outlook: Outlook { growth: 25 }))
+  expect rows(tab) == ["Year 2 A–B cable 94%, Ordinary day 117,188 Mb/s Add another link"]
+  expect remarks(tab).has("The forecast ends at Year 2: A → B would pass 100,000 Mb/s in Year 3.")
+  expect tab.is_disabled("Book all")
+}
+
+// All that one group of 15 routers sends to the other crosses one link of 1 Mb/s.
+fn two_groups() -> Plan {
+  var links: List<Link> = [cable(0, 15, 1, capacity: 1)], traffic = List<Demand>()
+  for i in 1..15 { links += [cable(0, i, 1), cable(15, 15 + i, 1)] }
+  for from in 0..15 {
+    for to in 15..30 { traffic.push(demand(from, to, 50_000)) }
+  }
+
+  sketch(30, links, traffic, outlook: Outlook { growth: 100, limit: 50 })
+}
+
+test "the largest load that a link can have still gives its need" {
+  set_time_limit(120s)
+  tab = open_plan(two_groups())
+  expect rows(tab)[0]
+    == "Today A–P cable 1,125,000,000%, Ordinary day 45,000,000 Mb/s Add another link"
+  expect tab.texts(css(".years p")) == [
+    "The forecast ends at Year 1: A → P, A → Q, A → R and 222 more would pass 100,000 Mb/s in Year 2.",
+  ]
+  tab.click("Year 1")
+  expect totals(tab)[0] == "22,500,000 Mb/s" and worst_loads(tab) == "1,125,000,000% 2,250,000,000%"
+}
+
+test "Delete doesn't remove a router while the focus is on a link's row" {
+  tab = open_plan(one_cable())
+  expect rows(tab).size == 1
+  tab.click("Router A")
+  tab.focus(css(each(".to-buy .row-link", ".need button")))
+  tab.press("delete")
+  expect tab.is_disabled("Undo")
+}
+
+test "a row's link may be removed, and an empty sea has nothing to buy" {
+  tab = open_plan(one_cable())
+  expect rows(tab).size == 1
+  for router in ["Router A", "Router B"] {
+    tab.click(router)
+    tab.click("Remove router")
+    expect rows(tab) == [] and remarks(tab)[0].starts_with("Nothing to buy.")
+  }
+}
