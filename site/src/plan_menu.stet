@@ -6,12 +6,15 @@ import locale
 import uploads
 import widgets/menus { Menu, MenuItem }
 import widgets/toasts
-import ./report { findings_csv }
+import ./report { findings_csv, to_buy_csv }
+import ./rules/buying { to_buy }
+import ./rules/forecast { forecast_of }
 import ./rules/naming { has_blank_name, read_mending_names, read_plan }
 import ./rules/plan { Plan }
 import ./rules/tonga { tonga }
 import ./state/document
 import ./state/drawing { Tool }
+import ./state/looking_ahead
 import ./state/timeline
 
 // The largest plan there can be takes under a fifth of this.
@@ -35,6 +38,7 @@ pub view PlanMenu() {
     </MenuItem>
     <MenuItem on.click={download_plan()}>"Download the plan"</MenuItem>
     <MenuItem on.click={download_findings()}>"Download the findings as CSV"</MenuItem>
+    <MenuItem on.click={download_to_buy()}>"Download To buy as CSV"</MenuItem>
     for i, item in document.shelved key i {
       <MenuItem on.click={switch_to(item.plan, "This is the earlier plan.")}>
         <span style.padding-block="0.25rem">
@@ -88,4 +92,10 @@ fn download_findings() {
   year = if timeline.year == 0 { "" } else { "-year-{timeline.year}" }
   sheet = findings_csv(timeline.plan, timeline.study)
   Files.download(File([sheet], "island-link-findings{year}.csv"))
+}
+
+// If the forecast isn't ready, it's worked out here and now.
+fn download_to_buy() {
+  purchases = looking_ahead.purchases else to_buy(document.plan, forecast_of(document.plan))
+  Files.download(File([to_buy_csv(document.plan, purchases)], "island-link-to-buy.csv"))
 }

@@ -1,10 +1,12 @@
-// The findings as a spreadsheet: each overload, worst first, and then all that's cut off.
+// The spreadsheets that the page downloads.
 import csv
+import ./rules/buying { Purchase }
 import ./rules/flows { parts_per_mbps }
 import ./rules/plan { Plan }
 import ./rules/study { Study, full }
-import ./words { demand_name, full_lane_name, hundredths_over, outage_name }
+import ./words { demand_name, full_lane_name, hundredths_over, link_name, outage_name, year_name }
 
+// Each overload, worst first, and then all that's cut off.
 pub fn findings_csv(plan: Plan, study: Study) -> Text {
   var sheet = csv.Writer.for_people(',')
   sheet.write_row(["Finding", "When", "Where", "Traffic (Mb/s)", "Capacity (Mb/s)", "Load (%)"])
@@ -32,8 +34,27 @@ pub fn findings_csv(plan: Plan, study: Study) -> Text {
     }
   }
 
-  // Excel needs this mark, or it garbles the ʻ in Tongan names.
-  "\u{feff}{sheet.take_text()}"
+  for_excel(sheet.take_text())
 }
+
+pub fn to_buy_csv(plan: Plan, purchases: [Purchase]) -> Text {
+  var sheet = csv.Writer.for_people(',')
+  sheet.write_row(["Due", "Link", "Worst load (%)", "When", "Needs (Mb/s)", "Note"])
+  for purchase in purchases {
+    sheet.write_row([
+      year_name(purchase.due),
+      link_name(plan, purchase.link),
+      two_places(hundredths_over(purchase.fullness, full / 100, plan.outlook.limit)),
+      outage_name(plan, purchase.outage),
+      "{purchase.need}",
+      if purchase.can_be_booked() { "" } else { "Add another link" },
+    ])
+  }
+
+  for_excel(sheet.take_text())
+}
+
+// Excel needs this mark, or it garbles the ʻ in Tongan names.
+fn for_excel(text: Str) -> Text { "\u{feff}{text}" }
 
 fn two_places(hundredths: Int) -> Text { "{hundredths / 100}.{(hundredths % 100).zero_pad(2)}" }

@@ -1,6 +1,7 @@
 // The list of what to buy, and booking from it.
+import csv
 import test_tabs { BrowserTab, css, open_tab, wait }
-import ./reading { enter, open_plan, saved_plan, story, totals, worst_loads }
+import ./reading { choose, enter, open_plan, saved_plan, story, totals, worst_loads }
 import ./rules/plan { Demand, Link, Outlook, Plan }
 import ./rules/sketch { cable, demand, sketch, upgraded }
 
@@ -151,4 +152,23 @@ test "a row's link may be removed, and an empty sea has nothing to buy" {
     tab.click("Remove router")
     expect rows(tab) == [] and remarks(tab)[0].starts_with("Nothing to buy.")
   }
+}
+
+test "the list downloads for the plan as it is, whether or not the forecast has finished" {
+  links = [cable(0, 1, 1, capacity: 100_000), cable(2, 3, 1), cable(4, 5, 1, capacity: 100_000)]
+  traffic = [demand(0, 1, 60_000), demand(3, 2, 64), demand(4, 5, 80_001, growth: 0)]
+  tab = open_plan(sketch(6, links, traffic))
+  expect rows(tab).size == 1
+  tab.click("Year 1")
+  enter(tab, "Yearly growth, %", "25")
+  if each(false, true) { wait(1s) }
+  choose(tab, "Download To buy as CSV")
+  file = tab.downloads()[0]
+  expect file.name == "island-link-to-buy.csv" and file.body.starts_with("\u{feff}")
+  expect csv.rows(file.body.utf8_lossy(), ',').map(row => row.join("|")) == [
+    "Due|Link|Worst load (%)|When|Needs (Mb/s)|Note",
+    "Today|E–F cable|80.01|Ordinary day|100002|Add another link",
+    "Year 2|C–D cable|100.00|Ordinary day|125|",
+    "Year 2|A–B cable|93.75|Ordinary day|117188|Add another link",
+  ]
 }
