@@ -1,5 +1,5 @@
 // These read back the shapes that the chart and the strip draw.
-import test_tabs { css }
+import test_tabs { BoundingBox, css, open_tab }
 import ./reading { open_plan }
 import ./rules/sketch { demand, link, sketch }
 
@@ -25,4 +25,29 @@ test "a bar is as tall as its outage's fullest link, up to 250%" {
 
   // The dashed line for 100% is 40% of the way up.
   expect heights == [40.0, 100.0, 40.0]
+}
+
+test "in the example, no note runs into another link's tag or note, on a phone or a desk" {
+  set_time_limit(120s)
+  tab = open_tab("/")
+  tab.resize(each(390, 1280), 800)
+  for year in ["Today", "Year 5"] {
+    tab.click(year)
+    expect tab.count(css(".tag .note")) == 4
+    for _ in 0..16 {
+      tab.press("]")
+      if tab.count(css(".tag .note")) == 0 { continue }
+      notes = tab.bounding_boxes(css(".tag .note"))
+      for box in tab.bounding_boxes(css(".tag .plate, .tag .note")) {
+        // A note is in both lists, and touches the foot of its own plate.
+        others = notes.filter(note => note != box and not is_just_under(note, box))
+        expect not others.any(note => note.overlaps(box))
+      }
+    }
+  }
+}
+
+fn is_just_under(note: BoundingBox, plate: BoundingBox) -> Bool {
+  (note.x + note.width / 2.0 - plate.x - plate.width / 2.0).abs() < 1.0
+    and plate.y < note.y < plate.y + plate.height * 1.5
 }

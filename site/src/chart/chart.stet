@@ -1,4 +1,5 @@
 // The diagram: the sea, the islands, and the traffic on each link during the outage that's shown.
+import viewport
 import extra/zoomable { Zoomable }
 import ../rules/plan { chart_height, chart_width }
 import ../rules/routing { followed_flows }
@@ -14,7 +15,10 @@ import ./places { Island, MastMark, RouterMark, Tether }
 import ./readings { is_stranded, pick_out, read_loads }
 
 live plan = drawing.plan
-live courses = courses_of(@plan)
+
+// A phone shows the whole chart very small, so what has to be read is drawn larger.
+live tag_scale = if viewport.width < 680 { 1.3 } else { 1.0 }
+live courses = courses_of(@plan, tag_scale: @tag_scale)
 live loads = read_loads(viewing.plan, viewing.routing, viewing.ordinary)
 
 live readings = match viewing.followed {
@@ -73,7 +77,7 @@ view Links() {
       thing={:link(i)}
       aria-label="{link_name(@plan, i)}, cost {link.cost}, {@readings[i].figure}"
     >
-      <LinkTag link={link} at={@courses[i].tag} reading={@readings[i]}/>
+      <LinkTag link={link} at={@courses[i].tag} scale={@tag_scale} reading={@readings[i]}/>
     </Handle>
   }
 }

@@ -58,16 +58,16 @@ pub data Course { curve: Curve, tag: Point }
 
 pub const tag_width = 100.0
 pub const tag_height = 26.0
+const note_height = 20.0
 const fan_spacing = 64.0
 
-pub fn courses_of(plan: Plan) -> List<Course> {
-  var taken =
-    plan.routers.map(router => point_of(router.spot)) + plan.masts.map(mast => point_of(mast.spot))
+// `tag_scale` is how much larger than usual the tags are drawn.
+pub fn courses_of(plan: Plan, tag_scale: F64 = 1.0) -> List<Course> {
+  marks = marks_of(plan)
   var courses = List<Course>()
   for index in 0..plan.links.size {
     curve = curve_of(plan, index)
-    tag = free_place_on(curve, taken)
-    taken.push(tag)
+    tag = free_place_on(curve, marks, courses, tag_scale)
     courses.push(Course { curve, tag })
   }
 
@@ -107,22 +107,27 @@ fn room_along(from: F64, step: F64, size: Int) -> F64 {
 }
 
 // A tag goes in the middle of its link, unless sliding along would keep it clear of something.
-fn free_place_on(curve: Curve, taken: [Point]) -> Point {
-  places = [0.5, 0.42, 0.58, 0.34, 0.66, 0.26, 0.74].map(share => tag_near(curve.at(share)))
-  places.min_by(place => taken.sum(other => overlap(place, other))) else places[0]
+fn free_place_on(curve: Curve, marks: [Point], others: [Course], scale: F64) -> Point {
+  places = [0.5, 0.42, 0.58, 0.34, 0.66, 0.26, 0.74].map(share => tag_near(curve.at(share), scale))
+  (width, height) = (tag_width * scale, (tag_height + note_height) * scale)
+  places.min_by(
+    place => marks.sum(mark => overlap(place, mark, tag_width, tag_height * 1.5))
+      + others.sum(other => overlap(place, other.tag, width, height))
+  ) else places[0]
 }
 
 // The nearest place where all of a tag shows, with the note under it.
-fn tag_near(point: Point) -> Point {
+fn tag_near(point: Point, scale: F64) -> Point {
+  (width, height) = (tag_width * scale, tag_height * scale)
   Point {
-    x: point.x.clamp(tag_width / 2.0, F64(chart_width) - tag_width / 2.0),
-    y: point.y.clamp(tag_height / 2.0, F64(chart_height) - tag_height * 1.25),
+    x: point.x.clamp(width / 2.0, F64(chart_width) - width / 2.0),
+    y: point.y.clamp(height / 2.0, F64(chart_height) - height * 1.25),
   }
 }
 
-// How much two tags would cover each other, with the notes under them.
-fn overlap(a: Point, b: Point) -> F64 {
-  max(tag_width - (a.x - b.x).abs(), 0.0) * max(tag_height * 1.5 - (a.y - b.y).abs(), 0.0)
+// How much two boxes of this size would cover each other.
+fn overlap(a: Point, b: Point, width: F64, height: F64) -> F64 {
+  max(width - (a.x - b.x).abs(), 0.0) * max(height - (a.y - b.y).abs(), 0.0)
 }
 
 // The router that a link would reach if it were dropped here.

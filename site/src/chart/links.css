@@ -47,8 +47,3 @@
 .tag.down .reading { fill: currentColor; }
 
 .faded { opacity: 0.35; }
-
-/* A phone shows the whole chart very small, so what has to be read is drawn larger. */
-@media (width < 680px) {
-  .tag > g { scale: 1.3; }
-}

@@ -41,7 +41,7 @@ view Stream(curve: Curve, level: Level, width: F64) {
   }
 }
 
-pub view LinkTag(link: Link, at: Point, reading: Reading) {
+pub view LinkTag(link: Link, at: Point, scale: F64, reading: Reading) {
   (left, top) = (-tag_width / 2.0, -tag_height / 2.0)
 
   <g
@@ -50,7 +50,7 @@ pub view LinkTag(link: Link, at: Point, reading: Reading) {
     class.faded={reading.is_faded}
     transform="translate({at.x} {at.y})"
   >
-    <g>
+    <g transform="scale({scale})">
       <rect
         class="ring"
         x={left - 4.0}

@@ -28,6 +28,7 @@
 .tether { fill: #071d2b; stroke: #e3c58f; stroke-width: 1.5; pointer-events: none; }
 .tether path { stroke-dasharray: 2 4; }
 
+/* A phone shows the whole chart very small, so what has to be read is drawn larger. */
 @media (width < 680px) {
   .mark > g { scale: 1.4; }
 }

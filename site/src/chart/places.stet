@@ -11,7 +11,7 @@ pub view Island(router: Router) {
   </g>
 }
 
-// The inner groups here and in a link's tag are for the style sheet to scale.
+// The inner groups here are for the style sheet to scale.
 pub view RouterMark(router: Router, has_name_above: Bool, is_cut_off: Bool) {
   <g
     class="mark router"
