@@ -113,6 +113,18 @@ test "every section fits a phone" {
   }
 }
 
+test "on a phone, the example's years and every column are in sight, in any year" {
+  tab = open_tab("/")
+  tab.resize(360, 740)
+  wait(1s)
+  tab.click(each("Today", "Year 5"))
+  expect not tab.overflows_horizontally(css(".choices"))
+  for section in ["Links", "Traffic", "To buy"] {
+    tab.click(section)
+    expect not tab.overflows_horizontally(css(".contents [role=region]"))
+  }
+}
+
 test "on a phone, choosing an overload brings the chart into sight" {
   tab = open_tab("/")
   tab.resize(390, 700)

@@ -4,7 +4,7 @@
 .year {
   display: grid;
   flex: 1 0 auto;
-  min-width: 3.6rem;
+  min-width: 3.2rem;
   justify-items: center;
   gap: 0;
   padding: 0.25rem 0.3rem;

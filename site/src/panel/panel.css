@@ -15,8 +15,14 @@
 .panel :global(.hint) { margin: 0 0 0.5rem; color: var(--muted-foreground); font-size: 0.87rem; }
 .panel :global(.load) { color: var(--level); }
 .panel :global(:is(th, td)) { padding-inline: 0.35rem; }
+.panel :global(td.wrap) { min-width: 0; }
 .panel :global(td small) { display: block; color: var(--muted-foreground); font-size: 0.82rem; font-weight: 400; }
+.panel :global(td .year-figure) { margin-top: 0.1rem; font-size: 0.75rem; white-space: normal; }
 .panel :global(td input) { width: 4.6rem; min-width: 0; padding-inline: 0.4rem 0.1rem; }
 .panel :global(td .plain) { font-weight: 500; text-align: start; }
 .panel :global(input:user-invalid) { border-color: var(--over); }
 .panel :global(button.small:not(.primary, .ghost)) { box-shadow: inset 0 0 0 1px var(--input); }
+
+@media (width < 420px) {
+  .panel :global(:is(th, td)) { padding-inline: 0.25rem; }
+}

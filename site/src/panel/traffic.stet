@@ -16,7 +16,7 @@ TrafficRow is fields.Fields
 const columns = [
   data_table.column("name", "From and to", cell_class: "wrap"),
   data_table.column("mbps", "Mb/s"),
-  data_table.column("growth", "Growth, %"),
+  data_table.column("growth", "Growth, %", sortable: false),
   data_table.actions_column("Remove", width: 48),
 ]
 
