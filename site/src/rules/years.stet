@@ -57,11 +57,40 @@ pub fn last_year(plan: Plan) -> Year {
   claim every year in 0..=result { fits_in(plan, year) }
   claim result == plan.outlook.years or not fits_in(plan, result + 1)
 
-  for year in 0..plan.outlook.years {
-    if not fits_in(plan, year + 1) { return year }
+  // This runs at each edit, and most plans fit all the way, so it begins at the far end.
+  var last: Year = plan.outlook.years
+  while not fits_in(plan, last) {
+    invariant last <= plan.outlook.years
+    invariant last == plan.outlook.years or not fits_in(plan, last + 1)
+    decreases last
+
+    last -= 1
   }
 
-  plan.outlook.years
+  prove every year in 0..=last { fits_in(plan, year) } by { fits_earlier(plan, year, last) }
+  last
+}
+
+proof fn fits_earlier(plan: Plan, early: Year, late: Year) {
+  require early <= late and fits_in(plan, late)
+  claim fits_in(plan, early)
+
+  prove every demand in plan.demands {
+    traffic_in(plan, demand, early) <= traffic_in(plan, demand, late)
+  } by {
+    never_shrinks(demand.mbps, demand.growth else plan.outlook.growth, early, late)
+  }
+}
+
+proof fn never_shrinks(mbps: Mbps, growth: Growth, early: Year, late: Year) {
+  require early <= late
+  decreases late
+  claim grown(mbps, growth, early) <= grown(mbps, growth, late)
+
+  if early < late {
+    never_shrinks(mbps, growth, early, late - 1)
+    prove grown(mbps, growth, late - 1) <= grown(mbps, growth, late)
+  }
 }
 
 // The plan that someone would get by typing in that year's traffic and capacities.
