@@ -1,7 +1,9 @@
 // How the page names things and writes its numbers.
 import ./rules/flows { Parts, parts_of, parts_per_mbps }
 import ./rules/outage { Outage, lane_of, link_of }
-import ./rules/plan { Demand, Limit, Plan, Refusal, Year, max_links, max_masts, max_mbps, max_routers }
+import ./rules/plan {
+  Demand, Limit, Plan, Refusal, Year, max_links, max_masts, max_mbps, max_routers,
+}
 import ./rules/routing { Routing }
 import ./rules/study { Fullness, full, overloads_in, ranked }
 import ./rules/years { too_large_in }
@@ -47,7 +49,11 @@ pub fn percent(fullness: Fullness) -> Text {
 // The same, for a load that's over a limit. It's never written as that limit.
 pub fn percent_over(fullness: Fullness, limit: Limit) -> Text {
   claim result != "{limit}%"
-  claim if percent(fullness) == "{limit}%" { result == ">{limit}%" } else { result == percent(fullness) }
+  claim if percent(fullness) == "{limit}%" {
+    result == ">{limit}%"
+  } else {
+    result == percent(fullness)
+  }
 
   written = percent(fullness)
   if written == "{limit}%" { ">{written}" } else { written }

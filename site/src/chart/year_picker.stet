@@ -21,6 +21,7 @@ view YearButton(year: Year) {
   live is_shown = timeline.year == year
 
   if year > timeline.last { return }
+
   worst = looking_ahead.forecast.map(it => it.worst_in(document.plan, year))
 
   <button

@@ -6,7 +6,7 @@ import ./study {
   Fullness, Overload, is_overload_of, is_part_of_ranking, is_ranking_of, is_worst_first,
   overloads_in, ranked, study_of,
 }
-import ./ties { costs_worth_trying, is_covered, route_alike }
+import ./ties { are_days_alike, costs_worth_trying, have_same_loads, is_covered, route_alike }
 
 part advice_proofs
 

@@ -66,9 +66,34 @@ proof fn no_cost_is_better(
   }
 
   prove every done in costs {
-    if route_alike(with_cost(plan, link, done), other) { cannot_beat(other, now, best) }
+    if route_alike(with_cost(plan, link, done), other)
+        and are_days_alike(earlier, link, done, cost) {
+      cannot_beat(other, now, best)
+    }
   } by {
+    prove every past in earlier {
+      if spares_year(past, link, done) returns is_spared { is_spared }
+    } by {
+      alike_spares_year(past, link, done, cost)
+    }
+
     alike_is_ruled_out(with_cost(plan, link, done), other, now, best)
+  }
+}
+
+proof fn alike_spares_year(past: Plan, link: Size, tried: Cost, cost: Cost) {
+  require link < past.links.size
+  require have_same_loads(with_cost(past, link, tried), with_cost(past, link, cost), :nothing)
+  require spares_year(past, link, cost) returns _ and spares_year(past, link, cost)
+  claim if spares_year(past, link, tried) returns is_spared { is_spared }
+
+  if daily_ranking(past) returns before
+      and daily_ranking(with_cost(past, link, tried)) returns found
+      and daily_ranking(with_cost(past, link, cost)) returns daily {
+    prove every overload in found { daily.has(overload) }
+    more_is_no_milder(found, daily, found)
+    prove severity(found) <= severity(daily)
+    prove if is_milder(before, found) { is_milder(before, daily) }
   }
 }
 

@@ -1,10 +1,13 @@
 // Which links go over the planning limit, when, and what they need.
 import ./flows { Parts, parts_per_mbps }
-import ./forecast { Forecast }
-import ./outage { Outage }
+import ./forecast {
+  Forecast, basis_decides, forecast_of, have_same_basis, is_forecast_of, is_peak_of,
+}
+import ./outage { Outage, is_outage_of }
 import ./plan { Limit, Link, Plan, Upgrade, Year, max_mbps }
+import ./routing { route }
 import ./study { Fullness }
-import ./years { capacity_in }
+import ./years { capacity_in, last_year, plan_in }
 
 // `fullness` and `outage` are the link's worst in the year that it's due. `need` is in Mb/s.
 pub data Purchase { link: Size, due: Year, fullness: Fullness, outage: Outage, need: Int }
@@ -33,6 +36,31 @@ pub fn to_buy(plan: Plan, forecast: Forecast) -> List<Purchase> {
   }
 
   rows.sorted_by(row => (row.due, -row.fullness, row.link))
+}
+
+// A link that isn't listed never passes the limit, either way, in any outage of any year.
+pub proof fn the_rest_are_safe(plan: Plan, link: Size, year: Year, outage: Outage) {
+  require link < plan.links.size and year <= last_year(plan) and is_outage_of(plan, outage)
+  claim if forecast_of(plan) returns forecast
+      and to_buy(plan, forecast) returns rows
+      and (every row in rows { row.link != link })
+      and plan_in(plan, year) returns typed
+      and route(typed, outage) returns routing {
+    (capacity, limit) = (typed.links[link].capacity, plan.outlook.limit)
+    is_within(routing.loads[2 * link], capacity, limit)
+      and is_within(routing.loads[2 * link + 1], capacity, limit)
+  }
+
+  if forecast_of(plan) returns forecast
+      and to_buy(plan, forecast) returns rows
+      and (every row in rows { row.link != link })
+      and plan_in(plan, year) returns typed
+      and route(typed, outage) returns routing {
+    peak = forecast.peaks[year][link]
+    prove is_within_in(plan, forecast, link, year)
+    prove is_peak_of(typed, link, peak) and is_outage_of(typed, outage)
+    prove routing.loads[2 * link] <= peak.load and routing.loads[2 * link + 1] <= peak.load
+  }
 }
 
 // Exactly at the limit is fine.
@@ -118,6 +146,21 @@ pub fn book(edit plan: Plan, rows: [Purchase]) {
     plan.links[i] == link or any row in rows { row.link == i }
   }
 
+  // Booking a row takes it off the list, even once the forecast has been worked out afresh.
+  claim if rows.all_distinct(row => row.link) {
+    every before: Forecast {
+      every after: Forecast {
+        if is_forecast_of(old plan, before) and is_forecast_of(plan, after) {
+          every row in rows {
+            if is_purchase_of(old plan, before, row) and row.can_be_booked() {
+              stays_within(plan, after, row.link)
+            }
+          }
+        }
+      }
+    }
+  }
+
   // Nobody ends up with less capacity in any year than they had planned on.
   claim every i, link in old plan.links {
     every year: Year { capacity_in(plan.links[i], year) >= capacity_in(link, year) }
@@ -132,6 +175,15 @@ pub fn book(edit plan: Plan, rows: [Purchase]) {
       upgrade = Upgrade { year: min(was.year, row.due), capacity: max(was.capacity, row.need) }
       plan.set_upgrade(row.link, upgrade)
     }
+  }
+
+  prove have_same_basis(old plan, plan)
+  prove every before: Forecast {
+    every after: Forecast {
+      if is_forecast_of(old plan, before) and is_forecast_of(plan, after) { before == after }
+    }
+  } by {
+    basis_decides(old plan, plan, before, after)
   }
 }
 

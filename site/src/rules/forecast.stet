@@ -1,10 +1,13 @@
 // Fails each link and mast in every year, and keeps the most that's asked of each link.
 import ./flows { Parts }
-import ./outage { Outage, is_outage_of, outages_of, place_of }
-import ./plan { Cost, Demand, Growth, Plan, Year, YearsAhead }
+import ./outage { Outage, is_outage_of, lane_of, link_of, network_during, outages_of, place_of }
+import ./plan { Cost, Demand, Growth, Link, Plan, Year, YearsAhead }
 import ./routing { Routing, route }
 import ./study { Fullness, fullness_of }
-import ./years { capacity_in, last_year, plan_in }
+import ./ties { have_same_loads }
+import ./years { capacity_in, fits_in, last_year, plan_in }
+
+part forecast_proofs
 
 // The most that a link carries in either direction during one year, and the first outage in which
 // it does.
@@ -53,12 +56,31 @@ fn peaks_of(plan: Plan) -> List<Peak> {
   claim are_peaks_of(plan, result)
 
   routings = outages_of(plan).map(outage => route(plan, outage))
-  List.filled_by(plan.links.size, link => peak_among(routings, link))
+  prove every outage: Outage {
+    if is_outage_of(plan, outage) {
+      any routing in routings { routing.outage == outage }
+    }
+  }
+
+  List.filled_by(plan.links.size, link => peak_among(plan, routings, link))
 }
 
-fn peak_among(routings: [Routing], link: Size) -> Peak {
+fn peak_among(plan: Plan, routings: [Routing], link: Size) -> Peak {
+  proved require every place, routing in routings {
+    2 * link + 1 < routing.loads.size
+      and place_of(plan, routing.outage) == place
+      and is_outage_of(plan, routing.outage)
+  }
+
+  claim is_outage_of(plan, result.outage)
+  claim every routing in routings { is_under(plan, routing, link, result) }
+
   var peak = Peak { load: 0, outage: :nothing }
-  for routing in routings {
+  for at, routing in routings {
+    invariant is_outage_of(plan, peak.outage)
+      and (place_of(plan, peak.outage) < at or peak == Peak { load: 0, outage: :nothing })
+    invariant every done in routings[..at] { is_under(plan, done, link, peak) }
+
     load = max(routing.loads[2 * link], routing.loads[2 * link + 1])
     if load > peak.load { peak = Peak { load, outage: routing.outage } }
   }
@@ -99,14 +121,13 @@ pub data Wire { a: Size, b: Size, cost: Cost, masts: List<Size> }
 pub fn basis_of(plan: Plan) -> Basis {
   Basis {
     counts: plan.counts(),
-    wires: plan.links.map(link => Wire {
-      a: link.a,
-      b: link.b,
-      cost: link.cost,
-      masts: link.masts,
-    }),
+    wires: plan.links.map(wire_of),
     demands: plan.demands,
     growth: plan.outlook.growth,
     years: plan.outlook.years,
   }
+}
+
+fn wire_of(link: Link) -> Wire {
+  Wire { a: link.a, b: link.b, cost: link.cost, masts: link.masts }
 }

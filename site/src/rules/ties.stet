@@ -49,9 +49,15 @@ pub spec fn is_covered(plan: Plan, earlier: [Plan], link: Size, tried: [Cost], c
 
   route_alike(plan, with_cost(plan, link, cost)) or any other in tried {
     route_alike(with_cost(plan, link, other), with_cost(plan, link, cost))
-      and every past in earlier {
-        have_same_loads(with_cost(past, link, other), with_cost(past, link, cost), :nothing)
-      }
+      and are_days_alike(earlier, link, other, cost)
+  }
+}
+
+pub spec fn are_days_alike(earlier: [Plan], link: Size, first: Cost, second: Cost) -> Bool {
+  require earlier.all(past => link < past.links.size)
+
+  every past in earlier {
+    have_same_loads(with_cost(past, link, first), with_cost(past, link, second), :nothing)
   }
 }
 
