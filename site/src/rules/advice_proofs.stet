@@ -90,7 +90,6 @@ proof fn alike_spares_year(past: Plan, link: Size, tried: Cost, cost: Cost) {
   if daily_ranking(past) returns before
       and daily_ranking(with_cost(past, link, tried)) returns found
       and daily_ranking(with_cost(past, link, cost)) returns daily {
-    prove every overload in found { daily.has(overload) }
     more_is_no_milder(found, daily, found)
     prove severity(found) <= severity(daily)
     prove if is_milder(before, found) { is_milder(before, daily) }

@@ -57,7 +57,6 @@ pub proof fn the_rest_are_safe(plan: Plan, link: Size, year: Year, outage: Outag
       and plan_in(plan, year) returns typed
       and route(typed, outage) returns routing {
     peak = forecast.peaks[year][link]
-    prove is_within_in(plan, forecast, link, year)
     prove is_peak_of(typed, link, peak) and is_outage_of(typed, outage)
     prove routing.loads[2 * link] <= peak.load and routing.loads[2 * link + 1] <= peak.load
   }
@@ -177,6 +176,7 @@ pub fn book(edit plan: Plan, rows: [Purchase]) {
     }
   }
 
+  // Only capacities have changed, and they move no traffic.
   prove have_same_basis(old plan, plan)
   prove every before: Forecast {
     every after: Forecast {

@@ -5,7 +5,7 @@ import ./plan { Cost, Demand, Growth, Link, Plan, Year, YearsAhead }
 import ./routing { Routing, route }
 import ./study { Fullness, fullness_of }
 import ./ties { have_same_loads }
-import ./years { capacity_in, fits_in, last_year, plan_in }
+import ./years { capacity_in, last_year, plan_in }
 
 part forecast_proofs
 
@@ -79,7 +79,6 @@ fn peak_among(plan: Plan, routings: [Routing], link: Size) -> Peak {
   for at, routing in routings {
     invariant is_outage_of(plan, peak.outage)
       and (place_of(plan, peak.outage) < at or peak == Peak { load: 0, outage: :nothing })
-    invariant every done in routings[..at] { is_under(plan, done, link, peak) }
 
     load = max(routing.loads[2 * link], routing.loads[2 * link + 1])
     if load > peak.load { peak = Peak { load, outage: routing.outage } }

@@ -5,8 +5,6 @@ pub proof fn basis_decides(a: Plan, b: Plan, of_a: Forecast, of_b: Forecast) {
   require have_same_basis(a, b) and is_forecast_of(a, of_a) and is_forecast_of(b, of_b)
   claim of_a == of_b
 
-  prove every year: Year { fits_in(a, year) == fits_in(b, year) }
-  prove last_year(a) == last_year(b)
   prove every year in 0..of_a.peaks.size { of_a.peaks[year] == of_b.peaks[year] } by {
     peaks_are_the_same(plan_in(a, year), plan_in(b, year), of_a.peaks[year], of_b.peaks[year])
   }
@@ -50,7 +48,6 @@ proof fn capacity_is_ignored(a: Plan, b: Plan, outage: Outage) {
   }
 
   if network_during(a, outage) returns first and network_during(b, outage) returns second {
-    prove every lane in first.lanes { second.lanes.has(lane) }
     same_members_sorted(first.lanes, second.lanes, (x, y) => x.id < y.id)
   }
 }

@@ -60,8 +60,6 @@ pub fn last_year(plan: Plan) -> Year {
   // This runs at each edit, and most plans fit all the way, so it begins at the far end.
   var last: Year = plan.outlook.years
   while not fits_in(plan, last) {
-    invariant last <= plan.outlook.years
-    invariant last == plan.outlook.years or not fits_in(plan, last + 1)
     decreases last
 
     last -= 1
@@ -87,10 +85,7 @@ proof fn never_shrinks(mbps: Mbps, growth: Growth, early: Year, late: Year) {
   decreases late
   claim grown(mbps, growth, early) <= grown(mbps, growth, late)
 
-  if early < late {
-    never_shrinks(mbps, growth, early, late - 1)
-    prove grown(mbps, growth, late - 1) <= grown(mbps, growth, late)
-  }
+  if early < late { never_shrinks(mbps, growth, early, late - 1) }
 }
 
 // The plan that someone would get by typing in that year's traffic and capacities.
