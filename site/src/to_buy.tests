@@ -172,3 +172,15 @@ test "the list downloads for the plan as it is, whether or not the forecast has 
     "Year 2|A–B cable|93.75|Ordinary day|117188|Add another link",
   ]
 }
+
+test "a setting that's typed and left by a press on Book isn't booked at the old need" {
+  tab = open_plan(one_cable())
+  expect rows(tab).size == 1
+  (field, typed, booked) = each(
+    ("Planning limit, %", "100", upgraded(cable(0, 1, 1), 3, 125)),
+    ("Yearly growth, %", "50", cable(0, 1, 1)),
+  )
+  tab.type(field, typed)
+  tab.click(each("Book all", "Book A–B cable"))
+  expect saved_plan(tab).links == [booked]
+}
