@@ -99,6 +99,14 @@ test "in a later year, fields edit today's figures, and have the year's beside t
   expect saved_plan(tab).demands == [demand(0, 1, 128)] and shown_year(tab) == "Year 3"
 }
 
+test "in a later year, links are still sorted by the capacities in their fields" {
+  tab = open_plan(sketch(2, [upgraded(cable(0, 1, 1), 1, 900), link(0, 1, 1, capacity: 200)], []))
+  tab.click("Year 1")
+  tab.click("Links")
+  tab.click(css(".links th button", showing: "Mb/s"))
+  expect tab.texts(css(".year-figure")) == ["Year 1: 900", "Year 1: 200"]
+}
+
 type Opening = reload | same_example | empty_sea | file | undo | redo | other_tab
 
 test "a plan opens on Today" {

@@ -25,7 +25,7 @@ fn link_row(plan: Plan, study: Study, index: Size) -> LinkRow {
     index,
     ends: "{plan.routers[link.a].name}–{plan.routers[link.b].name}",
     cost: link.cost,
-    capacity: link.capacity,
+    capacity: document.plan.links[index].capacity,  // It's sorted by what its field has.
     worst: study.worst_for(plan, index),
   }
 }
