@@ -36,6 +36,15 @@ pub view Help() {
             "An overloaded link is shown passing on all that it's given. So the loads after it are what would be needed, and not what would get through."
           </li>
         </ul>
+        <h3>"Looking ahead"</h3>
+        <ul>
+          <li>
+            "Choose a year under the chart to see its traffic and capacities. Each is labeled with its worst load in any outage. Fields still edit today's figures."
+          </li>
+          <li>
+            "To buy has the plan's growth, and each link that goes over the planning limit. Book gives that link an upgrade in the year it's due."
+          </li>
+        </ul>
       </div>
       <div>
         <h3>"Keys"</h3>
