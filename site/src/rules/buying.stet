@@ -1,16 +1,24 @@
-// Which links go over the planning limit, when, and what they need.
+// Which links go over the planning limit, when, what they need, and what to order.
 import ./flows { Parts, parts_per_mbps }
 import ./forecast {
   Forecast, basis_decides, forecast_of, have_same_basis, is_forecast_of, is_peak_of,
 }
 import ./outage { Outage, is_outage_of }
-import ./plan { Limit, Link, Plan, Upgrade, Year, max_mbps }
+import ./plan { Limit, Link, Mbps, Plan, Upgrade, Year, max_mbps }
 import ./routing { route }
+import ./sizes { is_size_to_order, size_to_order }
 import ./study { Fullness }
 import ./years { capacity_in, last_year, plan_in }
 
 // `fullness` and `outage` are the link's worst in the year that it's due. `need` is in Mb/s.
-pub data Purchase { link: Size, due: Year, fullness: Fullness, outage: Outage, need: Int }
+pub data Purchase {
+  link: Size,
+  due: Year,
+  fullness: Fullness,
+  outage: Outage,
+  need: Int,
+  order: Mbps,
+}
 
 pub fn to_buy(plan: Plan, forecast: Forecast) -> List<Purchase> {
   require forecast.has_shape_of(plan)
@@ -93,7 +101,8 @@ pub spec fn is_purchase_of(plan: Plan, forecast: Forecast, row: Purchase) -> Boo
     and row.outage == forecast.peaks[row.due][link].outage
     // Its need is enough for every year, and 1 Mb/s less isn't.
     and (every peaks in forecast.peaks { is_within(peaks[link].load, row.need, limit) })
-    and any peaks in forecast.peaks { not is_within(peaks[link].load, row.need - 1, limit) }
+    and (any peaks in forecast.peaks { not is_within(peaks[link].load, row.need - 1, limit) })
+    and is_size_to_order(row.order, plan.links[link].medium, row.need)
 }
 
 fn purchase_for(plan: Plan, forecast: Forecast, link: Size) -> Purchase? {
@@ -104,14 +113,16 @@ fn purchase_for(plan: Plan, forecast: Forecast, link: Size) -> Purchase? {
   }
 
   needs = forecast.peaks.map(peaks => capacity_for(peaks[link].load, plan.outlook.limit))
-  for year, need in needs {
-    if need <= capacity_in(plan.links[link], year) { continue }
+  for year, need_then in needs {
+    if need_then <= capacity_in(plan.links[link], year) { continue }
+    need = needs.max() else need_then
     return Purchase {
       link,
       due: year,
       fullness: forecast.fullness(plan, link, year),
       outage: forecast.peaks[year][link].outage,
-      need: needs.max() else need,
+      need,
+      order: size_to_order(plan.links[link].medium, need),
     }
   }
 

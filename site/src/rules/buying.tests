@@ -1,7 +1,8 @@
 import ./forecast { forecast_of }
 import ./outage { outages_of }
-import ./plan { Outlook }
+import ./plan { Medium, Outlook }
 import ./routing { route }
+import ./sizes { sizes_of }
 import ./sketch {
   DrawnDemand, DrawnLink, DrawnYears, cable, demand, growing_plan, link, sketch, upgraded,
 }
@@ -99,9 +100,12 @@ fn slow_rows(plan: Plan) -> List<Purchase> {
       while is_over(each, need, plan) { need += 1 }
     }
 
+    sizes = sizes_of(plan.links[link].medium)
+    order = sizes.filter(size => size >= need).min() else sizes.max() else panic("nothing is sold")
+
     (due, fullness) = (worst.year, worst.load.ceil_div(worst.capacity))
     place = rows.count(it => it.due < due or (it.due == due and it.fullness >= fullness))
-    rows.insert(place, Purchase { link, due, fullness, outage: worst.outage, need })
+    rows.insert(place, Purchase { link, due, fullness, outage: worst.outage, need, order })
   }
 
   rows
@@ -111,8 +115,11 @@ test "the list agrees with a slow model, and booking a row takes just that row o
   links: List<DrawnLink>,
   demands: List<DrawnDemand>,
   years: DrawnYears,
+  kinds: List<Medium>,
 ) {
-  plan = growing_plan(links, demands, years)
+  var plan = growing_plan(links, demands, years)
+  for i, kind in kinds.first_items(plan.links.size) { plan.set_medium(i, kind) }
+
   rows = rows_of(plan)
   expect rows == slow_rows(plan)
   expect rows_of(booked(plan, rows)) == []
