@@ -39,7 +39,7 @@ pub fn findings_csv(plan: Plan, study: Study) -> Text {
 
 pub fn to_buy_csv(plan: Plan, purchases: [Purchase]) -> Text {
   var sheet = csv.Writer.for_people(',')
-  sheet.write_row(["Due", "Link", "Worst load (%)", "When", "Needs (Mb/s)", "Note"])
+  sheet.write_row(["Due", "Link", "Worst load (%)", "When", "Needs (Mb/s)", "Order (Mb/s)", "Note"])
   for purchase in purchases {
     sheet.write_row([
       year_name(purchase.due),
@@ -47,6 +47,7 @@ pub fn to_buy_csv(plan: Plan, purchases: [Purchase]) -> Text {
       two_places(hundredths_over(purchase.fullness, full / 100, plan.outlook.limit)),
       outage_name(plan, purchase.outage),
       "{purchase.need}",
+      "{purchase.order}",
       if purchase.can_be_booked() { "" } else { "Add another link" },
     ])
   }

@@ -16,17 +16,17 @@ fn rows(tab: BrowserTab) -> List<Text> {
 fn remarks(tab: BrowserTab) -> List<Text> { tab.texts(css(".to-buy > p")) }
 
 const example_rows: List<Text> = [
-  "Today Fiji–Tongatapu satellite 225%, Fiji–Tongatapu cable out 2,800 Mb/s Book",
-  "Today Nomuka–Haʻafeva microwave 133%, Tongatapu–Vavaʻu cable out 623 Mb/s Book",
-  "Today Haʻafeva–Vavaʻu microwave 120%, Popua mast out 374 Mb/s Book",
-  "Today Tongatapu–Nomuka microwave 115%, Tongatapu–Vavaʻu cable out 717 Mb/s Book",
-  "Today Haʻafeva–Lifuka microwave 90%, Tongatapu–Vavaʻu cable out 560 Mb/s Book",
-  "Year 1 ʻEua–Nomuka microwave 84%, Tongatapu–ʻEua microwave out 218 Mb/s Book",
-  "Year 2 Fiji–Tongatapu cable 94%, Ordinary day 4,060 Mb/s Book",
-  "Year 3 Tongatapu–Vavaʻu cable 94%, Popua mast out 2,038 Mb/s Book",
-  "Year 3 Tongatapu–ʻEua microwave 87%, Tongatapu–Nomuka microwave out 312 Mb/s Book",
-  "Year 3 Vavaʻu–Niuatoputapu satellite 86%, Ordinary day 78 Mb/s Book",
-  "Year 4 Vavaʻu–Lifuka cable 93%, Tongatapu–Nomuka microwave out 560 Mb/s Book",
+  "Today Fiji–Tongatapu satellite 225%, Fiji–Tongatapu cable out 4,000 needs 2,800 Book",
+  "Today Nomuka–Haʻafeva microwave 133%, Tongatapu–Vavaʻu cable out 1,000 needs 623 Book",
+  "Today Haʻafeva–Vavaʻu microwave 120%, Popua mast out 400 needs 374 Book",
+  "Today Tongatapu–Nomuka microwave 115%, Tongatapu–Vavaʻu cable out 1,000 needs 717 Book",
+  "Today Haʻafeva–Lifuka microwave 90%, Tongatapu–Vavaʻu cable out 600 needs 560 Book",
+  "Year 1 ʻEua–Nomuka microwave 84%, Tongatapu–ʻEua microwave out 400 needs 218 Book",
+  "Year 2 Fiji–Tongatapu cable 94%, Ordinary day 10,000 needs 4,060 Book",
+  "Year 3 Tongatapu–Vavaʻu cable 94%, Popua mast out 2,500 needs 2,038 Book",
+  "Year 3 Tongatapu–ʻEua microwave 87%, Tongatapu–Nomuka microwave out 400 needs 312 Book",
+  "Year 3 Vavaʻu–Niuatoputapu satellite 86%, Ordinary day 100 needs 78 Book",
+  "Year 4 Vavaʻu–Lifuka cable 93%, Tongatapu–Nomuka microwave out 1,000 needs 560 Book",
 ]
 
 test "the example has 11 rows, whatever the chart shows, and each leads to its year and outage" {
@@ -72,7 +72,7 @@ fn one_cable() -> Plan {
 
 test "a link that's exactly at the limit in Year 1 is due in Year 2" {
   tab = open_plan(one_cable())
-  expect rows(tab) == ["Year 2 A–B cable 100%, Ordinary day 157 Mb/s Book"]
+  expect rows(tab) == ["Year 2 A–B cable 100%, Ordinary day 1,000 needs 157 Book"]
   expect worst_loads(tab) == "64% 80% 100% 125%"
   expect tab.texts(css(".year.level-over span")) == ["Year 3"]
   tab.click("Book A–B cable")
@@ -84,7 +84,8 @@ test "the list follows the limit at once, and is withheld while new loads are wo
   tab = open_plan(one_cable())
   expect rows(tab).size == 1
   enter(tab, "Planning limit, %", "100")
-  expect tab.texts(css(".to-buy tbody tr")) == ["Year 3 A–B cable 125%, Ordinary day 125 Mb/s Book"]
+  expect tab.texts(css(".to-buy tbody tr"))
+    == ["Year 3 A–B cable 125%, Ordinary day 1,000 needs 125 Book"]
 
   enter(tab, "Years ahead", "2")
   expect remarks(tab)[0] == "Trying each outage in each year…"
@@ -95,8 +96,8 @@ test "the list follows the limit at once, and is withheld while new loads are wo
 test "a load that's just over the limit isn't written as the limit" {
   tab = open_plan(sketch(2, List.filled(2, cable(0, 1, 1, capacity: 1000)), [demand(0, 1, 801)]))
   expect rows(tab) == [
-    "Today A–B cable >80%, A–B cable 2 out 1,002 Mb/s Book",
-    "Today A–B cable 2 >80%, A–B cable out 1,002 Mb/s Book",
+    "Today A–B cable >80%, A–B cable 2 out 2,500 needs 1,002 Book",
+    "Today A–B cable 2 >80%, A–B cable out 2,500 needs 1,002 Book",
   ]
 
   // Nothing can be cut off here.
@@ -107,7 +108,7 @@ test "a load that's just over the limit isn't written as the limit" {
 test "a need above 100,000 Mb/s is shown, and can't be booked" {
   links = [cable(0, 1, 1, capacity: 100_000)]
   tab = open_plan(sketch(2, links, [demand(0, 1, 60_000)], outlook: Outlook { growth: 25 }))
-  expect rows(tab) == ["Year 2 A–B cable 94%, Ordinary day 117,188 Mb/s Add another link"]
+  expect rows(tab) == ["Year 2 A–B cable 94%, Ordinary day 100,000 needs 117,188 Add another link"]
   expect remarks(tab).has("The forecast ends at Year 2: A → B would pass 100,000 Mb/s in Year 3.")
   expect tab.is_disabled("Book all")
 }
@@ -127,7 +128,7 @@ test "the largest load that a link can have still gives its need" {
   set_time_limit(120s)
   tab = open_plan(two_groups())
   expect rows(tab)[0]
-    == "Today A–P cable 1,125,000,000%, Ordinary day 45,000,000 Mb/s Add another link"
+    == "Today A–P cable 1,125,000,000%, Ordinary day 100,000 needs 45,000,000 Add another link"
   expect tab.texts(css(".years p")) == [
     "The forecast ends at Year 1: A → P, A → Q, A → R and 222 more would pass 100,000 Mb/s in Year 2.",
   ]
@@ -139,7 +140,7 @@ test "Delete doesn't remove a router while the focus is on a link's row" {
   tab = open_plan(one_cable())
   expect rows(tab).size == 1
   tab.click("Router A")
-  tab.focus(css(each(".to-buy .row-link", ".need button")))
+  tab.focus(css(each(".to-buy .row-link", ".order button")))
   tab.press("delete")
   expect tab.is_disabled("Undo")
 }
@@ -166,11 +167,30 @@ test "the list downloads for the plan as it is, whether or not the forecast has 
   file = tab.downloads()[0]
   expect file.name == "island-link-to-buy.csv" and file.body.starts_with("\u{feff}")
   expect csv.rows(file.body.utf8_lossy(), ',').map(row => row.join("|")) == [
-    "Due|Link|Worst load (%)|When|Needs (Mb/s)|Note",
-    "Today|E–F cable|80.01|Ordinary day|100002|Add another link",
-    "Year 2|C–D cable|100.00|Ordinary day|125|",
-    "Year 2|A–B cable|93.75|Ordinary day|117188|Add another link",
+    "Due|Link|Worst load (%)|When|Needs (Mb/s)|Order (Mb/s)|Note",
+    "Today|E–F cable|80.01|Ordinary day|100002|100000|Add another link",
+    "Year 2|C–D cable|100.00|Ordinary day|125|1000|",
+    "Year 2|A–B cable|93.75|Ordinary day|117188|100000|Add another link",
   ]
+}
+
+test "the example's file has each need, and then the size to order" {
+  tab = open_tab("/")
+  choose(tab, "Download To buy as CSV")
+  sheet = csv.rows(tab.downloads()[0].body.utf8_lossy(), ',')
+  expect sheet.map(row => row[4]).join(" ")
+    == "Needs (Mb/s) 2800 623 374 717 560 218 4060 2038 312 78 560"
+  expect sheet.map(row => row[5]).join(" ")
+    == "Order (Mb/s) 4000 1000 400 1000 600 400 10000 2500 400 100 1000"
+}
+
+test "on a phone, a row's button is in sight beside the largest figures" {
+  set_time_limit(120s)
+  largest_order = sketch(2, [cable(0, 1, 1)], [demand(0, 1, 80_000)])
+  tab = open_plan(each(largest_order, two_groups()))
+  tab.resize(360, 740)
+  expect rows(tab)[0].contains("100,000 needs")
+  expect not tab.overflows_horizontally(css(".to-buy [role=region]"))
 }
 
 test "a setting that's typed and left by a press on Book isn't booked at the old need" {

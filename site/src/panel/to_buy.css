@@ -8,8 +8,13 @@ header { display: flex; align-items: center; justify-content: space-between; min
 .lost { color: var(--cut-off); }
 
 .due { white-space: nowrap; }
-.need { display: flex; align-items: center; justify-content: end; gap: 0.6rem; }
+.order { display: flex; align-items: center; justify-content: end; gap: 0.6rem; }
 
 /* The row's own button covers all of it, and this one has to be above that. */
-.need button { position: relative; z-index: 1; }
+.order button { position: relative; z-index: 1; }
 .too-large { width: 3.6rem; color: var(--over); font-size: 0.82rem; line-height: 1.15; text-align: center; white-space: normal; }
+
+/* On a phone the button goes under the figures, which leaves the link's name its room. */
+@media (width < 480px) {
+  .order { flex-direction: column; align-items: end; gap: 0.2rem; }
+}

@@ -1,4 +1,4 @@
-// The links that go over the planning limit, with what each needs and a button to book it.
+// The links that go over the planning limit, with what to order for each and a button to book it.
 import fields
 import extra/data_table
 import ../rules/buying { Purchase, book }
@@ -10,13 +10,13 @@ import ../state/timeline
 import ../state/viewing
 import ../words { early_end, level_of, link_name, outage_name, percent_over, year_name }
 
-data BuyRow { place: Size, link: Text, due: Text, worst: Text, need: Int }
+data BuyRow { place: Size, link: Text, due: Text, worst: Text, order: Int }
 BuyRow is fields.Fields
 
 const columns = [
   data_table.column("due", "Due", sortable: false),
   data_table.column("link", "Link, and its worst then", sortable: false, cell_class: "wrap"),
-  data_table.column("need", "Needs", sortable: false),
+  data_table.column("order", "Order, Mb/s", sortable: false),
 ]
 
 fn buy_row(plan: Plan, place: Size, purchase: Purchase) -> BuyRow {
@@ -25,7 +25,7 @@ fn buy_row(plan: Plan, place: Size, purchase: Purchase) -> BuyRow {
     link: link_name(plan, purchase.link),
     due: year_name(purchase.due),
     worst: percent_over(purchase.fullness, plan.outlook.limit),
-    need: purchase.need,
+    order: purchase.order,
   }
 }
 
@@ -95,16 +95,19 @@ view Purchases(plan: Plan, purchases: [Purchase]) {
             ", {outage_name(plan, purchase.outage)}"
           </small>
         </button>
-        else => <Need purchase={purchase} name={row.link}/>
+        else => <Order purchase={purchase} name={row.link}/>
       }
     }
   </data_table.Table>
   if @table.page_count > 1 { <data_table.Footer table={@table}/> }
 }
 
-view Need(purchase: Purchase, name: Str) {
-  <div class="need">
-    <span><strong>{purchase.need.with_commas()}</strong><small>"Mb/s"</small></span>
+view Order(purchase: Purchase, name: Str) {
+  <div class="order">
+    <span>
+      <strong>{purchase.order.with_commas()}</strong>
+      <small>"needs {purchase.need.with_commas()}"</small>
+    </span>
     if purchase.can_be_booked() {
       <button
         class="small"
