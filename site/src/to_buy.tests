@@ -2,8 +2,8 @@
 import csv
 import test_tabs { BrowserTab, css, open_tab, wait }
 import ./reading { choose, enter, open_plan, saved_plan, story, totals, worst_loads }
-import ./rules/plan { Demand, Link, Outlook, Plan }
-import ./rules/sketch { cable, demand, sketch, upgraded }
+import ./rules/plan { Demand, Link, Outlook, Plan, Upgrade }
+import ./rules/sketch { cable, demand, link, satellite, sketch, upgraded }
 
 with test_tabs
 
@@ -47,7 +47,12 @@ test "Book all leaves nothing to buy, and is one step of Undo" {
     "Nothing to buy. No link goes over 80% from today to Year 5.",
     "Some traffic can be cut off, and capacity won't help it. That needs another link.",
   ]
-  expect worst_loads(tab) == "70% 78% 79% 78% 67% 80%" and rows(tab) == []
+  expect worst_loads(tab) == "70% 78% 79% 78% 62% 75%" and rows(tab) == []
+
+  links = saved_plan(tab).links
+  expect links[0].capacity == 2000 and links[0].upgrade == Upgrade { year: 2, capacity: 10_000 }
+  expect links[1].capacity == 1500 and links[1].upgrade is none
+  expect links.first_where(it => it.medium == :satellite)?.capacity == 4000
 
   tab.click("Year 5")
   tab.click("Vavaʻu–Niuatoputapu satellite out")
@@ -76,8 +81,70 @@ test "a link that's exactly at the limit in Year 1 is due in Year 2" {
   expect worst_loads(tab) == "64% 80% 100% 125%"
   expect tab.texts(css(".year.level-over span")) == ["Year 3"]
   tab.click("Book A–B cable")
-  expect saved_plan(tab).links == [upgraded(cable(0, 1, 1), 2, 157)]
-  expect worst_loads(tab) == "64% 80% 64% 80%"
+  expect saved_plan(tab).links == [upgraded(cable(0, 1, 1), 2, 1000)]
+  expect worst_loads(tab) == "64% 80% 10% 13%"
+}
+
+test "Book gives the first size that meets the need, up to the largest of all" {
+  (only, mbps, row, capacity, worst) = each(
+    (link(0, 1, 1, capacity: 200), 320, "microwave 160%, Ordinary day 400 needs 400", 400, "80%"),
+    (link(0, 1, 1, capacity: 200), 321, "microwave 161%, Ordinary day 600 needs 402", 600, "54%"),
+    (
+      cable(0, 1, 1, capacity: 40_000),
+      80_000,
+      "cable 200%, Ordinary day 100,000 needs 100,000",
+      100_000,
+      "80%",
+    ),
+  )
+  tab = open_plan(sketch(2, [only], [demand(0, 1, mbps)]))
+  expect rows(tab) == ["Today A–B {row} Book"]
+  tab.click(css(".order button"))
+  expect saved_plan(tab).links == [Link { ..only, capacity }] and rows(tab) == []
+  expect worst_loads(tab) == List.filled(6, worst).join(" ")
+}
+
+test "a link's kind changes its size to order at once" {
+  tab = open_plan(sketch(2, [satellite(0, 1, 1, capacity: 30)], [demand(0, 1, 36)]))
+  expect rows(tab) == ["Today A–B satellite 120%, Ordinary day 50 needs 45 Book"]
+  tab.click("A–B satellite, cost 1, 120%")
+  tab.type("Kind", "Microwave")
+  expect tab.texts(css(".order")) == ["100 needs 45 Book"]
+  tab.type("Kind", "Undersea")
+  expect tab.texts(css(".order")) == ["1,000 needs 45 Book"]
+  tab.click("Book A–B cable")
+  expect saved_plan(tab).links == [cable(0, 1, 1, capacity: 1000)]
+}
+
+test "an odd size isn't listed, and stays as it was typed" {
+  tab = open_plan(sketch(2, [link(0, 1, 1, capacity: 150)], [demand(0, 1, 120)]))
+  expect rows(tab) == [] and remarks(tab)[0].starts_with("Nothing to buy.")
+  tab.click("A–B microwave, cost 1, 80%")
+  enter(tab, "Capacity, Mb/s", "623")
+  tab.type("Upgrade", "Year 2")
+  enter(tab, "Upgrade to, Mb/s", "717")
+  tab.reload()
+  tab.click("A–B microwave, cost 1, 19%")
+  expect tab.value("Capacity, Mb/s") == "623" and tab.value("Upgrade to, Mb/s") == "717"
+}
+
+test "a row that no size is enough for stays, until its link is of a kind that comes larger" {
+  tab = open_plan(sketch(3, [link(0, 1, 1), link(0, 2, 1)], [demand(0, 1, 2000), demand(0, 2, 90)]))
+  expect rows(tab).size == 2
+  tab.click("Book all")
+  expect saved_plan(tab).links == [link(0, 1, 1), link(0, 2, 1, capacity: 200)]
+  expect rows(tab)
+    == ["Today A–B microwave 2,000%, Ordinary day 2,000 needs 2,500 Add another link"]
+  expect tab.is_disabled("Book all")
+
+  choose(tab, "Download To buy as CSV")
+  sheet = csv.rows(tab.downloads()[0].body.utf8_lossy(), ',')
+  expect sheet[1][4..] == ["2500", "2000", "Add another link"]
+
+  tab.click("A–B microwave, cost 1, 2,000%")
+  tab.type("Kind", "Undersea")
+  tab.click("Book A–B cable")
+  expect saved_plan(tab).links[0] == cable(0, 1, 1, capacity: 2500) and rows(tab) == []
 }
 
 test "the list follows the limit at once, and is withheld while new loads are worked out" {
@@ -197,7 +264,7 @@ test "a setting that's typed and left by a press on Book isn't booked at the old
   tab = open_plan(one_cable())
   expect rows(tab).size == 1
   (field, typed, booked) = each(
-    ("Planning limit, %", "100", upgraded(cable(0, 1, 1), 3, 125)),
+    ("Planning limit, %", "100", upgraded(cable(0, 1, 1), 3, 1000)),
     ("Yearly growth, %", "50", cable(0, 1, 1)),
   )
   tab.type(field, typed)

@@ -58,7 +58,7 @@ pub view ToBuy() {
       some([]) => <p class="clear">"Nothing to buy. No link goes over {@limit}% {@span}."</p>
       some(all) => {
         <p class="hint">
-          "These links go over {@limit}% {@span}. Choose one to see it. Book gives it what it needs, in time."
+          "These links go over {@limit}% {@span}. Choose one to see it. Book gives it the size to order, in time."
         </p>
         <Purchases plan={document.plan} purchases={all}/>
       }

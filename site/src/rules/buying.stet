@@ -4,9 +4,9 @@ import ./forecast {
   Forecast, basis_decides, forecast_of, have_same_basis, is_forecast_of, is_peak_of,
 }
 import ./outage { Outage, is_outage_of }
-import ./plan { Limit, Link, Mbps, Plan, Upgrade, Year, max_mbps }
+import ./plan { Limit, Link, Mbps, Medium, Plan, Upgrade, Year }
 import ./routing { route }
-import ./sizes { is_size_to_order, size_to_order }
+import ./sizes { is_size_to_order, size_to_order, sizes_of }
 import ./study { Fullness }
 import ./years { capacity_in, last_year, plan_in }
 
@@ -136,10 +136,15 @@ fn capacity_for(load: Parts, limit: Limit) -> Int {
   load.ceil_div(limit * (parts_per_mbps / 100))
 }
 
+// If even the largest size is too small, booking it would leave the link over the limit.
 pub fn Purchase.can_be_booked(self) -> Bool {
-  claim result == (1 <= @need <= 100_000)
+  claim every medium: Medium {
+    if is_size_to_order(@order, medium, @need) {
+      result == any size in sizes_of(medium) { size >= @need }
+    }
+  }
 
-  1 <= @need <= max_mbps
+  @need <= @order
 }
 
 // Books each of these rows that can be booked.
@@ -176,13 +181,21 @@ pub fn book(edit plan: Plan, rows: [Purchase]) {
     every year: Year { capacity_in(plan.links[i], year) >= capacity_in(link, year) }
   }
 
+  // A figure that's raised is raised to a size that's sold.
+  claim every forecast: Forecast {
+    if forecast.has_shape_of(old plan)
+        and (every row in rows { is_purchase_of(old plan, forecast, row) }) {
+      every i, link in old plan.links { has_no_new_odd_size(link, plan.links[i]) }
+    }
+  }
+
   for row in rows {
     if not row.can_be_booked() { continue }
     if row.due == 0 {
-      plan.set_capacity(row.link, max(plan.links[row.link].capacity, row.need))
+      plan.set_capacity(row.link, max(plan.links[row.link].capacity, row.order))
     } else {
-      was = plan.links[row.link].upgrade else Upgrade { year: row.due, capacity: row.need }
-      upgrade = Upgrade { year: min(was.year, row.due), capacity: max(was.capacity, row.need) }
+      was = plan.links[row.link].upgrade else Upgrade { year: row.due, capacity: row.order }
+      upgrade = Upgrade { year: min(was.year, row.due), capacity: max(was.capacity, row.order) }
       plan.set_upgrade(row.link, upgrade)
     }
   }
@@ -198,17 +211,25 @@ pub fn book(edit plan: Plan, rows: [Purchase]) {
   }
 }
 
+pub spec fn has_no_new_odd_size(before: Link, after: Link) -> Bool {
+  sizes = sizes_of(before.medium)
+  (after.capacity == before.capacity or sizes.has(after.capacity))
+    and if after.upgrade is some(now) {
+      before.upgrade?.capacity == now.capacity or sizes.has(now.capacity)
+    }
+}
+
 pub spec fn is_booked(before: Link, row: Purchase, after: Link) -> Bool {
-  if not (1 <= row.need <= 100_000) { return after == before }
+  if row.need > row.order { return after == before }
   if row.due == 0 {
-    return after == Link { ..before, capacity: max(before.capacity, row.need) }
+    return after == Link { ..before, capacity: max(before.capacity, row.order) }
   }
 
   after == Link { ..before, upgrade: after.upgrade }
     and after.upgrade is some(now)
     and match before.upgrade {
       some(was) =>
-        now.year == min(was.year, row.due) and now.capacity == max(was.capacity, row.need)
-      none => now.year == row.due and now.capacity == row.need
+        now.year == min(was.year, row.due) and now.capacity == max(was.capacity, row.order)
+      none => now.year == row.due and now.capacity == row.order
     }
 }

@@ -4,7 +4,8 @@ import ./plan { Medium, Outlook }
 import ./routing { route }
 import ./sizes { sizes_of }
 import ./sketch {
-  DrawnDemand, DrawnLink, DrawnYears, cable, demand, growing_plan, link, sketch, upgraded,
+  DrawnDemand, DrawnLink, DrawnYears, cable, demand, growing_plan, link, satellite, sketch,
+  upgraded,
 }
 import ./study { full }
 import ./years { plan_in }
@@ -23,35 +24,53 @@ fn booked(plan: Plan, rows: [Purchase]) -> Plan {
 }
 
 // The traffic is 64, 80, 100 and 125.
-fn one_cable(only: Link) -> Plan {
+fn one_link(only: Link) -> Plan {
   sketch(2, [only], [demand(0, 1, 64)], outlook: Outlook { growth: 25, years: 3 })
 }
 
 test "a link is due in the first year over the limit, and an upgrade never gets later or smaller" {
-  plain = cable(0, 1, 1)
+  (plain, undersea) = (link(0, 1, 1), cable(0, 1, 1))
   for (before, row, after) in [
-    (plain, (0, 2, 100, 157), upgraded(plain, 2, 157)),
+    (plain, (0, 2, 100, 157), upgraded(plain, 2, 200)),
     (upgraded(plain, 3, 500), (0, 2, 100, 157), upgraded(plain, 2, 500)),
-    (upgraded(plain, 1, 130), (0, 3, 96, 157), upgraded(plain, 1, 157)),
-    (upgraded(plain, 9, 20), (0, 2, 100, 157), upgraded(plain, 2, 157)),
+    (upgraded(plain, 1, 130), (0, 3, 96, 157), upgraded(plain, 1, 200)),
+    (upgraded(plain, 9, 20), (0, 2, 100, 157), upgraded(plain, 2, 200)),
+    (upgraded(plain, 3, 170), (0, 2, 100, 157), upgraded(plain, 2, 200)),
+    (undersea, (0, 2, 100, 157), upgraded(undersea, 2, 1000)),
+    (upgraded(undersea, 1, 130), (0, 3, 96, 157), upgraded(undersea, 1, 1000)),
   ] {
-    plan = one_cable(before)
+    plan = one_link(before)
     expect summary(plan) == [row] and booked(plan, rows_of(plan)).links == [after]
   }
 
-  expect summary(one_cable(upgraded(plain, 2, 157))) == []
+  expect summary(one_link(upgraded(plain, 2, 157))) == []
 }
 
 test "a link that's due today has its own capacity raised, and keeps its upgrade" {
-  plan = one_cable(upgraded(cable(0, 1, 1, capacity: 79), 2, 120))
+  plan = one_link(upgraded(cable(0, 1, 1, capacity: 79), 2, 120))
   expect summary(plan) == [(0, 0, 81, 157)]
-  expect booked(plan, rows_of(plan)).links == [upgraded(cable(0, 1, 1, capacity: 157), 2, 120)]
+  expect booked(plan, rows_of(plan)).links == [upgraded(cable(0, 1, 1, capacity: 1000), 2, 120)]
 }
 
 test "a need of 100,000 Mb/s can be booked, and one that's larger can't" {
-  plan = sketch(3, [link(0, 1, 1), link(0, 2, 1)], [demand(0, 1, 80_001), demand(0, 2, 80_000)])
+  plan = sketch(3, [cable(0, 1, 1), cable(0, 2, 1)], [demand(0, 1, 80_001), demand(0, 2, 80_000)])
   expect rows_of(plan).map(row => row.need) == [100_002, 100_000]
   expect booked(plan, rows_of(plan)).links.map(it => it.capacity) == [100, 100_000]
+}
+
+test "a need above the largest size of its kind isn't booked, today or later" {
+  (before, fits, largest) = each((link(0, 1, 1), 1600, 2000), (satellite(0, 1, 1), 3200, 4000))
+  plan = sketch(2, [before], [demand(0, 1, fits)])
+  expect booked(plan, rows_of(plan)).links[0].capacity == largest
+
+  too_much = sketch(
+    2,
+    [before],
+    [each(demand(0, 1, fits + 1), demand(0, 1, 80, growth: 100))],
+    outlook: Outlook { years: 6 },
+  )
+  expect rows_of(too_much).map(row => Int(row.order)) == [largest]
+  expect booked(too_much, rows_of(too_much)) == too_much
 }
 
 test "links that a tie leaves exactly at the limit aren't listed" {
@@ -122,9 +141,15 @@ test "the list agrees with a slow model, and booking a row takes just that row o
 
   rows = rows_of(plan)
   expect rows == slow_rows(plan)
-  expect rows_of(booked(plan, rows)) == []
+
+  too_large = rows.filter(row => sizes_of(plan.links[row.link].medium).all(size => size < row.need))
+  expect rows_of(booked(plan, rows)) == too_large
   for row in rows {
-    expect rows_of(booked(plan, [row])) == rows.filter(other => other != row)
+    if too_large.has(row) {
+      expect booked(plan, [row]) == plan
+    } else {
+      expect rows_of(booked(plan, [row])) == rows.filter(other => other != row)
+    }
 
     var short = copy plan
     short.set_upgrade(row.link, none)
