@@ -93,3 +93,13 @@ test "the help opens and closes" {
   tab.click("Close help")
   expect not tab.is_visible(role(:dialog, "How it works"))
 }
+
+test "the help lists the sizes that are sold" {
+  tab = open_tab("/")
+  tab.click("Help")
+  expect tab.texts(css(".sizes li")) == [
+    "Undersea: 1,000; 2,500; 10,000; 40,000; 100,000",
+    "Microwave: 100; 200; 400; 600; 1,000; 2,000",
+    "Satellite: 50; 100; 200; 400; 1,000; 2,000; 4,000",
+  ]
+}

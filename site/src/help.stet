@@ -2,6 +2,8 @@ import icons { Icon }
 import widgets/dialog
 import widgets/shortcuts
 import ./commands
+import ./rules/plan { Medium }
+import ./rules/sizes { sizes_of }
 
 pub view Help() {
   <dialog.Dialog class="help" aria-label="How it works" on.close={commands.close_help()}>
@@ -42,8 +44,18 @@ pub view Help() {
             "Choose a year under the chart to see its traffic and capacities. Each is labeled with its worst load in any outage. Fields still edit today's figures."
           </li>
           <li>
-            "To buy has the plan's growth, and each link that goes over the planning limit. Book gives that link an upgrade in the year it's due."
+            "To buy has the plan's growth, and each link that goes over the planning limit. Book gives that link its size to order, in the year it's due."
           </li>
+          <li>
+            "That's the first size that meets its need. If even the largest is too small, the row shows that size but can't be booked, so add another link. You can still type any capacity yourself."
+          </li>
+        </ul>
+        <h3>"Sizes that are sold, in Mb/s"</h3>
+        <ul class="sizes">
+          for medium in Medium.all {
+            sizes = sizes_of(medium).map(size => size.with_commas()).join("; ")
+            <li>"{medium.label}: {sizes}"</li>
+          }
         </ul>
       </div>
       <div>
