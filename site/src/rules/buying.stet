@@ -40,6 +40,8 @@ pub fn to_buy(plan: Plan, forecast: Forecast) -> List<Purchase> {
 
   var rows = List<Purchase>()
   for link in 0..plan.links.size {
+    invariant rows.all_distinct(row => row.link) and every row in rows { row.link < link }
+
     if purchase_for(plan, forecast, link) is some(row) { rows.push(row) }
   }
 
