@@ -48,7 +48,7 @@ pub fn to_buy_csv(plan: Plan, purchases: [Purchase]) -> Text {
       outage_name(plan, purchase.outage),
       "{purchase.need}",
       "{purchase.order}",
-      if purchase.can_be_booked() { "" } else { "Add another link" },
+      if purchase.can_be_booked { "" } else { "Add another link" },
     ])
   }
 

@@ -46,7 +46,7 @@ pub view ToBuy() {
       if @purchases is some(all) and not all.is_empty() {
         <button
           class="small primary"
-          disabled={not all.any(it => it.can_be_booked())}
+          disabled={not all.any(it => it.can_be_booked)}
           on.click={document.change(it => book(edit it, all))}
         >
           "Book all"
@@ -108,7 +108,7 @@ view Order(purchase: Purchase, name: Str) {
       <strong>{purchase.order.with_commas()}</strong>
       <small>"needs {purchase.need.with_commas()}"</small>
     </span>
-    if purchase.can_be_booked() {
+    if purchase.can_be_booked {
       <button
         class="small"
         aria-label="Book {name}"

@@ -4,7 +4,7 @@ import ./forecast {
   Forecast, basis_decides, forecast_of, have_same_basis, is_forecast_of, is_peak_of,
 }
 import ./outage { Outage, is_outage_of }
-import ./plan { Limit, Link, Mbps, Medium, Plan, Upgrade, Year }
+import ./plan { Limit, Link, Mbps, Plan, Upgrade, Year }
 import ./routing { route }
 import ./sizes { is_size_to_order, size_to_order, sizes_of }
 import ./study { Fullness }
@@ -18,6 +18,7 @@ pub data Purchase {
   outage: Outage,
   need: Int,
   order: Mbps,
+  can_be_booked: Bool,
 }
 
 pub fn to_buy(plan: Plan, forecast: Forecast) -> List<Purchase> {
@@ -105,6 +106,15 @@ pub spec fn is_purchase_of(plan: Plan, forecast: Forecast, row: Purchase) -> Boo
     and (every peaks in forecast.peaks { is_within(peaks[link].load, row.need, limit) })
     and (any peaks in forecast.peaks { not is_within(peaks[link].load, row.need - 1, limit) })
     and is_size_to_order(row.order, plan.links[link].medium, row.need)
+    // It can be booked just when that takes it off the list, as a size that meets its need does.
+    and row.can_be_booked == (every year, peaks in forecast.peaks {
+      is_within(
+        peaks[link].load,
+        capacity_in(with_order(plan.links[link], row.due, row.order), year),
+        limit,
+      )
+    })
+    and (if row.order >= row.need { row.can_be_booked })
 }
 
 fn purchase_for(plan: Plan, forecast: Forecast, link: Size) -> Purchase? {
@@ -118,17 +128,33 @@ fn purchase_for(plan: Plan, forecast: Forecast, link: Size) -> Purchase? {
   for year, need_then in needs {
     if need_then <= capacity_in(plan.links[link], year) { continue }
     need = needs.max() else need_then
+    order = size_to_order(plan.links[link].medium, need)
+
+    // An order that's short of the need may still do, if a larger upgrade has been typed in.
+    booked = with_order(plan.links[link], year, order)
     return Purchase {
       link,
       due: year,
       fullness: forecast.fullness(plan, link, year),
       outage: forecast.peaks[year][link].outage,
       need,
-      order: size_to_order(plan.links[link].medium, need),
+      order,
+      can_be_booked: meets_each_year(booked, needs),
     }
   }
 
   none
+}
+
+fn meets_each_year(link: Link, needs: [Int]) -> Bool {
+  proved require needs.size <= 11
+  claim result == every year, need in needs { need <= capacity_in(link, year) }
+
+  for year, need in needs {
+    if need > capacity_in(link, year) { return false }
+  }
+
+  true
 }
 
 // The smallest whole capacity that keeps a load within the limit.
@@ -138,15 +164,12 @@ fn capacity_for(load: Parts, limit: Limit) -> Int {
   load.ceil_div(limit * (parts_per_mbps / 100))
 }
 
-// If even the largest size is too small, booking it would leave the link over the limit.
-pub fn Purchase.can_be_booked(self) -> Bool {
-  claim every medium: Medium {
-    if is_size_to_order(@order, medium, @need) {
-      result == any size in sizes_of(medium) { size >= @need }
-    }
-  }
+fn with_order(link: Link, due: Year, order: Mbps) -> Link {
+  claim is_booked(link, due, order, result)
 
-  @need <= @order
+  if due == 0 { return Link { ..link, capacity: max(link.capacity, order) } }
+  was = link.upgrade else Upgrade { year: due, capacity: order }
+  Link { ..link, upgrade: Upgrade { year: min(was.year, due), capacity: max(was.capacity, order) } }
 }
 
 // Books each of these rows that can be booked.
@@ -155,7 +178,8 @@ pub fn book(edit plan: Plan, rows: [Purchase]) {
   claim plan.has_all_but_links_of(old plan) and plan.links.size == old plan.links.size
   claim if rows.all_distinct(row => row.link) {
     every row in rows {
-      is_booked((old plan).links[row.link], row, plan.links[row.link])
+      (was, now) = ((old plan).links[row.link], plan.links[row.link])
+      if row.can_be_booked { is_booked(was, row.due, row.order, now) } else { now == was }
     }
   }
 
@@ -169,7 +193,7 @@ pub fn book(edit plan: Plan, rows: [Purchase]) {
       every after: Forecast {
         if is_forecast_of(old plan, before) and is_forecast_of(plan, after) {
           every row in rows {
-            if is_purchase_of(old plan, before, row) and row.can_be_booked() {
+            if is_purchase_of(old plan, before, row) and row.can_be_booked {
               stays_within(plan, after, row.link)
             }
           }
@@ -192,14 +216,10 @@ pub fn book(edit plan: Plan, rows: [Purchase]) {
   }
 
   for row in rows {
-    if not row.can_be_booked() { continue }
-    if row.due == 0 {
-      plan.set_capacity(row.link, max(plan.links[row.link].capacity, row.order))
-    } else {
-      was = plan.links[row.link].upgrade else Upgrade { year: row.due, capacity: row.order }
-      upgrade = Upgrade { year: min(was.year, row.due), capacity: max(was.capacity, row.order) }
-      plan.set_upgrade(row.link, upgrade)
-    }
+    if not row.can_be_booked { continue }
+    booked = with_order(plan.links[row.link], row.due, row.order)
+    plan.set_capacity(row.link, booked.capacity)
+    plan.set_upgrade(row.link, booked.upgrade)
   }
 
   // Only capacities have changed, and they move no traffic.
@@ -221,17 +241,15 @@ pub spec fn has_no_new_odd_size(before: Link, after: Link) -> Bool {
     }
 }
 
-pub spec fn is_booked(before: Link, row: Purchase, after: Link) -> Bool {
-  if row.need > row.order { return after == before }
-  if row.due == 0 {
-    return after == Link { ..before, capacity: max(before.capacity, row.order) }
+pub spec fn is_booked(before: Link, due: Year, order: Mbps, after: Link) -> Bool {
+  if due == 0 {
+    return after == Link { ..before, capacity: max(before.capacity, order) }
   }
 
   after == Link { ..before, upgrade: after.upgrade }
     and after.upgrade is some(now)
     and match before.upgrade {
-      some(was) =>
-        now.year == min(was.year, row.due) and now.capacity == max(was.capacity, row.order)
-      none => now.year == row.due and now.capacity == row.order
+      some(was) => now.year == min(was.year, due) and now.capacity == max(was.capacity, order)
+      none => now.year == due and now.capacity == order
     }
 }

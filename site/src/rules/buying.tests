@@ -73,6 +73,21 @@ test "a need above the largest size of its kind isn't booked, today or later" {
   expect booked(too_much, rows_of(too_much)) == too_much
 }
 
+test "a need above the largest size is booked if a larger upgrade then clears the row" {
+  // The link needs 1,280, 1,600, 2,000 and 2,500.
+  (thin, thick) = (link(0, 1, 1), link(0, 1, 1, capacity: 1300))
+  for (before, after, rows_left) in [
+    (upgraded(thick, 3, 2500), upgraded(thick, 1, 2500), 0),
+    (upgraded(thick, 3, 2499), upgraded(thick, 3, 2499), 1),
+    (upgraded(thin, 3, 2500), upgraded(link(0, 1, 1, capacity: 2000), 3, 2500), 0),
+    (upgraded(thin, 4, 2500), upgraded(thin, 4, 2500), 1),
+  ] {
+    plan = sketch(2, [before], [demand(0, 1, 1024)], outlook: Outlook { growth: 25, years: 3 })
+    changed = booked(plan, rows_of(plan))
+    expect changed.links == [after] and rows_of(changed).size == rows_left
+  }
+}
+
 test "links that a tie leaves exactly at the limit aren't listed" {
   eleven = List.filled(11, link(0, 1, 1)) + [link(1, 2, 1, capacity: 1000)]
   outlook = Outlook { limit: 77 }
@@ -105,6 +120,12 @@ fn is_over(seen: Seen, capacity: Int, plan: Plan) -> Bool {
   seen.load * 100 > capacity * parts_per_mbps * plan.outlook.limit
 }
 
+fn once_booked(before: Link, due: Int, order: Int, seen: Seen) -> Int {
+  if seen.year < due { return seen.capacity }
+  brought_forward = if due == 0 { 0 } else { before.upgrade?.capacity else 0 }
+  max(seen.capacity, max(order, brought_forward))
+}
+
 fn slow_rows(plan: Plan) -> List<Purchase> {
   var rows = List<Purchase>()
   for link in 0..plan.links.size {
@@ -124,7 +145,17 @@ fn slow_rows(plan: Plan) -> List<Purchase> {
 
     (due, fullness) = (worst.year, worst.load.ceil_div(worst.capacity))
     place = rows.count(it => it.due < due or (it.due == due and it.fullness >= fullness))
-    rows.insert(place, Purchase { link, due, fullness, outage: worst.outage, need, order })
+    can_be_booked =
+      not seen.any(it => is_over(it, once_booked(plan.links[link], due, order, it), plan))
+    rows.insert(place, Purchase {
+      link,
+      due,
+      fullness,
+      outage: worst.outage,
+      need,
+      order,
+      can_be_booked,
+    })
   }
 
   rows
@@ -142,7 +173,7 @@ test "the list agrees with a slow model, and booking a row takes just that row o
   rows = rows_of(plan)
   expect rows == slow_rows(plan)
 
-  too_large = rows.filter(row => sizes_of(plan.links[row.link].medium).all(size => size < row.need))
+  too_large = rows.filter(row => not row.can_be_booked)
   expect rows_of(booked(plan, rows)) == too_large
   for row in rows {
     if too_large.has(row) {
