@@ -17,4 +17,5 @@ header { display: flex; align-items: center; justify-content: space-between; min
 /* On a phone the button goes under the figures, which leaves the link's name its room. */
 @media (width < 480px) {
   .order { flex-direction: column; align-items: end; gap: 0.2rem; }
+  .too-large { width: 5rem; text-align: end; }
 }
