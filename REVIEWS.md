@@ -1,0 +1,38 @@
+# Reviews
+
+## 2027-01-09, at 9ea4d59
+
+**No bug found.** There are six things below for the owner to decide.
+
+### What was tried
+
+All of it was on the released page, in Chromium.
+
+- 331 random plans of up to 6 routers and 9 links, with ties, shared masts, upgrades and growth, were compared with a separate model in exact arithmetic. Both files, every suggestion in a random year, and what Book all saved agreed in every one.
+- Ties of 11 and 13 hops that meet again on a link that's exactly full. It isn't called overloaded.
+- The largest plan, with 870 rows of traffic, 10 years and costs up to 1,000. The forecast took 0.7 seconds, Book all 0.3, and the search 5 minutes, which is within what rule 13 says.
+- Numbers that are out of range or half typed, typing during the tour, editing sorted tables, and Delete after Book or Remove.
+- Files that are empty, cut short, deeply nested or marked with a BOM, and names with formulas, quotes, markup and line breaks.
+- Undo, bringing back a replaced plan after a reload, full storage, and two tabs. Two edits at the same instant lose one with no notice, as README.md says. At 50 ms apart both are kept.
+- To buy at widths from 320 to 1,400 px. The example's Book buttons are always in sight. With a name such as TONGATAPU_CORE_01 they're in sight at 360 px, but mostly need a sideways scroll at 1,024. Twenty W's push them off a phone too.
+
+Other browsers, a real phone and a killed browser weren't tried.
+
+### For the owner to decide
+
+Links are given as (capacity, cost). The first three matter most.
+
+1. **Book all can leave today's worst overload alone, because of a need that's years away.** In the example, set Years ahead to 10 and press Book all. The Fiji–Tongatapu satellite needs 6,965 by Year 10, so it has no Book, and stays at 400 Mb/s and 225% today. Its row says to order 4,000, which would keep it within the limit through Year 6. The ticket says that Book gives the size to order, and an earlier one that booking takes a row off the list. README.md already asks which should give way.
+2. **Book can put in far more than the row says to order.** A–B cable (100, 1) with an upgrade to 40,000 in Year 10, traffic A → B 64, growth 25%, 3 years. The row says to order 1,000 in Year 2, and Book makes it 40,000 in Year 2, with no remark. Likewise a microwave's upgrade to 717 in Year 3 becomes 717 in Year 2, where the row says 200. This follows from "an upgrade never becomes later or smaller". Should the row say what will be booked?
+3. **Backspace after editing a cost can remove a router.** In a plan with 29 links, select a router, go to Links and sort by Cost. Type 500 as the first row's cost and press Enter, and then Backspace to correct it. The row has gone to page 2 and taken its field with it, so the router is removed, with its links and traffic. The page says so, and it can be undone. Rule 14 allows this, but on a single page the same keys only edit the number.
+4. **A row that no size meets can give advice that doesn't help.** A–B microwave (3,000, 1) with traffic A → B 2,800 says to order 2,000, which is less than it has. Two A–B microwaves (2,000, 1) with traffic 2,000 both say "Add another link", since each carries it all when the other fails. So one more link doesn't clear such a row, and the row doesn't mention that a cable would.
+5. **With two cores, the forecast waits for the search.** On the largest plan, while the search runs, change the growth or the years. The years' labels and To buy then took 11 to 16 seconds, against under one with four cores. This was with Chromium told to report two cores.
+6. **If the browser's storage is full, a replaced plan is lost at the next reload.** "Start with an empty sea" saves the empty plan though the old one couldn't be kept. The page says "Your changes couldn't be saved on this device", but the menu still offers the old plan until the reload. The page's own saves are too small to fill the storage, so this needs something else on the same site.
+
+### What's called proved
+
+In a scratch copy, three slips were planted together. All 286 claims were still proved, and the tests caught each slip. README.md now says that these parts are only tested.
+
+- Rule 17: the check on an earlier year passed every cost, in any plan of more than five links.
+- Rule 18: a row's worst load, which also orders the rows, went by today's capacity and ignored an upgrade.
+- Rule 9: the check for blank names skipped the masts.
