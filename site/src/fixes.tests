@@ -1,7 +1,7 @@
 import test_tabs { BrowserTab, css, open_tab, wait }
 import ./reading { enter, open_plan, story, totals }
-import ./rules/plan { Demand, Link, Plan }
-import ./rules/sketch { cable, demand, link, satellite, sketch }
+import ./rules/plan { Demand, Link, Outlook, Plan, YearsAhead }
+import ./rules/sketch { cable, demand, link, satellite, sketch, upgraded }
 
 with test_tabs
 
@@ -207,4 +207,44 @@ test "a card shows three warnings, fullest first and then by link, and counts th
   ]
   expect tab.texts(css(".best .warnings li"))
     == if count == 3 { shown } else { shown + ["and {count - 3} more"] }
+}
+
+// If the cable fails, the microwave is overloaded, and the satellite is no help until its upgrade.
+fn awaiting_upgrade(year: YearsAhead, outlook: Outlook) -> Plan {
+  thin = upgraded(satellite(0, 1, 3, capacity: 10), year, 200)
+  links = [cable(0, 1, 1, capacity: 1000), link(0, 1, 2), thin]
+  sketch(2, links, [demand(0, 1, 150)], outlook: outlook)
+}
+
+test "a later year's card warns that it raises an earlier year's worst load" {
+  (year, growth, warning, gain) = each(
+    (1, 0, "Today, worst: 150% → 750%", "Worst: 150% → none"),
+    (3, 10, "Year 2, worst: 182% → 910%", "Worst: 200% → none"),
+  )
+  tab = open_plan(awaiting_upgrade(year, Outlook { growth }))
+  tab.click("Year {year}")
+  expect all_fixes(tab) == [
+    "Raise the A–B microwave from 2 to 3",
+    warning,
+    "Lower the A–B satellite from 3 to 2",
+    warning,
+  ]
+  expect tab.texts(css(".gains li:first-child")) == [gain, gain]
+}
+
+test "a later year's card warns of a link that it congests every day until then" {
+  links = [link(0, 1, 1, capacity: 50), upgraded(satellite(0, 1, 2), 1, 200)]
+  tab = open_plan(sketch(2, links, [demand(0, 1, 120)]))
+  tab.click("Year 1")
+  expect all_fixes(tab) == [
+    "Raise the A–B microwave from 1 to 3",
+    "Today, every day: A → B satellite 0% → 120%",
+    "Lower the A–B satellite from 2 to 1",
+  ]
+}
+
+test "the example's cards have no warnings in Year 3" {
+  tab = open_tab("/")
+  tab.click("Year 3")
+  expect all_fixes(tab).size == 8 and tab.count(css(".fix")) == 8
 }
