@@ -248,3 +248,20 @@ test "the example's cards have no warnings in Year 3" {
   tab.click("Year 3")
   expect all_fixes(tab).size == 8 and tab.count(css(".fix")) == 8
 }
+
+test "the worst load's warning comes first, and isn't one of the three" {
+  // Going round eases the cable's 960% every day, but one of the microwaves is thin until Year 1.
+  var links = List.filled(4, link(0, 2, 1, capacity: 200))
+  links[2] = upgraded(link(0, 2, 1, capacity: 30), 1, 150)
+  round = [cable(0, 1, 1), cable(2, 1, 1, capacity: 100_000)]
+  tab = open_plan(sketch(3, round[..] + links, [demand(0, 1, 960)]))
+  tab.click("Year 1")
+  wait(1s)
+  expect tab.texts(css(".best .warnings li")) == [
+    "Today, worst: 960% → 1,067%",
+    "Today, every day: A → C microwave 3 0% → 800%",
+    "Every day: A → C microwave 0% → 120%",
+    "Every day: A → C microwave 2 0% → 120%",
+    "and 1 more",
+  ]
+}

@@ -1,5 +1,5 @@
 // Each card's warnings, against a slow model of what applying it does in every year.
-import test_tabs { BrowserTab, css, open_tab, wait }
+import test_tabs { css, open_tab, wait }
 import ./reading { open_plan, saved_plan }
 import ./rules/outage { outages_of }
 import ./rules/plan { Outlook, Plan, Year }
@@ -63,11 +63,6 @@ fn warnings_due(before: Plan, after: Plan, shown: Year) -> List<Text> {
   lines
 }
 
-fn show_cards(tab: BrowserTab) {
-  wait(1s)
-  if tab.count(css(".fixes summary")) == 1 { tab.click(css(".fixes summary")) }
-}
-
 data LateLink { cost: Small, size: Small, upgrade_year: Small }
 
 // A thin link draws all the traffic. The other ways are thin too, until their upgrades come.
@@ -88,18 +83,20 @@ test "a card warns of just the harm that applying it does, in any year up to its
   sizes: [Small; 2],
   growth: Small,
   year: Small,
+  pick: u8,
 ) {
   set_time_limit(120s)
   plan = upgrading_plan(drawn, sizes, growth)
   tab = open_plan(plan)
   tab.click("Year {year}")
-  show_cards(tab)
-  for place in 0..tab.count(css(".fix")) {
-    card = if place == 0 { ".fix.best" } else { "details .fix:nth-of-type({place})" }
-    warnings = tab.texts(css("{card} .warnings li"))
-    tab.click(css("{card} [aria-label^=Apply]"))
-    expect warnings == warnings_due(plan, saved_plan(tab), year)
-    tab.click("Undo")
-    show_cards(tab)
-  }
+  wait(1s)
+  if tab.count(css(".fixes summary")) == 1 { tab.click(css(".fixes summary")) }
+  count = tab.count(css(".fix"))
+  if count == 0 { return }
+
+  place = Int(pick) % count
+  card = if place == 0 { ".fix.best" } else { "details .fix:nth-of-type({place})" }
+  warnings = tab.texts(css("{card} .warnings li"))
+  tab.click(css("{card} [aria-label^=Apply]"))
+  expect warnings == warnings_due(plan, saved_plan(tab), year)
 }

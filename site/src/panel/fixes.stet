@@ -3,14 +3,14 @@ import icons { Icon }
 import ../rules/advice { Suggestion, first_eased }
 import ../rules/plan { Plan }
 import ../rules/study { Overload }
-import ../rules/warnings { Warning, warnings_of }
+import ../rules/warnings { Rise, Warnings }
 import ../state/document
 import ../state/search
 import ../state/timeline
 import ../state/viewing
 import ../words { full_lane_name, link_name, percent, year_name }
 
-const max_warnings = 3
+const max_daily = 3
 
 pub view Fixes() {
   live now = timeline.study.overloads
@@ -56,7 +56,6 @@ pub view Fixes() {
 view Fix(plan: Plan, now: [Overload], suggestion: Suggestion, is_best: Bool = false) {
   link = plan.links.get(suggestion.link) else return
   name = link_name(plan, suggestion.link)
-  ordinary = timeline.study.routings[0]  // Not the chart's, which a preview changes.
   is_previewed = viewing.trial?.link == suggestion.link
 
   <article class="fix" class.best={is_best}>
@@ -64,7 +63,7 @@ view Fix(plan: Plan, now: [Overload], suggestion: Suggestion, is_best: Bool = fa
       "{if suggestion.cost > link.cost { "Raise" } else { "Lower" }} the {name} from {link.cost} to "
       <strong>"{suggestion.cost}"</strong>
     </p>
-    <Warnings plan={plan} warnings={warnings_of(ordinary, suggestion.overloads)}/>
+    <WarningList plan={plan} warnings={suggestion.warnings}/>
     <ul class="gains">
       <li>{describe_easing(now, suggestion.overloads)}</li>
       <li>"Overloads: {now.size} → {suggestion.overloads.size}"</li>
@@ -96,25 +95,29 @@ view Fix(plan: Plan, now: [Overload], suggestion: Suggestion, is_best: Bool = fa
   </article>
 }
 
-view Warnings(plan: Plan, warnings: [Warning]) {
-  if warnings.is_empty() { return }
+view WarningList(plan: Plan, warnings: Warnings) {
+  if warnings.worst is none and warnings.daily.is_empty() { return }
 
   <div class="warnings">
     <Icon name={icons.triangle_alert}/>
     <ul>
-      for warning in warnings.first_items(max_warnings) key warning.lane {
+      if warnings.worst is some(rise) {
+        <li>"{year_name(rise.year)}, worst: "<strong>{describe_rise(rise)}</strong></li>
+      }
+      for daily in warnings.daily.first_items(max_daily) key daily.lane {
+        year = daily.rise.year
+        when = if year == timeline.year { "Every day" } else { "{year_name(year)}, every day" }
         <li>
-          "Every day: {full_lane_name(plan, warning.lane)} "
-          <strong>{describe_rise(warning)}</strong>
+          "{when}: {full_lane_name(plan, daily.lane)} "<strong>{describe_rise(daily.rise)}</strong>
         </li>
       }
-      if warnings.size > max_warnings { <li>"and {warnings.size - max_warnings} more"</li> }
+      if warnings.daily.size > max_daily { <li>"and {warnings.daily.size - max_daily} more"</li> }
     </ul>
   </div>
 }
 
-fn describe_rise(warning: Warning) -> Text {
-  (was, will_be) = (percent(warning.was), percent(warning.will_be))
+fn describe_rise(rise: Rise) -> Text {
+  (was, will_be) = (percent(rise.was), percent(rise.will_be))
   if was == will_be { "{was} → a little more" } else { "{was} → {will_be}" }
 }
 

@@ -7,16 +7,29 @@ import ./study {
   overloads_in, ranked, study_of,
 }
 import ./ties { are_days_alike, costs_worth_trying, have_same_loads, is_covered, route_alike }
+import ./warnings { Warnings, are_warnings_of, are_worst_loads, warnings_of }
 
 part advice_proofs
 
 // `overloads` is the ranking as it would be after the change.
-pub data Suggestion { link: Size, cost: Cost, overloads: List<Overload> }
+pub data Suggestion {
+  link: Size,
+  cost: Cost,
+  overloads: List<Overload>,
+  warnings: Warnings = Warnings {},
+}
 
 // Returns the cost for this link that helps most, or none if no cost helps. Of several that help as
 // much, it's the one that's nearest to the present cost. `now` is the plan's ranking as it stands.
-// If the plan is that of a later year, `earlier` has those of the years before, from today on.
-pub fn best_change(plan: Plan, now: [Overload], link: Size, earlier: [Plan] = []) -> Suggestion? {
+// If the plan is that of a later year, `earlier` has those of the years before, from today on, and
+// `worsts` has their worst loads.
+pub fn best_change(
+  plan: Plan,
+  now: [Overload],
+  link: Size,
+  earlier: [Plan] = [],
+  worsts: [Fullness] = [],
+) -> Suggestion? {
   require link < plan.links.size and earlier.all(past => link < past.links.size)
   claim terminates
   claim if result is some(change) {
@@ -48,6 +61,11 @@ pub fn best_change(plan: Plan, now: [Overload], link: Size, earlier: [Plan] = []
 
   // A cost takes effect today, so the same goes for the ordinary day of each earlier year.
   claim if result is some(change) { spares_years(earlier, link, change.cost) }
+
+  // Whatever harm it does all the same, it says so.
+  claim if result is some(change) and are_worst_loads(earlier, worsts) {
+    are_warnings_of(plan, earlier, link, change.cost, change.warnings)
+  }
 
   // No cost from 1 to 65,535 does better without harming an ordinary day. So if there's no
   // suggestion, then none helps.
@@ -108,7 +126,8 @@ pub fn best_change(plan: Plan, now: [Overload], link: Size, earlier: [Plan] = []
     no_cost_is_better(plan, earlier, link, costs, now, best?.overloads else now, cost)
   }
 
-  best
+  found = try best
+  Suggestion { ..found, warnings: warnings_of(plan, earlier, worsts, link, found.cost) }
 }
 
 // The page offers the first as the best change, and goes by it to say if the worst can be eased.

@@ -3,6 +3,7 @@ import ./sketch {
   DrawnDemand, DrawnLink, Few, Small, cable, demand, drawn_plan, link, sketch, upgraded,
 }
 import ./study { full }
+import ./warnings { worst_loads }
 import ./years { plan_in }
 
 fn advise(plan: Plan, link: Size) -> (Int, List<Int>)? {
@@ -83,7 +84,7 @@ fn expect_best_of(plan: Plan, link: Size, costs: [Int], earlier: [Plan] = []) {
     if tried < best { best = tried }
   }
 
-  change = best_change(plan, now, link, earlier: earlier)
+  change = best_change(plan, now, link, earlier: earlier, worsts: worst_loads(earlier))
   expect severity(change?.overloads else now) == best.0
   expect (change?.cost else present) == best.2
 }
@@ -202,8 +203,11 @@ test "it agrees with trying all 65,535 costs" {
 // The cost that's suggested for each link in one year.
 fn costs_in(plan: Plan, year: Size) -> List<Cost?> {
   (shown, earlier) = (plan_in(plan, year), List.filled_by(year, past => plan_in(plan, past)))
-  now = study_of(shown).overloads
-  List.filled_by(plan.links.size, link => best_change(shown, now, link, earlier: earlier)?.cost)
+  (now, worsts) = (study_of(shown).overloads, worst_loads(earlier))
+  List.filled_by(
+    plan.links.size,
+    link => best_change(shown, now, link, earlier: earlier, worsts: worsts)?.cost,
+  )
 }
 
 fn with_microwave(capacity: Mbps, upgrade_year: Size) -> Plan {

@@ -1,85 +1,267 @@
-// What a suggestion costs on an ordinary day. One that's allowed may still move traffic from a far
-// fuller link onto another.
-import ./advice { on_ordinary_day }
-import ./flows { Parts, parts_per_mbps }
+// The harm that a suggestion may do. One that's allowed may still move traffic from a far fuller
+// link onto another, or count on an upgrade that an earlier year doesn't have.
+import ./flows { parts_per_mbps }
 import ./outage { link_of }
-import ./plan { Plan }
+import ./plan { Cost, Plan, Year, with_cost }
 import ./routing { Routing, route }
-import ./study { Fullness, Overload, fullness_of, is_ranking_of }
-
-// One direction of a link, and how full it is on an ordinary day, before and after a change.
-pub data Warning { lane: Size, was: Fullness, will_be: Fullness }
-
-// `ordinary` is the ordinary day as it stands, and `after` is the changed plan's ranking.
-pub fn warnings_of(ordinary: Routing, after: [Overload]) -> List<Warning> {
-  require after.all(overload => overload.lane < ordinary.loads.size)
-
-  claim every changed: Plan {
-    if is_ranking_of(changed, after) and route(changed, :nothing) returns day {
-      are_warnings_between(changed, ordinary.loads, day.loads, result)
-    }
-  }
-
-  // The fullest comes first, and those that are as full are in the order of the plan's links.
-  claim every i in 0..result.size {
-    every j in 0..i {
-      result[j].will_be > result[i].will_be
-        or (result[j].will_be == result[i].will_be and result[j].lane <= result[i].lane)
-    }
-  }
-
-  warnings = on_ordinary_day(after)
-    .filter(overload => overload.load > ordinary.loads[overload.lane])
-    .map(overload => Warning {
-      lane: overload.lane,
-      was: fullness_of(ordinary.loads[overload.lane], overload.capacity),
-      will_be: overload.fullness(),
-    })
-    .sorted_by(warning => (-warning.will_be, warning.lane))
-
-  prove every overload in after {
-    if overload.outage == :nothing and overload.load > ordinary.loads[overload.lane] {
-      any warning in warnings { warning.lane == overload.lane }
-    }
-  }
-
-  prove every changed: Plan {
-    if is_ranking_of(changed, after) and route(changed, :nothing) returns day {
-      every lane, load in day.loads {
-        capacity = changed.links[link_of(lane)].capacity
-        if load > capacity * parts_per_mbps {
-          after.has(Overload { outage: :nothing, lane, load, capacity })
-        }
-      }
-    }
-  }
-
-  warnings
+import ./study {
+  Fullness, Overload, full, fullness_of, is_overload_in, lane_fullness, overloads_in, peak,
+  study_of,
 }
 
-// There's a warning for each direction that ends up overloaded and fuller, and for no other. Its
-// figures are that direction's own.
-pub spec fn are_warnings_between(
-  plan: Plan,
-  before: [Parts],
-  after: [Parts],
-  warnings: [Warning],
-) -> Bool {
-  require after.size == 2 * plan.links.size
+part warnings_proofs
 
-  (every lane, load in after {
-    capacity = plan.links[link_of(lane)].capacity
-    if before.get(lane) is some(was) and load > was and load > capacity * parts_per_mbps {
-      any warning in warnings { warning.lane == lane }
+// How full something is in one year, before and after a change.
+pub data Rise { year: Year, was: Fullness, will_be: Fullness }
+
+// A rise in one direction of a link, on an ordinary day.
+pub data DailyRise { lane: Size, rise: Rise }
+
+pub data Warnings { worst: Rise? = none, daily: List<DailyRise> = [] }
+
+// `plan` is that of the year that's shown, and `earlier` has those before it, from today on.
+// `worsts` has their worst loads as they stand, which are slow to find and the same for any change.
+pub fn warnings_of(
+  plan: Plan,
+  earlier: [Plan],
+  worsts: [Fullness],
+  link: Size,
+  cost: Cost,
+) -> Warnings {
+  require link < plan.links.size and earlier.all(past => link < past.links.size)
+  claim terminates
+  claim if are_worst_loads(earlier, worsts) { are_warnings_of(plan, earlier, link, cost, result) }
+
+  // In plainer terms, nobody is surprised by an earlier year's worst overload.
+  claim if are_worst_loads(earlier, worsts) {
+    every past in earlier {
+      is_no_surprise(past, link, cost, result.worst?.will_be else 0)
     }
-  })
-    and every warning in warnings {
-      before.get(warning.lane) is some(was)
-        and after.get(warning.lane) is some(load)
-        and plan.links.get(link_of(warning.lane)) is some(link)
-        and load > was
-        and load > link.capacity * parts_per_mbps
-        and warning.was == fullness_of(was, link.capacity)
-        and warning.will_be == fullness_of(load, link.capacity)
+  }
+
+  Warnings {
+    worst: worst_rise(earlier, worsts, link, cost),
+    daily: highest_of_each_lane(daily_rises(plan, earlier, link, cost)),
+  }
+}
+
+pub fn worst_loads(plans: [Plan]) -> List<Fullness> {
+  claim terminates
+  claim are_worst_loads(plans, result)
+
+  plans.map(worst_load)
+}
+
+fn worst_rise(earlier: [Plan], worsts: [Fullness], link: Size, cost: Cost) -> Rise? {
+  require earlier.all(past => link < past.links.size)
+  claim if are_worst_loads(earlier, worsts) { is_worst_warning(earlier, link, cost, result) }
+  claim if are_worst_loads(earlier, worsts) {
+    every past in earlier { is_no_surprise(past, link, cost, result?.will_be else 0) }
+  }
+
+  var highest: Rise? = none
+  for year, past in earlier {
+    invariant if are_worst_loads(earlier, worsts) {
+      is_worst_warning(earlier[..year], link, cost, highest)
     }
+
+    invariant if are_worst_loads(earlier, worsts) {
+      every done in earlier[..year] { is_no_surprise(done, link, cost, highest?.will_be else 0) }
+    }
+
+    (was, will_be) = (worsts[year], worst_load(with_cost(past, link, cost)))
+    if will_be > max(was, full) and will_be >= (highest?.will_be else 0) {
+      highest = Rise { year, was, will_be }
+    }
+  }
+
+  highest
+}
+
+fn worst_load(plan: Plan) -> Fullness {
+  claim every worst: Fullness { is_worst_load(plan, worst) == (worst == result) }
+
+  study = study_of(plan)
+  worst = study.worst(plan)
+  prove every overload in study.overloads {
+    any routing in study.routings { is_overload_in(plan, routing, overload) }
+  }
+
+  prove every routing in study.routings {
+    every overload in study.overloads {
+      if is_overload_in(plan, routing, overload) { overload.fullness() <= worst }
+    }
+  } by {
+    peak_is_worst_overload(plan, routing, study.overloads)
+  }
+
+  prove every routing in study.routings {
+    if peak(plan, routing) > full {
+      any overload in study.overloads { overload.fullness() == peak(plan, routing) }
+    }
+  } by {
+    peak_is_worst_overload(plan, routing, study.overloads)
+  }
+
+  worst
+}
+
+fn daily_rises(plan: Plan, earlier: [Plan], link: Size, cost: Cost) -> List<DailyRise> {
+  require link < plan.links.size and earlier.all(past => link < past.links.size)
+  claim every daily: DailyRise {
+    result.has(daily) == is_daily_rise(plan, earlier, link, cost, daily)
+  }
+
+  var rises = List<DailyRise>()
+  for year in 0..=earlier.size {
+    invariant every daily: DailyRise {
+      rises.has(daily)
+        == (daily.rise.year < year and is_daily_rise(plan, earlier, link, cost, daily))
+    }
+
+    rises += daily_rises_in(earlier.get(year) else plan, year, link, cost)
+  }
+
+  rises
+}
+
+fn daily_rises_in(plan: Plan, year: Year, link: Size, cost: Cost) -> List<DailyRise> {
+  require link < plan.links.size
+  claim every daily: DailyRise {
+    result.has(daily) == (daily.rise.year == year and is_daily_rise_in(plan, link, cost, daily))
+  }
+
+  before = route(plan, :nothing).loads
+  changed = with_cost(plan, link, cost)
+  overloads_in(changed, route(changed, :nothing))
+    .filter(it => it.load > before[it.lane])
+    .map(it => DailyRise {
+      lane: it.lane,
+      rise: Rise { year, was: fullness_of(before[it.lane], it.capacity), will_be: it.fullness() },
+    })
+}
+
+fn highest_of_each_lane(rises: [DailyRise]) -> List<DailyRise> {
+  claim are_fullest_first(result)
+  claim every shown in result { rises.has(shown) }
+  claim every daily in rises { is_warned_of(daily, result) }
+
+  var kept = List<DailyRise>()
+  sorted = rises.sorted_by(it => (-it.rise.will_be, it.lane, -it.rise.year))
+  for at, daily in sorted {
+    invariant are_fullest_first(kept) and every shown in kept { sorted[..at].has(shown) }
+    invariant every done in sorted[..at] { is_warned_of(done, kept) }
+
+    if not kept.any(it => it.lane == daily.lane) { kept.push(daily) }
+  }
+
+  kept
+}
+
+pub spec fn are_warnings_of(
+  plan: Plan,
+  earlier: [Plan],
+  link: Size,
+  cost: Cost,
+  warnings: Warnings,
+) -> Bool {
+  is_worst_warning(earlier, link, cost, warnings.worst)
+    and are_fullest_first(warnings.daily)
+    // Each direction's warning is true, and no rise goes without one.
+    and (every shown in warnings.daily { is_daily_rise(plan, earlier, link, cost, shown) })
+    and every daily: DailyRise {
+      if is_daily_rise(plan, earlier, link, cost, daily) { is_warned_of(daily, warnings.daily) }
+    }
+}
+
+pub spec fn is_worst_warning(earlier: [Plan], link: Size, cost: Cost, warning: Rise?) -> Bool {
+  (if warning is some(shown) { is_worst_rise(earlier, link, cost, shown) }) and every rise: Rise {
+    if is_worst_rise(earlier, link, cost, rise) {
+      warning is some(shown) and shown.stands_for(rise)
+    }
+  }
+}
+
+pub spec fn is_warned_of(daily: DailyRise, warnings: [DailyRise]) -> Bool {
+  any shown in warnings {
+    shown.lane == daily.lane and shown.rise.stands_for(daily.rise)
+  }
+}
+
+// Of several years, a warning gives the one that ends highest, and of equals the latest.
+pub spec fn Rise.stands_for(self, other: Rise) -> Bool {
+  @will_be > other.will_be or (@will_be == other.will_be and @year >= other.year)
+}
+
+// A direction comes only once, and those that are as full are in the order of the plan's links.
+pub spec fn are_fullest_first(daily: [DailyRise]) -> Bool {
+  daily.all_distinct(it => it.lane) and every i in 0..daily.size {
+    every j in 0..i {
+      (a, b) = (daily[j], daily[i])
+      a.rise.will_be > b.rise.will_be or (a.rise.will_be == b.rise.will_be and a.lane < b.lane)
+    }
+  }
+}
+
+// The change raises that year's worst load in any outage, and leaves it over 100%.
+pub spec fn is_worst_rise(earlier: [Plan], link: Size, cost: Cost, rise: Rise) -> Bool {
+  rise.will_be > max(rise.was, full)
+    and earlier.get(rise.year) is some(past)
+    and link < past.links.size
+    and is_worst_load(past, rise.was)
+    and if with_cost(past, link, cost) returns changed { is_worst_load(changed, rise.will_be) }
+}
+
+// The change brings no overload that's worse than all that there were, and than the warning says.
+pub spec fn is_no_surprise(plan: Plan, link: Size, cost: Cost, warned: Int) -> Bool {
+  require link < plan.links.size
+
+  if study_of(plan) returns before and study_of(with_cost(plan, link, cost)) returns after {
+    every new in after.overloads {
+      new.fullness() <= warned or any was in before.overloads { new.fullness() <= was.fullness() }
+    }
+  }
+}
+
+pub spec fn are_worst_loads(plans: [Plan], worsts: [Fullness]) -> Bool {
+  worsts.size == plans.size
+    and every i, plan in plans { study_of(plan) returns _ and is_worst_load(plan, worsts[i]) }
+}
+
+pub spec fn is_worst_load(plan: Plan, worst: Fullness) -> Bool {
+  if study_of(plan) returns study {
+    (every routing in study.routings { peak(plan, routing) <= worst })
+      and (any routing in study.routings { peak(plan, routing) == worst })
+      // If it's over 100%, it's the worst overload.
+      and (every overload in study.overloads { overload.fullness() <= worst })
+      and if worst > full {
+        any overload in study.overloads { overload.fullness() == worst }
+      }
+  }
+}
+
+// The change leaves that direction overloaded and fuller on that year's ordinary day.
+pub spec fn is_daily_rise(
+  plan: Plan,
+  earlier: [Plan],
+  link: Size,
+  cost: Cost,
+  daily: DailyRise,
+) -> Bool {
+  daily.rise.year <= earlier.size
+    and is_daily_rise_in(earlier.get(daily.rise.year) else plan, link, cost, daily)
+}
+
+pub spec fn is_daily_rise_in(plan: Plan, link: Size, cost: Cost, daily: DailyRise) -> Bool {
+  link < plan.links.size
+    and if route(plan, :nothing) returns before
+        and with_cost(plan, link, cost) returns changed
+        and route(changed, :nothing) returns after {
+          before.loads.get(daily.lane) is some(was)
+            and after.loads.get(daily.lane) is some(load)
+            and plan.links.get(link_of(daily.lane))?.capacity is some(capacity)
+            and load > max(was, capacity * parts_per_mbps)
+            and daily.rise.was == fullness_of(was, capacity)
+            and daily.rise.will_be == fullness_of(load, capacity)
+        }
 }

@@ -1,11 +1,9 @@
-import ./plan { with_cost }
 import ./sketch { DrawnDemand, DrawnLink, Small, demand, drawn_plan, link, sketch }
-import ./study { full, study_of }
 
 // Each warning's lane, and its two figures as percentages.
 fn warned(plan: Plan, link: Size, cost: Small) -> List<(Int, Int, Int)> {
-  warnings_of(route(plan, :nothing), study_of(with_cost(plan, link, cost)).overloads)
-    .map(it => (Int(it.lane), it.was * 100 / full, it.will_be * 100 / full))
+  warnings_of(plan, [], [], link, cost).daily
+    .map(it => (Int(it.lane), it.rise.was * 100 / full, it.rise.will_be * 100 / full))
 }
 
 test "equally full links are in the plan's order, though the ranking goes by what spills" {
@@ -28,14 +26,49 @@ test "the warnings agree with routing the ordinary day before and after any chan
   before = route(plan, :nothing)
   for link in 0..plan.links.size {
     changed = with_cost(plan, link, cost)
-    var expected = List<Warning>()
+    var expected = List<DailyRise>()
     for lane, load in route(changed, :nothing).loads {
       capacity = plan.links[lane / 2].capacity
       if load <= max(capacity * parts_per_mbps, before.loads[lane]) { continue }
       (was, will_be) = (before.loads[lane].ceil_div(capacity), load.ceil_div(capacity))
-      expected.insert(expected.count(it => it.will_be >= will_be), Warning { lane, was, will_be })
+      place = expected.count(it => it.rise.will_be >= will_be)
+      expected.insert(place, DailyRise { lane, rise: Rise { year: 0, was, will_be } })
     }
 
-    expect warnings_of(before, study_of(changed).overloads) == expected
+    expect warnings_of(plan, [], [], link, cost) == Warnings { daily: expected }
   }
+}
+
+// Raising link 1 to 4 sends the traffic by link 2 whenever link 0 is out.
+fn with_spare(capacity: Size, first_cost: Small = 1) -> Plan {
+  links = [
+    link(0, 1, first_cost, capacity: 1000),
+    link(0, 1, 2, capacity: 150),
+    link(0, 1, 3, capacity: capacity),
+  ]
+  sketch(2, links, [demand(0, 1, 120)])
+}
+
+fn figures(rise: Rise) -> (Int, Int, Int) {
+  (rise.year, rise.was * 100 / full, rise.will_be * 100 / full)
+}
+
+test "the worst load's warning is of the earlier year that ends highest, and of equals the latest" {
+  (capacities, warning) = each(
+    ([100, 60, 80], some((1, 80, 200))),
+    ([60, 60, 80], some((1, 80, 200))),
+    ([60, 60, 60], some((2, 80, 200))),
+    ([120, 120, 500], none),
+  )
+  earlier = capacities.map(capacity => with_spare(capacity))
+  warnings = warnings_of(with_spare(10), earlier, worst_loads(earlier), 1, 4)
+  expect warnings.worst.map(figures) == warning and warnings.daily == []
+}
+
+test "so is a direction's, among the earlier years and the one that's shown" {
+  (capacities, warning) =
+    each(([100, 60, 80], (1, 0, 200)), ([60, 60, 500], (1, 0, 200)), ([60, 100, 60], (2, 0, 200)))
+  years = capacities.map(capacity => with_spare(capacity, first_cost: 4))
+  warnings = warnings_of(years[2], years[..2], worst_loads(years[..2]), 1, 4)
+  expect warnings.daily.map(it => (Int(it.lane), figures(it.rise))) == [(4, warning)]
 }

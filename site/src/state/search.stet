@@ -3,6 +3,7 @@ import worker
 import ../rules/advice { Suggestion, best_change, best_first }
 import ../rules/plan { Demand, Link, Plan }
 import ../rules/study { Overload }
+import ../rules/warnings { worst_loads }
 import ./timeline
 
 const worker_count = 3
@@ -47,10 +48,11 @@ task try_each_link {
 action try_share(plan: Plan, earlier: List<Plan>, now: List<Overload>, first: Size) {
   overlap if running
 
+  // If the browser can't start a worker, the page does the work itself.
+  worsts = await worker.run(() => worst_loads(earlier)) else worst_loads(earlier)
   for link in first..plan.links.size by worker_count {
-    // If the browser can't start a worker, the page does the work itself.
-    best = await worker.run(() => best_change(plan, now, link, earlier: earlier))
-      else best_change(plan, now, link, earlier: earlier)
+    best = await worker.run(() => best_change(plan, now, link, earlier: earlier, worsts: worsts))
+      else best_change(plan, now, link, earlier: earlier, worsts: worsts)
     if best is some(suggestion) { @latest.found.push(suggestion) }
     @latest.links_tried += 1
   }
