@@ -271,3 +271,36 @@ test "a setting that's typed and left by a press on Book isn't booked at the old
   tab.click(each("Book all", "Book A–B cable"))
   expect saved_plan(tab).links == [booked]
 }
+
+fn file_rows(tab: BrowserTab) -> List<Text> {
+  choose(tab, "Download To buy as CSV")
+  csv.rows(tab.downloads()[0].body.utf8_lossy(), ',')[1..].map(row => row.join(","))
+}
+
+test "a row that only brings an upgrade forward says to order that upgrade" {
+  before = satellite(0, 1, 1, capacity: 3000)
+  tab = open_plan(sketch(2, [upgraded(before, 5, 7000)], [demand(0, 1, 2000)], outlook: Outlook {
+    growth: 20,
+  }))
+
+  expect rows(tab) == [
+    "Year 2 A–B satellite 96%, Ordinary day 7,000 needs 6,222 Book Brings the Year 5 upgrade forward",
+  ]
+  expect file_rows(tab)
+    == ["Year 2,A–B satellite,96.00,Ordinary day,6222,7000,Brings the Year 5 upgrade forward"]
+  tab.click("Book A–B satellite")
+  expect saved_plan(tab).links == [upgraded(before, 2, 7000)]
+}
+
+test "the remark is there just when Book raises no figure" {
+  (upgrade, traffic, row) = each(
+    (717, demand(0, 1, 64), "Year 2 717 needs 157 Book Brings the Year 3 upgrade forward"),
+    (200, demand(0, 1, 64), "Year 2 200 needs 157 Book Brings the Year 3 upgrade forward"),
+    (130, demand(0, 1, 64), "Year 2 200 needs 157 Book"),
+    (717, demand(0, 1, 90, growth: 0), "Today 200 needs 113 Book"),
+  )
+  only = upgraded(link(0, 1, 1), 3, upgrade)
+  tab = open_plan(sketch(2, [only], [traffic], outlook: Outlook { growth: 25, years: 3 }))
+  expect rows(tab).size == 1
+  expect tab.texts(css(".to-buy td:is(:first-child, :last-child)")).join(" ") == row
+}
