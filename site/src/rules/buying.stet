@@ -202,6 +202,18 @@ pub fn book(edit plan: Plan, rows: [Purchase]) {
     }
   }
 
+  // Whoever orders what a row says gets just what Book put in the plan.
+  claim every forecast: Forecast {
+    if forecast.has_shape_of(old plan) and rows.all_distinct(row => row.link) {
+      every row in rows {
+        if is_purchase_of(old plan, forecast, row) and row.can_be_booked {
+          now = plan.links[row.link]
+          if row.due == 0 { now.capacity == row.order } else { now.upgrade?.capacity == row.order }
+        }
+      }
+    }
+  }
+
   // Nobody ends up with less capacity in any year than they had planned on.
   claim every i, link in old plan.links {
     every year: Year { capacity_in(plan.links[i], year) >= capacity_in(link, year) }
