@@ -47,7 +47,7 @@ pub view Help() {
             "To buy has the plan's growth, and each link that goes over the planning limit. Book gives that link its size to order, in the year it's due."
           </li>
           <li>
-            "That's the first size that meets its need. If even the largest would leave it over the limit, the row shows that size but can't be booked, so add another link. You can still type any capacity yourself."
+            "That's the first size that meets its need, or the link's own upgrade if Book only brings that forward. If even the largest would leave it over the limit, the row shows that size but can't be booked, so add another link. You can still type any capacity yourself."
           </li>
         </ul>
         <h3>"Sizes that are sold, in Mb/s"</h3>

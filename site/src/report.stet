@@ -4,7 +4,9 @@ import ./rules/buying { Purchase }
 import ./rules/flows { parts_per_mbps }
 import ./rules/plan { Plan }
 import ./rules/study { Study, full }
-import ./words { demand_name, full_lane_name, hundredths_over, link_name, outage_name, year_name }
+import ./words {
+  brought_forward, demand_name, full_lane_name, hundredths_over, link_name, outage_name, year_name,
+}
 
 // Each overload, worst first, and then all that's cut off.
 pub fn findings_csv(plan: Plan, study: Study) -> Text {
@@ -48,11 +50,16 @@ pub fn to_buy_csv(plan: Plan, purchases: [Purchase]) -> Text {
       outage_name(plan, purchase.outage),
       "{purchase.need}",
       "{purchase.order}",
-      if purchase.can_be_booked { "" } else { "Add another link" },
+      note_on(purchase),
     ])
   }
 
   for_excel(sheet.take_text())
+}
+
+fn note_on(purchase: Purchase) -> Text {
+  if not purchase.can_be_booked { return "Add another link" }
+  purchase.brought_from.map(year => brought_forward(year)) else ""
 }
 
 // Excel needs this mark, or it garbles the ʻ in Tongan names.

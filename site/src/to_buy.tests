@@ -260,6 +260,14 @@ test "on a phone, a row's button is in sight beside the largest figures" {
   expect not tab.overflows_horizontally(css(".to-buy [role=region]"))
 }
 
+test "on a phone, Book is in sight beside the remark about an upgrade" {
+  only = upgraded(cable(0, 1, 1, capacity: 40_000), 10, 100_000)
+  tab = open_plan(sketch(2, [only], [demand(0, 1, 30_000)], outlook: Outlook { growth: 20 }))
+  tab.resize(320, 740)
+  expect rows(tab)[0].ends_with("100,000 needs 93,313 Book Brings the Year 10 upgrade forward")
+  expect not tab.overflows_horizontally(css(".to-buy [role=region]"))
+}
+
 test "a setting that's typed and left by a press on Book isn't booked at the old need" {
   tab = open_plan(one_cable())
   expect rows(tab).size == 1

@@ -146,6 +146,8 @@ pub fn dated(year: Year, text: Str) -> Text {
   if year == 0 { text } else { "{year_name(year)}: {text}" }
 }
 
+pub fn brought_forward(year: Year) -> Text { "Brings the {year_name(year)} upgrade forward" }
+
 // Why a forecast stops short of the years that its plan asks for.
 pub fn early_end(plan: Plan, last: Year) -> Text {
   end = if last == 0 { "today" } else { "at {year_name(last)}" }

@@ -14,6 +14,9 @@ header { display: flex; align-items: center; justify-content: space-between; min
 .order button { position: relative; z-index: 1; }
 .too-large { width: 3.6rem; color: var(--over); font-size: 0.82rem; line-height: 1.15; text-align: center; white-space: normal; }
 
+/* This takes the width that the figures give their column, so it never pushes Book out of sight. */
+.remark { width: 0; min-width: 100%; margin-top: 0.2rem; line-height: 1.15; white-space: normal; }
+
 /* On a phone the button goes under the figures, which leaves the link's name its room. */
 @media (width < 480px) {
   .order { flex-direction: column; align-items: end; gap: 0.2rem; }

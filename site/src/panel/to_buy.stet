@@ -8,7 +8,9 @@ import ../state/looking_ahead
 import ../state/selection
 import ../state/timeline
 import ../state/viewing
-import ../words { early_end, level_of, link_name, outage_name, percent_over, year_name }
+import ../words {
+  brought_forward, early_end, level_of, link_name, outage_name, percent_over, year_name,
+}
 
 data BuyRow { place: Size, link: Text, due: Text, worst: Text, order: Int }
 BuyRow is fields.Fields
@@ -121,4 +123,5 @@ view Order(purchase: Purchase, name: Str) {
       <span class="too-large">"Add another link"</span>
     }
   </div>
+  if purchase.brought_from is some(year) { <small class="remark">{brought_forward(year)}</small> }
 }

@@ -4,13 +4,14 @@ import ./forecast {
   Forecast, basis_decides, forecast_of, have_same_basis, is_forecast_of, is_peak_of,
 }
 import ./outage { Outage, is_outage_of }
-import ./plan { Limit, Link, Mbps, Plan, Upgrade, Year }
+import ./plan { Limit, Link, Mbps, Plan, Upgrade, Year, YearsAhead }
 import ./routing { route }
 import ./sizes { is_size_to_order, size_to_order, sizes_of }
 import ./study { Fullness }
 import ./years { capacity_in, last_year, plan_in }
 
-// `fullness` and `outage` are the link's worst in the year that it's due. `need` is in Mb/s.
+// `fullness` and `outage` are the link's worst in the year that it's due. `need` is in Mb/s. If all
+// that Book does is to bring the link's upgrade forward, `brought_from` is its present year.
 pub data Purchase {
   link: Size,
   due: Year,
@@ -18,6 +19,7 @@ pub data Purchase {
   outage: Outage,
   need: Int,
   order: Mbps,
+  brought_from: YearsAhead?,
   can_be_booked: Bool,
 }
 
@@ -105,7 +107,7 @@ pub spec fn is_purchase_of(plan: Plan, forecast: Forecast, row: Purchase) -> Boo
     // Its need is enough for every year, and 1 Mb/s less isn't.
     and (every peaks in forecast.peaks { is_within(peaks[link].load, row.need, limit) })
     and (any peaks in forecast.peaks { not is_within(peaks[link].load, row.need - 1, limit) })
-    and is_size_to_order(row.order, plan.links[link].medium, row.need)
+    and is_order_of(plan.links[link], row)
     // It can be booked just when that takes it off the list, as a size that meets its need does.
     and row.can_be_booked == (every year, peaks in forecast.peaks {
       is_within(
@@ -115,6 +117,19 @@ pub spec fn is_purchase_of(plan: Plan, forecast: Forecast, row: Purchase) -> Boo
       )
     })
     and (if row.order >= row.need { row.can_be_booked })
+}
+
+// A row orders a size that's sold, unless booking that would only bring a later upgrade forward.
+pub spec fn is_order_of(link: Link, row: Purchase) -> Bool {
+  size = size_to_order(link.medium, row.need)
+  if row.can_be_booked
+      and link.upgrade is some(was)
+      and 0 < row.due < was.year
+      and with_order(link, row.due, size).upgrade?.capacity == was.capacity {
+    row.order == was.capacity and row.brought_from == was.year
+  } else {
+    is_size_to_order(row.order, link.medium, row.need) and row.brought_from is none
+  }
 }
 
 fn purchase_for(plan: Plan, forecast: Forecast, link: Size) -> Purchase? {
@@ -128,18 +143,21 @@ fn purchase_for(plan: Plan, forecast: Forecast, link: Size) -> Purchase? {
   for year, need_then in needs {
     if need_then <= capacity_in(plan.links[link], year) { continue }
     need = needs.max() else need_then
-    order = size_to_order(plan.links[link].medium, need)
+    size = size_to_order(plan.links[link].medium, need)
 
-    // An order that's short of the need may still do, if a larger upgrade has been typed in.
-    booked = with_order(plan.links[link], year, order)
+    // A size that's short of the need may still do, if a larger upgrade has been typed in.
+    can_be_booked = meets_each_year(with_order(plan.links[link], year, size), needs)
+    own = plan.links[link].upgrade
+    brought = if can_be_booked and year > 0 and (own?.capacity else 0) >= size { own } else { none }
     return Purchase {
       link,
       due: year,
       fullness: forecast.fullness(plan, link, year),
       outage: forecast.peaks[year][link].outage,
       need,
-      order,
-      can_be_booked: meets_each_year(booked, needs),
+      order: brought?.capacity else size,
+      brought_from: brought?.year,
+      can_be_booked,
     }
   }
 

@@ -85,6 +85,7 @@ test "a need above the largest size is booked if a larger upgrade then clears th
     plan = sketch(2, [before], [demand(0, 1, 1024)], outlook: Outlook { growth: 25, years: 3 })
     changed = booked(plan, rows_of(plan))
     expect changed.links == [after] and rows_of(changed).size == rows_left
+    expect rows_of(changed).all(row => row.order == 2000 and row.brought_from is none)
   }
 }
 
@@ -141,12 +142,20 @@ fn slow_rows(plan: Plan) -> List<Purchase> {
     }
 
     sizes = sizes_of(plan.links[link].medium)
-    order = sizes.filter(size => size >= need).min() else sizes.max() else panic("nothing is sold")
+    size = sizes.filter(it => it >= need).min() else sizes.max() else panic("nothing is sold")
 
     (due, fullness) = (worst.year, worst.load.ceil_div(worst.capacity))
     place = rows.count(it => it.due < due or (it.due == due and it.fullness >= fullness))
     can_be_booked =
-      not seen.any(it => is_over(it, once_booked(plan.links[link], due, order, it), plan))
+      not seen.any(it => is_over(it, once_booked(plan.links[link], due, size, it), plan))
+
+    var order = size, brought_from: YearsAhead? = none
+    if can_be_booked and plan.links[link].upgrade is some(own) and 0 < due < own.year {
+      if max(own.capacity, size) == own.capacity {
+        (order, brought_from) = (own.capacity, own.year)
+      }
+    }
+
     rows.insert(place, Purchase {
       link,
       due,
@@ -154,6 +163,7 @@ fn slow_rows(plan: Plan) -> List<Purchase> {
       outage: worst.outage,
       need,
       order,
+      brought_from,
       can_be_booked,
     })
   }
@@ -179,7 +189,10 @@ test "the list agrees with a slow model, and booking a row takes just that row o
     if too_large.has(row) {
       expect booked(plan, [row]) == plan
     } else {
-      expect rows_of(booked(plan, [row])) == rows.filter(other => other != row)
+      after = booked(plan, [row])
+      expect rows_of(after) == rows.filter(other => other != row)
+      given = after.links[row.link]
+      expect row.order == if row.due == 0 { some(given.capacity) } else { given.upgrade?.capacity }
     }
 
     var short = copy plan
