@@ -12,6 +12,7 @@ import ./state/selection
 import ./state/timeline
 import ./state/viewing
 import ./top_bar { TopBar }
+import ./typing_guard { guard_typing }
 
 var has_opened = false
 
@@ -35,7 +36,12 @@ fn note_focus_leaving() {
 }
 
 view Page() {
-  <div class="app" on.keydown={commands.press(event)} on.focusout={note_focus_leaving()}>
+  <div
+    class="app"
+    on.mount={guard_typing()}
+    on.keydown={commands.press(event)}
+    on.focusout={note_focus_leaving()}
+  >
     <TopBar/>
     <main class="stage dark">
       <Headline/>

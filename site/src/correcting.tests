@@ -88,6 +88,14 @@ test "a click or a move of the focus lets them remove what's selected again" {
   expect saved_plan(tab).routers.size == 5
 }
 
+test "picking a mast's link with Enter isn't a click" {
+  tab = open_plan(sketch(2, [link(0, 1, 1)], [], mast_count: 1))
+  tab.press_in("Mast 1", "enter")
+  tab.type("Links that fail with it", "B")
+  for key in ["down", "enter", "backspace", "backspace"] { tab.press(key) }
+  expect saved_plan(tab).links == [link(0, 1, 1, masts: [0])]
+}
+
 test "ticking a box isn't typing" {
   tab = open_plan(sketch(2, [link(0, 1, 1)], [], mast_count: 1))
   tab.press_in("A–B microwave, cost 1, 0%", "enter")
