@@ -16,7 +16,7 @@ pub fn findings_csv(plan: Plan, study: Study) -> Text {
     sheet.write_row([
       "Overload",
       outage_name(plan, overload.outage),
-      full_lane_name(plan, overload.lane),
+      full_lane_name(plan, overload.lane).plain(),
       two_places(hundredths_over(overload.load, parts_per_mbps, overload.capacity)),
       "{overload.capacity}",
       two_places(hundredths_over(overload.fullness(), full / 100, 100)),
@@ -28,7 +28,7 @@ pub fn findings_csv(plan: Plan, study: Study) -> Text {
       sheet.write_row([
         "Cut off",
         outage_name(plan, routing.outage),
-        demand_name(plan, demand),
+        demand_name(plan, demand).plain(),
         "{demand.mbps}",
         "",
         "",

@@ -49,7 +49,7 @@ fn warnings_due(before: Plan, after: Plan, shown: Year) -> List<Text> {
   for lane in 0..2 * before.links.size {
     rise = highest_rise(was.map(it => it[0][lane]), will_be.map(it => it[0][lane])) else continue
     when = if rise.year == shown { "Every day" } else { "{year_name(rise.year)}, every day" }
-    line = "{when}: {full_lane_name(before, lane)} {figures(rise)}"
+    line = "{when}: {full_lane_name(before, lane).plain()} {figures(rise)}"
     daily.insert(daily.count(it => it.0 >= rise.will_be), (rise.will_be, line))
   }
 

@@ -117,24 +117,49 @@ pub fn kind_of_link(plan: Plan, index: Size) -> Text {
   if twins == 0 { "{link.medium.noun}" } else { "{link.medium.noun} {twins + 1}" }
 }
 
-pub fn lane_name(plan: Plan, id: Size) -> Text {
+// Words with directions among them. The page draws one with Wording.
+pub type Phrase { pub readonly pieces: List<Piece> }
+pub type Piece = words(Text) | direction(from: Text, to: Text)
+
+// This is for files, sorting and labels that are read aloud.
+pub fn Phrase.plain(self) -> Text {
+  @pieces
+    .map(piece => match piece {
+      :words(text) => text
+      :direction(from, to) => "{from} → {to}"
+    })
+    .join("")
+}
+
+pub fn Phrase.followed_by(self, text: Str) -> Phrase { Phrase { pieces: @pieces + [:words(text)] } }
+
+fn direction(plan: Plan, from: Size, to: Size) -> Piece {
+  :direction(plan.routers[from].name, plan.routers[to].name)
+}
+
+pub fn lane_name(plan: Plan, id: Size) -> Phrase {
   lane = lane_of(plan, id)
-  "{plan.routers[lane.from].name} → {plan.routers[lane.to].name}"
+  Phrase { pieces: [direction(plan, lane.from, lane.to)] }
 }
 
-pub fn full_lane_name(plan: Plan, id: Size) -> Text {
-  "{lane_name(plan, id)} {kind_of_link(plan, link_of(id))}"
+pub fn full_lane_name(plan: Plan, id: Size) -> Phrase {
+  lane_name(plan, id).followed_by(" {kind_of_link(plan, link_of(id))}")
 }
 
-pub fn demand_name(plan: Plan, demand: Demand) -> Text {
-  "{plan.routers[demand.from].name} → {plan.routers[demand.to].name}"
+pub fn demand_name(plan: Plan, demand: Demand) -> Phrase {
+  Phrase { pieces: [direction(plan, demand.from, demand.to)] }
 }
 
 // The first three by name, and a count of the rest.
-pub fn demand_names(plan: Plan, demands: [Demand]) -> Text {
-  named = demands.first_items(3).map(demand => demand_name(plan, demand))
-  unnamed = demands.size - named.size
-  if unnamed == 0 { named.join(", ") } else { "{named.join(", ")} and {unnamed} more" }
+pub fn demand_names(plan: Plan, demands: [Demand]) -> Phrase {
+  var pieces = List<Piece>()
+  for i, demand in demands.first_items(3) {
+    if i > 0 { pieces.push(:words(", ")) }
+    pieces.push(direction(plan, demand.from, demand.to))
+  }
+
+  if demands.size > 3 { pieces.push(:words(" and {demands.size - 3} more")) }
+  Phrase { pieces }
 }
 
 pub fn year_name(year: Year) -> Text {
@@ -149,10 +174,12 @@ pub fn dated(year: Year, text: Str) -> Text {
 pub fn brought_forward(year: Year) -> Text { "Brings the {year_name(year)} upgrade forward" }
 
 // Why a forecast stops short of the years that its plan asks for.
-pub fn early_end(plan: Plan, last: Year) -> Text {
+pub fn early_end(plan: Plan, last: Year) -> Phrase {
   end = if last == 0 { "today" } else { "at {year_name(last)}" }
   traffic = demand_names(plan, too_large_in(plan, last + 1))
-  "The forecast ends {end}: {traffic} would pass {max_mbps.with_commas()} Mb/s in {year_name(last + 1)}."
+  Phrase { pieces: [Piece.words("The forecast ends {end}: ")] + traffic.pieces }.followed_by(
+    " would pass {max_mbps.with_commas()} Mb/s in {year_name(last + 1)}."
+  )
 }
 
 pub fn outage_name(plan: Plan, outage: Outage) -> Text {

@@ -5,7 +5,8 @@ import ../rules/routing { trace_demand }
 import ../state/document
 import ../state/drawing { Tool }
 import ../state/viewing
-import ../words { demand_name, link_name }
+import ../wording { Wording }
+import ../words { Phrase, demand_name, link_name }
 
 pub view Notice() {
   if viewing.trial is some(trial) {
@@ -19,7 +20,7 @@ pub view Notice() {
     </div>
   } else if viewing.followed is some(demand) {
     <div class="notice">
-      <p role="status">{describe_way(viewing.plan, viewing.outage, demand)}</p>
+      <p role="status"><Wording phrase={describe_way(viewing.plan, viewing.outage, demand)}/></p>
       <button class="small ghost" on.click={viewing.follow(none)}>"Show all traffic"</button>
     </div>
   } else if drawing.tool != :select {
@@ -33,10 +34,13 @@ pub view Notice() {
   }
 }
 
-fn describe_way(plan: Plan, outage: Outage, demand: Demand) -> Text {
-  subject = "{demand_name(plan, demand)}: {demand.mbps.with_commas()} Mb/s"
-  cost = trace_demand(plan, outage, demand).costs[demand.from] else return "{subject} is cut off"
-  "{subject} at a path cost of {cost.with_commas()}"
+fn describe_way(plan: Plan, outage: Outage, demand: Demand) -> Phrase {
+  fate = match trace_demand(plan, outage, demand).costs[demand.from] {
+    some(cost) => "at a path cost of {cost.with_commas()}"
+    none => "is cut off"
+  }
+
+  demand_name(plan, demand).followed_by(": {demand.mbps.with_commas()} Mb/s {fate}")
 }
 
 fn instruction(plan: Plan, tool: Tool, link_start: Size?) -> Text {

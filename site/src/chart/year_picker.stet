@@ -4,6 +4,7 @@ import ../state/document
 import ../state/looking_ahead
 import ../state/timeline
 import ../state/viewing
+import ../wording { Wording }
 import ../words { early_end, level_of, percent, year_name }
 
 pub view YearPicker() {
@@ -12,7 +13,7 @@ pub view YearPicker() {
       for year in 0..=timeline.last { <YearButton year={year}/> }
     </div>
     if timeline.last < document.plan.outlook.years {
-      <p role="status">{early_end(document.plan, timeline.last)}</p>
+      <p role="status"><Wording phrase={early_end(document.plan, timeline.last)}/></p>
     }
   </section>
 }

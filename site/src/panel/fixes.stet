@@ -8,6 +8,7 @@ import ../state/document
 import ../state/search
 import ../state/timeline
 import ../state/viewing
+import ../wording { Wording }
 import ../words { full_lane_name, link_name, percent, year_name }
 
 const max_daily = 3
@@ -108,7 +109,8 @@ view WarningList(plan: Plan, warnings: Warnings) {
         year = daily.rise.year
         when = if year == timeline.year { "Every day" } else { "{year_name(year)}, every day" }
         <li>
-          "{when}: {full_lane_name(plan, daily.lane)} "<strong>{describe_rise(daily.rise)}</strong>
+          "{when}: "<Wording phrase={full_lane_name(plan, daily.lane)}/>" "
+          <strong>{describe_rise(daily.rise)}</strong>
         </li>
       }
       if warnings.daily.size > max_daily { <li>"and {warnings.daily.size - max_daily} more"</li> }

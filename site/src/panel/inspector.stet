@@ -10,6 +10,7 @@ import ../state/document
 import ../state/selection { Thing }
 import ../state/timeline
 import ../state/viewing
+import ../wording { Wording }
 import ../words { dated, lane_name, level_of, link_name, mbps, outage_name, percent }
 import ./link_fields { CapacityField, CostField, UpgradeFields }
 
@@ -129,7 +130,7 @@ view LaneLoad(plan: Plan, link: Link, lane: Size) {
   fullness = fullness_of(load, link.capacity)
 
   <div class="lane level-{level_of(fullness).name}">
-    <span>{lane_name(plan, lane)}</span>
+    <Wording phrase={lane_name(plan, lane)}/>
     <span>"{mbps(load)} Mb/s "<strong class="load">{percent(fullness)}</strong></span>
     <span class="gauge"><span style.width="{min(fullness, full) * 100 / full}%"></span></span>
   </div>

@@ -8,6 +8,7 @@ import ../rules/routing { Routing }
 import ../rules/study { Overload }
 import ../state/timeline
 import ../state/viewing
+import ../wording { Wording }
 import ../words { demand_names, full_lane_name, mbps, outage_name, percent }
 
 data Ranked { rank: Int, place: Text, cause: Text, fullness: Int, excess: Int }
@@ -22,7 +23,7 @@ const columns = [
 fn ranked_row(plan: Plan, rank: Int, overload: Overload) -> Ranked {
   Ranked {
     rank,
-    place: full_lane_name(plan, overload.lane),
+    place: full_lane_name(plan, overload.lane).plain(),
     cause: outage_name(plan, overload.outage),
     fullness: overload.fullness(),
     excess: overload.excess(),
@@ -46,16 +47,17 @@ pub view Overloads() {
       <p class="hint">"Choose one to see it, and a link on the chart to change it."</p>
       <data_table.Table table={@table} label="Overloads" cards={false}>
         view cell(row, field) {
-          outage = @overloads.get(row.rank - 1)?.outage else return
+          overload = @overloads.get(row.rank - 1) else return
           match field {
             "rank" => <span class="muted">"{row.rank}"</span>
             "place" => {
               <button
                 class="plain row-link"
-                aria-current={outage == viewing.outage}
-                on.click={show(outage)}
+                aria-current={overload.outage == viewing.outage}
+                on.click={show(overload.outage)}
               >
-                {row.place}<small>{row.cause}</small>
+                <Wording phrase={full_lane_name(timeline.plan, overload.lane)}/>
+                <small>{row.cause}</small>
               </button>
             }
             else => {
@@ -94,7 +96,8 @@ view Cut(plan: Plan, routing: Routing) {
       on.click={show(routing.outage)}
     >
       <span>
-        {outage_name(plan, routing.outage)}<small>{demand_names(plan, routing.cut_off)}</small>
+        {outage_name(plan, routing.outage)}
+        <small><Wording phrase={demand_names(plan, routing.cut_off)}/></small>
       </span>
       <strong>"{mbps(routing.cut_off.sum(parts_of))} Mb/s"</strong>
     </button>

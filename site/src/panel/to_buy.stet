@@ -8,6 +8,7 @@ import ../state/looking_ahead
 import ../state/selection
 import ../state/timeline
 import ../state/viewing
+import ../wording { Wording }
 import ../words {
   brought_forward, early_end, level_of, link_name, outage_name, percent_over, year_name,
 }
@@ -66,7 +67,7 @@ pub view ToBuy() {
       }
     }
     if timeline.last < document.plan.outlook.years {
-      <p class="early">{early_end(document.plan, timeline.last)}</p>
+      <p class="early"><Wording phrase={early_end(document.plan, timeline.last)}/></p>
     }
     if not timeline.study.cuts().is_empty() {
       <p class="lost">

@@ -7,7 +7,8 @@ import ../state/document
 import ../state/selection
 import ../state/timeline
 import ../state/viewing
-import ../words { demand_name }
+import ../wording { Wording }
+import ../words { Phrase, demand_name }
 import ./year_figure { YearFigure }
 
 data TrafficRow { index: Size, pair: Text, name: Text, mbps: Int, growth: Int }
@@ -25,7 +26,7 @@ fn traffic_row(plan: Plan, index: Size) -> TrafficRow {
   TrafficRow {
     index,
     pair: "{demand.from} {demand.to}",
-    name: demand_name(plan, demand),
+    name: demand_name(plan, demand).plain(),
     mbps: demand.mbps,
     growth: demand.growth else plan.outlook.growth,
   }
@@ -100,7 +101,7 @@ view TrafficTable(plan: Plan) {
         demand = plan.demands.get(row.index) else return
         in_year = timeline.plan.demands.get(row.index) else return
         match field {
-          "name" => <FollowButton demand={in_year} name={row.name}/>
+          "name" => <FollowButton demand={in_year} name={demand_name(plan, demand)}/>
           "mbps" => {
             <input
               type="number"
@@ -136,16 +137,16 @@ view TrafficTable(plan: Plan) {
   </section>
 }
 
-view FollowButton(demand: Demand, name: Str) {
+view FollowButton(demand: Demand, name: Phrase) {
   is_followed = viewing.followed == demand
 
   <button
     class="plain follow"
-    aria-label="Follow {name}"
+    aria-label="Follow {name.plain()}"
     aria-pressed={is_followed}
     on.click={viewing.follow(if is_followed { none } else { demand })}
   >
-    <Icon name={icons.route}/>{name}
+    <Icon name={icons.route}/><Wording phrase={name}/>
     if viewing.routing.cut_off.has(demand) { <span class="lost">"cut off"</span> }
   </button>
 }
