@@ -1,4 +1,5 @@
-// Draws a phrase, with each name of a direction in an element of its own.
+// Draws a phrase. A browser would run two right-to-left names together and swap them round their
+// arrow, so each is set apart from the text around it.
 import ./words { Phrase }
 
 pub view Wording(phrase: Phrase) {
@@ -7,7 +8,7 @@ pub view Wording(phrase: Phrase) {
       match piece {
         :words(text) => "{text}"
         :direction(from, to) => <span class="direction">
-          <span>{from}</span>" → "<span>{to}</span>
+          <bdi>{from}</bdi>" → "<bdi>{to}</bdi>
         </span>
       }
     }
