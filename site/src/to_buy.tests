@@ -2,8 +2,8 @@
 import csv
 import test_tabs { BrowserTab, css, open_tab, wait }
 import ./reading { choose, enter, open_plan, saved_plan, story, totals, worst_loads }
-import ./rules/plan { Demand, Link, Outlook, Plan, Upgrade }
-import ./rules/sketch { cable, demand, link, satellite, sketch, upgraded }
+import ./rules/plan { Demand, Growth, Link, Outlook, Plan, Upgrade, YearsAhead }
+import ./rules/sketch { Small, cable, demand, link, satellite, sketch, upgraded }
 
 with test_tabs
 
@@ -320,4 +320,18 @@ test "the file's last row says that the forecast ended early" {
   tab = open_plan(sketch(2, links, [demand(0, 1, 30_000)], outlook: Outlook { growth: 100 }))
   expect file_rows(tab)
     == purchases + [",,,,,,The forecast ends at Year 1: A → B would pass 100,000 Mb/s in Year 2."]
+}
+
+test "the file has the page's rows, and then its sentence if any year wasn't looked at" (
+  sizes: [Small; 2],
+  growth: Growth,
+  years: YearsAhead,
+) {
+  links = [cable(0, 1, 1, capacity: 40_000), satellite(0, 2, 1, capacity: 4000)]
+  traffic = [demand(0, 1, sizes[0] * 20_000), demand(2, 0, sizes[1] * 1000)]
+  tab = open_plan(sketch(3, links, traffic, outlook: Outlook { growth, years }))
+  listed = rows(tab).size
+  sentence = tab.texts(css(".to-buy .early"))
+  expect sentence.is_empty() == (tab.count(css(".year")) == years + 1)
+  expect file_rows(tab)[listed..] == sentence.map(it => ",,,,,,{it}")
 }
