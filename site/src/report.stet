@@ -5,7 +5,8 @@ import ./rules/flows { parts_per_mbps }
 import ./rules/plan { Plan }
 import ./rules/study { Study, full }
 import ./words {
-  brought_forward, demand_name, full_lane_name, hundredths_over, link_name, outage_name, year_name,
+  brought_forward, demand_name, early_end, full_lane_name, hundredths_over, link_name, outage_name,
+  year_name,
 }
 
 // Each overload, worst first, and then all that's cut off.
@@ -53,6 +54,8 @@ pub fn to_buy_csv(plan: Plan, purchases: [Purchase]) -> Text {
       note_on(purchase),
     ])
   }
+
+  if early_end(plan) is some(why) { sheet.write_row(["", "", "", "", "", "", why.plain()]) }
 
   for_excel(sheet.take_text())
 }

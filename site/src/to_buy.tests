@@ -238,6 +238,7 @@ test "the list downloads for the plan as it is, whether or not the forecast has 
     "Today|E–F cable|80.01|Ordinary day|100002|100000|Add another link",
     "Year 2|C–D cable|100.00|Ordinary day|125|1000|",
     "Year 2|A–B cable|93.75|Ordinary day|117188|100000|Add another link",
+    "||||||The forecast ends at Year 2: A → B would pass 100,000 Mb/s in Year 3.",
   ]
 }
 

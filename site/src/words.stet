@@ -6,7 +6,7 @@ import ./rules/plan {
 }
 import ./rules/routing { Routing }
 import ./rules/study { Fullness, full, overloads_in, ranked }
-import ./rules/years { too_large_in }
+import ./rules/years { last_year, too_large_in }
 
 // To the nearest tenth, with no unit. Some traffic is never written as none.
 pub fn mbps(amount: Parts) -> Text {
@@ -173,8 +173,11 @@ pub fn dated(year: Year, text: Str) -> Text {
 
 pub fn brought_forward(year: Year) -> Text { "Brings the {year_name(year)} upgrade forward" }
 
-// Why a forecast stops short of the years that its plan asks for.
-pub fn early_end(plan: Plan, last: Year) -> Phrase {
+// Why a forecast stops short of the years that its plan asks for, or none if it doesn't.
+pub fn early_end(plan: Plan) -> Phrase? {
+  last = last_year(plan)
+  if last == plan.outlook.years { return none }
+
   end = if last == 0 { "today" } else { "at {year_name(last)}" }
   traffic = demand_names(plan, too_large_in(plan, last + 1))
   Phrase { pieces: [Piece.words("The forecast ends {end}: ")] + traffic.pieces }.followed_by(

@@ -12,8 +12,8 @@ pub view YearPicker() {
     <div class="choices">
       for year in 0..=timeline.last { <YearButton year={year}/> }
     </div>
-    if timeline.last < document.plan.outlook.years {
-      <p role="status"><Wording phrase={early_end(document.plan, timeline.last)}/></p>
+    if early_end(document.plan) is some(why) {
+      <p role="status"><Wording phrase={why}/></p>
     }
   </section>
 }

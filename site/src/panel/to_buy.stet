@@ -66,8 +66,8 @@ pub view ToBuy() {
         <Purchases plan={document.plan} purchases={all}/>
       }
     }
-    if timeline.last < document.plan.outlook.years {
-      <p class="early"><Wording phrase={early_end(document.plan, timeline.last)}/></p>
+    if early_end(document.plan) is some(why) {
+      <p class="early"><Wording phrase={why}/></p>
     }
     if not timeline.study.cuts().is_empty() {
       <p class="lost">
