@@ -318,7 +318,8 @@ test "the file's last row says that the forecast ended early" {
   (capacity, purchases) =
     each((100_000, List<Text>()), (40_000, ["Year 1,A–B cable,150.00,Ordinary day,75000,100000,"]))
   links = [cable(0, 1, 1, capacity: capacity)]
-  tab = open_plan(sketch(2, links, [demand(0, 1, 30_000)], outlook: Outlook { growth: 100 }))
+  outlook = Outlook { growth: 100, years: each(5, 2) }
+  tab = open_plan(sketch(2, links, [demand(0, 1, 30_000)], outlook: outlook))
   expect file_rows(tab)
     == purchases + [",,,,,,The forecast ends at Year 1: A → B would pass 100,000 Mb/s in Year 2."]
 }
