@@ -3,7 +3,7 @@ import csv
 import test_tabs { css, in_row, open_tab, wait }
 import ./reading { open_plan, story, totals }
 import ./rules/plan { Demand }
-import ./rules/sketch { demand, link, sketch }
+import ./rules/sketch { cable, demand, link, sketch }
 
 with test_tabs
 
@@ -100,6 +100,15 @@ test "the outages that cut traffic off are listed, with whose it is" {
   ]
   tab.click(css(".cuts button", showing: "15 Mb/s"))
   expect totals(tab)[..3] == ["1,800 Mb/s", "1,785", "15"]
+}
+
+test "a row under Cut off names three rows of traffic, and counts the rest" {
+  traffic = List.filled_by(5, i => demand(0, i + 1, (i + 1) * 10))
+  tab = open_plan(sketch(6, [cable(0, 1, 1, capacity: 1000)], traffic))
+  expect tab.texts(css(".cuts li")) == [
+    "A–B cable out A → B, A → C, A → D and 2 more 150 Mb/s",
+    "Ordinary day A → C, A → D, A → E and 1 more 140 Mb/s",
+  ]
 }
 
 test "every section fits a phone" {

@@ -133,3 +133,14 @@ test "a full plan says that it has no more room" {
   tab.click("Place it for me")
   expect tab.has_text(css(".toasts"), "A plan has room for 30 routers.")
 }
+
+test "a full plan refuses another mast or link, and neither is a step of Undo" {
+  set_time_limit(120s)
+  tab = open_plan(sketch(2, List.filled(60, link(0, 1, 1)), [], mast_count: 20))
+  tab.click("Mast")
+  tab.click("Place it for me")
+  expect tab.has_text(css(".toasts"), "A plan has room for 20 masts.")
+  for step in ["Microwave", "Router A", "Router B"] { tab.press_in(step, "enter") }
+  expect tab.has_text(css(".toasts"), "A plan has room for 60 links.")
+  expect tab.is_disabled("Undo")
+}

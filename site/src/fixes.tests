@@ -1,5 +1,5 @@
 import test_tabs { BrowserTab, css, open_tab, wait }
-import ./reading { enter, open_plan, story, totals }
+import ./reading { enter, open_plan, story, totals, worst_loads }
 import ./rules/plan { Demand, Link, Outlook, Plan, YearsAhead }
 import ./rules/sketch { cable, demand, link, satellite, sketch, upgraded }
 
@@ -83,6 +83,29 @@ test "an edit during a search leaves only advice about the new plan" {
   tab.click("Findings")
   expect tab.count(css(".fix")) == 0
   expect best_fix(tab)[0] == "Lower the Vavaʻu–Lifuka cable from 20 to 10"
+}
+
+test "renaming or moving a router begins no new search or forecast" {
+  tab = open_tab("/")
+  tab.click("Year 3")
+  tab.click("Router Fiji")
+  expect all_fixes(tab).size == 8
+
+  enter(tab, "Name", "Suva")
+  for is_moved in [false, true] {
+    if is_moved { tab.press_in("Router Suva", "left") }
+    expect tab.count(css(".fix")) == 8 and worst_loads(tab) == "225% 270% 324% 389% 467% 560%"
+    expect tab.texts(css(".fix.best :is(p, li)"))
+      == ["Lower the Suva–Vavaʻu cable from 25 to 10", "Worst: 389% → 208%", "Overloads: 41 → 14"]
+  }
+}
+
+test "a gain that's too small for the figures reads as a little less" {
+  links = [cable(0, 1, 1, capacity: 1000), link(0, 1, 2, capacity: 1001)]
+  tab = open_plan(sketch(2, links, [demand(0, 1, 1100)]))
+  expect all_fixes(tab)
+    == ["Raise the A–B cable from 1 to 2", "Lower the A–B microwave from 2 to 1"]
+  expect tab.texts(css(".gains")) == List.filled(2, "No. 2: 110% → a little less Overloads: 3 → 2")
 }
 
 test "it says so when no cost helps, or when only a lesser overload can be eased" {

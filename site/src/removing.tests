@@ -145,6 +145,17 @@ test "a drag that draws a link leaves it to be removed, and one that moves a rou
   expect saved_plan(tab).routers.map(it => it.name) == ["B"]
 }
 
+test "Remove router works straight after a new name is typed, and Undo keeps that name" {
+  tab = open_tab("/")
+  tab.click("Router Fiji")
+  enter(tab, "Name", "Suva")
+  tab.click("Remove router")
+  expect tab.has_text(css(".toasts"), "Removed Suva, with its links and traffic.")
+  expect not tab.is_visible("Router Suva")
+  tab.click("Undo")
+  expect tab.is_visible("Router Suva")
+}
+
 test "in a row's field, Backspace edits the text" {
   tab = open_plan(sketch(2, [], [demand(0, 1, 10)]))
   tab.click("Router A")

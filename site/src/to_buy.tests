@@ -324,6 +324,15 @@ test "the file's last row says that the forecast ended early" {
     == purchases + [",,,,,,The forecast ends at Year 1: A → B would pass 100,000 Mb/s in Year 2."]
 }
 
+test "a forecast that ends today may have nothing to buy, and the file still says why" {
+  traffic = [demand(0, 1, 60_000), demand(1, 0, 70_000)]
+  links = [cable(0, 1, 1, capacity: 100_000)]
+  tab = open_plan(sketch(2, links, traffic, outlook: Outlook { growth: 100 }))
+  expect rows(tab) == [] and remarks(tab)[0] == "Nothing to buy. No link goes over 80% today."
+  expect file_rows(tab)
+    == [",,,,,,The forecast ends today: A → B, B → A would pass 100,000 Mb/s in Year 1."]
+}
+
 test "the file has the page's rows, and then its sentence if any year wasn't looked at" (
   sizes: [Small; 2],
   growth: Growth,
