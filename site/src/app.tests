@@ -1,7 +1,6 @@
 // These read the Tonga example back from the page. The answers were worked out by hand.
-import csv
 import test_tabs { css, in_row, open_tab, wait }
-import ./reading { open_plan, story, totals }
+import ./page_helpers { download_sheet, open_plan, story, totals }
 import ./rules/plan { Demand }
 import ./rules/sketch { cable, demand, link, sketch }
 
@@ -159,9 +158,7 @@ test "the largest numbers that a plan can hold still add up" {
   tab.click("O–P microwave out")
   expect totals(tab)[..3] == ["87,000,000 Mb/s", "42,000,000", "45,000,000"]
 
-  tab.click("Plan")
-  tab.click("Download the findings as CSV")
-  expect csv.rows(tab.downloads()[0].body.utf8_lossy(), ',')[1].join("|")
+  expect download_sheet(tab, "the findings")[1].join("|")
     == "Overload|Ordinary day|O → P microwave|22500000.00|1|2250000000.00"
 }
 

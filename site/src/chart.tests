@@ -1,6 +1,6 @@
 // These read back the shapes that the chart and the strip draw.
 import test_tabs { BoundingBox, css, open_tab }
-import ./reading { open_plan }
+import ./page_helpers { open_plan }
 import ./rules/sketch { demand, link, sketch }
 
 with test_tabs

@@ -1,5 +1,5 @@
 import test_tabs { css, open_tab, role }
-import ./reading { open_plan, saved_plan, story }
+import ./page_helpers { open_plan, saved_plan, story }
 import ./rules/sketch { link, sketch }
 
 with test_tabs

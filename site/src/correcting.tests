@@ -1,6 +1,6 @@
 // Correcting what has been typed never removes anything from the plan.
 import test_tabs { BrowserTab, css }
-import ./reading { open_plan, saved_plan }
+import ./page_helpers { open_plan, saved_plan }
 import ./rules/plan { Demand, Plan }
 import ./rules/sketch { demand, link, sketch, upgraded }
 

@@ -1,5 +1,5 @@
 import test_tabs { BrowserTab, css }
-import ./reading { open_plan, saved_plan, totals }
+import ./page_helpers { open_plan, saved_plan, totals }
 import ./rules/plan { Plan, Spot }
 import ./rules/sketch { demand, link, sketch }
 

@@ -1,6 +1,6 @@
 import json
 import test_tabs { BrowserTab, TabStorageArea, css, open_blank_tab, open_tab, wait }
-import ./reading { enter, saved_plan, story, totals }
+import ./page_helpers { enter, saved_plan, story, totals }
 import ./rules/plan { Plan }
 import ./rules/sketch { demand, link, sketch }
 

@@ -1,7 +1,6 @@
-import csv
 import json
 import test_tabs { BrowserTab, css, open_blank_tab, open_tab, wait }
-import ./reading { choose, open_file, open_plan, saved_plan, story, totals }
+import ./page_helpers { choose, download_sheet, open_file, open_plan, saved_plan, story, totals }
 import ./rules/plan { Plan }
 import ./rules/sketch { demand, link, sketch }
 import ./rules/tonga { tonga }
@@ -212,9 +211,7 @@ test "a file that names a link's mast over and over draws one thread" {
 
 test "the findings download with every overload and all that's cut off" {
   tab = open_plan(sketch(3, [link(1, 0, 1, capacity: 30), link(1, 2, 1)], [demand(0, 2, 50)]))
-  choose(tab, "Download the findings as CSV")
-  text = tab.downloads()[0].body.utf8_lossy()
-  expect csv.rows(text, ',')[1..].map(row => row.join("|")) == [
+  expect download_sheet(tab, "the findings")[1..].map(row => row.join("|")) == [
     "Overload|Ordinary day|A → B microwave|50.00|30|166.67",
     "Cut off|B–A microwave out|A → C|50||",
     "Cut off|B–C microwave out|A → C|50||",
@@ -226,8 +223,7 @@ test "the findings never write an overload as if it fitted" {
   var links = List.filled(1, link(10, 11, 1, capacity: 500))
   for i in 0..10 { links += [link(i, i + 1, 1), link(i, 11, 11 - i)] }
   tab = open_plan(sketch(12, links, [demand(0, 11, 1), demand(10, 11, 500)]))
-  choose(tab, "Download the findings as CSV")
-  rows = csv.rows(tab.downloads()[0].body.utf8_lossy(), ',').map(row => row.join("|"))
+  rows = download_sheet(tab, "the findings").map(row => row.join("|"))
   expect rows.filter(row => row.contains("Ordinary day"))
     == ["Overload|Ordinary day|K → L microwave|500.01|500|100.01"]
 

@@ -1,5 +1,5 @@
 import test_tabs { BrowserTab, css, open_tab, wait }
-import ./reading { enter, open_plan, story, totals, worst_loads }
+import ./page_helpers { enter, open_other_cards, open_plan, story, totals, worst_loads }
 import ./rules/plan { Demand, Link, Outlook, Plan, YearsAhead }
 import ./rules/sketch { cable, demand, link, satellite, sketch, upgraded }
 
@@ -12,8 +12,7 @@ fn best_fix(tab: BrowserTab) -> List<Text> {
 
 // Each change, followed by its warnings.
 fn all_fixes(tab: BrowserTab) -> List<Text> {
-  wait(1s)
-  if tab.count(css(".fixes summary")) == 1 { tab.click(css(".fixes summary")) }
+  open_other_cards(tab)
   tab.texts(css(".fix :is(p, .warnings li)"))
 }
 

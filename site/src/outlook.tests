@@ -1,6 +1,6 @@
 // Editing the settings, a row's own growth, and a link's upgrade.
 import test_tabs { BrowserTab, css, open_tab }
-import ./reading { choose, enter, open_file, open_plan, saved_plan, shown_year, totals }
+import ./page_helpers { choose, enter, open_file, open_plan, saved_plan, shown_year, totals }
 import ./rules/plan { Outlook }
 import ./rules/sketch { cable, demand, sketch, upgraded }
 

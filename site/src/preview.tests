@@ -1,7 +1,6 @@
 // What ends the preview of a suggestion, and what leaves it going.
-import csv
 import test_tabs { BrowserTab, css, in_row, open_tab, wait }
-import ./reading { choose, totals }
+import ./page_helpers { download_sheet, totals }
 
 with test_tabs
 
@@ -18,9 +17,7 @@ test "a preview outlasts choosing a bar and a download, but not choosing an over
   tab.click("Fiji–Tongatapu cable out")
   expect tab.is_visible("End preview") and totals(tab)[3] == "87%"
 
-  choose(tab, "Download the findings as CSV")
-  overloads =
-    csv.rows(tab.downloads()[0].body.utf8_lossy(), ',').filter(row => row[0] == "Overload")
+  overloads = download_sheet(tab, "the findings").filter(row => row[0] == "Overload")
   expect tab.is_visible("End preview") and overloads.size == 7 and overloads[0][5] == "225.00"
 
   tab.click(in_row("1", css("button")))

@@ -1,6 +1,6 @@
 // What Delete and Backspace remove, and when they hold back.
 import test_tabs { BrowserTab, css, open_tab }
-import ./reading { enter, open_plan, saved_plan }
+import ./page_helpers { enter, open_plan, saved_plan }
 import ./rules/plan { Plan }
 import ./rules/sketch { demand, link, sketch }
 import ./rules/tonga { tonga }

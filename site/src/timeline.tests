@@ -1,8 +1,9 @@
 // Choosing a year, and what the page shows then.
 import json
 import test_tabs { BrowserTab, css, open_tab, wait }
-import ./reading {
-  choose, enter, open_file, open_plan, saved_plan, shown_year, story, totals, worst_loads,
+import ./page_helpers {
+  choose, enter, open_file, open_other_cards, open_plan, saved_plan, shown_year, story, totals,
+  worst_loads,
 }
 import ./rules/plan { Mbps, Outlook, Plan }
 import ./rules/sketch { cable, demand, link, sketch, upgraded }
@@ -163,8 +164,7 @@ test "Year 2's suggestions depend on today's capacity, though nothing in Year 2 
   tab.click("Links")
   enter(tab, "Capacity of A–B microwave", "60")
   tab.click("Findings")
-  wait(1s)
-  tab.click(css(".fixes summary"))
+  open_other_cards(tab)
   expect tab.texts(css(".fix p"))
     == ["Raise the A–B cable from 1 to 2", "Lower the A–B microwave from 2 to 1"]
   expect tab.texts(css(".best li")) == ["No. 2: 130% → none", "Overloads: 2 → 1"]

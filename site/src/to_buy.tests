@@ -1,7 +1,6 @@
 // The list of what to buy, and booking from it.
-import csv
 import test_tabs { BrowserTab, css, open_tab, wait }
-import ./reading { choose, enter, open_plan, saved_plan, story, totals, worst_loads }
+import ./page_helpers { download_sheet, enter, open_plan, saved_plan, story, totals, worst_loads }
 import ./rules/plan { Demand, Growth, Link, Outlook, Plan, Upgrade, YearsAhead }
 import ./rules/sketch { Small, cable, demand, link, satellite, sketch, upgraded }
 
@@ -137,8 +136,7 @@ test "a row that no size is enough for stays, until its link is of a kind that c
     == ["Today A–B microwave 2,000%, Ordinary day 2,000 needs 2,500 Add another link"]
   expect tab.is_disabled("Book all")
 
-  choose(tab, "Download To buy as CSV")
-  sheet = csv.rows(tab.downloads()[0].body.utf8_lossy(), ',')
+  sheet = download_sheet(tab, "To buy")
   expect sheet[1][4..] == ["2500", "2000", "Add another link"]
 
   tab.click("A–B microwave, cost 1, 2,000%")
@@ -230,10 +228,10 @@ test "the list downloads for the plan as it is, whether or not the forecast has 
   tab.click("Year 1")
   enter(tab, "Yearly growth, %", "25")
   if each(false, true) { wait(1s) }
-  choose(tab, "Download To buy as CSV")
+  sheet = download_sheet(tab, "To buy")
   file = tab.downloads()[0]
   expect file.name == "island-link-to-buy.csv" and file.body.starts_with("\u{feff}")
-  expect csv.rows(file.body.utf8_lossy(), ',').map(row => row.join("|")) == [
+  expect sheet.map(row => row.join("|")) == [
     "Due|Link|Worst load (%)|When|Needs (Mb/s)|Order (Mb/s)|Note",
     "Today|E–F cable|80.01|Ordinary day|100002|100000|Add another link",
     "Year 2|C–D cable|100.00|Ordinary day|125|1000|",
@@ -244,8 +242,7 @@ test "the list downloads for the plan as it is, whether or not the forecast has 
 
 test "the example's file has each need, and then the size to order" {
   tab = open_tab("/")
-  choose(tab, "Download To buy as CSV")
-  sheet = csv.rows(tab.downloads()[0].body.utf8_lossy(), ',')
+  sheet = download_sheet(tab, "To buy")
   expect sheet.map(row => row[4]).join(" ")
     == "Needs (Mb/s) 2800 623 374 717 560 218 4060 2038 312 78 560"
   expect sheet.map(row => row[5]).join(" ")
@@ -282,8 +279,7 @@ test "a setting that's typed and left by a press on Book isn't booked at the old
 }
 
 fn file_rows(tab: BrowserTab) -> List<Text> {
-  choose(tab, "Download To buy as CSV")
-  csv.rows(tab.downloads()[0].body.utf8_lossy(), ',')[1..].map(row => row.join(","))
+  download_sheet(tab, "To buy")[1..].map(row => row.join(","))
 }
 
 test "a row that only brings an upgrade forward says to order that upgrade" {

@@ -1,5 +1,5 @@
 import test_tabs { BrowserTab, css, open_tab }
-import ./reading { enter, open_plan, saved_plan, totals }
+import ./page_helpers { enter, open_plan, saved_plan, totals }
 import ./rules/sketch { demand, link, sketch }
 
 with test_tabs

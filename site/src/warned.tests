@@ -1,6 +1,6 @@
 // Each card's warnings, against a slow model of what applying it does in every year.
-import test_tabs { css, open_tab, wait }
-import ./reading { open_plan, saved_plan }
+import test_tabs { css }
+import ./page_helpers { open_other_cards, open_plan, saved_plan }
 import ./rules/outage { outages_of }
 import ./rules/plan { Outlook, Plan, Year }
 import ./rules/routing { route }
@@ -89,8 +89,7 @@ test "a card warns of just the harm that applying it does, in any year up to its
   plan = upgrading_plan(drawn, sizes, growth)
   tab = open_plan(plan)
   tab.click("Year {year}")
-  wait(1s)
-  if tab.count(css(".fixes summary")) == 1 { tab.click(css(".fixes summary")) }
+  open_other_cards(tab)
   count = tab.count(css(".fix"))
   if count == 0 { return }
 

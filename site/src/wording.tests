@@ -1,6 +1,6 @@
 // Which way the arrow between two routers' names points, as it's drawn.
 import test_tabs { BrowserTab, css, wait }
-import ./reading { choose, open_plan }
+import ./page_helpers { choose, open_plan }
 import ./rules/plan { Outlook }
 import ./rules/sketch { cable, demand, link, sketch }
 import ./rules/tonga { tonga }

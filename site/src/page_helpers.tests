@@ -1,4 +1,5 @@
 // What the page tests share.
+import csv
 import json
 import test_tabs { BrowserTab, css, open_tab, wait }
 import ./rules/plan { Plan }
@@ -30,6 +31,18 @@ pub fn enter(tab: BrowserTab, field: Str, text: Str) {
 pub fn choose(tab: BrowserTab, item: Str) {
   tab.click("Plan")
   tab.click(item)
+}
+
+// Downloads a spreadsheet from the Plan menu, and returns its rows with the headings first.
+pub fn download_sheet(tab: BrowserTab, what: Str) -> List<List<Text>> {
+  choose(tab, "Download {what} as CSV")
+  csv.rows(tab.downloads().reversed()[0].body.utf8_lossy(), ',')
+}
+
+// Waits for the search, and unfolds the cards that come after the best.
+pub fn open_other_cards(tab: BrowserTab) {
+  wait(1s)
+  if tab.count(css(".fixes summary")) == 1 { tab.click(css(".fixes summary")) }
 }
 
 pub fn open_file(tab: BrowserTab, name: Str, contents: [u8]) {
