@@ -2,7 +2,7 @@
 import test_tabs { BrowserTab, css, open_tab }
 import ./page_helpers { choose, enter, open_file, open_plan, saved_plan, shown_year, totals }
 import ./rules/plan { Outlook }
-import ./rules/sketch { cable, demand, sketch, upgraded }
+import ./rules/sketch { cable, demand, older_plan_json, sketch, upgraded }
 
 with test_tabs
 
@@ -132,10 +132,7 @@ test "they're all kept in a file, and a file with one out of range leaves the op
 
 test "a plan that was saved before there were forecasts is the same in every year" {
   tab = open_tab("/")
-  older = `{"routers":[{"name":"A","spot":{"x":99,"y":99}},{"name":"B","spot":{"x":500,"y":99}}],`
-    + `"masts":[],"links":[{"a":0,"b":1,"medium":"undersea","capacity":100,"cost":5,"masts":[]}],`
-    + `"demands":[{"from":0,"to":1,"mbps":70}]}`
-  tab.store(:unsent, "plan", older, is_heard: false)
+  tab.store(:unsent, "plan", older_plan_json, is_heard: false)
   tab.reload()
   expect settings(tab) == ["0", "5", "80"]
   for year in 1..=5 {

@@ -5,8 +5,8 @@ import ./page_helpers {
   choose, enter, open_file, open_other_cards, open_plan, saved_plan, shown_year, story, totals,
   worst_loads,
 }
-import ./rules/plan { Mbps, Outlook, Plan }
-import ./rules/sketch { cable, demand, link, sketch, upgraded }
+import ./rules/plan { Outlook }
+import ./rules/sketch { cable, demand, link, sketch, upgraded, with_microwave }
 
 with test_tabs
 
@@ -149,13 +149,8 @@ test "a forecast that ends early names the traffic, and its last year stands in 
       == ["The forecast ends today: A → B would pass 100,000 Mb/s in Year 1."]
 }
 
-fn with_microwave(capacity: Mbps) -> Plan {
-  links = [cable(0, 1, 1), upgraded(link(0, 1, 2, capacity: capacity), 2, 1000)]
-  sketch(2, links, [demand(0, 1, 90)], outlook: Outlook { growth: 20 })
-}
-
 test "Year 2's suggestions depend on today's capacity, though nothing in Year 2 does" {
-  tab = open_plan(with_microwave(40))
+  tab = open_plan(with_microwave(40, 2))
   tab.click("Year 2")
   wait(1s)
   expect tab.texts(css(".verdict h2")) == ["Year 2: 2 overloads, the worst at 130%"]
@@ -174,7 +169,7 @@ test "Year 2's suggestions depend on today's capacity, though nothing in Year 2 
 }
 
 test "a preview is of the year that's shown, and doesn't carry over to another" {
-  tab = open_plan(with_microwave(60))
+  tab = open_plan(with_microwave(60, 2))
   tab.click("Year 2")
   tab.click("Ordinary day")
   wait(1s)
@@ -185,7 +180,7 @@ test "a preview is of the year that's shown, and doesn't carry over to another" 
 
   wait(1s)
   tab.click("Apply the change to A–B cable")
-  expect saved_plan(tab).links == [cable(0, 1, 2), with_microwave(60).links[1]]
+  expect saved_plan(tab).links == [cable(0, 1, 2), with_microwave(60, 2).links[1]]
 }
 
 test "each year is labeled with its worst load, whichever is shown" {

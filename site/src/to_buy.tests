@@ -2,7 +2,7 @@
 import test_tabs { BrowserTab, css, open_tab, wait }
 import ./page_helpers { download_sheet, enter, open_plan, saved_plan, story, totals, worst_loads }
 import ./rules/plan { Demand, Growth, Link, Outlook, Plan, Upgrade, YearsAhead }
-import ./rules/sketch { Small, cable, demand, link, satellite, sketch, upgraded }
+import ./rules/sketch { Small, cable, demand, link, one_link, satellite, sketch, upgraded }
 
 with test_tabs
 
@@ -70,12 +70,8 @@ test "Book takes just its own row off, even with a double click, and doesn't cho
   expect rows(tab) == example_rows and tab.is_disabled("Undo")
 }
 
-fn one_cable() -> Plan {
-  sketch(2, [cable(0, 1, 1)], [demand(0, 1, 64)], outlook: Outlook { growth: 25, years: 3 })
-}
-
 test "a link that's exactly at the limit in Year 1 is due in Year 2" {
-  tab = open_plan(one_cable())
+  tab = open_plan(one_link(cable(0, 1, 1)))
   expect rows(tab) == ["Year 2 A–B cable 100%, Ordinary day 1,000 needs 157 Book"]
   expect worst_loads(tab) == "64% 80% 100% 125%"
   expect tab.texts(css(".year.level-over span")) == ["Year 3"]
@@ -146,7 +142,7 @@ test "a row that no size is enough for stays, until its link is of a kind that c
 }
 
 test "the list follows the limit at once, and is withheld while new loads are worked out" {
-  tab = open_plan(one_cable())
+  tab = open_plan(one_link(cable(0, 1, 1)))
   expect rows(tab).size == 1
   enter(tab, "Planning limit, %", "100")
   expect tab.texts(css(".to-buy tbody tr"))
@@ -202,7 +198,7 @@ test "the largest load that a link can have still gives its need" {
 }
 
 test "Delete doesn't remove a router while the focus is on a link's row" {
-  tab = open_plan(one_cable())
+  tab = open_plan(one_link(cable(0, 1, 1)))
   expect rows(tab).size == 1
   tab.click("Router A")
   tab.focus(css(each(".to-buy .row-link", ".order button")))
@@ -211,7 +207,7 @@ test "Delete doesn't remove a router while the focus is on a link's row" {
 }
 
 test "a row's link may be removed, and an empty sea has nothing to buy" {
-  tab = open_plan(one_cable())
+  tab = open_plan(one_link(cable(0, 1, 1)))
   expect rows(tab).size == 1
   for router in ["Router A", "Router B"] {
     tab.click(router)
@@ -267,7 +263,7 @@ test "on a phone, Book is in sight beside the remark about an upgrade" {
 }
 
 test "a setting that's typed and left by a press on Book isn't booked at the old need" {
-  tab = open_plan(one_cable())
+  tab = open_plan(one_link(cable(0, 1, 1)))
   expect rows(tab).size == 1
   (field, typed, booked) = each(
     ("Planning limit, %", "100", upgraded(cable(0, 1, 1), 3, 1000)),

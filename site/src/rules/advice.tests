@@ -1,6 +1,6 @@
 import ./plan { Mbps, Outlook }
 import ./sketch {
-  DrawnDemand, DrawnLink, Few, Small, cable, demand, drawn_plan, link, sketch, upgraded,
+  DrawnDemand, DrawnLink, Few, Small, demand, drawn_plan, link, sketch, upgraded, with_microwave,
 }
 import ./study { full }
 import ./warnings { worst_loads }
@@ -208,11 +208,6 @@ fn costs_in(plan: Plan, year: Size) -> List<Cost?> {
     plan.links.size,
     link => best_change(shown, now, link, earlier: earlier, worsts: worsts)?.cost,
   )
-}
-
-fn with_microwave(capacity: Mbps, upgrade_year: Size) -> Plan {
-  links = [cable(0, 1, 1), upgraded(link(0, 1, 2, capacity: capacity), upgrade_year, 1000)]
-  sketch(2, links, [demand(0, 1, 90)], outlook: Outlook { growth: 20 })
 }
 
 test "a later year isn't eased by a cost that would overload a link today" {

@@ -4,8 +4,8 @@ import ./plan { Medium, Outlook }
 import ./routing { route }
 import ./sizes { sizes_of }
 import ./sketch {
-  DrawnDemand, DrawnLink, DrawnYears, cable, demand, growing_plan, link, satellite, sketch,
-  upgraded,
+  DrawnDemand, DrawnLink, DrawnYears, cable, demand, growing_plan, link, one_link, satellite,
+  sketch, upgraded,
 }
 import ./study { full }
 import ./years { plan_in }
@@ -21,11 +21,6 @@ fn booked(plan: Plan, rows: [Purchase]) -> Plan {
   var after = copy plan
   book(edit after, rows)
   after
-}
-
-// The traffic is 64, 80, 100 and 125.
-fn one_link(only: Link) -> Plan {
-  sketch(2, [only], [demand(0, 1, 64)], outlook: Outlook { growth: 25, years: 3 })
 }
 
 test "a link is due in the first year over the limit, and an upgrade never gets later or smaller" {

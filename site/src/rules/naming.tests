@@ -1,4 +1,4 @@
-import ./sketch { demand, link, sketch, upgraded }
+import ./sketch { cable, demand, link, older_plan_json, sketch, upgraded }
 
 fn example() -> Plan {
   sketch(4, [link(0, 2, 5, masts: [1])], [demand(1, 2, 7)], mast_count: 2)
@@ -153,12 +153,8 @@ test "a plan is refused if any of those is out of range, or isn't whole" {
 }
 
 test "an older plan has no growth, 5 years, a limit of 80% and no upgrades" {
-  older =
-    `{"routers":[{"name":"A","spot":{"x":200,"y":150}},{"name":"B","spot":{"x":500,"y":150}}],`
-      + `"masts":[],"links":[{"a":0,"b":1,"medium":"microwave","capacity":100,"cost":5,"masts":[]}],`
-      + `"demands":[{"from":0,"to":1,"mbps":10}]}`
   outlook = Outlook { growth: 0, years: 5, limit: 80 }
-  plan = sketch(2, [link(0, 1, 5)], [demand(0, 1, 10)], outlook: outlook)
-  expect read_plan(older) == plan and read_mending_names(older) == plan
+  plan = sketch(2, [cable(0, 1, 5), link(0, 1, 6)], [demand(0, 1, 70)], outlook: outlook)
+  expect read_plan(older_plan_json) == plan and read_mending_names(older_plan_json) == plan
   expect Plan().outlook == outlook
 }

@@ -1,6 +1,4 @@
-fn one_way(router_count: Size, hops: [(Size, Size, Cost)]) -> Network {
-  Network { router_count, lanes: hops.map(((from, to, cost)) => Lane { id: 0, from, to, cost }) }
-}
+import ./sketch { one_way }
 
 test "a longer way round wins when it's cheaper" {
   network = one_way(4, [(0, 3, 10), (0, 1, 2), (1, 2, 3), (2, 3, 4)])

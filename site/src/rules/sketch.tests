@@ -1,4 +1,5 @@
-// Short ways to write a plan in a test.
+// Short ways to write a plan in a test, and the plans that several files use.
+import ./paths { Lane, Network }
 import ./plan {
   Cost, Demand, Link, Growth, Limit, Mast, Mbps, Outlook, Plan, Router, Spot, Upgrade, YearsAhead,
 }
@@ -45,6 +46,29 @@ pub fn sketch(
   for each in links { plan.add_link(each) }
   for each in demands { plan.set_demand(each) }
   plan
+}
+
+// The traffic is 64, 80, 100 and 125.
+pub fn one_link(only: Link) -> Plan {
+  sketch(2, [only], [demand(0, 1, 64)], outlook: Outlook { growth: 25, years: 3 })
+}
+
+// Growing traffic on a cable, beside a dearer microwave that has 1,000 Mb/s from its upgrade on.
+pub fn with_microwave(capacity: Mbps, upgrade_year: YearsAhead) -> Plan {
+  links = [cable(0, 1, 1), upgraded(link(0, 1, 2, capacity: capacity), upgrade_year, 1000)]
+  sketch(2, links, [demand(0, 1, 90)], outlook: Outlook { growth: 20 })
+}
+
+// A plan as it was saved before there were forecasts.
+pub const older_plan_json =
+  `{"routers":[{"name":"A","spot":{"x":200,"y":150}},{"name":"B","spot":{"x":500,"y":150}}],`
+    + `"masts":[],"links":[{"a":0,"b":1,"medium":"undersea","capacity":100,"cost":5,"masts":[]},`
+    + `{"a":0,"b":1,"medium":"microwave","capacity":100,"cost":6,"masts":[]}],`
+    + `"demands":[{"from":0,"to":1,"mbps":70}]}`
+
+// Each hop is a lane's two ends and its cost, with no lane back.
+pub fn one_way(router_count: Size, hops: [(Size, Size, Cost)]) -> Network {
+  Network { router_count, lanes: hops.map(((from, to, cost)) => Lane { id: 0, from, to, cost }) }
 }
 
 // Few routers and few costs, so that generated plans often have ties, shared masts and islands that
