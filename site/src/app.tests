@@ -2,7 +2,7 @@
 import test_tabs { css, in_row, open_tab, wait }
 import ./page_helpers { download_sheet, open_plan, story, totals }
 import ./rules/plan { Demand }
-import ./rules/sketch { cable, demand, link, sketch }
+import ./rules/sketch { cable, demand, microwave, sketch }
 
 with test_tabs
 
@@ -152,7 +152,7 @@ test "the largest numbers that a plan can hold still add up" {
 
   // The routers are in a line, so 15 times 15 demands cross its middle each way.
   tab = open_plan(
-    sketch(30, List.filled_by(29, i => link(i, i + 1, 65_535, capacity: 1)), everyone)
+    sketch(30, List.filled_by(29, i => microwave(i, i + 1, 65_535, capacity: 1)), everyone)
   )
   expect totals(tab) == ["87,000,000 Mb/s", "87,000,000", "0", "2,250,000,000%"]
   tab.click("O–P microwave out")

@@ -1,6 +1,6 @@
 import test_tabs { css, open_tab, role }
 import ./page_helpers { open_plan, saved_plan, story }
-import ./rules/sketch { link, sketch }
+import ./rules/sketch { microwave, sketch }
 
 with test_tabs
 
@@ -13,7 +13,7 @@ test "the brackets go through the outages, and round at the ends" {
 }
 
 test "Delete removes only what's selected, and the keys undo and redo it" {
-  tab = open_plan(sketch(3, [link(0, 1, 5)], []))
+  tab = open_plan(sketch(3, [microwave(0, 1, 5)], []))
   tab.click("Router A")
   tab.press("backspace")
   tab.press("delete")
@@ -25,7 +25,7 @@ test "Delete removes only what's selected, and the keys undo and redo it" {
 }
 
 test "keys that are typed in a field are left to it" {
-  tab = open_plan(sketch(2, [link(0, 1, 5)], []))
+  tab = open_plan(sketch(2, [microwave(0, 1, 5)], []))
   tab.click("A–B microwave, cost 5, 0%")
   tab.press_in("Cost", "backspace")
   tab.press("escape")
@@ -44,7 +44,7 @@ test "Backspace in the Plan menu doesn't remove the router behind it" {
 }
 
 test "no shortcut reaches the page from inside the menu or the help" {
-  tab = open_plan(sketch(2, [link(0, 1, 5)], []))
+  tab = open_plan(sketch(2, [microwave(0, 1, 5)], []))
   tab.press_in("Router A", "left")
   tab.press("left")
   tab.press("ctrl+z")

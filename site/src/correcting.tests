@@ -2,14 +2,14 @@
 import test_tabs { BrowserTab, css }
 import ./page_helpers { open_plan, saved_plan }
 import ./rules/plan { Demand, Plan }
-import ./rules/sketch { demand, link, sketch, upgraded }
+import ./rules/sketch { demand, microwave, sketch, upgraded }
 
 with test_tabs
 
 // Both tables have a second page, where a row goes if its figure is made the largest.
 fn long_plan() -> Plan {
   links =
-    List.filled_by(26, i => upgraded(link(0, 1, i + 1, capacity: 200 + i, masts: [0]), 1, 500))
+    List.filled_by(26, i => upgraded(microwave(0, 1, i + 1, capacity: 200 + i, masts: [0]), 1, 500))
   var traffic = List<Demand>()
   for from in 0..6 {
     for to in 0..6 {
@@ -89,15 +89,15 @@ test "a click or a move of the focus lets them remove what's selected again" {
 }
 
 test "picking a mast's link with Enter isn't a click" {
-  tab = open_plan(sketch(2, [link(0, 1, 1)], [], mast_count: 1))
+  tab = open_plan(sketch(2, [microwave(0, 1, 1)], [], mast_count: 1))
   tab.press_in("Mast 1", "enter")
   tab.type("Links that fail with it", "B")
   for key in ["down", "enter", "backspace", "backspace"] { tab.press(key) }
-  expect saved_plan(tab).links == [link(0, 1, 1, masts: [0])]
+  expect saved_plan(tab).links == [microwave(0, 1, 1, masts: [0])]
 }
 
 test "ticking a box isn't typing" {
-  tab = open_plan(sketch(2, [link(0, 1, 1)], [], mast_count: 1))
+  tab = open_plan(sketch(2, [microwave(0, 1, 1)], [], mast_count: 1))
   tab.press_in("A–B microwave, cost 1, 0%", "enter")
   tab.click("On Mast 1")
   tab.press("delete")

@@ -1,14 +1,16 @@
 import test_tabs { BrowserTab, css }
 import ./page_helpers { open_plan, saved_plan, totals }
 import ./rules/plan { Plan, Spot }
-import ./rules/sketch { demand, link, sketch }
+import ./rules/sketch { demand, microwave, sketch }
 
 with test_tabs
 
 const chart = css("#chart")
 
 // A is at (200, 150), B at (500, 150) and C at (800, 150).
-fn open_three() -> BrowserTab { open_plan(sketch(3, [link(0, 1, 5)], [demand(0, 2, 40)])) }
+fn open_three() -> BrowserTab {
+  open_plan(sketch(3, [microwave(0, 1, 5)], [demand(0, 2, 40)]))
+}
 
 fn click_at(tab: BrowserTab, x: F64, y: F64) {
   tab.point_at(chart, x, y)
@@ -136,7 +138,7 @@ test "a full plan says that it has no more room" {
 
 test "a full plan refuses another mast or link, and neither is a step of Undo" {
   set_time_limit(120s)
-  tab = open_plan(sketch(2, List.filled(60, link(0, 1, 1)), [], mast_count: 20))
+  tab = open_plan(sketch(2, List.filled(60, microwave(0, 1, 1)), [], mast_count: 20))
   tab.click("Mast")
   tab.click("Place it for me")
   expect tab.has_text(css(".toasts"), "A plan has room for 20 masts.")

@@ -2,7 +2,7 @@ import json
 import test_tabs { BrowserTab, TabStorageArea, css, open_blank_tab, open_tab, wait }
 import ./page_helpers { enter, saved_plan, story, totals }
 import ./rules/plan { Plan }
-import ./rules/sketch { demand, link, sketch }
+import ./rules/sketch { demand, microwave, sketch }
 
 with test_tabs
 
@@ -75,7 +75,7 @@ test "another tab's edit shows here, and Undo can't erase it" {
   expect first.is_disabled("Undo")
 }
 
-fn others_work() -> Plan { sketch(2, [link(0, 1, 5)], [demand(0, 1, 10)]) }
+fn others_work() -> Plan { sketch(2, [microwave(0, 1, 5)], [demand(0, 1, 10)]) }
 
 // A tab that the browser has put to sleep isn't told of what other tabs save.
 fn sleep_through_others_work(tab: BrowserTab) {
@@ -132,7 +132,7 @@ test "edits still work when the browser can't save them" {
 
 test "a plan that was saved in the old place is carried on with" {
   tab = open_blank_tab()
-  tab.store(:local, "plan", json.encode(sketch(2, [link(0, 1, 5)], [demand(0, 1, 10)])))
+  tab.store(:local, "plan", json.encode(sketch(2, [microwave(0, 1, 5)], [demand(0, 1, 10)])))
   tab.visit("/")
   tab.click("Links")
   enter(tab, "Capacity of A–B microwave", "20")

@@ -2,7 +2,7 @@ import json
 import test_tabs { BrowserTab, css, open_blank_tab, open_tab, wait }
 import ./page_helpers { choose, download_sheet, open_file, open_plan, saved_plan, story, totals }
 import ./rules/plan { Plan }
-import ./rules/sketch { demand, link, sketch }
+import ./rules/sketch { demand, microwave, sketch }
 import ./rules/tonga { tonga }
 
 with test_tabs
@@ -17,7 +17,7 @@ test "starting over can be undone" {
 }
 
 test "a look at the example in a second tab doesn't lose the plan in the first" {
-  mine = sketch(2, [link(0, 1, 5)], [demand(0, 1, 10)])
+  mine = sketch(2, [microwave(0, 1, 5)], [demand(0, 1, 10)])
   first = open_plan(mine)
   second = open_tab("/")
   choose(second, "Load the Tonga example")
@@ -32,7 +32,7 @@ test "a look at the example in a second tab doesn't lose the plan in the first" 
 
 type Replacing = start_empty | load_example | open_another
 
-fn own_plan(router_count: Size) -> Plan { sketch(router_count, [link(0, 1, 5)], []) }
+fn own_plan(router_count: Size) -> Plan { sketch(router_count, [microwave(0, 1, 5)], []) }
 
 fn bring_back(tab: BrowserTab, plan: Plan) {
   tab.click("Plan")
@@ -67,7 +67,7 @@ test "however plans are replaced, each of one's own can be brought back after a 
 }
 
 test "a plan that's downloaded opens again" {
-  plan = sketch(2, [link(0, 1, 5, masts: [0])], [demand(0, 1, 10)], mast_count: 1)
+  plan = sketch(2, [microwave(0, 1, 5, masts: [0])], [demand(0, 1, 10)], mast_count: 1)
   tab = open_plan(plan)
   choose(tab, "Download the plan")
   choose(tab, "Load the Tonga example")
@@ -77,8 +77,12 @@ test "a plan that's downloaded opens again" {
 }
 
 test "undoing an Open doesn't move the outage to another link" {
-  tab = open_plan(sketch(3, [link(0, 1, 5), link(1, 2, 7)], []))
-  open_file(tab, "b.json", json.encode(sketch(3, [link(1, 2, 7), link(0, 1, 5)], [])).bytes)
+  tab = open_plan(sketch(3, [microwave(0, 1, 5), microwave(1, 2, 7)], []))
+  open_file(
+    tab,
+    "b.json",
+    json.encode(sketch(3, [microwave(1, 2, 7), microwave(0, 1, 5)], [])).bytes,
+  )
   tab.click("B–C microwave out")
   tab.click("Undo")
   expect story(tab)[0] == "Ordinary day"
@@ -88,7 +92,7 @@ type Crossing = open | undo | redo | other_tab
 
 test "nothing that was chosen in one plan carries over to another of the same size" {
   set_time_limit(120s)
-  first = sketch(3, [link(0, 1, 5)], [demand(0, 1, 10)])
+  first = sketch(3, [microwave(0, 1, 5)], [demand(0, 1, 10)])
   second = json.encode(first).replace(`"A"`, `"X"`).replace(`"B"`, `"Y"`).replace(`"C"`, `"Z"`)
   tab = open_plan(first)
   crossing = each(Crossing.all)
@@ -127,7 +131,7 @@ test "a file that isn't a plan changes nothing" {
 }
 
 fn three_called_x() -> Text {
-  plan = sketch(3, [link(0, 1, 5)], [demand(0, 2, 10)])
+  plan = sketch(3, [microwave(0, 1, 5)], [demand(0, 2, 10)])
   json.encode(plan).replace(`"A"`, `"X"`).replace(`"B"`, `"X"`).replace(`"C"`, `"X"`)
 }
 
@@ -148,7 +152,7 @@ test "a plan that was saved with three routers called X isn't lost" {
 
 test "a file with a router whose name is a space is refused, and the page says why" {
   tab = open_tab("/")
-  plan = sketch(2, [link(0, 1, 5)], [demand(0, 1, 150)])
+  plan = sketch(2, [microwave(0, 1, 5)], [demand(0, 1, 150)])
   open_file(tab, "x.json", json.encode(plan).replace(`"A"`, `" "`).bytes)
   expect tab.is_disabled("Undo") and totals(tab)[0] == "1,800 Mb/s"
   expect tab.has_text(css(".toasts"), "x.json has a router or a mast with a blank name.")
@@ -156,7 +160,7 @@ test "a file with a router whose name is a space is refused, and the page says w
 
 // The other router is called Island 1.
 fn with_names(router: Str, mast: Str) -> Text {
-  plan = sketch(2, [link(0, 1, 5, masts: [0])], [demand(0, 1, 150)], mast_count: 1)
+  plan = sketch(2, [microwave(0, 1, 5, masts: [0])], [demand(0, 1, 150)], mast_count: 1)
   json.encode(plan)
     .replace(`"A"`, "\"{router}\"")
     .replace(`"B"`, `"Island 1"`)
@@ -204,13 +208,15 @@ test "wherever the browser has kept a plan with blank names, it comes back whole
 
 test "a file that names a link's mast over and over draws one thread" {
   tab = open_tab("/")
-  plan = sketch(2, [link(0, 1, 1, masts: List.filled(100, 0))], [], mast_count: 1)
+  plan = sketch(2, [microwave(0, 1, 1, masts: List.filled(100, 0))], [], mast_count: 1)
   open_file(tab, "many.json", json.encode(plan).bytes)
   expect tab.count(css(".tether")) == 1
 }
 
 test "the findings download with every overload and all that's cut off" {
-  tab = open_plan(sketch(3, [link(1, 0, 1, capacity: 30), link(1, 2, 1)], [demand(0, 2, 50)]))
+  tab = open_plan(
+    sketch(3, [microwave(1, 0, 1, capacity: 30), microwave(1, 2, 1)], [demand(0, 2, 50)])
+  )
   expect download_sheet(tab, "the findings")[1..].map(row => row.join("|")) == [
     "Overload|Ordinary day|A → B microwave|50.00|30|166.67",
     "Cut off|B–A microwave out|A → C|50||",
@@ -220,8 +226,8 @@ test "the findings download with every overload and all that's cut off" {
 
 test "the findings never write an overload as if it fitted" {
   // One Mb/s is halved ten times, and a thousandth of it lands on a link that's exactly full.
-  var links = List.filled(1, link(10, 11, 1, capacity: 500))
-  for i in 0..10 { links += [link(i, i + 1, 1), link(i, 11, 11 - i)] }
+  var links = List.filled(1, microwave(10, 11, 1, capacity: 500))
+  for i in 0..10 { links += [microwave(i, i + 1, 1), microwave(i, 11, 11 - i)] }
   tab = open_plan(sketch(12, links, [demand(0, 11, 1), demand(10, 11, 500)]))
   rows = download_sheet(tab, "the findings").map(row => row.join("|"))
   expect rows.filter(row => row.contains("Ordinary day"))

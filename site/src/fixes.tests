@@ -1,7 +1,7 @@
 import test_tabs { BrowserTab, css, open_tab, wait }
 import ./page_helpers { enter, open_other_cards, open_plan, story, totals, worst_loads }
 import ./rules/plan { Demand, Link, Outlook, Plan, YearsAhead }
-import ./rules/sketch { cable, demand, link, satellite, sketch, upgraded }
+import ./rules/sketch { cable, demand, microwave, satellite, sketch, upgraded }
 
 with test_tabs
 
@@ -100,7 +100,7 @@ test "renaming or moving a router begins no new search or forecast" {
 }
 
 test "a gain that's too small for the figures reads as a little less" {
-  links = [cable(0, 1, 1, capacity: 1000), link(0, 1, 2, capacity: 1001)]
+  links = [cable(0, 1, 1, capacity: 1000), microwave(0, 1, 2, capacity: 1001)]
   tab = open_plan(sketch(2, links, [demand(0, 1, 1100)]))
   expect all_fixes(tab)
     == ["Raise the A–B cable from 1 to 2", "Lower the A–B microwave from 2 to 1"]
@@ -108,12 +108,12 @@ test "a gain that's too small for the figures reads as a little less" {
 }
 
 test "it says so when no cost helps, or when only a lesser overload can be eased" {
-  stuck = [link(0, 1, 1, capacity: 1000), link(0, 1, 2)]
+  stuck = [microwave(0, 1, 1, capacity: 1000), microwave(0, 1, 2)]
   tab = open_plan(sketch(2, stuck, [demand(0, 1, 500)]))
   expect best_fix(tab).is_empty() and tab.has_text(css(".fixes"), "No change to one cost helps")
   tab.close()
 
-  others = [link(2, 3, 1, capacity: 1000), link(2, 3, 20), link(2, 3, 37)]
+  others = [microwave(2, 3, 1, capacity: 1000), microwave(2, 3, 20), microwave(2, 3, 37)]
   next = open_plan(sketch(4, stuck[..] + others, [demand(0, 1, 500), demand(2, 3, 160)]))
   expect best_fix(next)
     == ["Raise the C–D microwave 2 from 20 to 37", "No. 2: 160% → none", "Overloads: 2 → 1"]
@@ -133,12 +133,12 @@ test "the only change that helps is found, wherever its link comes in the plan" 
   // round, and that way costs too much for a change to one of its own links to make a tie.
   for place in 0..=4 {
     var links: List<Link> = [
-      link(0, 1, 1, capacity: 1000),
-      link(0, 2, 5),
-      link(2, 1, 5),
-      link(2, 3, 1),
+      microwave(0, 1, 1, capacity: 1000),
+      microwave(0, 2, 5),
+      microwave(2, 1, 5),
+      microwave(2, 3, 1),
     ]
-    links.insert(place, Link { ..link(0, 1, 2), medium: :satellite })
+    links.insert(place, satellite(0, 1, 2))
     tab = open_plan(sketch(4, links, [demand(0, 1, 160)]))
     expect best_fix(tab)[0] == "Raise the A–B satellite from 2 to 10"
     expect tab.count(css(".fix")) == 1
@@ -154,7 +154,7 @@ fn beside_a_full_cable(links: [Link], traffic: Demand) -> Plan {
 test "a link that's full elsewhere is no excuse to congest a healthy one every day" {
   // Raising the microwave to 2 would take the worst to 110%, and the A–B cable from 55% to 109%.
   round = [cable(0, 2, 1, capacity: 1000), cable(2, 1, 1, capacity: 1000)]
-  links = [link(0, 1, 1), cable(0, 1, 1, capacity: 110)][..] + round
+  links = [microwave(0, 1, 1), cable(0, 1, 1, capacity: 110)][..] + round
   tab = open_plan(beside_a_full_cable(links, demand(0, 1, 120)))
   expect verdict(tab) == "7 overloads, the worst at 120%"
   expect best_fix(tab) == [] and tab.has_text(css(".fixes"), "No change to one cost helps")
@@ -179,7 +179,7 @@ test "where a link's best cost would harm the ordinary day, its next best is sug
 test "a card warns of each direction that it leaves overloaded and fuller every day" {
   // The cable is still overloaded, but it's less full.
   tab = open_plan(
-    sketch(2, [cable(0, 1, 1), link(0, 1, 2)], [demand(0, 1, 240), demand(1, 0, 220)])
+    sketch(2, [cable(0, 1, 1), microwave(0, 1, 2)], [demand(0, 1, 240), demand(1, 0, 220)])
   )
   cards: List<Text> = [
     "Raise the A–B cable from 1 to 2",
@@ -217,7 +217,7 @@ test "a rise that's too small for the figures is still a warning" {
 test "a card shows three warnings, fullest first and then by link, and counts the rest" {
   // The cable is so small that it's best to go round, which puts 240 Mb/s on each microwave.
   count = each(3, 4, 5)
-  var links = List.filled(count, link(0, 2, 1, capacity: 200))
+  var links = List.filled(count, microwave(0, 2, 1, capacity: 200))
   links[2].capacity = 150
   round = [cable(0, 1, 1, capacity: 1), cable(2, 1, 1, capacity: 100_000)]
   tab = open_plan(sketch(3, round[..] + links, [demand(0, 1, 240 * count)]))
@@ -234,7 +234,7 @@ test "a card shows three warnings, fullest first and then by link, and counts th
 // If the cable fails, the microwave is overloaded, and the satellite is no help until its upgrade.
 fn awaiting_upgrade(year: YearsAhead, outlook: Outlook) -> Plan {
   thin = upgraded(satellite(0, 1, 3, capacity: 10), year, 200)
-  links = [cable(0, 1, 1, capacity: 1000), link(0, 1, 2), thin]
+  links = [cable(0, 1, 1, capacity: 1000), microwave(0, 1, 2), thin]
   sketch(2, links, [demand(0, 1, 150)], outlook: outlook)
 }
 
@@ -255,7 +255,7 @@ test "a later year's card warns that it raises an earlier year's worst load" {
 }
 
 test "a later year's card warns of a link that it congests every day until then" {
-  links = [link(0, 1, 1, capacity: 50), upgraded(satellite(0, 1, 2), 1, 200)]
+  links = [microwave(0, 1, 1, capacity: 50), upgraded(satellite(0, 1, 2), 1, 200)]
   tab = open_plan(sketch(2, links, [demand(0, 1, 120)]))
   tab.click("Year 1")
   expect all_fixes(tab) == [
@@ -273,8 +273,8 @@ test "the example's cards have no warnings in Year 3" {
 
 test "the worst load's warning comes first, and isn't one of the three" {
   // Going round eases the cable's 960% every day, but one of the microwaves is thin until Year 1.
-  var links = List.filled(4, link(0, 2, 1, capacity: 200))
-  links[2] = upgraded(link(0, 2, 1, capacity: 30), 1, 150)
+  var links = List.filled(4, microwave(0, 2, 1, capacity: 200))
+  links[2] = upgraded(microwave(0, 2, 1, capacity: 30), 1, 150)
   round = [cable(0, 1, 1), cable(2, 1, 1, capacity: 100_000)]
   tab = open_plan(sketch(3, round[..] + links, [demand(0, 1, 960)]))
   tab.click("Year 1")

@@ -1,11 +1,11 @@
 import test_tabs { BrowserTab, css, role }
 import ./page_helpers { enter, open_plan, saved_plan, story, totals }
-import ./rules/sketch { demand, link, sketch }
+import ./rules/sketch { demand, microwave, sketch }
 
 with test_tabs
 
 fn open_triangle() -> BrowserTab {
-  links = [link(0, 1, 5), link(1, 3, 5), link(0, 3, 10, masts: [0])]
+  links = [microwave(0, 1, 5), microwave(1, 3, 5), microwave(0, 3, 10, masts: [0])]
   open_plan(sketch(4, links, [demand(0, 3, 80), demand(3, 1, 30)], mast_count: 1))
 }
 
@@ -87,7 +87,11 @@ test "removing a router leaves nothing pointing at the wrong link, and Undo brin
 }
 
 test "each mast keeps its own links as another's are changed, and as another is removed" {
-  links = [link(0, 1, 1, masts: [0, 2]), link(0, 1, 2, masts: [1]), link(0, 1, 3, masts: [2])]
+  links = [
+    microwave(0, 1, 1, masts: [0, 2]),
+    microwave(0, 1, 2, masts: [1]),
+    microwave(0, 1, 3, masts: [2]),
+  ]
   tab = open_plan(sketch(2, links, [demand(0, 1, 10)], mast_count: 3))
   tab.press_in("Mast 2", "enter")
   tab.type("Links that fail with it", "microwave 3")
@@ -107,7 +111,7 @@ test "each mast keeps its own links as another's are changed, and as another is 
 }
 
 test "a saved link that names its mast twice is drawn, and comes off at once" {
-  tab = open_plan(sketch(2, [link(0, 1, 1, masts: [0, 0])], [demand(0, 1, 10)], mast_count: 1))
+  tab = open_plan(sketch(2, [microwave(0, 1, 1, masts: [0, 0])], [demand(0, 1, 10)], mast_count: 1))
   tab.click("Mast 1 out")
   tab.press_in("A–B microwave, cost 1, out", "enter")
   tab.click("On Mast 1")

@@ -2,7 +2,7 @@
 import test_tabs { BrowserTab, css, open_tab }
 import ./page_helpers { enter, open_plan, saved_plan }
 import ./rules/plan { Plan }
-import ./rules/sketch { demand, link, sketch }
+import ./rules/sketch { demand, microwave, sketch }
 import ./rules/tonga { tonga }
 
 with test_tabs
@@ -49,7 +49,7 @@ table Choice   | thing: Str {
 }
 
 fn three_routers() -> Plan {
-  sketch(3, [link(0, 1, 5), link(1, 2, 5)], [demand(0, 1, 10)], mast_count: 1)
+  sketch(3, [microwave(0, 1, 5), microwave(1, 2, 5)], [demand(0, 1, 10)], mast_count: 1)
 }
 
 fn without(choice: Choice) -> Plan {
@@ -168,7 +168,7 @@ test "in a row's field, Backspace edits the text" {
 
 // There are more links than fit on one page of their table.
 fn many_links() -> Plan {
-  sketch(3, List.filled_by(29, i => link(0, 1, i + 1, capacity: 1000)), [demand(0, 1, 10)])
+  sketch(3, List.filled_by(29, i => microwave(0, 1, i + 1, capacity: 1000)), [demand(0, 1, 10)])
 }
 
 test "correcting a cost whose row has gone to the next page doesn't remove the selected router" {
@@ -190,7 +190,9 @@ test "correcting a cost whose row has gone to the next page doesn't remove the s
 }
 
 test "rubbing out a search for a mast's link doesn't take another link off the mast" {
-  tab = open_plan(sketch(2, [link(0, 1, 1, masts: [0]), link(0, 1, 2)], [], mast_count: 1))
+  tab = open_plan(
+    sketch(2, [microwave(0, 1, 1, masts: [0]), microwave(0, 1, 2)], [], mast_count: 1)
+  )
   tab.press_in("Mast 1", "enter")
   tab.type("Links that fail with it", "B")
   for _ in 0..3 { tab.press("backspace") }

@@ -6,7 +6,7 @@ import ./page_helpers {
   worst_loads,
 }
 import ./rules/plan { Outlook }
-import ./rules/sketch { cable, demand, link, sketch, upgraded, with_microwave }
+import ./rules/sketch { cable, demand, microwave, sketch, upgraded, with_microwave }
 
 with test_tabs
 
@@ -53,8 +53,8 @@ test "a year shows just what a plan with its traffic and capacities typed in wou
     3,
     [
       cable(0, 1, 1),
-      upgraded(link(0, 1, 2, capacity: 90), 2, 120),
-      upgraded(link(1, 2, 1), 3, 900),
+      upgraded(microwave(0, 1, 2, capacity: 90), 2, 120),
+      upgraded(microwave(1, 2, 1), 3, 900),
     ],
     [demand(0, 1, 64), demand(0, 2, 30, growth: 100)],
     outlook: Outlook { growth: 50 },
@@ -68,7 +68,7 @@ test "a year shows just what a plan with its traffic and capacities typed in wou
   typed = open_plan(
     sketch(
       3,
-      [cable(0, 1, 1), link(0, 1, 2, capacity: 120), link(1, 2, 1)],
+      [cable(0, 1, 1), microwave(0, 1, 2, capacity: 120), microwave(1, 2, 1)],
       [demand(0, 1, 144), demand(0, 2, 120)],
     )
   )
@@ -101,7 +101,9 @@ test "in a later year, fields edit today's figures, and have the year's beside t
 }
 
 test "in a later year, links are still sorted by the capacities in their fields" {
-  tab = open_plan(sketch(2, [upgraded(cable(0, 1, 1), 1, 900), link(0, 1, 1, capacity: 200)], []))
+  tab = open_plan(
+    sketch(2, [upgraded(cable(0, 1, 1), 1, 900), microwave(0, 1, 1, capacity: 200)], [])
+  )
   tab.click("Year 1")
   tab.click("Links")
   tab.click(css(".links th button", showing: "Mb/s"))

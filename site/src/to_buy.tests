@@ -2,7 +2,7 @@
 import test_tabs { BrowserTab, css, open_tab, wait }
 import ./page_helpers { download_sheet, enter, open_plan, saved_plan, story, totals, worst_loads }
 import ./rules/plan { Demand, Growth, Link, Outlook, Plan, Upgrade, YearsAhead }
-import ./rules/sketch { Small, cable, demand, link, one_link, satellite, sketch, upgraded }
+import ./rules/sketch { Small, cable, demand, microwave, one_link, satellite, sketch, upgraded }
 
 with test_tabs
 
@@ -82,8 +82,20 @@ test "a link that's exactly at the limit in Year 1 is due in Year 2" {
 
 test "Book gives the first size that meets the need, up to the largest of all" {
   (only, mbps, row, capacity, worst) = each(
-    (link(0, 1, 1, capacity: 200), 320, "microwave 160%, Ordinary day 400 needs 400", 400, "80%"),
-    (link(0, 1, 1, capacity: 200), 321, "microwave 161%, Ordinary day 600 needs 402", 600, "54%"),
+    (
+      microwave(0, 1, 1, capacity: 200),
+      320,
+      "microwave 160%, Ordinary day 400 needs 400",
+      400,
+      "80%",
+    ),
+    (
+      microwave(0, 1, 1, capacity: 200),
+      321,
+      "microwave 161%, Ordinary day 600 needs 402",
+      600,
+      "54%",
+    ),
     (
       cable(0, 1, 1, capacity: 40_000),
       80_000,
@@ -112,7 +124,7 @@ test "a link's kind changes its size to order at once" {
 }
 
 test "an odd size isn't listed, and stays as it was typed" {
-  tab = open_plan(sketch(2, [link(0, 1, 1, capacity: 150)], [demand(0, 1, 120)]))
+  tab = open_plan(sketch(2, [microwave(0, 1, 1, capacity: 150)], [demand(0, 1, 120)]))
   expect rows(tab) == [] and remarks(tab)[0].starts_with("Nothing to buy.")
   tab.click("A–B microwave, cost 1, 80%")
   enter(tab, "Capacity, Mb/s", "623")
@@ -124,10 +136,12 @@ test "an odd size isn't listed, and stays as it was typed" {
 }
 
 test "a row that no size is enough for stays, until its link is of a kind that comes larger" {
-  tab = open_plan(sketch(3, [link(0, 1, 1), link(0, 2, 1)], [demand(0, 1, 2000), demand(0, 2, 90)]))
+  tab = open_plan(
+    sketch(3, [microwave(0, 1, 1), microwave(0, 2, 1)], [demand(0, 1, 2000), demand(0, 2, 90)])
+  )
   expect rows(tab).size == 2
   tab.click("Book all")
-  expect saved_plan(tab).links == [link(0, 1, 1), link(0, 2, 1, capacity: 200)]
+  expect saved_plan(tab).links == [microwave(0, 1, 1), microwave(0, 2, 1, capacity: 200)]
   expect rows(tab)
     == ["Today A–B microwave 2,000%, Ordinary day 2,000 needs 2,500 Add another link"]
   expect tab.is_disabled("Book all")
@@ -300,7 +314,7 @@ test "the remark is there just when Book raises no figure" {
     (130, demand(0, 1, 64), "Year 2 200 needs 157 Book"),
     (717, demand(0, 1, 90, growth: 0), "Today 200 needs 113 Book"),
   )
-  only = upgraded(link(0, 1, 1), 3, upgrade)
+  only = upgraded(microwave(0, 1, 1), 3, upgrade)
   tab = open_plan(sketch(2, [only], [traffic], outlook: Outlook { growth: 25, years: 3 }))
   expect rows(tab).size == 1
   expect tab.texts(css(".to-buy td:is(:first-child, :last-child)")).join(" ") == row

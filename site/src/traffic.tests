@@ -1,11 +1,13 @@
 import test_tabs { BrowserTab, css, open_tab }
 import ./page_helpers { enter, open_plan, saved_plan, totals }
-import ./rules/sketch { demand, link, sketch }
+import ./rules/sketch { demand, microwave, sketch }
 
 with test_tabs
 
 fn open_traffic() -> BrowserTab {
-  tab = open_plan(sketch(3, [link(0, 1, 1), link(1, 2, 1)], [demand(0, 1, 10), demand(0, 2, 20)]))
+  tab = open_plan(
+    sketch(3, [microwave(0, 1, 1), microwave(1, 2, 1)], [demand(0, 1, 10), demand(0, 2, 20)])
+  )
   tab.click("Traffic")
   tab
 }
@@ -68,7 +70,7 @@ test "following some traffic shows how it divides at a tie" {
 }
 
 test "traffic that has a link to itself reads the same when it's followed as the link's load does" {
-  tab = open_plan(sketch(2, List.filled(11, link(0, 1, 1)), [demand(0, 1, 16)]))
+  tab = open_plan(sketch(2, List.filled(11, microwave(0, 1, 1)), [demand(0, 1, 16)]))
   tab.click("Traffic")
   tab.click("Follow A → B")
   tab.press_in("A–B microwave, cost 1, 1%", "enter")
@@ -87,7 +89,7 @@ test "traffic that's cut off is marked in the table, and says so when it's follo
 }
 
 test "traffic that's followed keeps up with the outage and with edits, and shows only its own share" {
-  links = [link(0, 1, 1), link(2, 1, 1), link(0, 2, 2), link(2, 3, 1)]
+  links = [microwave(0, 1, 1), microwave(2, 1, 1), microwave(0, 2, 2), microwave(2, 3, 1)]
   tab = open_plan(sketch(4, links, [demand(0, 2, 40), demand(1, 2, 30), demand(2, 0, 10)]))
   tab.click("Traffic")
   tab.click("Follow A → C")

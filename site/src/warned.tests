@@ -4,7 +4,7 @@ import ./page_helpers { open_other_cards, open_plan, saved_plan }
 import ./rules/outage { outages_of }
 import ./rules/plan { Outlook, Plan, Year }
 import ./rules/routing { route }
-import ./rules/sketch { Small, demand, link, sketch, upgraded }
+import ./rules/sketch { Small, demand, microwave, sketch, upgraded }
 import ./rules/study { full }
 import ./rules/years { plan_in }
 import ./words { full_lane_name, percent, year_name }
@@ -67,10 +67,14 @@ data LateLink { cost: Small, size: Small, upgrade_year: Small }
 
 // A thin link draws all the traffic. The other ways are thin too, until their upgrades come.
 fn upgrading_plan(drawn: [LateLink; 5], sizes: [Small; 2], growth: Small) -> Plan {
-  var links = [link(0, 1, 1, capacity: 30)].list()
+  var links = [microwave(0, 1, 1, capacity: 30)].list()
   for i, (a, b) in [(0, 1), (0, 1), (0, 2), (0, 2), (2, 1)] {
-    late =
-      link(a, b, drawn[i].cost + (if b - a == 1 { 1 } else { 0 }), capacity: drawn[i].size * 20)
+    late = microwave(
+      a,
+      b,
+      drawn[i].cost + (if b - a == 1 { 1 } else { 0 }),
+      capacity: drawn[i].size * 20,
+    )
     links.push(upgraded(late, drawn[i].upgrade_year, 400))
   }
 

@@ -2,7 +2,7 @@
 import test_tabs { BrowserTab, css, wait }
 import ./page_helpers { choose, open_plan }
 import ./rules/plan { Outlook }
-import ./rules/sketch { cable, demand, link, sketch }
+import ./rules/sketch { cable, demand, microwave, sketch }
 import ./rules/tonga { tonga }
 
 with test_tabs
@@ -64,7 +64,7 @@ test "wherever the page has a direction, its arrow points at the receiver, whate
   (a, b) = (names[place], names[(place + 1) % names.size])
 
   // It has overloads, a warning, traffic that's cut off, and a forecast that ends early.
-  links = [cable(0, 1, 1, capacity: 25_000), link(0, 1, 2, capacity: 25_000)]
+  links = [cable(0, 1, 1, capacity: 25_000), microwave(0, 1, 2, capacity: 25_000)]
   traffic = [demand(0, 1, 60_000), demand(1, 0, 60_000)]
   var plan = sketch(2, links, traffic, mast_count: 1, outlook: Outlook { growth: 100 })
   for i, name in [a, b] {

@@ -1,4 +1,4 @@
-import ./rules/sketch { link, sketch }
+import ./rules/sketch { microwave, sketch }
 
 test "amounts are rounded to a tenth, but never to nothing" {
   expect [0, 1, parts_per_mbps * 200 / 3, parts_per_mbps * 1305].map(parts => mbps(parts))
@@ -14,7 +14,7 @@ test "only an overload reads as more than 100%" {
 }
 
 test "links between the same routers get different names" {
-  plan = sketch(3, [link(0, 1, 1), link(1, 2, 1), link(1, 0, 1)], [])
+  plan = sketch(3, [microwave(0, 1, 1), microwave(1, 2, 1), microwave(1, 0, 1)], [])
   expect List.filled_by(3, i => link_name(plan, i))
     == ["A–B microwave", "B–C microwave", "B–A microwave 2"]
 }

@@ -1,12 +1,12 @@
-import ../rules/sketch { link, sketch }
+import ../rules/sketch { microwave, sketch }
 
 test "links between the same routers fan out, whichever way they were drawn" {
-  courses = courses_of(sketch(2, [link(0, 1, 1), link(1, 0, 1), link(0, 1, 1)], []))
+  courses = courses_of(sketch(2, [microwave(0, 1, 1), microwave(1, 0, 1), microwave(0, 1, 1)], []))
   expect courses.map(course => course.tag.pair()) == ["350.0 86.0", "350.0 150.0", "350.0 214.0"]
 }
 
 test "beside the chart's edge, they fan out toward the sea" {
-  var plan = sketch(2, List.filled(3, link(0, 1, 1)), [])
+  var plan = sketch(2, List.filled(3, microwave(0, 1, 1)), [])
   plan.move_router(0, Spot { x: 200, y: 30 })
   plan.move_router(1, Spot { x: 500, y: 30 })
   expect courses_of(plan).map(course => course.tag.pair())
@@ -20,7 +20,7 @@ test "wherever two routers are, each of their links has its own line, and a tag 
   b: Spot,
   count: Count,
 ) {
-  var plan = sketch(2, List.filled_by(count, i => link(i % 2, 1 - i % 2, 1)), [])
+  var plan = sketch(2, List.filled_by(count, i => microwave(i % 2, 1 - i % 2, 1)), [])
   plan.move_router(0, a)
   plan.move_router(1, b)
   courses = courses_of(plan)
@@ -39,7 +39,7 @@ test "wherever two routers are, each of their links has its own line, and a tag 
 }
 
 test "the tags of links that cross keep clear of each other" {
-  courses = courses_of(sketch(5, [link(0, 4, 1), link(1, 3, 1)], []))
+  courses = courses_of(sketch(5, [microwave(0, 4, 1), microwave(1, 3, 1)], []))
   expect (courses[0].tag.y - courses[1].tag.y).abs() > tag_height
 }
 

@@ -1,6 +1,7 @@
 import ./plan { Mbps, Outlook }
 import ./sketch {
-  DrawnDemand, DrawnLink, Few, Small, demand, drawn_plan, link, sketch, upgraded, with_microwave,
+  DrawnDemand, DrawnLink, Few, Small, demand, drawn_plan, microwave, sketch, upgraded,
+  with_microwave,
 }
 import ./study { full }
 import ./warnings { worst_loads }
@@ -13,8 +14,11 @@ fn advise(plan: Plan, link: Size) -> (Int, List<Int>)? {
 
 test "it finds the one cost that makes a tie" {
   // If the big link fails, the 160 Mb/s only fits when it's divided between the two small ones.
-  plan =
-    sketch(2, [link(0, 1, 1, capacity: 1000), link(0, 1, 20), link(0, 1, 37)], [demand(0, 1, 160)])
+  plan = sketch(
+    2,
+    [microwave(0, 1, 1, capacity: 1000), microwave(0, 1, 20), microwave(0, 1, 37)],
+    [demand(0, 1, 160)],
+  )
   expect advise(plan, 0) is none
   expect advise(plan, 1) == some((37, []))
   expect advise(plan, 2) == some((20, []))
@@ -23,7 +27,7 @@ test "it finds the one cost that makes a tie" {
 test "of the costs that help as much, it picks the nearest" {
   plan = sketch(
     2,
-    [link(0, 1, 1, capacity: 1000), link(0, 1, 20), link(0, 1, 37, capacity: 500)],
+    [microwave(0, 1, 1, capacity: 1000), microwave(0, 1, 20), microwave(0, 1, 37, capacity: 500)],
     [demand(0, 1, 400)],
   )
   expect advise(plan, 1) == some((38, []))
@@ -32,11 +36,11 @@ test "of the costs that help as much, it picks the nearest" {
 
 test "if the worst overload has no other way to go, the next is eased" {
   links = [
-    link(0, 1, 1, capacity: 1000),
-    link(0, 1, 20),
-    link(0, 1, 37),
-    link(2, 3, 1, capacity: 1000),
-    link(2, 3, 2),
+    microwave(0, 1, 1, capacity: 1000),
+    microwave(0, 1, 20),
+    microwave(0, 1, 37),
+    microwave(2, 3, 1, capacity: 1000),
+    microwave(2, 3, 2),
   ]
   plan = sketch(4, links, [demand(0, 1, 160), demand(2, 3, 500)])
   expect advise(plan, 1) == some((37, [500]))
@@ -46,12 +50,14 @@ test "if the worst overload has no other way to go, the next is eased" {
 test "it won't ease a failure by overloading an ordinary day" {
   // A cost of 1 on the last link would bring the mast's failure down from 240% to 218%. But that
   // link would then be at 109% every day, unless it's a little larger.
-  shared = List.filled(2, link(0, 1, 1, capacity: 1000, masts: [0])) + [link(0, 1, 1)]
+  shared = List.filled(2, microwave(0, 1, 1, capacity: 1000, masts: [0])) + [microwave(0, 1, 1)]
   traffic = [demand(0, 1, 240)]
-  expect advise(sketch(2, shared + [link(0, 1, 2, capacity: 55)], traffic, mast_count: 1), 3)
+  expect advise(sketch(2, shared + [microwave(0, 1, 2, capacity: 55)], traffic, mast_count: 1), 3)
     is none
-  expect advise(sketch(2, shared + [link(0, 1, 2, capacity: 60)], traffic, mast_count: 1), 3)?.0
-    == 1
+  expect advise(
+    sketch(2, shared + [microwave(0, 1, 2, capacity: 60)], traffic, mast_count: 1),
+    3,
+  )?.0 == 1
 }
 
 // Goes down both ordinary days, fullest first, until they differ or one of them ends.
@@ -105,9 +111,9 @@ data CloseLink { a: Few, cost: Small, size: Small }
 
 // Three routers with many ways between them, and a link elsewhere that's always the fullest.
 fn crowded_plan(drawn: [CloseLink], sizes: [Small]) -> Plan {
-  links = drawn.map(it => link(it.a % 3, (it.a + 1) % 3, it.cost, capacity: it.size * 25))
+  links = drawn.map(it => microwave(it.a % 3, (it.a + 1) % 3, it.cost, capacity: it.size * 25))
   traffic = List.filled_by(sizes.size, i => demand(i, (i + 1) % 3, sizes[i] * 46))
-  sketch(5, links + [link(3, 4, 1)], traffic + [demand(3, 4, 5000)])
+  sketch(5, links + [microwave(3, 4, 1)], traffic + [demand(3, 4, 5000)])
 }
 
 test "a link only gets more congested every day if one that was as full is relieved" (
@@ -145,7 +151,7 @@ test "nor would one when costs go up to the limit, and paths cost more than any 
   pick: u8,
 ) {
   links = drawn.map(
-    it => link(
+    it => microwave(
       it.a,
       if it.a == it.b { (it.a + 1) % 4 } else { it.b },
       it.quarters * quarter + it.more,
@@ -167,8 +173,13 @@ test "nor would one when costs go up to the limit, and paths cost more than any 
 
 // If the big link fails, the traffic takes link 1, or goes round by two links that cost this much.
 fn with_way_round(cost: Int, capacity: Mbps) -> Plan {
-  round = [link(0, 2, 40_000, capacity: capacity), link(2, 1, cost - 40_000, capacity: capacity)]
-  sketch(3, [link(0, 1, 1, capacity: 1000), link(0, 1, 20)][..] + round, [demand(0, 1, 160)])
+  round = [
+    microwave(0, 2, 40_000, capacity: capacity),
+    microwave(2, 1, cost - 40_000, capacity: capacity),
+  ]
+  sketch(3, [microwave(0, 1, 1, capacity: 1000), microwave(0, 1, 20)][..] + round, [
+    demand(0, 1, 160),
+  ])
 }
 
 test "it goes up to a cost of 65,535 and no further" {
@@ -188,9 +199,9 @@ test "it comes down from 65,535 to a cost of 1 and no further" {
   // Against another link that costs 1, a tie is the most that can be had.
   for (other, advice) in [(2, (1, List<Int>())), (1, (1, [160, 160, 106]))] {
     links = [
-      link(0, 1, 1, capacity: 1000),
-      link(0, 1, other, capacity: 50),
-      link(0, 1, 65_535, capacity: 500),
+      microwave(0, 1, 1, capacity: 1000),
+      microwave(0, 1, other, capacity: 50),
+      microwave(0, 1, 65_535, capacity: 500),
     ]
     expect advise(sketch(2, links, [demand(0, 1, 160)]), 2) == advice
   }

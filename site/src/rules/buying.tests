@@ -4,7 +4,7 @@ import ./plan { Medium, Outlook }
 import ./routing { route }
 import ./sizes { sizes_of }
 import ./sketch {
-  DrawnDemand, DrawnLink, DrawnYears, cable, demand, growing_plan, link, one_link, satellite,
+  DrawnDemand, DrawnLink, DrawnYears, cable, demand, growing_plan, microwave, one_link, satellite,
   sketch, upgraded,
 }
 import ./study { full }
@@ -24,7 +24,7 @@ fn booked(plan: Plan, rows: [Purchase]) -> Plan {
 }
 
 test "a link is due in the first year over the limit, and an upgrade never gets later or smaller" {
-  (plain, undersea) = (link(0, 1, 1), cable(0, 1, 1))
+  (plain, undersea) = (microwave(0, 1, 1), cable(0, 1, 1))
   for (before, row, after) in [
     (plain, (0, 2, 100, 157), upgraded(plain, 2, 200)),
     (upgraded(plain, 3, 500), (0, 2, 100, 157), upgraded(plain, 2, 500)),
@@ -54,7 +54,7 @@ test "a need of 100,000 Mb/s can be booked, and one that's larger can't" {
 }
 
 test "a need above the largest size of its kind isn't booked, today or later" {
-  (before, fits, largest) = each((link(0, 1, 1), 1600, 2000), (satellite(0, 1, 1), 3200, 4000))
+  (before, fits, largest) = each((microwave(0, 1, 1), 1600, 2000), (satellite(0, 1, 1), 3200, 4000))
   plan = sketch(2, [before], [demand(0, 1, fits)])
   expect booked(plan, rows_of(plan)).links[0].capacity == largest
 
@@ -70,11 +70,11 @@ test "a need above the largest size of its kind isn't booked, today or later" {
 
 test "a need above the largest size is booked if a larger upgrade then clears the row" {
   // The link needs 1,280, 1,600, 2,000 and 2,500.
-  (thin, thick) = (link(0, 1, 1), link(0, 1, 1, capacity: 1300))
+  (thin, thick) = (microwave(0, 1, 1), microwave(0, 1, 1, capacity: 1300))
   for (before, after, rows_left) in [
     (upgraded(thick, 3, 2500), upgraded(thick, 1, 2500), 0),
     (upgraded(thick, 3, 2499), upgraded(thick, 3, 2499), 1),
-    (upgraded(thin, 3, 2500), upgraded(link(0, 1, 1, capacity: 2000), 3, 2500), 0),
+    (upgraded(thin, 3, 2500), upgraded(microwave(0, 1, 1, capacity: 2000), 3, 2500), 0),
     (upgraded(thin, 4, 2500), upgraded(thin, 4, 2500), 1),
   ] {
     plan = sketch(2, [before], [demand(0, 1, 1024)], outlook: Outlook { growth: 25, years: 3 })
@@ -85,7 +85,7 @@ test "a need above the largest size is booked if a larger upgrade then clears th
 }
 
 test "links that a tie leaves exactly at the limit aren't listed" {
-  eleven = List.filled(11, link(0, 1, 1)) + [link(1, 2, 1, capacity: 1000)]
+  eleven = List.filled(11, microwave(0, 1, 1)) + [microwave(1, 2, 1, capacity: 1000)]
   outlook = Outlook { limit: 77 }
 
   // With one link out, the other ten share the traffic.

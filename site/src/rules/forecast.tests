@@ -1,10 +1,10 @@
 import ./flows { parts_per_mbps }
 import ./plan { Outlook }
-import ./sketch { DrawnDemand, DrawnLink, DrawnYears, demand, growing_plan, link, sketch }
+import ./sketch { DrawnDemand, DrawnLink, DrawnYears, demand, growing_plan, microwave, sketch }
 import ./study { study_of }
 
 test "a peak is the fuller direction's, in the first outage that has it" {
-  links = [link(0, 1, 1), link(1, 0, 2), link(0, 1, 3, masts: [0])]
+  links = [microwave(0, 1, 1), microwave(1, 0, 2), microwave(0, 1, 3, masts: [0])]
   traffic = [demand(0, 1, 10, growth: 100), demand(1, 0, 15)]
   plan = sketch(2, links, traffic, mast_count: 1, outlook: Outlook { years: 1 })
   peaks = forecast_of(plan).peaks.map(year => year.map(it => (it.load / parts_per_mbps, it.outage)))

@@ -1,7 +1,7 @@
-import ./sketch { cable, demand, link, older_plan_json, sketch, upgraded }
+import ./sketch { cable, demand, microwave, older_plan_json, sketch, upgraded }
 
 fn example() -> Plan {
-  sketch(4, [link(0, 2, 5, masts: [1])], [demand(1, 2, 7)], mast_count: 2)
+  sketch(4, [microwave(0, 2, 5, masts: [1])], [demand(1, 2, 7)], mast_count: 2)
 }
 
 // The example as JSON, with these names for its routers.
@@ -127,7 +127,7 @@ test "numbering changes nothing else, and lets no other fault through" {
 
 fn with_forecast() -> Plan {
   outlook = Outlook { growth: 7, years: 3, limit: 65 }
-  sketch(2, [upgraded(link(0, 1, 5), 2, 500)], [demand(0, 1, 10, growth: 0)], outlook: outlook)
+  sketch(2, [upgraded(microwave(0, 1, 5), 2, 500)], [demand(0, 1, 10, growth: 0)], outlook: outlook)
 }
 
 test "the settings, a row's growth and an upgrade are read back, even if names are mended" {
@@ -154,7 +154,7 @@ test "a plan is refused if any of those is out of range, or isn't whole" {
 
 test "an older plan has no growth, 5 years, a limit of 80% and no upgrades" {
   outlook = Outlook { growth: 0, years: 5, limit: 80 }
-  plan = sketch(2, [cable(0, 1, 5), link(0, 1, 6)], [demand(0, 1, 70)], outlook: outlook)
+  plan = sketch(2, [cable(0, 1, 5), microwave(0, 1, 6)], [demand(0, 1, 70)], outlook: outlook)
   expect read_plan(older_plan_json) == plan and read_mending_names(older_plan_json) == plan
   expect Plan().outlook == outlook
 }

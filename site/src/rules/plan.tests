@@ -1,24 +1,28 @@
 import ./routing { route }
-import ./sketch { DrawnDemand, DrawnLink, Few, demand, drawn_plan, link, sketch }
+import ./sketch { DrawnDemand, DrawnLink, Few, demand, drawn_plan, microwave, sketch }
 
 test "removing a router takes its links and traffic, and leaves the rest between the same routers" {
   var plan = sketch(
     4,
-    [link(0, 1, 5), link(1, 2, 6), link(3, 0, 7), link(2, 3, 8)],
+    [microwave(0, 1, 5), microwave(1, 2, 6), microwave(3, 0, 7), microwave(2, 3, 8)],
     [demand(1, 3, 10), demand(3, 0, 20), demand(2, 1, 30)],
   )
   plan.remove_router(1)
   expect plan.routers.map(router => "{router.name}") == ["A", "C", "D"]
-  expect plan.links == [link(2, 0, 7), link(1, 2, 8)]
+  expect plan.links == [microwave(2, 0, 7), microwave(1, 2, 8)]
   expect plan.demands == [demand(2, 0, 20)]
 }
 
 test "removing a mast leaves its links on their other masts" {
-  var plan =
-    sketch(2, [link(0, 1, 5, masts: [0, 1, 2]), link(0, 1, 6, masts: [1])], [], mast_count: 3)
+  var plan = sketch(
+    2,
+    [microwave(0, 1, 5, masts: [0, 1, 2]), microwave(0, 1, 6, masts: [1])],
+    [],
+    mast_count: 3,
+  )
   plan.remove_mast(1)
   expect plan.masts.map(mast => "{mast.name}") == ["Mast 1", "Mast 3"]
-  expect plan.links == [link(0, 1, 5, masts: [0, 1]), link(0, 1, 6)]
+  expect plan.links == [microwave(0, 1, 5, masts: [0, 1]), microwave(0, 1, 6)]
 }
 
 test "removing one mast doesn't change what the other's failure does" (
@@ -57,7 +61,7 @@ test "removing routers one after another leaves the rest joined by the same name
 }
 
 test "a link that's hung from a mast twice comes off at once" {
-  var plan = sketch(2, [link(0, 1, 5)], [], mast_count: 1)
+  var plan = sketch(2, [microwave(0, 1, 5)], [], mast_count: 1)
   plan.set_on_mast(0, 0, true)
   plan.set_on_mast(0, 0, true)
   expect plan.links[0].masts == [0]
@@ -71,19 +75,19 @@ test "traffic that's entered again replaces the old, in that direction only" {
 }
 
 test "a link or traffic needs two different routers" {
-  expect sketch(2, [link(1, 1, 5)], []) fails Refusal.same_router
+  expect sketch(2, [microwave(1, 1, 5)], []) fails Refusal.same_router
   expect sketch(2, [], [demand(0, 0, 5)]) fails Refusal.same_router
 }
 
 test "a plan fills up to its limits and no further" {
-  _ = sketch(30, List.filled(60, link(0, 1, 5)), [], mast_count: 20)
+  _ = sketch(30, List.filled(60, microwave(0, 1, 5)), [], mast_count: 20)
   expect sketch(31, [], []) fails Refusal.too_many_routers
-  expect sketch(2, List.filled(61, link(0, 1, 5)), []) fails Refusal.too_many_links
+  expect sketch(2, List.filled(61, microwave(0, 1, 5)), []) fails Refusal.too_many_links
   expect sketch(2, [], [], mast_count: 21) fails Refusal.too_many_masts
 }
 
 test "a saved plan reads back, unless it has been made to break a rule" {
-  plan = sketch(2, [link(0, 1, 5, masts: [0])], [demand(1, 0, 7)], mast_count: 1)
+  plan = sketch(2, [microwave(0, 1, 5, masts: [0])], [demand(1, 0, 7)], mast_count: 1)
   saved = json.encode(plan)
   expect json.try_decode<Plan>(saved) == plan
   for (good, bad) in [

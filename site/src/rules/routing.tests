@@ -1,6 +1,6 @@
 import ./flows { parts_per_mbps }
 import ./outage { outages_of }
-import ./sketch { DrawnDemand, DrawnLink, demand, drawn_plan, link, sketch }
+import ./sketch { DrawnDemand, DrawnLink, demand, drawn_plan, microwave, sketch }
 
 fn loads_in_mbps(plan: Plan, outage: Outage) -> List<Int> {
   route(plan, outage).loads.map(load => load / parts_per_mbps)
@@ -9,7 +9,7 @@ fn loads_in_mbps(plan: Plan, outage: Outage) -> List<Int> {
 fn triangle() -> Plan {
   sketch(
     3,
-    [link(0, 1, 1, masts: [0]), link(1, 2, 1), link(0, 2, 2, masts: [0])],
+    [microwave(0, 1, 1, masts: [0]), microwave(1, 2, 1), microwave(0, 2, 2, masts: [0])],
     [demand(0, 2, 80), demand(2, 1, 30)],
     mast_count: 1,
   )
@@ -36,7 +36,7 @@ test "a load is rounded to the nearest grain, but never to nothing" {
 test "traffic that's followed is no more than the load, even where that was rounded down" {
   // An eleventh of this isn't a whole number of grains.
   mbps = each(1..=10)
-  plan = sketch(2, List.filled(11, link(0, 1, 1)), [demand(0, 1, mbps)])
+  plan = sketch(2, List.filled(11, microwave(0, 1, 1)), [demand(0, 1, mbps)])
   loads = route(plan, :nothing).loads
   expect followed_flows(plan, :nothing, demand(0, 1, mbps)).map(flow => flow.amount)
     == List.filled_by(11, i => loads[2 * i])

@@ -4,7 +4,13 @@ import ./plan {
   Cost, Demand, Link, Growth, Limit, Mast, Mbps, Outlook, Plan, Router, Spot, Upgrade, YearsAhead,
 }
 
-pub fn link(a: Size, b: Size, cost: Cost, capacity: Mbps = 100, masts: List<Size> = []) -> Link {
+pub fn microwave(
+  a: Size,
+  b: Size,
+  cost: Cost,
+  capacity: Mbps = 100,
+  masts: List<Size> = [],
+) -> Link {
   Link { a, b, medium: :microwave, capacity, cost, masts }
 }
 
@@ -55,7 +61,7 @@ pub fn one_link(only: Link) -> Plan {
 
 // Growing traffic on a cable, beside a dearer microwave that has 1,000 Mb/s from its upgrade on.
 pub fn with_microwave(capacity: Mbps, upgrade_year: YearsAhead) -> Plan {
-  links = [cable(0, 1, 1), upgraded(link(0, 1, 2, capacity: capacity), upgrade_year, 1000)]
+  links = [cable(0, 1, 1), upgraded(microwave(0, 1, 2, capacity: capacity), upgrade_year, 1000)]
   sketch(2, links, [demand(0, 1, 90)], outlook: Outlook { growth: 20 })
 }
 
@@ -91,7 +97,7 @@ pub fn drawn_plan(links: [DrawnLink], demands: [DrawnDemand]) -> Plan {
   var plan = sketch(6, [], [], mast_count: 2)
   for each in links {
     if each.a == each.b or plan.links.size == 10 { continue }
-    plan.add_link(link(each.a, each.b, each.cost, capacity: each.size * 25))
+    plan.add_link(microwave(each.a, each.b, each.cost, capacity: each.size * 25))
     plan.set_on_mast(plan.links.size - 1, 0, each.on_first_mast)
     plan.set_on_mast(plan.links.size - 1, 1, each.on_second_mast)
   }

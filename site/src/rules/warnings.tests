@@ -1,4 +1,4 @@
-import ./sketch { DrawnDemand, DrawnLink, Small, demand, drawn_plan, link, sketch }
+import ./sketch { DrawnDemand, DrawnLink, Small, demand, drawn_plan, microwave, sketch }
 
 // Each warning's lane, and its two figures as percentages.
 fn warned(plan: Plan, link: Size, cost: Small) -> List<(Int, Int, Int)> {
@@ -7,13 +7,13 @@ fn warned(plan: Plan, link: Size, cost: Small) -> List<(Int, Int, Int)> {
 }
 
 test "equally full links are in the plan's order, though the ranking goes by what spills" {
-  links = [link(0, 1, 1), link(2, 0, 1), link(2, 1, 1, capacity: 200)]
+  links = [microwave(0, 1, 1), microwave(2, 0, 1), microwave(2, 1, 1, capacity: 200)]
   plan = sketch(3, links, [demand(0, 1, 120), demand(2, 1, 120)])
   expect warned(plan, 0, 3) == [(3, 0, 120), (4, 60, 120)]
 }
 
 test "there's no warning of a link that ends up exactly full, or as full as it was" {
-  links = [link(0, 1, 1), link(0, 1, 2), link(1, 2, 1)]
+  links = [microwave(0, 1, 1), microwave(0, 1, 2), microwave(1, 2, 1)]
   expect warned(sketch(3, links, [demand(0, 2, 200)]), 0, 2) == []
 }
 
@@ -42,9 +42,9 @@ test "the warnings agree with routing the ordinary day before and after any chan
 // Raising link 1 to 4 sends the traffic by link 2 whenever link 0 is out.
 fn with_spare(capacity: Size, first_cost: Small = 1) -> Plan {
   links = [
-    link(0, 1, first_cost, capacity: 1000),
-    link(0, 1, 2, capacity: 150),
-    link(0, 1, 3, capacity: capacity),
+    microwave(0, 1, first_cost, capacity: 1000),
+    microwave(0, 1, 2, capacity: 150),
+    microwave(0, 1, 3, capacity: capacity),
   ]
   sketch(2, links, [demand(0, 1, 120)])
 }
