@@ -1,7 +1,8 @@
+// The suggestions' cards: what they offer, and previewing and applying them.
 import test_tabs { BrowserTab, css, open_tab, wait }
-import ./page_helpers { enter, open_other_cards, open_plan, story, totals, worst_loads }
-import ./rules/plan { Demand, Link, Outlook, Plan, YearsAhead }
-import ./rules/sketch { cable, demand, microwave, satellite, sketch, upgraded }
+import ./page_helpers { all_cards, enter, open_plan, story, totals, verdict, worst_loads }
+import ./rules/plan { Demand, Link, Plan }
+import ./rules/sketch { cable, demand, microwave, satellite, sketch }
 
 with test_tabs
 
@@ -9,14 +10,6 @@ fn best_fix(tab: BrowserTab) -> List<Text> {
   wait(1s)
   tab.texts(css(".fix.best :is(p, li)"))
 }
-
-// Each change, followed by its warnings.
-fn all_fixes(tab: BrowserTab) -> List<Text> {
-  open_other_cards(tab)
-  tab.texts(css(".fix :is(p, .warnings li)"))
-}
-
-fn verdict(tab: BrowserTab) -> Text { tab.texts(css(".verdict h2"))[0] }
 
 test "two changes clear the example's overloads, and each does what it says" {
   tab = open_tab("/")
@@ -34,7 +27,7 @@ test "two changes clear the example's overloads, and each does what it says" {
 
 test "the other changes are listed, best first" {
   tab = open_tab("/")
-  expect all_fixes(tab) == [
+  expect all_cards(tab) == [
     "Lower the Fiji–Vavaʻu cable from 25 to 10",
     "Lower the Tongatapu–Vavaʻu cable from 10 to 4",
     "Raise the Fiji–Tongatapu satellite from 30 to 36",
@@ -88,7 +81,7 @@ test "renaming or moving a router begins no new search or forecast" {
   tab = open_tab("/")
   tab.click("Year 3")
   tab.click("Router Fiji")
-  expect all_fixes(tab).size == 8
+  expect all_cards(tab).size == 8
 
   enter(tab, "Name", "Suva")
   for is_moved in [false, true] {
@@ -102,7 +95,7 @@ test "renaming or moving a router begins no new search or forecast" {
 test "a gain that's too small for the figures reads as a little less" {
   links = [cable(0, 1, 1, capacity: 1000), microwave(0, 1, 2, capacity: 1001)]
   tab = open_plan(sketch(2, links, [demand(0, 1, 1100)]))
-  expect all_fixes(tab)
+  expect all_cards(tab)
     == ["Raise the A–B cable from 1 to 2", "Lower the A–B microwave from 2 to 1"]
   expect tab.texts(css(".gains")) == List.filled(2, "No. 2: 110% → a little less Overloads: 3 → 2")
 }
@@ -168,122 +161,10 @@ test "where a link's best cost would harm the ordinary day, its next best is sug
     satellite(0, 2, 3, capacity: 1000),
     satellite(1, 2, 3, capacity: 1000),
   ]
-  expect all_fixes(open_plan(beside_a_full_cable(links, demand(0, 1, 240)))) == [
+  expect all_cards(open_plan(beside_a_full_cable(links, demand(0, 1, 240)))) == [
     "Raise the A–C cable from 2 to 4",
     "Lower the A–C satellite from 3 to 2",
     "Raise the B–C cable from 2 to 4",
     "Lower the B–C satellite from 3 to 2",
-  ]
-}
-
-test "a card warns of each direction that it leaves overloaded and fuller every day" {
-  // The cable is still overloaded, but it's less full.
-  tab = open_plan(
-    sketch(2, [cable(0, 1, 1), microwave(0, 1, 2)], [demand(0, 1, 240), demand(1, 0, 220)])
-  )
-  cards: List<Text> = [
-    "Raise the A–B cable from 1 to 2",
-    "Every day: A → B microwave 0% → 120%",
-    "Every day: B → A microwave 0% → 110%",
-    "Lower the A–B microwave from 2 to 1",
-    "Every day: A → B microwave 0% → 120%",
-    "Every day: B → A microwave 0% → 110%",
-  ]
-  expect all_fixes(tab) == cards
-
-  // The warnings are about the plan as it is, whatever the chart is showing.
-  tab.click("A–B cable out")
-  tab.click("Preview the change to A–B cable")
-  expect tab.texts(css(".fix :is(p, .warnings li)")) == cards
-
-  tab.press_in("Router A", "enter")
-  tab.press("delete")
-  expect all_fixes(tab) == [] and verdict(tab) == "Start with the routers"
-}
-
-test "it warns of a link that was overloaded already" {
-  links = [cable(0, 1, 1), cable(0, 2, 1), cable(2, 1, 1, capacity: 1000)]
-  tab = open_plan(sketch(3, links, [demand(0, 1, 300), demand(0, 2, 110)]))
-  expect all_fixes(tab) == ["Raise the A–B cable from 1 to 2", "Every day: A → C cable 110% → 260%"]
-}
-
-test "a rise that's too small for the figures is still a warning" {
-  links = [cable(0, 1, 1, capacity: 1), cable(0, 2, 1, capacity: 1000), cable(2, 1, 1)]
-  tab = open_plan(sketch(3, links, [demand(0, 1, 2), demand(0, 2, 1100)]))
-  expect all_fixes(tab)[..2]
-    == ["Raise the A–B cable from 1 to 2", "Every day: A → C cable 110% → a little more"]
-}
-
-test "a card shows three warnings, fullest first and then by link, and counts the rest" {
-  // The cable is so small that it's best to go round, which puts 240 Mb/s on each microwave.
-  count = each(3, 4, 5)
-  var links = List.filled(count, microwave(0, 2, 1, capacity: 200))
-  links[2].capacity = 150
-  round = [cable(0, 1, 1, capacity: 1), cable(2, 1, 1, capacity: 100_000)]
-  tab = open_plan(sketch(3, round[..] + links, [demand(0, 1, 240 * count)]))
-  wait(1s)
-  shown: List<Text> = [
-    "Every day: A → C microwave 3 0% → 160%",
-    "Every day: A → C microwave 0% → 120%",
-    "Every day: A → C microwave 2 0% → 120%",
-  ]
-  expect tab.texts(css(".best .warnings li"))
-    == if count == 3 { shown } else { shown + ["and {count - 3} more"] }
-}
-
-// If the cable fails, the microwave is overloaded, and the satellite is no help until its upgrade.
-fn awaiting_upgrade(year: YearsAhead, outlook: Outlook) -> Plan {
-  thin = upgraded(satellite(0, 1, 3, capacity: 10), year, 200)
-  links = [cable(0, 1, 1, capacity: 1000), microwave(0, 1, 2), thin]
-  sketch(2, links, [demand(0, 1, 150)], outlook: outlook)
-}
-
-test "a later year's card warns that it raises an earlier year's worst load" {
-  (year, growth, warning, gain) = each(
-    (1, 0, "Today, worst: 150% → 750%", "Worst: 150% → none"),
-    (3, 10, "Year 2, worst: 182% → 910%", "Worst: 200% → none"),
-  )
-  tab = open_plan(awaiting_upgrade(year, Outlook { growth }))
-  tab.click("Year {year}")
-  expect all_fixes(tab) == [
-    "Raise the A–B microwave from 2 to 3",
-    warning,
-    "Lower the A–B satellite from 3 to 2",
-    warning,
-  ]
-  expect tab.texts(css(".gains li:first-child")) == [gain, gain]
-}
-
-test "a later year's card warns of a link that it congests every day until then" {
-  links = [microwave(0, 1, 1, capacity: 50), upgraded(satellite(0, 1, 2), 1, 200)]
-  tab = open_plan(sketch(2, links, [demand(0, 1, 120)]))
-  tab.click("Year 1")
-  expect all_fixes(tab) == [
-    "Raise the A–B microwave from 1 to 3",
-    "Today, every day: A → B satellite 0% → 120%",
-    "Lower the A–B satellite from 2 to 1",
-  ]
-}
-
-test "the example's cards have no warnings in Year 3" {
-  tab = open_tab("/")
-  tab.click("Year 3")
-  expect all_fixes(tab).size == 8 and tab.count(css(".fix")) == 8
-}
-
-test "the worst load's warning comes first, and isn't one of the three" {
-  // Going round eases the cable's 960% every day, but one of the microwaves is thin until Year 1.
-  var links = List.filled(4, microwave(0, 2, 1, capacity: 200))
-  links[2] = upgraded(microwave(0, 2, 1, capacity: 30), 1, 150)
-  round = [cable(0, 1, 1), cable(2, 1, 1, capacity: 100_000)]
-  tab = open_plan(sketch(3, round[..] + links, [demand(0, 1, 960)]))
-  tab.click("Year 1")
-  wait(1s)
-  expect tab.texts(css(".best .warnings li")) == [
-    "Today, worst: 960% → 1,067%",
-    "Today, every day: A → C microwave 3 0% → 800%",
-    "Every day: A → C microwave 0% → 120%",
-    "Every day: A → C microwave 2 0% → 120%",
-    "and 1 more",
   ]
 }

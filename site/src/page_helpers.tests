@@ -19,6 +19,8 @@ pub fn totals(tab: BrowserTab) -> List<Text> { tab.texts(css(".totals dd")) }
 
 pub fn story(tab: BrowserTab) -> List<Text> { tab.texts(css(".story > *")) }
 
+pub fn verdict(tab: BrowserTab) -> Text { tab.texts(css(".verdict h2"))[0] }
+
 pub fn shown_year(tab: BrowserTab) -> Text { tab.texts(css("#shown-year span"))[0] }
 
 pub fn worst_loads(tab: BrowserTab) -> Text { tab.texts(css(".year strong")).join(" ") }
@@ -43,6 +45,12 @@ pub fn download_sheet(tab: BrowserTab, what: Str) -> List<List<Text>> {
 pub fn open_other_cards(tab: BrowserTab) {
   wait(1s)
   if tab.count(css(".fixes summary")) == 1 { tab.click(css(".fixes summary")) }
+}
+
+// Each card's change, followed by its warnings.
+pub fn all_cards(tab: BrowserTab) -> List<Text> {
+  open_other_cards(tab)
+  tab.texts(css(".fix :is(p, .warnings li)"))
 }
 
 pub fn open_file(tab: BrowserTab, name: Str, contents: [u8]) {

@@ -1,4 +1,4 @@
-// What Delete and Backspace remove, and when they hold back.
+// What Delete and Backspace remove, wherever the focus is. correcting.tests has them after typing.
 import test_tabs { BrowserTab, css, open_tab }
 import ./page_helpers { enter, open_plan, saved_plan }
 import ./rules/plan { Plan }
@@ -154,52 +154,4 @@ test "Remove router works straight after a new name is typed, and Undo keeps tha
   expect not tab.is_visible("Router Suva")
   tab.click("Undo")
   expect tab.is_visible("Router Suva")
-}
-
-test "in a row's field, Backspace edits the text" {
-  tab = open_plan(sketch(2, [], [demand(0, 1, 10)]))
-  tab.click("Router A")
-  tab.click("Traffic")
-  tab.type("Mb/s from A → B", "25")
-  tab.press("backspace")
-  tab.press("enter")
-  expect saved_plan(tab).demands == [demand(0, 1, 2)]
-}
-
-// There are more links than fit on one page of their table.
-fn many_links() -> Plan {
-  sketch(3, List.filled_by(29, i => microwave(0, 1, i + 1, capacity: 1000)), [demand(0, 1, 10)])
-}
-
-test "correcting a cost whose row has gone to the next page doesn't remove the selected router" {
-  tab = open_plan(many_links())
-  tab.click("Router C")
-  tab.click("Links")
-  tab.click(css(".links th button", showing: "Cost"))
-  enter(tab, "Cost of A–B microwave", "500")
-  expect not tab.is_visible("Cost of A–B microwave")
-  tab.press("backspace")
-  tab.press("delete")
-  expect tab.is_visible("Router C")
-  tab.click("Undo")
-  expect saved_plan(tab) == many_links()
-
-  tab.click("Router C")
-  tab.press("delete")
-  expect not tab.is_visible("Router C")
-}
-
-test "rubbing out a search for a mast's link doesn't take another link off the mast" {
-  tab = open_plan(
-    sketch(2, [microwave(0, 1, 1, masts: [0]), microwave(0, 1, 2)], [], mast_count: 1)
-  )
-  tab.press_in("Mast 1", "enter")
-  tab.type("Links that fail with it", "B")
-  for _ in 0..3 { tab.press("backspace") }
-  expect tab.value("Links that fail with it") == "" and tab.is_disabled("Undo")
-
-  // With nothing typed, it's still the key that takes off the last link.
-  tab.focus("Name")
-  tab.press_in("Links that fail with it", "backspace")
-  expect saved_plan(tab).links.all(it => it.masts.is_empty())
 }

@@ -1,3 +1,4 @@
+// Finding the warnings for any change of cost. ../card_warnings.tests has how they read on a card.
 import ./sketch { DrawnDemand, DrawnLink, Small, demand, drawn_plan, microwave, sketch }
 
 // Each warning's lane, and its two figures as percentages.
