@@ -7,7 +7,8 @@ import ./rules/routing { route }
 import ./rules/sketch { Small, cable, demand, microwave, satellite, sketch, upgraded }
 import ./rules/study { full }
 import ./rules/years { plan_in }
-import ./words { full_lane_name, percent, year_name }
+import ./words/figures { percent }
+import ./words/names { full_lane_name, year_name }
 
 with test_tabs
 

@@ -4,10 +4,9 @@ import ./rules/buying { Purchase }
 import ./rules/flows { parts_per_mbps }
 import ./rules/plan { Plan }
 import ./rules/study { Study, full }
-import ./words {
-  brought_forward, demand_name, early_end, full_lane_name, hundredths_over, link_name, outage_name,
-  year_name,
-}
+import ./words/figures { hundredths_over }
+import ./words/names { demand_name, full_lane_name, link_name, outage_name, year_name }
+import ./words/sentences { brought_forward, early_end }
 
 // Each overload, worst first, and then all that's cut off.
 pub fn findings_csv(plan: Plan, study: Study) -> Text {

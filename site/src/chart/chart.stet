@@ -6,7 +6,7 @@ import ../rules/routing { followed_flows }
 import ../state/drawing
 import ../state/selection
 import ../state/viewing
-import ../words { link_name }
+import ../words/names { link_name }
 import ./geometry { courses_of, has_name_above, point_of }
 import ./handle { Handle, point_under }
 import ./links { LinkLine, LinkTag }

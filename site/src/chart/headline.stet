@@ -1,9 +1,12 @@
 // Above the chart: which year and outage it shows, and the totals, which always add up.
+import ../level { level_of }
 import ../rules/flows { parts_of }
 import ../rules/study { peak }
 import ../state/timeline
 import ../state/viewing
-import ../words { dated, level_of, mbps, outage_name, outcome, percent }
+import ../words/figures { mbps, percent }
+import ../words/names { dated, outage_name }
+import ../words/sentences { outcome }
 
 pub view Headline() {
   live cut_off = viewing.routing.cut_off.sum(parts_of)

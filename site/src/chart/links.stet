@@ -1,7 +1,7 @@
 // How a link is drawn: a line as thick as it's large, with traffic moving along each side.
 import icons { Icon }
+import ../level { Level }
 import ../rules/plan { Link, Medium }
-import ../words { Level }
 import ./geometry { Curve, Point, tag_height, tag_width }
 import ./readings { Reading }
 

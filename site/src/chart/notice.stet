@@ -5,8 +5,9 @@ import ../rules/routing { trace_demand }
 import ../state/document
 import ../state/drawing { Tool }
 import ../state/viewing
-import ../wording { Wording }
-import ../words { Phrase, demand_name, link_name }
+import ../words/names { demand_name, link_name }
+import ../words/phrase { Phrase }
+import ../words/phrase_view { PhraseView }
 
 pub view Notice() {
   if viewing.trial is some(trial) {
@@ -20,7 +21,7 @@ pub view Notice() {
     </div>
   } else if viewing.followed is some(demand) {
     <div class="notice">
-      <p role="status"><Wording phrase={describe_way(viewing.plan, viewing.outage, demand)}/></p>
+      <p role="status"><PhraseView phrase={describe_way(viewing.plan, viewing.outage, demand)}/></p>
       <button class="small ghost" on.click={viewing.follow(none)}>"Show all traffic"</button>
     </div>
   } else if drawing.tool != :select {

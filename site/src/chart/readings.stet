@@ -1,10 +1,11 @@
 // What the chart says about each link and router.
+import ../level { Level, level_of }
 import ../rules/flows { Flow }
 import ../rules/outage { link_of }
 import ../rules/plan { Plan }
 import ../rules/routing { Routing }
 import ../rules/study { fullness_of, link_fullness }
-import ../words { Level, level_of, mbps, percent }
+import ../words/figures { mbps, percent }
 
 // `figure` goes on a link's tag, and `note` goes under it.
 pub data Reading {

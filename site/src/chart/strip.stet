@@ -1,12 +1,14 @@
 // Under the chart: a bar for each outage, as tall as its fullest link.
 import icons { Icon }
+import ../level { level_of }
 import ../rules/outage { Outage }
 import ../rules/plan { Plan }
 import ../rules/routing { Routing }
 import ../rules/study { Fullness, full, peak }
 import ../state/timeline
 import ../state/viewing
-import ../words { level_of, outage_name, percent, short_outage_name }
+import ../words/figures { percent }
+import ../words/names { outage_name, short_outage_name }
 import ./legend { Legend }
 import ./links { icon_of }
 

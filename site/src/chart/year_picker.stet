@@ -1,11 +1,14 @@
 // Under the chart: a button for each year of the forecast, with that year's worst load.
+import ../level { level_of }
 import ../rules/plan { Year }
 import ../state/document
 import ../state/looking_ahead
 import ../state/timeline
 import ../state/viewing
-import ../wording { Wording }
-import ../words { early_end, level_of, percent, year_name }
+import ../words/figures { percent }
+import ../words/names { year_name }
+import ../words/phrase_view { PhraseView }
+import ../words/sentences { early_end }
 
 pub view YearPicker() {
   <section class="years" aria-label="Years">
@@ -13,7 +16,7 @@ pub view YearPicker() {
       for year in 0..=timeline.last { <YearButton year={year}/> }
     </div>
     if early_end(document.plan) is some(why) {
-      <p role="status"><Wording phrase={why}/></p>
+      <p role="status"><PhraseView phrase={why}/></p>
     }
   </section>
 }

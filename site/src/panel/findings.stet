@@ -2,7 +2,8 @@
 import ../rules/plan { Plan }
 import ../rules/study { Study }
 import ../state/timeline
-import ../words { dated, percent }
+import ../words/figures { percent }
+import ../words/names { dated }
 import ./fixes { Fixes }
 import ./overloads { Cuts, Overloads }
 

@@ -8,8 +8,9 @@ import ../state/document
 import ../state/search
 import ../state/timeline
 import ../state/viewing
-import ../wording { Wording }
-import ../words { full_lane_name, link_name, percent, year_name }
+import ../words/figures { percent }
+import ../words/names { full_lane_name, link_name, year_name }
+import ../words/phrase_view { PhraseView }
 
 const max_daily = 3
 
@@ -109,7 +110,7 @@ view WarningList(plan: Plan, warnings: Warnings) {
         year = daily.rise.year
         when = if year == timeline.year { "Every day" } else { "{year_name(year)}, every day" }
         <li>
-          "{when}: "<Wording phrase={full_lane_name(plan, daily.lane)}/>" "
+          "{when}: "<PhraseView phrase={full_lane_name(plan, daily.lane)}/>" "
           <strong>{describe_rise(daily.rise)}</strong>
         </li>
       }

@@ -2,6 +2,7 @@
 import icons { Icon }
 import text_search
 import widgets/combobox { MultiSelect, Option }
+import ../level { level_of }
 import ../rules/naming { read_name }
 import ../rules/outage { Outage }
 import ../rules/plan { Link, Medium, Plan }
@@ -10,8 +11,9 @@ import ../state/document
 import ../state/selection { Thing }
 import ../state/timeline
 import ../state/viewing
-import ../wording { Wording }
-import ../words { dated, lane_name, level_of, link_name, mbps, outage_name, percent }
+import ../words/figures { mbps, percent }
+import ../words/names { dated, lane_name, link_name, outage_name }
+import ../words/phrase_view { PhraseView }
 import ./link_fields { CapacityField, CostField, UpgradeFields }
 
 pub view Inspector(plan: Plan, thing: Thing) {
@@ -130,7 +132,7 @@ view LaneLoad(plan: Plan, link: Link, lane: Size) {
   fullness = fullness_of(load, link.capacity)
 
   <div class="lane level-{level_of(fullness).name}">
-    <Wording phrase={lane_name(plan, lane)}/>
+    <PhraseView phrase={lane_name(plan, lane)}/>
     <span>"{mbps(load)} Mb/s "<strong class="load">{percent(fullness)}</strong></span>
     <span class="gauge"><span style.width="{min(fullness, full) * 100 / full}%"></span></span>
   </div>

@@ -1,7 +1,7 @@
 // The fields for a link's numbers. The table and the inspector both have the first two.
 import ../rules/plan { Link, Upgrade, YearsAhead }
 import ../state/document
-import ../words { year_name }
+import ../words/names { year_name }
 import ./year_figure { YearFigure }
 
 pub view CostField(index: Size, link: Link, ...input) {

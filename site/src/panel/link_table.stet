@@ -1,12 +1,14 @@
 // Every link, with its cost and capacity to edit in place.
 import fields
 import extra/data_table
+import ../level { level_of }
 import ../rules/plan { Plan }
 import ../rules/study { Study }
 import ../state/document
 import ../state/selection
 import ../state/timeline
-import ../words { kind_of_link, level_of, link_name, percent, year_name }
+import ../words/figures { percent }
+import ../words/names { kind_of_link, link_name, year_name }
 import ./link_fields { CapacityField, CostField }
 
 data LinkRow { index: Size, ends: Text, cost: Int, capacity: Int, worst: Int }

@@ -8,8 +8,9 @@ import ../rules/routing { Routing }
 import ../rules/study { Overload }
 import ../state/timeline
 import ../state/viewing
-import ../wording { Wording }
-import ../words { demand_names, full_lane_name, mbps, outage_name, percent }
+import ../words/figures { mbps, percent }
+import ../words/names { demand_names, full_lane_name, outage_name }
+import ../words/phrase_view { PhraseView }
 
 data Ranked { rank: Int, place: Text, cause: Text, fullness: Int, excess: Int }
 Ranked is fields.Fields
@@ -56,7 +57,7 @@ pub view Overloads() {
                 aria-current={overload.outage == viewing.outage}
                 on.click={show(overload.outage)}
               >
-                <Wording phrase={full_lane_name(timeline.plan, overload.lane)}/>
+                <PhraseView phrase={full_lane_name(timeline.plan, overload.lane)}/>
                 <small>{row.cause}</small>
               </button>
             }
@@ -97,7 +98,7 @@ view Cut(plan: Plan, routing: Routing) {
     >
       <span>
         {outage_name(plan, routing.outage)}
-        <small><Wording phrase={demand_names(plan, routing.cut_off)}/></small>
+        <small><PhraseView phrase={demand_names(plan, routing.cut_off)}/></small>
       </span>
       <strong>"{mbps(routing.cut_off.sum(parts_of))} Mb/s"</strong>
     </button>

@@ -1,6 +1,7 @@
 // The links that go over the planning limit, with what to order for each and a button to book it.
 import fields
 import extra/data_table
+import ../level { level_of }
 import ../rules/buying { Purchase, book }
 import ../rules/plan { Plan }
 import ../state/document
@@ -8,10 +9,10 @@ import ../state/looking_ahead
 import ../state/selection
 import ../state/timeline
 import ../state/viewing
-import ../wording { Wording }
-import ../words {
-  brought_forward, early_end, level_of, link_name, outage_name, percent_over, year_name,
-}
+import ../words/figures { percent_over }
+import ../words/names { link_name, outage_name, year_name }
+import ../words/phrase_view { PhraseView }
+import ../words/sentences { brought_forward, early_end }
 
 data BuyRow { place: Size, link: Text, due: Text, worst: Text, order: Int }
 BuyRow is fields.Fields
@@ -67,7 +68,7 @@ pub view ToBuy() {
       }
     }
     if early_end(document.plan) is some(why) {
-      <p class="early"><Wording phrase={why}/></p>
+      <p class="early"><PhraseView phrase={why}/></p>
     }
     if not timeline.study.cuts().is_empty() {
       <p class="lost">

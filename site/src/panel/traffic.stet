@@ -7,8 +7,9 @@ import ../state/document
 import ../state/selection
 import ../state/timeline
 import ../state/viewing
-import ../wording { Wording }
-import ../words { Phrase, demand_name }
+import ../words/names { demand_name }
+import ../words/phrase { Phrase }
+import ../words/phrase_view { PhraseView }
 import ./year_figure { YearFigure }
 
 data TrafficRow { index: Size, pair: Text, name: Text, mbps: Int, growth: Int }
@@ -146,7 +147,7 @@ view FollowButton(demand: Demand, name: Phrase) {
     aria-pressed={is_followed}
     on.click={viewing.follow(if is_followed { none } else { demand })}
   >
-    <Icon name={icons.route}/><Wording phrase={name}/>
+    <Icon name={icons.route}/><PhraseView phrase={name}/>
     if viewing.routing.cut_off.has(demand) { <span class="lost">"cut off"</span> }
   </button>
 }

@@ -1,7 +1,7 @@
 // A field edits today's figure, so this goes with it to say what that is in the year that's shown.
 import ../rules/plan { Mbps }
 import ../state/timeline
-import ../words { dated }
+import ../words/names { dated }
 
 pub view YearFigure(mbps: Mbps) {
   if timeline.year > 0 {

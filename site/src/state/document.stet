@@ -6,7 +6,7 @@ import ../rules/naming { read_mending_names }
 import ../rules/plan { Plan, Refusal }
 import ../rules/shelf { Shelf, Shelved, read_shelf }
 import ../rules/tonga { tonga }
-import ../words { explain }
+import ../words/sentences { explain }
 
 // The edition goes up when the whole plan is replaced, so that Undo can tell that from an edit.
 data Version { plan: Plan, edition: Int }

@@ -1,7 +1,7 @@
 // The router, mast or link that's open in the inspector.
 import widgets/toasts
 import ../rules/plan { Plan }
-import ../words { link_name }
+import ../words/names { link_name }
 import ./document { Pinned, pin, unpin }
 import ./viewing
 
