@@ -20,7 +20,7 @@ var has_opened = false
 task keep_chart_in_sight {
   restart on timeline.year,
     viewing.outage,
-    viewing.trial,
+    viewing.preview,
     viewing.followed.map(it => (it.from, it.to))
 
   if not replace(edit @has_opened, true) { return }

@@ -30,7 +30,7 @@ test "a card warns of each direction that it leaves overloaded and fuller every 
   // The warnings are about the plan as it is, whatever the chart is showing.
   tab.click("A–B cable out")
   tab.click("Preview the change to A–B cable")
-  expect tab.texts(css(".fix :is(p, .warnings li)")) == cards
+  expect tab.texts(css(".suggestion :is(p, .warnings li)")) == cards
 
   tab.press_in("Router A", "enter")
   tab.press("delete")
@@ -104,7 +104,7 @@ test "a later year's card warns of a link that it congests every day until then"
 test "the example's cards have no warnings in Year 3" {
   tab = open_tab("/")
   tab.click("Year 3")
-  expect all_cards(tab).size == 8 and tab.count(css(".fix")) == 8
+  expect all_cards(tab).size == 8 and tab.count(css(".suggestion")) == 8
 }
 
 test "the worst load's warning comes first, and isn't one of the three" {
@@ -208,11 +208,11 @@ test "a card warns of just the harm that applying it does, in any year up to its
   tab = open_plan(plan)
   tab.click("Year {year}")
   open_other_cards(tab)
-  count = tab.count(css(".fix"))
+  count = tab.count(css(".suggestion"))
   if count == 0 { return }
 
   place = Int(pick) % count
-  card = if place == 0 { ".fix.best" } else { "details .fix:nth-of-type({place})" }
+  card = if place == 0 { ".suggestion.best" } else { "details .suggestion:nth-of-type({place})" }
   warnings = tab.texts(css("{card} .warnings li"))
   tab.click(css("{card} [aria-label^=Apply]"))
   expect warnings == warnings_due(plan, saved_plan(tab), year)

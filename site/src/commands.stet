@@ -5,9 +5,9 @@ import ./state/drawing { Tool }
 import ./state/selection
 import ./state/viewing
 
-pub type Order = previous | next | tour | tool(Tool) | remove | cancel | undo | redo | help
+pub type Shortcut = previous | next | tour | tool(Tool) | remove | cancel | undo | redo | help
 
-pub const all: List<shortcuts.Command<Order>> = [
+pub const all: List<shortcuts.Command<Shortcut>> = [
   command(:previous, "Show the outage before", "["),
   command(:next, "Show the next outage", "]"),
   command(:tour, "Fail each in turn", "p"),
@@ -23,7 +23,7 @@ pub const all: List<shortcuts.Command<Order>> = [
   command(:help, "Show this help", "?"),
 ]
 
-fn command(id: Order, label: Str, keys: shortcuts.Keys) -> shortcuts.Command<Order> {
+fn command(id: Shortcut, label: Str, keys: shortcuts.Keys) -> shortcuts.Command<Shortcut> {
   shortcuts.Command { id, label, keys }
 }
 
@@ -36,11 +36,11 @@ pub fn press(event: KeyEvent) {
 
   // A Mac's delete key is called Backspace.
   key = if event.key == "Backspace" { KeyEvent { ..event, key: "Delete" } } else { event }
-  if @listener.press(key, all) is some(order) { run(order) }
+  if @listener.press(key, all) is some(shortcut) { run(shortcut) }
 }
 
-pub fn run(order: Order) {
-  match order {
+pub fn run(shortcut: Shortcut) {
+  match shortcut {
     :previous => viewing.step(-1)
     :next => viewing.step(1)
     :tour => viewing.toggle_tour()
@@ -57,6 +57,6 @@ pub fn close_help() { @is_help_open = false }
 
 // Each press backs out of one thing.
 fn cancel() {
-  if viewing.trial is not none or viewing.followed is not none { return viewing.follow(none) }
+  if viewing.preview is not none or viewing.followed is not none { return viewing.follow(none) }
   if not drawing.cancel() { selection.clear() }
 }

@@ -44,13 +44,13 @@ pub fn download_sheet(tab: BrowserTab, what: Str) -> List<List<Text>> {
 // Waits for the search, and unfolds the cards that come after the best.
 pub fn open_other_cards(tab: BrowserTab) {
   wait(1s)
-  if tab.count(css(".fixes summary")) == 1 { tab.click(css(".fixes summary")) }
+  if tab.count(css(".suggestions summary")) == 1 { tab.click(css(".suggestions summary")) }
 }
 
 // Each card's change, followed by its warnings.
 pub fn all_cards(tab: BrowserTab) -> List<Text> {
   open_other_cards(tab)
-  tab.texts(css(".fix :is(p, .warnings li)"))
+  tab.texts(css(".suggestion :is(p, .warnings li)"))
 }
 
 pub fn open_file(tab: BrowserTab, name: Str, contents: [u8]) {

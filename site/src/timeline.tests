@@ -34,7 +34,8 @@ fn figures(tab: BrowserTab) -> List<Text> {
   choose(tab, "Download the findings as CSV")
   tab.click("B–C microwave out")
   tab.press_in(css(`.handle[aria-label^="A–B microwave"]`), "enter")
-  var seen = tab.texts(css(".story, .totals, .tag, .bar, .verdict, .fix, .overloads, .cuts, .lane"))
+  var seen =
+    tab.texts(css(".story, .totals, .tag, .bar, .verdict, .suggestion, .overloads, .cuts, .lane"))
   tab.press_in("Router A", "enter")
   tab.click("Links")
   seen += tab.texts(css(".links .load, #inspector .hint"))
@@ -156,18 +157,19 @@ test "Year 2's suggestions depend on today's capacity, though nothing in Year 2 
   tab.click("Year 2")
   wait(1s)
   expect tab.texts(css(".verdict h2")) == ["Year 2: 2 overloads, the worst at 130%"]
-  expect tab.count(css(".fix")) == 0 and tab.has_text(css(".fixes"), "No change to one cost helps")
+  expect tab.count(css(".suggestion")) == 0
+    and tab.has_text(css(".suggestions"), "No change to one cost helps")
 
   tab.click("Links")
   enter(tab, "Capacity of A–B microwave", "60")
   tab.click("Findings")
   open_other_cards(tab)
-  expect tab.texts(css(".fix p"))
+  expect tab.texts(css(".suggestion p"))
     == ["Raise the A–B cable from 1 to 2", "Lower the A–B microwave from 2 to 1"]
   expect tab.texts(css(".best li")) == ["No. 2: 130% → none", "Overloads: 2 → 1"]
 
   tab.click("Undo")
-  expect tab.count(css(".fix")) == 0
+  expect tab.count(css(".suggestion")) == 0
 }
 
 test "a preview is of the year that's shown, and doesn't carry over to another" {
@@ -178,7 +180,7 @@ test "a preview is of the year that's shown, and doesn't carry over to another" 
   tab.click("Preview the change to A–B cable")
   expect tab.texts(css(".tag .reading")) == ["65%", "7%"] and tab.is_visible("End preview")
   tab.click("Year 3")
-  expect not tab.is_visible("End preview") and tab.count(css(".fix")) == 0
+  expect not tab.is_visible("End preview") and tab.count(css(".suggestion")) == 0
 
   wait(1s)
   tab.click("Apply the change to A–B cable")

@@ -60,7 +60,7 @@ pub view Chart() {
 
 view Links() {
   for i, link in @plan.links key i {
-    is_lit = selection.chosen == some(:link(i)) or viewing.trial?.link == i
+    is_lit = selection.chosen == some(:link(i)) or viewing.preview?.link == i
     <LinkLine
       link={link}
       curve={@courses[i].curve}

@@ -1,7 +1,7 @@
 // Above the chart: which year and outage it shows, and the totals, which always add up.
 import ../level { level_of }
 import ../rules/flows { parts_of }
-import ../rules/study { peak }
+import ../rules/study { outage_fullness }
 import ../state/timeline
 import ../state/viewing
 import ../words/figures { mbps, percent }
@@ -10,7 +10,7 @@ import ../words/sentences { outcome }
 
 pub view Headline() {
   live cut_off = viewing.routing.cut_off.sum(parts_of)
-  live fullest = peak(viewing.plan, viewing.routing)
+  live fullest = outage_fullness(viewing.plan, viewing.routing)
 
   <header id="chart-top" class="headline">
     <div class="story" role="status">

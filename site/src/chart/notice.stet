@@ -10,14 +10,14 @@ import ../words/phrase { Phrase }
 import ../words/phrase_view { PhraseView }
 
 pub view Notice() {
-  if viewing.trial is some(trial) {
-    (link, cost) = (trial.link, trial.cost)
+  if viewing.preview is some(preview) {
+    (link, cost) = (preview.link, preview.cost)
     <div class="notice">
       <p role="status">"Preview: the {link_name(viewing.plan, link)} at a cost of {cost}"</p>
       <button class="small primary" on.click={document.change(plan => plan.set_cost(link, cost))}>
         "Apply"
       </button>
-      <button class="small ghost" on.click={viewing.end_trial()}>"End preview"</button>
+      <button class="small ghost" on.click={viewing.end_preview()}>"End preview"</button>
     </div>
   } else if viewing.followed is some(demand) {
     <div class="notice">

@@ -4,7 +4,7 @@ import ../level { level_of }
 import ../rules/outage { Outage }
 import ../rules/plan { Plan }
 import ../rules/routing { Routing }
-import ../rules/study { Fullness, full, peak }
+import ../rules/study { Fullness, full, outage_fullness }
 import ../state/timeline
 import ../state/viewing
 import ../words/figures { percent }
@@ -41,7 +41,7 @@ pub view Strip() {
 }
 
 view Bar(plan: Plan, routing: Routing) {
-  live fullest = peak(plan, routing)
+  live fullest = outage_fullness(plan, routing)
   live is_shown = viewing.outage == routing.outage
 
   <button
@@ -55,8 +55,11 @@ view Bar(plan: Plan, routing: Routing) {
   >
     <span class="figure">{percent(@fullest)}</span>
     <span class="well">
-      if viewing.trial is not none and timeline.study.during(routing.outage) is some(before) {
-        <span class="before" style.height="{height_of(peak(timeline.plan, before))}%"></span>
+      if viewing.preview is not none and timeline.study.during(routing.outage) is some(before) {
+        <span
+          class="before"
+          style.height="{height_of(outage_fullness(timeline.plan, before))}%"
+        ></span>
       }
       <span class="fill" style.height="{height_of(@fullest)}%"></span>
     </span>

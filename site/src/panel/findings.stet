@@ -4,8 +4,8 @@ import ../rules/study { Study }
 import ../state/timeline
 import ../words/figures { percent }
 import ../words/names { dated }
-import ./fixes { Fixes }
 import ./overloads { Cuts, Overloads }
+import ./suggestions { Suggestions }
 
 pub view Findings() {
   (title, detail) = verdict(timeline.plan, timeline.study)
@@ -13,7 +13,7 @@ pub view Findings() {
   <hgroup class="verdict" class.clear={timeline.study.overloads.is_empty()}>
     <h2>{dated(timeline.year, title)}</h2><p>{detail}</p>
   </hgroup>
-  <Fixes/>
+  <Suggestions/>
   <Overloads/>
   <Cuts/>
 }

@@ -33,7 +33,7 @@ fn ranked_row(plan: Plan, rank: Int, overload: Overload) -> Ranked {
 
 // These lists are about the plan as it is, so the chart has to be too.
 fn show(outage: Outage) {
-  viewing.end_trial()
+  viewing.end_preview()
   viewing.show(outage)
 }
 

@@ -34,7 +34,7 @@ fn buy_row(plan: Plan, place: Size, purchase: Purchase) -> BuyRow {
 }
 
 fn show(purchase: Purchase) {
-  viewing.end_trial()
+  viewing.end_preview()
   viewing.show_year(purchase.due)
   viewing.show(purchase.outage)
 }
@@ -99,14 +99,14 @@ view Purchases(plan: Plan, purchases: [Purchase]) {
             ", {outage_name(plan, purchase.outage)}"
           </small>
         </button>
-        else => <Order purchase={purchase} name={row.link}/>
+        else => <OrderCell purchase={purchase} name={row.link}/>
       }
     }
   </data_table.Table>
   if @table.page_count > 1 { <data_table.Footer table={@table}/> }
 }
 
-view Order(purchase: Purchase, name: Str) {
+view OrderCell(purchase: Purchase, name: Str) {
   <div class="order">
     <span>
       <strong>{purchase.order.with_commas()}</strong>

@@ -105,12 +105,12 @@ pub fn best_change(
         }
     }
 
-    trial = with_cost(plan, link, cost)
+    changed = with_cost(plan, link, cost)
     to_beat = copy (best?.overloads else now)
-    if not is_milder(first_look(trial, to_beat), to_beat) { continue }
+    if not is_milder(first_look(changed, to_beat), to_beat) { continue }
     if not earlier.all(past => spares_year(past, link, cost)) { continue }
 
-    overloads = study_of(trial).overloads
+    overloads = study_of(changed).overloads
     if is_milder(overloads, to_beat) and spares_ordinary_day(overloads, now) {
       proof milder_is_transitive(severity(overloads), severity(to_beat), severity(now))
       proof stays_ruled_out(now, to_beat, overloads)
@@ -224,20 +224,20 @@ fn daily_ranking(plan: Plan) -> List<Overload> {
 }
 
 // Most costs don't help, and the outages that already have overloads soon show it. So this ranks
-// just those, and stops once the trial is no milder. The rest could only add to the ranking.
-fn first_look(trial: Plan, to_beat: [Overload]) -> List<Overload> {
-  spec are_its_outages = every overload in to_beat { is_outage_of(trial, overload.outage) }
-  claim if are_its_outages { is_part_of_ranking(trial, result) }
+// just those, and stops once the changed plan is no milder. The rest could only add to the ranking.
+fn first_look(changed: Plan, to_beat: [Overload]) -> List<Overload> {
+  spec are_its_outages = every overload in to_beat { is_outage_of(changed, overload.outage) }
+  claim if are_its_outages { is_part_of_ranking(changed, result) }
 
   var so_far = List<Overload>()
   outages = Set<Outage>.of(to_beat.map(overload => overload.outage)).keys()
   for at, outage in outages {
     invariant every overload in so_far { outages[..at].has(overload.outage) }
-    invariant if are_its_outages { is_part_of_ranking(trial, so_far) }
+    invariant if are_its_outages { is_part_of_ranking(changed, so_far) }
 
-    more = overloads_in(trial, route(trial, outage))
+    more = overloads_in(changed, route(changed, outage))
     prove if are_its_outages {
-      every overload in more { is_overload_of(trial, overload) }
+      every overload in more { is_overload_of(changed, overload) }
     }
 
     prove every overload in so_far { overload.outage != outage }

@@ -188,8 +188,8 @@ pub spec fn lane_fullness(plan: Plan, routing: Routing, lane: Int) -> Int {
   routing.loads[lane].ceil_div(plan.links[lane / 2].capacity)
 }
 
-// How full the fullest link is.
-pub fn peak(plan: Plan, routing: Routing) -> Fullness {
+// How full the fullest link of one outage is.
+pub fn outage_fullness(plan: Plan, routing: Routing) -> Fullness {
   require routing.loads.size == 2 * plan.links.size
   claim every lane in 0..routing.loads.size { lane_fullness(plan, routing, lane) <= result }
   claim result == 0
@@ -218,8 +218,8 @@ pub fn Study.worst_for(self, plan: Plan, link: Size) -> Fullness {
 // The fullest that any link gets in any outage.
 pub fn Study.worst(self, plan: Plan) -> Fullness {
   require @routings.all(routing => routing.loads.size == 2 * plan.links.size)
-  claim every routing in @routings { peak(plan, routing) <= result }
-  claim result == 0 or any routing in @routings { peak(plan, routing) == result }
+  claim every routing in @routings { outage_fullness(plan, routing) <= result }
+  claim result == 0 or any routing in @routings { outage_fullness(plan, routing) == result }
 
-  @routings.map(routing => peak(plan, routing)).max() else 0
+  @routings.map(routing => outage_fullness(plan, routing)).max() else 0
 }

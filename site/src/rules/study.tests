@@ -94,14 +94,14 @@ test "the outage that cuts off the most comes first" {
   expect study_of(plan).cuts().map(routing => routing.outage) == [:mast(0), :link(1), :link(0)]
 }
 
-test "the peak is the fullest direction of any link" {
+test "an outage's fullness is that of the fullest direction of any link" {
   plan = sketch(
     3,
     [microwave(0, 1, 1, capacity: 1000), microwave(1, 2, 1)],
     [demand(0, 1, 300), demand(2, 1, 50)],
   )
-  expect peak(plan, route(plan, :nothing)) == full / 2
-  expect peak(Plan(), route(Plan(), :nothing)) == 0
+  expect outage_fullness(plan, route(plan, :nothing)) == full / 2
+  expect outage_fullness(Plan(), route(Plan(), :nothing)) == 0
 }
 
 test "each outage is tried once, even a mast that has no links or the same links as another" {

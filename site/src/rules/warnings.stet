@@ -5,8 +5,8 @@ import ./outage { link_of }
 import ./plan { Cost, Plan, Year, with_cost }
 import ./routing { Routing, route }
 import ./study {
-  Fullness, Overload, full, fullness_of, is_overload_in, lane_fullness, overloads_in, peak,
-  study_of,
+  Fullness, Overload, full, fullness_of, is_overload_in, lane_fullness, overloads_in,
+  outage_fullness, study_of,
 }
 
 part warnings_proofs
@@ -92,15 +92,15 @@ fn worst_load(plan: Plan) -> Fullness {
       if is_overload_in(plan, routing, overload) { overload.fullness() <= worst }
     }
   } by {
-    peak_is_worst_overload(plan, routing, study.overloads)
+    fullest_is_worst_overload(plan, routing, study.overloads)
   }
 
   prove every routing in study.routings {
-    if peak(plan, routing) > full {
-      any overload in study.overloads { overload.fullness() == peak(plan, routing) }
+    if outage_fullness(plan, routing) > full {
+      any overload in study.overloads { overload.fullness() == outage_fullness(plan, routing) }
     }
   } by {
-    peak_is_worst_overload(plan, routing, study.overloads)
+    fullest_is_worst_overload(plan, routing, study.overloads)
   }
 
   worst
@@ -230,8 +230,8 @@ pub spec fn are_worst_loads(plans: [Plan], worsts: [Fullness]) -> Bool {
 
 pub spec fn is_worst_load(plan: Plan, worst: Fullness) -> Bool {
   if study_of(plan) returns study {
-    (every routing in study.routings { peak(plan, routing) <= worst })
-      and (any routing in study.routings { peak(plan, routing) == worst })
+    (every routing in study.routings { outage_fullness(plan, routing) <= worst })
+      and (any routing in study.routings { outage_fullness(plan, routing) == worst })
       // If it's over 100%, it's the worst overload.
       and (every overload in study.overloads { overload.fullness() <= worst })
       and if worst > full {

@@ -1,19 +1,19 @@
 part of warnings
 
 // If the fullest link of an outage is over 100%, it's that outage's worst overload.
-proof fn peak_is_worst_overload(plan: Plan, routing: Routing, overloads: [Overload]) {
+proof fn fullest_is_worst_overload(plan: Plan, routing: Routing, overloads: [Overload]) {
   require routing.loads.size == 2 * plan.links.size
   require every overload: Overload {
     if is_overload_in(plan, routing, overload) { overloads.has(overload) }
   }
 
-  claim if peak(plan, routing) returns top {
+  claim if outage_fullness(plan, routing) returns top {
     every overload in overloads {
       if is_overload_in(plan, routing, overload) { overload.fullness() <= top }
     }
   }
 
-  claim if peak(plan, routing) returns top and top > full {
+  claim if outage_fullness(plan, routing) returns top and top > full {
     any overload in overloads { overload.fullness() == top }
   }
 

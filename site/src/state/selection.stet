@@ -24,7 +24,7 @@ pub live has_moved_away = @has_focus_moved and match @focus {
 }
 
 pub fn choose(thing: Thing) {
-  viewing.end_trial()
+  viewing.end_preview()
   (@choice, @has_focus_moved) = (pin(thing), false)
 }
 

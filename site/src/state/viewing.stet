@@ -6,27 +6,27 @@ import ./document { Pinned, pin, unpin }
 import ./timeline
 
 // A cost that a link is shown with but doesn't have. Any change to the plan ends it.
-pub data Trial { link: Size, cost: Cost, revision: Int }
+pub data Preview { link: Size, cost: Cost, revision: Int }
 
 // The page opens on the worst failure, since that's what there is to mend.
 var chosen_outage: Pinned<Outage> = pin(timeline.study.overloads.first()?.outage else :nothing)
 var followed_ends: Pinned<(Size, Size)>? = none
-var latest_trial: Trial? = none
+var latest_preview: Preview? = none
 pub var is_touring = false
 
-pub live trial: Trial? = if @latest_trial?.revision == document.revision {
-  @latest_trial
+pub live preview: Preview? = if @latest_preview?.revision == document.revision {
+  @latest_preview
 } else {
   none
 }
 
-pub live plan = if @trial is some(tried) {
-  with_cost(timeline.plan, tried.link, tried.cost)
+pub live plan = if @preview is some(preview) {
+  with_cost(timeline.plan, preview.link, preview.cost)
 } else {
   timeline.plan
 }
 
-pub live study = if @trial is none { timeline.study } else { study_of(@plan) }
+pub live study = if @preview is none { timeline.study } else { study_of(@plan) }
 
 // The first routing is the ordinary day's, which every plan has.
 pub live ordinary = @study.routings[0]
@@ -43,21 +43,21 @@ pub fn show(wanted: Outage) {
 
 // A cost that's allowed in one year may be barred in another, so its preview ends.
 pub fn show_year(wanted: Year) {
-  if wanted != timeline.year { end_trial() }
+  if wanted != timeline.year { end_preview() }
   timeline.choose(wanted)
 }
 
 pub fn follow(demand: Demand?) {
-  @latest_trial = none
+  @latest_preview = none
   @followed_ends = demand.map(it => pin((it.from, it.to)))
 }
 
-pub fn try_cost(link: Size, cost: Cost) {
+pub fn start_preview(link: Size, cost: Cost) {
   @followed_ends = none
-  @latest_trial = Trial { link, cost, revision: document.revision }
+  @latest_preview = Preview { link, cost, revision: document.revision }
 }
 
-pub fn end_trial() { @latest_trial = none }
+pub fn end_preview() { @latest_preview = none }
 
 // Goes to the next outage, or the one before, and round again at the ends.
 pub fn step(by_how_many: Int) { show(outage_after(by_how_many)) }

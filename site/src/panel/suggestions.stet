@@ -14,11 +14,11 @@ import ../words/phrase_view { PhraseView }
 
 const max_daily = 3
 
-pub view Fixes() {
+pub view Suggestions() {
   live now = timeline.study.overloads
 
   if @now.is_empty() { return }
-  <section class="fixes" tabindex="-1">
+  <section class="suggestions" tabindex="-1">
     <h3>"Best single cost change"</h3>
     if timeline.year > 0 {
       <p class="hint">
@@ -36,14 +36,14 @@ pub view Fixes() {
           "No one change can lower the top load without harm elsewhere. This eases another."
         </p>
       }
-      <Fix plan={timeline.plan} now={@now} suggestion={best} is_best={true}/>
+      <SuggestionCard plan={timeline.plan} now={@now} suggestion={best} is_best={true}/>
       if search.suggestions.size > 1 {
         <details>
           <summary>
             {(search.suggestions.size - 1).with_noun("other change helps", "other changes help")}
           </summary>
           for other in search.suggestions[1..] key other.link {
-            <Fix plan={timeline.plan} now={@now} suggestion={other}/>
+            <SuggestionCard plan={timeline.plan} now={@now} suggestion={other}/>
           }
         </details>
       }
@@ -55,12 +55,12 @@ pub view Fixes() {
   </section>
 }
 
-view Fix(plan: Plan, now: [Overload], suggestion: Suggestion, is_best: Bool = false) {
+view SuggestionCard(plan: Plan, now: [Overload], suggestion: Suggestion, is_best: Bool = false) {
   link = plan.links.get(suggestion.link) else return
   name = link_name(plan, suggestion.link)
-  is_previewed = viewing.trial?.link == suggestion.link
+  is_previewed = viewing.preview?.link == suggestion.link
 
-  <article class="fix" class.best={is_best}>
+  <article class="suggestion" class.best={is_best}>
     <p>
       "{if suggestion.cost > link.cost { "Raise" } else { "Lower" }} the {name} from {link.cost} to "
       <strong>"{suggestion.cost}"</strong>
@@ -77,9 +77,9 @@ view Fix(plan: Plan, now: [Overload], suggestion: Suggestion, is_best: Bool = fa
         aria-pressed={is_previewed}
         on.click={
           if is_previewed {
-            viewing.end_trial()
+            viewing.end_preview()
           } else {
-            viewing.try_cost(suggestion.link, suggestion.cost)
+            viewing.start_preview(suggestion.link, suggestion.cost)
           }
         }
       >

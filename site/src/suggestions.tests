@@ -6,23 +6,23 @@ import ./rules/sketch { cable, demand, microwave, satellite, sketch }
 
 with test_tabs
 
-fn best_fix(tab: BrowserTab) -> List<Text> {
+fn best_card(tab: BrowserTab) -> List<Text> {
   wait(1s)
-  tab.texts(css(".fix.best :is(p, li)"))
+  tab.texts(css(".suggestion.best :is(p, li)"))
 }
 
 test "two changes clear the example's overloads, and each does what it says" {
   tab = open_tab("/")
-  expect best_fix(tab)
+  expect best_card(tab)
     == ["Lower the Fiji–Vavaʻu cable from 25 to 10", "Worst: 225% → 120%", "Overloads: 7 → 1"]
   tab.click("Apply the change to Fiji–Vavaʻu cable")
   expect verdict(tab) == "1 overload, the worst at 120%"
 
-  expect best_fix(tab)
+  expect best_card(tab)
     == ["Lower the Vavaʻu–Lifuka cable from 20 to 10", "Worst: 120% → none", "Overloads: 1 → 0"]
   tab.click("Apply the change to Vavaʻu–Lifuka cable")
   expect verdict(tab) == "No overloads, but traffic gets cut off"
-  expect tab.count(css(".fixes")) == 0
+  expect tab.count(css(".suggestions")) == 0
 }
 
 test "the other changes are listed, best first" {
@@ -73,8 +73,8 @@ test "an edit during a search leaves only advice about the new plan" {
   tab.click("Links")
   enter(tab, "Cost of Fiji–Vavaʻu cable", "10")
   tab.click("Findings")
-  expect tab.count(css(".fix")) == 0
-  expect best_fix(tab)[0] == "Lower the Vavaʻu–Lifuka cable from 20 to 10"
+  expect tab.count(css(".suggestion")) == 0
+  expect best_card(tab)[0] == "Lower the Vavaʻu–Lifuka cable from 20 to 10"
 }
 
 test "renaming or moving a router begins no new search or forecast" {
@@ -86,8 +86,9 @@ test "renaming or moving a router begins no new search or forecast" {
   enter(tab, "Name", "Suva")
   for is_moved in [false, true] {
     if is_moved { tab.press_in("Router Suva", "left") }
-    expect tab.count(css(".fix")) == 8 and worst_loads(tab) == "225% 270% 324% 389% 467% 560%"
-    expect tab.texts(css(".fix.best :is(p, li)"))
+    expect tab.count(css(".suggestion")) == 8
+      and worst_loads(tab) == "225% 270% 324% 389% 467% 560%"
+    expect tab.texts(css(".suggestion.best :is(p, li)"))
       == ["Lower the Suva–Vavaʻu cable from 25 to 10", "Worst: 389% → 208%", "Overloads: 41 → 14"]
   }
 }
@@ -103,14 +104,15 @@ test "a gain that's too small for the figures reads as a little less" {
 test "it says so when no cost helps, or when only a lesser overload can be eased" {
   stuck = [microwave(0, 1, 1, capacity: 1000), microwave(0, 1, 2)]
   tab = open_plan(sketch(2, stuck, [demand(0, 1, 500)]))
-  expect best_fix(tab).is_empty() and tab.has_text(css(".fixes"), "No change to one cost helps")
+  expect best_card(tab).is_empty()
+    and tab.has_text(css(".suggestions"), "No change to one cost helps")
   tab.close()
 
   others = [microwave(2, 3, 1, capacity: 1000), microwave(2, 3, 20), microwave(2, 3, 37)]
   next = open_plan(sketch(4, stuck[..] + others, [demand(0, 1, 500), demand(2, 3, 160)]))
-  expect best_fix(next)
+  expect best_card(next)
     == ["Raise the C–D microwave 2 from 20 to 37", "No. 2: 160% → none", "Overloads: 2 → 1"]
-  expect next.has_text(css(".fixes"), "No one change can lower the top load")
+  expect next.has_text(css(".suggestions"), "No one change can lower the top load")
 }
 
 test "during a preview, an open link's cost goes with the loads that it shows" {
@@ -133,8 +135,8 @@ test "the only change that helps is found, wherever its link comes in the plan" 
     ]
     links.insert(place, satellite(0, 1, 2))
     tab = open_plan(sketch(4, links, [demand(0, 1, 160)]))
-    expect best_fix(tab)[0] == "Raise the A–B satellite from 2 to 10"
-    expect tab.count(css(".fix")) == 1
+    expect best_card(tab)[0] == "Raise the A–B satellite from 2 to 10"
+    expect tab.count(css(".suggestion")) == 1
     tab.close()
   }
 }
@@ -150,7 +152,7 @@ test "a link that's full elsewhere is no excuse to congest a healthy one every d
   links = [microwave(0, 1, 1), cable(0, 1, 1, capacity: 110)][..] + round
   tab = open_plan(beside_a_full_cable(links, demand(0, 1, 120)))
   expect verdict(tab) == "7 overloads, the worst at 120%"
-  expect best_fix(tab) == [] and tab.has_text(css(".fixes"), "No change to one cost helps")
+  expect best_card(tab) == [] and tab.has_text(css(".suggestions"), "No change to one cost helps")
 }
 
 test "where a link's best cost would harm the ordinary day, its next best is suggested" {

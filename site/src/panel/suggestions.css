@@ -1,8 +1,8 @@
-.fixes { outline: none; }
+.suggestions { outline: none; }
 .searching { min-height: 6.4rem; align-content: center; color: var(--muted-foreground); font-weight: 400; }
 progress { width: 100%; }
 
-.fix {
+.suggestion {
   display: grid;
   grid-template-columns: minmax(0, 1fr) auto;
   align-items: end;
@@ -12,8 +12,8 @@ progress { width: 100%; }
   border-radius: var(--radius);
 }
 
-.fix.best { border-color: color-mix(in srgb, var(--easy) 45%, transparent); background: color-mix(in srgb, var(--easy) 8%, transparent); }
-.fix p { grid-column: 1 / -1; margin: 0; font-weight: 500; }
+.suggestion.best { border-color: color-mix(in srgb, var(--easy) 45%, transparent); background: color-mix(in srgb, var(--easy) 8%, transparent); }
+.suggestion p { grid-column: 1 / -1; margin: 0; font-weight: 500; }
 .gains { margin: 0; padding: 0; color: var(--muted-foreground); font-size: 0.9rem; list-style: none; }
 .gains li { margin: 0; }
 .buttons { display: flex; gap: 0.4rem; }
@@ -38,4 +38,4 @@ progress { width: 100%; }
 
 details { margin: 0.3rem 0 0; padding: 0; border: 0; }
 summary { padding: 0.3rem 0; color: var(--primary-text); font-size: 0.9rem; font-weight: 500; }
-details .fix { margin-top: 0.5rem; }
+details .suggestion { margin-top: 0.5rem; }
