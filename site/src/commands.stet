@@ -57,6 +57,9 @@ pub fn close_help() { @is_help_open = false }
 
 // Each press backs out of one thing.
 fn cancel() {
-  if viewing.preview is not none or viewing.followed is not none { return viewing.follow(none) }
+  if viewing.preview is not none or viewing.followed is not none {
+    return viewing.show_whole_plan()
+  }
+
   if not drawing.cancel() { selection.clear() }
 }

@@ -22,7 +22,7 @@ pub view Notice() {
   } else if viewing.followed is some(demand) {
     <div class="notice">
       <p role="status"><PhraseView phrase={describe_way(viewing.plan, viewing.outage, demand)}/></p>
-      <button class="small ghost" on.click={viewing.follow(none)}>"Show all traffic"</button>
+      <button class="small ghost" on.click={viewing.show_whole_plan()}>"Show all traffic"</button>
     </div>
   } else if drawing.tool != :select {
     <div class="notice">

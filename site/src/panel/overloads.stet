@@ -2,7 +2,6 @@
 import fields
 import extra/data_table
 import ../rules/flows { parts_of }
-import ../rules/outage { Outage }
 import ../rules/plan { Plan }
 import ../rules/routing { Routing }
 import ../rules/study { Overload }
@@ -31,12 +30,6 @@ fn ranked_row(plan: Plan, rank: Int, overload: Overload) -> Ranked {
   }
 }
 
-// These lists are about the plan as it is, so the chart has to be too.
-fn show(outage: Outage) {
-  viewing.end_preview()
-  viewing.show(outage)
-}
-
 pub view Overloads() {
   live overloads = timeline.study.overloads
   live rows = List.filled_by(@overloads.size, i => ranked_row(timeline.plan, i + 1, @overloads[i]))
@@ -55,7 +48,7 @@ pub view Overloads() {
               <button
                 class="plain row-link"
                 aria-current={overload.outage == viewing.outage}
-                on.click={show(overload.outage)}
+                on.click={viewing.show_finding(overload.outage)}
               >
                 <PhraseView phrase={full_lane_name(timeline.plan, overload.lane)}/>
                 <small>{row.cause}</small>
@@ -94,7 +87,7 @@ view Cut(plan: Plan, routing: Routing) {
     <button
       class="plain cut"
       aria-current={routing.outage == viewing.outage}
-      on.click={show(routing.outage)}
+      on.click={viewing.show_finding(routing.outage)}
     >
       <span>
         {outage_name(plan, routing.outage)}

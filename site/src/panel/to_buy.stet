@@ -33,12 +33,6 @@ fn buy_row(plan: Plan, place: Size, purchase: Purchase) -> BuyRow {
   }
 }
 
-fn show(purchase: Purchase) {
-  viewing.end_preview()
-  viewing.show_year(purchase.due)
-  viewing.show(purchase.outage)
-}
-
 pub view ToBuy() {
   live purchases = looking_ahead.purchases
   live limit = document.plan.outlook.limit
@@ -90,7 +84,7 @@ view Purchases(plan: Plan, purchases: [Purchase]) {
         "link" => <button
           class="plain row-link"
           aria-current={purchase.due == timeline.year and purchase.outage == viewing.outage}
-          on.click={show(purchase)}
+          on.click={viewing.show_purchase(purchase)}
           on.focusin={selection.note_focus(:thing(:link(purchase.link)))}
         >
           {row.link}

@@ -145,7 +145,7 @@ view FollowButton(demand: Demand, name: Phrase) {
     class="plain follow"
     aria-label="Follow {name.plain()}"
     aria-pressed={is_followed}
-    on.click={viewing.follow(if is_followed { none } else { demand })}
+    on.click={if is_followed { viewing.show_whole_plan() } else { viewing.follow(demand) }}
   >
     <Icon name={icons.route}/><PhraseView phrase={name}/>
     if viewing.routing.cut_off.has(demand) { <span class="lost">"cut off"</span> }

@@ -49,7 +49,7 @@ pub live plan: Plan = if @grip is some(held) and held.has_moved and @tool is not
 
 pub fn pick_tool(picked: Tool) {
   (@tool, @first_end, @latest_grip) = (picked, none, none)
-  viewing.follow(none)
+  viewing.show_whole_plan()
 }
 
 // Backs out of the latest thing that was begun, and returns false if there's none.

@@ -3,7 +3,6 @@ import widgets/toasts
 import ../rules/plan { Plan }
 import ../words/names { link_name }
 import ./document { Pinned, pin, unpin }
-import ./viewing
 
 pub type Thing = router(Size) | mast(Size) | link(Size)
 
@@ -13,6 +12,9 @@ pub type Focus = thing(Thing) | traffic | other
 var choice: Pinned<Thing>? = none
 var focus = Focus.other
 var has_focus_moved = false
+
+// This counts the times that something has been selected, even if it already was.
+pub var choice_count = 0
 
 pub live chosen = unpin(@choice)
 
@@ -24,7 +26,7 @@ pub live has_moved_away = @has_focus_moved and match @focus {
 }
 
 pub fn choose(thing: Thing) {
-  viewing.end_preview()
+  @choice_count += 1
   (@choice, @has_focus_moved) = (pin(thing), false)
 }
 
