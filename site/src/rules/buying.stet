@@ -1,7 +1,7 @@
 // Which links go over the planning limit, when, what they need, and what to order.
 import ./flows { Parts, parts_per_mbps }
 import ./forecast {
-  Forecast, basis_decides, forecast_of, have_same_basis, is_forecast_of, is_peak_of,
+  Forecast, forecast_of, have_same_inputs, inputs_decide, is_forecast_of, is_peak_of,
 }
 import ./outage { Outage, is_outage_of }
 import ./plan { Limit, Link, Mbps, Plan, Upgrade, Year, YearsAhead }
@@ -253,13 +253,13 @@ pub fn book(edit plan: Plan, rows: [Purchase]) {
   }
 
   // Only capacities have changed, and they move no traffic.
-  prove have_same_basis(old plan, plan)
+  prove have_same_inputs(old plan, plan)
   prove every before: Forecast {
     every after: Forecast {
       if is_forecast_of(old plan, before) and is_forecast_of(plan, after) { before == after }
     }
   } by {
-    basis_decides(old plan, plan, before, after)
+    inputs_decide(old plan, plan, before, after)
   }
 }
 

@@ -106,27 +106,28 @@ pub fn Forecast.fullness(self, plan: Plan, link: Size, year: Year) -> Fullness {
   fullness_of(@peaks[year][link].load, capacity_in(plan.links[link], year))
 }
 
-// All that a forecast depends on. Routers don't look at capacity, so buying more changes no load.
-pub data Basis {
+// All that a forecast depends on, so the page keeps one until these change.
+pub data ForecastInputs {
   counts: (Int, Int, Int),
-  wires: List<Wire>,
+  links: List<RoutedLink>,
   demands: List<Demand>,
   growth: Growth,
   years: YearsAhead,
 }
 
-pub data Wire { a: Size, b: Size, cost: Cost, masts: List<Size> }
+// A link as the routers see it. They don't look at capacity, so buying more changes no load.
+pub data RoutedLink { a: Size, b: Size, cost: Cost, masts: List<Size> }
 
-pub fn basis_of(plan: Plan) -> Basis {
-  Basis {
+pub fn forecast_inputs(plan: Plan) -> ForecastInputs {
+  ForecastInputs {
     counts: plan.counts(),
-    wires: plan.links.map(wire_of),
+    links: plan.links.map(as_routed),
     demands: plan.demands,
     growth: plan.outlook.growth,
     years: plan.outlook.years,
   }
 }
 
-fn wire_of(link: Link) -> Wire {
-  Wire { a: link.a, b: link.b, cost: link.cost, masts: link.masts }
+fn as_routed(link: Link) -> RoutedLink {
+  RoutedLink { a: link.a, b: link.b, cost: link.cost, masts: link.masts }
 }

@@ -1,4 +1,4 @@
-// Tries each link's costs in the background, whenever the routing could have changed.
+// Tries each link's costs in the background, whenever the suggestions could have changed.
 import worker
 import ../rules/advice { Suggestion, best_change, best_first }
 import ../rules/plan { Demand, Link, Plan }
@@ -8,22 +8,24 @@ import ./timeline
 
 const worker_count = 3
 
-// All that routing depends on. Moving or renaming something doesn't begin a new search.
-data Wiring { mast_count: Size, links: List<Link>, demands: List<Demand> }
+// The page keeps a search until these change, in any year up to the one that's shown. Unlike
+// ForecastInputs they have whole links, since an overload depends on capacity. They have no names
+// or places, so moving or renaming something doesn't begin a new search.
+data SearchInputs { mast_count: Size, links: List<Link>, demands: List<Demand> }
 
-fn wiring_of(plan: Plan) -> Wiring {
-  Wiring { mast_count: plan.masts.size, links: plan.links, demands: plan.demands }
+fn search_inputs(plan: Plan) -> SearchInputs {
+  SearchInputs { mast_count: plan.masts.size, links: plan.links, demands: plan.demands }
 }
 
-data Search { wiring: List<Wiring>, links_tried: Size = 0, found: List<Suggestion> = [] }
+data Search { inputs: List<SearchInputs>, links_tried: Size = 0, found: List<Suggestion> = [] }
 
-// The advice for a year depends on each year up to it.
-live wiring: List<Wiring> = timeline.earlier.map(wiring_of) + [wiring_of(timeline.plan)]
+live inputs: List<SearchInputs> =
+  timeline.earlier.map(search_inputs) + [search_inputs(timeline.plan)]
 
-var latest = Search { wiring: @wiring }
+var latest = Search { inputs: @inputs }
 
 // Advice about an earlier plan is never shown, even for a moment.
-live current = if @latest.wiring == @wiring { @latest } else { Search { wiring: @wiring } }
+live current = if @latest.inputs == @inputs { @latest } else { Search { inputs: @inputs } }
 
 pub live links_tried = @current.links_tried
 pub live is_done = @links_tried == timeline.plan.links.size
@@ -32,10 +34,10 @@ pub live is_done = @links_tried == timeline.plan.links.size
 pub live suggestions: List<Suggestion> = if @is_done { best_first(@current.found) } else { [] }
 
 task try_each_link {
-  restart on @wiring
+  restart on @inputs
 
   try_share.stop()
-  @latest = Search { wiring: @wiring }
+  @latest = Search { inputs: @inputs }
   if timeline.study.overloads.is_empty() { return }
 
   // One edit often follows another, as when someone steps a cost up.
