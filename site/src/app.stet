@@ -1,4 +1,3 @@
-import browser
 import widgets/toasts { ToastList }
 import widgets/tooltips { Tooltips }
 import ./chart/chart { Chart }
@@ -8,11 +7,10 @@ import ./chart/year_picker { YearPicker }
 import ./commands
 import ./help { Help }
 import ./panel/panel { Panel }
-import ./state/selection
+import ./state/delete_key
 import ./state/timeline
 import ./state/viewing
 import ./top_bar { TopBar }
-import ./typing_guard { guard_typing }
 
 var has_opened = false
 
@@ -30,17 +28,12 @@ task keep_chart_in_sight {
   Window.scroll_into_view("chart-top")
 }
 
-// A look at another window doesn't move the focus, which comes back to where it was.
-fn note_focus_leaving() {
-  if browser.document.has_focus() { selection.note_focus(:other) }
-}
-
 view Page() {
   <div
     class="app"
-    on.mount={guard_typing()}
+    on.mount={delete_key.watch_typing()}
     on.keydown={commands.press(event)}
-    on.focusout={note_focus_leaving()}
+    on.focusout={delete_key.note_focus_leaving()}
   >
     <TopBar/>
     <main class="stage dark">

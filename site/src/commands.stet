@@ -1,5 +1,6 @@
 // The keyboard's shortcuts.
 import widgets/shortcuts
+import ./state/delete_key
 import ./state/document
 import ./state/drawing { Tool }
 import ./state/selection
@@ -34,8 +35,7 @@ pub fn press(event: KeyEvent) {
   // An open menu passes on the keys that it has no use for, and they aren't meant for the chart.
   if not Window.find("[role=menu]", "role").is_empty() { return }
 
-  // A Mac's delete key is called Backspace.
-  key = if event.key == "Backspace" { KeyEvent { ..event, key: "Delete" } } else { event }
+  key = if delete_key.matches(event.key) { KeyEvent { ..event, key: "Delete" } } else { event }
   if @listener.press(key, all) is some(shortcut) { run(shortcut) }
 }
 
@@ -45,7 +45,7 @@ pub fn run(shortcut: Shortcut) {
     :next => viewing.step(1)
     :tour => viewing.toggle_tour()
     :tool(tool) => drawing.pick_tool(tool)
-    :remove => if not selection.has_moved_away { selection.remove_chosen() }
+    :remove => delete_key.press()
     :cancel => cancel()
     :undo => document.step_back()
     :redo => document.step_forward()

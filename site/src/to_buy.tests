@@ -220,6 +220,15 @@ test "Delete doesn't remove a router while the focus is on a link's row" {
   expect tab.is_disabled("Undo")
 }
 
+test "nor just after Book, which takes that row away" {
+  tab = open_tab("/")
+  tab.click("Router Fiji")
+  expect rows(tab).size == 11
+  tab.click("Book Fiji–Tongatapu satellite")
+  tab.press("delete")
+  expect rows(tab).size == 10 and tab.is_visible("Router Fiji")
+}
+
 test "a row's link may be removed, and an empty sea has nothing to buy" {
   tab = open_plan(one_link(cable(0, 1, 1)))
   expect rows(tab).size == 1

@@ -1,6 +1,7 @@
 // Makes something on the chart work as a button, and as a thing to drag or move with the arrows.
 import page
 import ../rules/plan { chart_height, chart_width }
+import ../state/delete_key
 import ../state/drawing
 import ../state/selection { Thing }
 import ./geometry { Point }
@@ -19,7 +20,7 @@ pub view Handle(thing: Thing, children: view(), ...g) {
     on.click={drawing.click(thing)}
     on.pointerdown={press(thing, event)}
     on.pointermove={}
-    on.focusin={selection.note_focus(:thing(thing))}
+    on.focusin={delete_key.note_focus(:thing(thing))}
     on.keydown={press_key(thing, event)}
     ...
   >

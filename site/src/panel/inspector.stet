@@ -1,4 +1,5 @@
 // The details of whatever is selected on the chart.
+import browser
 import icons { Icon }
 import text_search
 import widgets/combobox { MultiSelect, Option }
@@ -7,6 +8,7 @@ import ../rules/naming { read_name }
 import ../rules/outage { Outage }
 import ../rules/plan { Link, Medium, Plan }
 import ../rules/study { full, fullness_of }
+import ../state/delete_key
 import ../state/document
 import ../state/selection { Thing }
 import ../state/timeline
@@ -75,7 +77,7 @@ view MastDetails(plan: Plan, index: Size) {
       on.change={document.change(it => it.rename_mast(index, read_name(value)))}
     />
   </label>
-  <div class="field">
+  <div class="field" on.mount={delete_key.hold_back_in(element)}>
     <label for="hung">"Links that fail with it"</label>
     <MultiSelect
       id="hung"

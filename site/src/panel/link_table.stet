@@ -4,6 +4,7 @@ import extra/data_table
 import ../level { level_of }
 import ../rules/plan { Plan }
 import ../rules/study { Study }
+import ../state/delete_key
 import ../state/document
 import ../state/selection
 import ../state/timeline
@@ -54,7 +55,7 @@ pub view LinkTable() {
           "ends" => <button
             class="plain"
             on.click={selection.choose(:link(row.index))}
-            on.focusin={selection.note_focus(:thing(:link(row.index)))}
+            on.focusin={delete_key.note_focus(:thing(:link(row.index)))}
           >
             {row.ends}<small>{kind_of_link(@plan, row.index)}</small>
             if document.plan.links.get(row.index)?.upgrade is some(upgrade) {

@@ -4,9 +4,9 @@ import extra/data_table
 import ../level { level_of }
 import ../rules/buying { Purchase, book }
 import ../rules/plan { Plan }
+import ../state/delete_key
 import ../state/document
 import ../state/looking_ahead
-import ../state/selection
 import ../state/timeline
 import ../state/viewing
 import ../words/figures { percent_over }
@@ -85,7 +85,7 @@ view Purchases(plan: Plan, purchases: [Purchase]) {
           class="plain row-link"
           aria-current={purchase.due == timeline.year and purchase.outage == viewing.outage}
           on.click={viewing.show_purchase(purchase)}
-          on.focusin={selection.note_focus(:thing(:link(purchase.link)))}
+          on.focusin={delete_key.note_focus(:thing(:link(purchase.link)))}
         >
           {row.link}
           <small>
@@ -111,7 +111,7 @@ view OrderCell(purchase: Purchase, name: Str) {
         class="small"
         aria-label="Book {name}"
         on.click={document.change(it => book(edit it, [purchase]))}
-        on.focusin={selection.note_focus(:thing(:link(purchase.link)))}
+        on.focusin={delete_key.note_focus(:thing(:link(purchase.link)))}
       >
         "Book"
       </button>

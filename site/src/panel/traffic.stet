@@ -3,8 +3,8 @@ import fields
 import icons { Icon }
 import extra/data_table
 import ../rules/plan { Demand, Mbps, Plan }
+import ../state/delete_key
 import ../state/document
-import ../state/selection
 import ../state/timeline
 import ../state/viewing
 import ../words/names { demand_name }
@@ -96,7 +96,7 @@ view TrafficTable(plan: Plan) {
       label="Traffic"
       cards={false}
       empty="There's no traffic yet."
-      on.focusin={selection.note_focus(:traffic)}
+      on.focusin={delete_key.note_focus(:traffic)}
     >
       view cell(row, field) {
         demand = plan.demands.get(row.index) else return

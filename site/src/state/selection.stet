@@ -6,32 +6,16 @@ import ./document { Pinned, pin, unpin }
 
 pub type Thing = router(Size) | mast(Size) | link(Size)
 
-// What has the keyboard's focus. Only a part of the plan can be mistaken for what's selected.
-pub type Focus = thing(Thing) | traffic | other
-
 var choice: Pinned<Thing>? = none
-var focus = Focus.other
-var has_focus_moved = false
 
 // This counts the times that something has been selected, even if it already was.
 pub var choice_count = 0
 
 pub live chosen = unpin(@choice)
 
-// Drawing a link selects it and leaves the focus on a router, so only a move since then counts.
-pub live has_moved_away = @has_focus_moved and match @focus {
-  :thing(thing) => thing != @chosen
-  :traffic => true
-  :other => false
-}
-
 pub fn choose(thing: Thing) {
+  @choice = pin(thing)
   @choice_count += 1
-  (@choice, @has_focus_moved) = (pin(thing), false)
-}
-
-pub fn note_focus(now: Focus) {
-  if now != @focus { (@focus, @has_focus_moved) = (now, true) }
 }
 
 pub fn clear() { @choice = none }
