@@ -6,7 +6,7 @@ import ./rules/plan { Plan }
 import ./rules/study { Study, full }
 import ./words/figures { hundredths_over }
 import ./words/names { demand_name, full_lane_name, link_name, outage_name, year_name }
-import ./words/sentences { brought_forward, early_end }
+import ./words/sentences { early_end, note_on }
 
 // Each overload, worst first, and then all that's cut off.
 pub fn findings_csv(plan: Plan, study: Study) -> Text {
@@ -50,18 +50,13 @@ pub fn to_buy_csv(plan: Plan, purchases: [Purchase]) -> Text {
       outage_name(plan, purchase.outage),
       "{purchase.need}",
       "{purchase.order}",
-      note_on(purchase),
+      note_on(purchase.remedy),
     ])
   }
 
   if early_end(plan) is some(why) { sheet.write_row(["", "", "", "", "", "", why.plain()]) }
 
   for_excel(sheet.take_text())
-}
-
-fn note_on(purchase: Purchase) -> Text {
-  if not purchase.can_be_booked { return "Add another link" }
-  purchase.brought_from.map(year => brought_forward(year)) else ""
 }
 
 // Excel needs this mark, or it garbles the ʻ in Tongan names.

@@ -12,7 +12,7 @@ import ../state/viewing
 import ../words/figures { percent_over }
 import ../words/names { link_name, outage_name, year_name }
 import ../words/phrase_view { PhraseView }
-import ../words/sentences { brought_forward, early_end }
+import ../words/sentences { early_end, note_on }
 
 data BuyRow { place: Size, link: Text, due: Text, worst: Text, order: Int }
 BuyRow is fields.Fields
@@ -44,7 +44,7 @@ pub view ToBuy() {
       if @purchases is some(all) and not all.is_empty() {
         <button
           class="small primary"
-          disabled={not all.any(it => it.can_be_booked)}
+          disabled={not all.any(it => it.can_be_booked())}
           on.click={document.change(it => book(edit it, all))}
         >
           "Book all"
@@ -106,7 +106,7 @@ view OrderCell(purchase: Purchase, name: Str) {
       <strong>{purchase.order.with_commas()}</strong>
       <small>"needs {purchase.need.with_commas()}"</small>
     </span>
-    if purchase.can_be_booked {
+    if purchase.can_be_booked() {
       <button
         class="small"
         aria-label="Book {name}"
@@ -116,8 +116,10 @@ view OrderCell(purchase: Purchase, name: Str) {
         "Book"
       </button>
     } else {
-      <span class="too-large">"Add another link"</span>
+      <span class="too-large">{note_on(purchase.remedy)}</span>
     }
   </div>
-  if purchase.brought_from is some(year) { <small class="remark">{brought_forward(year)}</small> }
+  if purchase.remedy is :bring_forward(_) {
+    <small class="remark">{note_on(purchase.remedy)}</small>
+  }
 }

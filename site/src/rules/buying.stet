@@ -2,6 +2,7 @@
 import ./flows { Parts, parts_per_mbps }
 import ./forecast {
   Forecast, forecast_of, have_same_inputs, inputs_decide, is_forecast_of, is_peak_of,
+  max_year_count,
 }
 import ./outage { Outage, is_outage_of }
 import ./plan { Limit, Link, Mbps, Plan, Upgrade, Year, YearsAhead }
@@ -10,8 +11,10 @@ import ./sizes { is_size_to_order, size_to_order, sizes_of }
 import ./study { Fullness }
 import ./years { capacity_in, last_year, plan_in }
 
-// `fullness` and `outage` are the link's worst in the year that it's due. `need` is in Mb/s. If all
-// that Book does is to bring the link's upgrade forward, `brought_from` is its present year.
+// What it takes to keep a link within the limit. Book does either of the first two.
+pub type Remedy = buy | bring_forward(from: YearsAhead) | another_link
+
+// `fullness` and `outage` are the link's worst in the year that it's due. `need` is in Mb/s.
 pub data Purchase {
   link: Size,
   due: Year,
@@ -19,9 +22,10 @@ pub data Purchase {
   outage: Outage,
   need: Int,
   order: Mbps,
-  brought_from: YearsAhead?,
-  can_be_booked: Bool,
+  remedy: Remedy,
 }
+
+pub fn Purchase.can_be_booked(self) -> Bool { @remedy != :another_link }
 
 pub fn to_buy(plan: Plan, forecast: Forecast) -> List<Purchase> {
   require forecast.has_shape_of(plan)
@@ -109,26 +113,26 @@ pub spec fn is_purchase_of(plan: Plan, forecast: Forecast, row: Purchase) -> Boo
     and (any peaks in forecast.peaks { not is_within(peaks[link].load, row.need - 1, limit) })
     and is_order_of(plan.links[link], row)
     // It can be booked just when that takes it off the list, as a size that meets its need does.
-    and row.can_be_booked == (every year, peaks in forecast.peaks {
+    and row.can_be_booked() == (every year, peaks in forecast.peaks {
       is_within(
         peaks[link].load,
         capacity_in(with_order(plan.links[link], row.due, row.order), year),
         limit,
       )
     })
-    and (if row.order >= row.need { row.can_be_booked })
+    and (if row.order >= row.need { row.can_be_booked() })
 }
 
 // A row orders a size that's sold, unless booking that would only bring a later upgrade forward.
 pub spec fn is_order_of(link: Link, row: Purchase) -> Bool {
   size = size_to_order(link.medium, row.need)
-  if row.can_be_booked
+  if row.can_be_booked()
       and link.upgrade is some(was)
       and 0 < row.due < was.year
       and with_order(link, row.due, size).upgrade?.capacity == was.capacity {
-    row.order == was.capacity and row.brought_from == was.year
+    row.order == was.capacity and row.remedy == :bring_forward(was.year)
   } else {
-    is_size_to_order(row.order, link.medium, row.need) and row.brought_from is none
+    is_size_to_order(row.order, link.medium, row.need) and row.remedy is not :bring_forward(_)
   }
 }
 
@@ -143,29 +147,43 @@ fn purchase_for(plan: Plan, forecast: Forecast, link: Size) -> Purchase? {
   for year, need_then in needs {
     if need_then <= capacity_in(plan.links[link], year) { continue }
     need = needs.max() else need_then
-    size = size_to_order(plan.links[link].medium, need)
-
-    // A size that's short of the need may still do, if a larger upgrade has been typed in.
-    can_be_booked = meets_each_year(with_order(plan.links[link], year, size), needs)
-    own = plan.links[link].upgrade
-    brought = if can_be_booked and year > 0 and (own?.capacity else 0) >= size { own } else { none }
+    (remedy, order) = remedy_for(plan.links[link], year, need, needs)
     return Purchase {
       link,
       due: year,
       fullness: forecast.fullness(plan, link, year),
       outage: forecast.peaks[year][link].outage,
       need,
-      order: brought?.capacity else size,
-      brought_from: brought?.year,
-      can_be_booked,
+      order,
+      remedy,
     }
   }
 
   none
 }
 
+// Returns the remedy and the capacity to order. `needs` has each year's, and `need` is the largest.
+fn remedy_for(link: Link, due: Year, need: Int, needs: [Int]) -> (Remedy, Mbps) {
+  proved require needs.size <= max_year_count
+
+  // A size that's short of the need may still do, if a larger upgrade has been typed in.
+  size = size_to_order(link.medium, need)
+  if not meets_each_year(with_order(link, due, size), needs) { return (:another_link, size) }
+
+  // A link that's due today has its own capacity raised, and its upgrade is left alone.
+  if due == 0 { return (:buy, size) }
+
+  // An upgrade this large has to be a later one. Had it come by the year that the link is due,
+  // booking would add nothing to that year, and the link would still be over the limit.
+  if link.upgrade is some(own) and own.capacity >= size {
+    return (:bring_forward(own.year), own.capacity)
+  }
+
+  (:buy, size)
+}
+
 fn meets_each_year(link: Link, needs: [Int]) -> Bool {
-  proved require needs.size <= 11
+  proved require needs.size <= max_year_count
   claim result == every year, need in needs { need <= capacity_in(link, year) }
 
   for year, need in needs {
@@ -197,7 +215,7 @@ pub fn book(edit plan: Plan, rows: [Purchase]) {
   claim if rows.all_distinct(row => row.link) {
     every row in rows {
       (was, now) = ((old plan).links[row.link], plan.links[row.link])
-      if row.can_be_booked { is_booked(was, row.due, row.order, now) } else { now == was }
+      if row.can_be_booked() { is_booked(was, row.due, row.order, now) } else { now == was }
     }
   }
 
@@ -211,7 +229,7 @@ pub fn book(edit plan: Plan, rows: [Purchase]) {
       every after: Forecast {
         if is_forecast_of(old plan, before) and is_forecast_of(plan, after) {
           every row in rows {
-            if is_purchase_of(old plan, before, row) and row.can_be_booked {
+            if is_purchase_of(old plan, before, row) and row.can_be_booked() {
               stays_within(plan, after, row.link)
             }
           }
@@ -224,7 +242,7 @@ pub fn book(edit plan: Plan, rows: [Purchase]) {
   claim every forecast: Forecast {
     if forecast.has_shape_of(old plan) and rows.all_distinct(row => row.link) {
       every row in rows {
-        if is_purchase_of(old plan, forecast, row) and row.can_be_booked {
+        if is_purchase_of(old plan, forecast, row) and row.can_be_booked() {
           now = plan.links[row.link]
           if row.due == 0 { now.capacity == row.order } else { now.upgrade?.capacity == row.order }
         }
@@ -246,7 +264,7 @@ pub fn book(edit plan: Plan, rows: [Purchase]) {
   }
 
   for row in rows {
-    if not row.can_be_booked { continue }
+    if not row.can_be_booked() { continue }
     booked = with_order(plan.links[row.link], row.due, row.order)
     plan.set_capacity(row.link, booked.capacity)
     plan.set_upgrade(row.link, booked.upgrade)

@@ -80,7 +80,7 @@ test "a need above the largest size is booked if a larger upgrade then clears th
     plan = sketch(2, [before], [demand(0, 1, 1024)], outlook: Outlook { growth: 25, years: 3 })
     changed = booked(plan, rows_of(plan))
     expect changed.links == [after] and rows_of(changed).size == rows_left
-    expect rows_of(changed).all(row => row.order == 2000 and row.brought_from is none)
+    expect rows_of(changed).all(row => row.order == 2000 and row.remedy is not :bring_forward(_))
   }
 }
 
@@ -144,23 +144,14 @@ fn slow_rows(plan: Plan) -> List<Purchase> {
     can_be_booked =
       not seen.any(it => is_over(it, once_booked(plan.links[link], due, size, it), plan))
 
-    var order = size, brought_from: YearsAhead? = none
+    var order = size, remedy: Remedy = if can_be_booked { :buy } else { :another_link }
     if can_be_booked and plan.links[link].upgrade is some(own) and 0 < due < own.year {
       if max(own.capacity, size) == own.capacity {
-        (order, brought_from) = (own.capacity, own.year)
+        (order, remedy) = (own.capacity, :bring_forward(own.year))
       }
     }
 
-    rows.insert(place, Purchase {
-      link,
-      due,
-      fullness,
-      outage: worst.outage,
-      need,
-      order,
-      brought_from,
-      can_be_booked,
-    })
+    rows.insert(place, Purchase { link, due, fullness, outage: worst.outage, need, order, remedy })
   }
 
   rows
@@ -178,7 +169,7 @@ test "the list agrees with a slow model, and booking a row takes just that row o
   rows = rows_of(plan)
   expect rows == slow_rows(plan)
 
-  too_large = rows.filter(row => not row.can_be_booked)
+  too_large = rows.filter(row => not row.can_be_booked())
   expect rows_of(booked(plan, rows)) == too_large
   for row in rows {
     if too_large.has(row) {

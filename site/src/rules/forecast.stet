@@ -1,7 +1,7 @@
 // Fails each link and mast in every year, and keeps the most that's asked of each link.
 import ./flows { Parts }
 import ./outage { Outage, is_outage_of, lane_of, link_of, network_during, outages_of, place_of }
-import ./plan { Cost, Demand, Growth, Link, Plan, Year, YearsAhead }
+import ./plan { Cost, Demand, Growth, Link, Plan, Year, YearsAhead, max_years_ahead }
 import ./routing { Routing, route }
 import ./study { Fullness, fullness_of }
 import ./ties { have_same_loads }
@@ -12,6 +12,9 @@ part forecast_proofs
 // The most that a link carries in either direction during one year, and the first outage in which
 // it does.
 pub data Peak { load: Parts, outage: Outage }
+
+// A forecast has today, and then each year ahead.
+pub const max_year_count = 1 + max_years_ahead
 
 // `peaks` goes by year, and then by link.
 pub data Forecast { peaks: List<List<Peak>> }
@@ -88,7 +91,7 @@ fn peak_among(plan: Plan, routings: [Routing], link: Size) -> Peak {
 }
 
 pub fn Forecast.has_shape_of(self, plan: Plan) -> Bool {
-  @peaks.size <= 11 and @peaks.all(peaks => peaks.size == plan.links.size)
+  @peaks.size <= max_year_count and @peaks.all(peaks => peaks.size == plan.links.size)
 }
 
 // The fullest that any link gets in any outage of one year.

@@ -9,6 +9,7 @@ pub const max_links = 60
 pub const max_masts = 20
 
 pub const max_mbps = 100_000
+pub const max_years_ahead = 10
 
 pub const chart_width = 1000
 pub const chart_height = 620
@@ -22,7 +23,7 @@ pub type Limit = Int where 50 <= it <= 100, "The limit is a whole number from 50
 pub type YearsAhead = Int where 1 <= it <= 10, "Enter a whole number of years from 1 to 10."
 
 // Today is year 0.
-pub type Year = Int where 0 <= it <= 10
+pub type Year = Int where 0 <= it <= max_years_ahead
 
 pub data Spot { x: Int, y: Int } where 0 <= x <= chart_width and 0 <= y <= chart_height
 

@@ -1,7 +1,8 @@
 // Whole sentences that the page or its files put together.
+import ../rules/buying { Remedy }
 import ../rules/flows { parts_of }
 import ../rules/outage { link_of }
-import ../rules/plan { Plan, Refusal, Year, max_links, max_masts, max_mbps, max_routers }
+import ../rules/plan { Plan, Refusal, max_links, max_masts, max_mbps, max_routers }
 import ../rules/routing { Routing }
 import ../rules/study { overloads_in, ranked }
 import ../rules/years { last_year, too_large_in }
@@ -9,7 +10,14 @@ import ./figures { mbps }
 import ./names { demand_names, link_name, year_name }
 import ./phrase { Phrase, Piece }
 
-pub fn brought_forward(year: Year) -> Text { "Brings the {year_name(year)} upgrade forward" }
+// What a row of To buy says beside its figures, on the page and in the file.
+pub fn note_on(remedy: Remedy) -> Text {
+  match remedy {
+    :buy => ""
+    :bring_forward(year) => "Brings the {year_name(year)} upgrade forward"
+    :another_link => "Add another link"
+  }
+}
 
 // Why a forecast stops short of the years that its plan asks for, or none if it doesn't.
 pub fn early_end(plan: Plan) -> Phrase? {
