@@ -4,6 +4,8 @@ import ./outage { Outage, is_outage_of, link_of, outages_of }
 import ./plan { Mbps, Plan }
 import ./routing { Routing, route }
 
+part study_proofs
+
 // A load as a share of a capacity, where `full` is 100%.
 pub type Fullness = Int where it >= 0
 pub const full = parts_per_mbps
@@ -222,4 +224,25 @@ pub fn Study.worst(self, plan: Plan) -> Fullness {
   claim result == 0 or any routing in @routings { outage_fullness(plan, routing) == result }
 
   @routings.map(routing => outage_fullness(plan, routing)).max() else 0
+}
+
+// The same, for a plan that hasn't been studied yet.
+pub fn worst_load(plan: Plan) -> Fullness {
+  claim every worst: Fullness { is_worst_load(plan, worst) == (worst == result) }
+
+  study = study_of(plan)
+  proof overloads_reach_the_fullest(plan, study)
+  study.worst(plan)
+}
+
+pub spec fn is_worst_load(plan: Plan, worst: Fullness) -> Bool {
+  if study_of(plan) returns study {
+    (every routing in study.routings { outage_fullness(plan, routing) <= worst })
+      and (any routing in study.routings { outage_fullness(plan, routing) == worst })
+      // If it's over 100%, it's the worst overload.
+      and (every overload in study.overloads { overload.fullness() <= worst })
+      and if worst > full {
+        any overload in study.overloads { overload.fullness() == worst }
+      }
+  }
 }

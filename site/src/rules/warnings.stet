@@ -3,13 +3,10 @@
 import ./flows { parts_per_mbps }
 import ./outage { link_of }
 import ./plan { Cost, Plan, Year, with_cost }
-import ./routing { Routing, route }
+import ./routing { route }
 import ./study {
-  Fullness, Overload, full, fullness_of, is_overload_in, lane_fullness, overloads_in,
-  outage_fullness, study_of,
+  Fullness, Overload, full, fullness_of, is_worst_load, overloads_in, study_of, worst_load,
 }
-
-part warnings_proofs
 
 // How full something is in one year, before and after a change.
 pub data Rise { year: Year, was: Fullness, will_be: Fullness }
@@ -76,34 +73,6 @@ fn worst_rise(earlier: [Plan], worsts: [Fullness], link: Size, cost: Cost) -> Ri
   }
 
   highest
-}
-
-fn worst_load(plan: Plan) -> Fullness {
-  claim every worst: Fullness { is_worst_load(plan, worst) == (worst == result) }
-
-  study = study_of(plan)
-  worst = study.worst(plan)
-  prove every overload in study.overloads {
-    any routing in study.routings { is_overload_in(plan, routing, overload) }
-  }
-
-  prove every routing in study.routings {
-    every overload in study.overloads {
-      if is_overload_in(plan, routing, overload) { overload.fullness() <= worst }
-    }
-  } by {
-    fullest_is_worst_overload(plan, routing, study.overloads)
-  }
-
-  prove every routing in study.routings {
-    if outage_fullness(plan, routing) > full {
-      any overload in study.overloads { overload.fullness() == outage_fullness(plan, routing) }
-    }
-  } by {
-    fullest_is_worst_overload(plan, routing, study.overloads)
-  }
-
-  worst
 }
 
 fn daily_rises(plan: Plan, earlier: [Plan], link: Size, cost: Cost) -> List<DailyRise> {
@@ -226,18 +195,6 @@ pub spec fn is_no_surprise(plan: Plan, link: Size, cost: Cost, warned: Int) -> B
 pub spec fn are_worst_loads(plans: [Plan], worsts: [Fullness]) -> Bool {
   worsts.size == plans.size
     and every i, plan in plans { study_of(plan) returns _ and is_worst_load(plan, worsts[i]) }
-}
-
-pub spec fn is_worst_load(plan: Plan, worst: Fullness) -> Bool {
-  if study_of(plan) returns study {
-    (every routing in study.routings { outage_fullness(plan, routing) <= worst })
-      and (any routing in study.routings { outage_fullness(plan, routing) == worst })
-      // If it's over 100%, it's the worst overload.
-      and (every overload in study.overloads { overload.fullness() <= worst })
-      and if worst > full {
-        any overload in study.overloads { overload.fullness() == worst }
-      }
-  }
 }
 
 // The change leaves that direction overloaded and fuller on that year's ordinary day.
