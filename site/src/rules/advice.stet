@@ -7,7 +7,8 @@ import ./study {
   overloads_in, ranked, study_of,
 }
 import ./ties { are_days_alike, costs_worth_trying, have_same_loads, is_covered, route_alike }
-import ./warnings { Warnings, are_warnings_of, are_worst_loads, warnings_of }
+import ./warnings { Warnings, are_warnings_of, warnings_of }
+import ./years_so_far { YearsSoFar }
 
 part advice_proofs
 
@@ -21,16 +22,9 @@ pub data Suggestion {
 
 // Returns the cost for this link that helps most, or none if no cost helps. Of several that help as
 // much, it's the one that's nearest to the present cost. `now` is the plan's ranking as it stands.
-// If the plan is that of a later year, `earlier` has those of the years before, from today on, and
-// `worsts` has their worst loads.
-pub fn best_change(
-  plan: Plan,
-  now: [Overload],
-  link: Size,
-  earlier: [Plan] = [],
-  worsts: [Fullness] = [],
-) -> Suggestion? {
-  require link < plan.links.size and earlier.all(past => link < past.links.size)
+pub fn best_change(years: YearsSoFar, now: [Overload], link: Size) -> Suggestion? {
+  spec plan = years.shown
+  require years.has_link(link)
   claim terminates
   claim if result is some(change) {
     change.link == link
@@ -60,18 +54,16 @@ pub fn best_change(
   }
 
   // A cost takes effect today, so the same goes for the ordinary day of each earlier year.
-  claim if result is some(change) { spares_years(earlier, link, change.cost) }
+  claim if result is some(change) { spares_years(years, link, change.cost) }
 
   // Whatever harm it does all the same, it says so.
-  claim if result is some(change) and are_worst_loads(earlier, worsts) {
-    are_warnings_of(plan, earlier, link, change.cost, change.warnings)
-  }
+  claim if result is some(change) { are_warnings_of(years, link, change.cost, change.warnings) }
 
   // No cost from 1 to 65,535 does better without harming an ordinary day. So if there's no
   // suggestion, then none helps.
   claim if is_ranking_of(plan, now) {
     every cost: Cost {
-      if spares_years(earlier, link, cost) and study_of(with_cost(plan, link, cost)) returns other {
+      if spares_years(years, link, cost) and study_of(with_cost(plan, link, cost)) returns other {
         not (is_milder(other.overloads, result?.overloads else now)
           and spares_ordinary_day(other.overloads, now))
       }
@@ -82,7 +74,7 @@ pub fn best_change(
   // it.
   claim if is_ranking_of(plan, now) and now.first() is some(worst) {
     every cost: Cost {
-      if spares_years(earlier, link, cost)
+      if spares_years(years, link, cost)
           and study_of(with_cost(plan, link, cost)) returns other
           and (every after in other.overloads {
             after.outage != :nothing and after.fullness() < worst.fullness()
@@ -94,21 +86,21 @@ pub fn best_change(
   }
 
   var best: Suggestion? = none
-  costs = costs_worth_trying(plan, earlier, link)
+  costs = costs_worth_trying(years, link)
   for at, cost in costs {
     invariant if best is some(change) { is_milder(change.overloads, now) }
-    invariant if is_ranking_of(plan, now) {
-      (every overload in best?.overloads else now { is_outage_of(plan, overload.outage) })
+    invariant if is_ranking_of(years.shown, now) {
+      (every overload in best?.overloads else now { is_outage_of(years.shown, overload.outage) })
         and every done in costs[..at] {
-          is_barred(earlier, link, done)
-            or is_ruled_out(with_cost(plan, link, done), now, best?.overloads else now)
+          is_barred(years, link, done)
+            or is_ruled_out(with_cost(years.shown, link, done), now, best?.overloads else now)
         }
     }
 
-    changed = with_cost(plan, link, cost)
+    changed = with_cost(years.shown, link, cost)
     to_beat = copy (best?.overloads else now)
     if not is_milder(first_look(changed, to_beat), to_beat) { continue }
-    if not earlier.all(past => spares_year(past, link, cost)) { continue }
+    if not years.earlier.all(past => spares_year(past.plan, link, cost)) { continue }
 
     overloads = study_of(changed).overloads
     if is_milder(overloads, to_beat) and spares_ordinary_day(overloads, now) {
@@ -119,15 +111,15 @@ pub fn best_change(
   }
 
   prove every cost: Cost {
-    if is_ranking_of(plan, now) and spares_years(earlier, link, cost) {
-      cannot_beat(with_cost(plan, link, cost), now, best?.overloads else now)
+    if is_ranking_of(years.shown, now) and spares_years(years, link, cost) {
+      cannot_beat(with_cost(years.shown, link, cost), now, best?.overloads else now)
     }
   } by {
-    no_cost_is_better(plan, earlier, link, costs, now, best?.overloads else now, cost)
+    no_cost_is_better(years, link, costs, now, best?.overloads else now, cost)
   }
 
   found = try best
-  Suggestion { ..found, warnings: warnings_of(plan, earlier, worsts, link, found.cost) }
+  Suggestion { ..found, warnings: warnings_of(years, link, found.cost) }
 }
 
 // The page offers the first as the best change, and goes by it to say if the worst can be eased.
@@ -199,11 +191,11 @@ fn spares_ordinary_day(after: [Overload], before: [Overload]) -> Bool {
   not is_milder(was, will_be)
 }
 
-pub spec fn spares_years(earlier: [Plan], link: Size, cost: Cost) -> Bool {
-  require earlier.all(past => link < past.links.size)
+pub spec fn spares_years(years: YearsSoFar, link: Size, cost: Cost) -> Bool {
+  require years.has_link(link)
 
-  every past in earlier {
-    spares_year(past, link, cost) returns _ and spares_year(past, link, cost)
+  every past in years.earlier {
+    spares_year(past.plan, link, cost) returns _ and spares_year(past.plan, link, cost)
   }
 }
 

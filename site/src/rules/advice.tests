@@ -4,11 +4,10 @@ import ./sketch {
   with_microwave,
 }
 import ./study { full }
-import ./warnings { worst_loads }
 import ./years { plan_in }
 
 fn advise(plan: Plan, link: Size) -> (Int, List<Int>)? {
-  change = try best_change(plan, study_of(plan).overloads, link)
+  change = try best_change(YearsSoFar(plan, []), study_of(plan).overloads, link)
   (change.cost, severity(change.overloads).map(fullness => fullness * 100 / full))
 }
 
@@ -90,7 +89,7 @@ fn expect_best_of(plan: Plan, link: Size, costs: [Int], earlier: [Plan] = []) {
     if tried < best { best = tried }
   }
 
-  change = best_change(plan, now, link, earlier: earlier, worsts: worst_loads(earlier))
+  change = best_change(YearsSoFar(plan, earlier), now, link)
   expect severity(change?.overloads else now) == best.0
   expect (change?.cost else present) == best.2
 }
@@ -124,7 +123,7 @@ test "a link only gets more congested every day if one that was as full is relie
   (now, before) = (study_of(plan).overloads, route(plan, :nothing).loads)
   for link in 0..drawn.size {
     expect_best_of(plan, link, List.filled_by(9, i => i + 1))
-    change = best_change(plan, now, link) else continue
+    change = best_change(YearsSoFar(plan, []), now, link) else continue
     after = route(with_cost(plan, link, change.cost), :nothing).loads
     for hurt in change.overloads {
       if hurt.outage != :nothing or after[hurt.lane] <= before[hurt.lane] { continue }
@@ -214,11 +213,8 @@ test "it agrees with trying all 65,535 costs" {
 // The cost that's suggested for each link in one year.
 fn costs_in(plan: Plan, year: Size) -> List<Cost?> {
   (shown, earlier) = (plan_in(plan, year), List.filled_by(year, past => plan_in(plan, past)))
-  (now, worsts) = (study_of(shown).overloads, worst_loads(earlier))
-  List.filled_by(
-    plan.links.size,
-    link => best_change(shown, now, link, earlier: earlier, worsts: worsts)?.cost,
-  )
+  (years, now) = (YearsSoFar(shown, earlier), study_of(shown).overloads)
+  List.filled_by(plan.links.size, link => best_change(years, now, link)?.cost)
 }
 
 test "a later year isn't eased by a cost that would overload a link today" {

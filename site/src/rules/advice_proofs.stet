@@ -15,11 +15,11 @@ spec fn is_ruled_out(plan: Plan, now: [Overload], best: [Overload]) -> Bool {
   }
 }
 
-spec fn is_barred(earlier: [Plan], link: Size, cost: Cost) -> Bool {
-  require earlier.all(past => link < past.links.size)
+spec fn is_barred(years: YearsSoFar, link: Size, cost: Cost) -> Bool {
+  require years.has_link(link)
 
-  any past in earlier {
-    spares_year(past, link, cost) returns _ and not spares_year(past, link, cost)
+  any past in years.earlier {
+    spares_year(past.plan, link, cost) returns _ and not spares_year(past.plan, link, cost)
   }
 }
 
@@ -41,19 +41,20 @@ proof fn stays_ruled_out(now: [Overload], best: [Overload], better: [Overload]) 
 }
 
 proof fn no_cost_is_better(
-  plan: Plan,
-  earlier: [Plan],
+  years: YearsSoFar,
   link: Size,
   costs: [Cost],
   now: [Overload],
   best: [Overload],
   cost: Cost,
 ) {
-  require link < plan.links.size and earlier.all(past => link < past.links.size)
-  require is_covered(plan, earlier, link, costs, cost) and spares_years(earlier, link, cost)
+  spec plan = years.shown
+
+  require years.has_link(link)
+  require is_covered(years, link, costs, cost) and spares_years(years, link, cost)
   require is_ranking_of(plan, now) and not is_milder(now, best)
   require every done in costs {
-    is_barred(earlier, link, done) or is_ruled_out(with_cost(plan, link, done), now, best)
+    is_barred(years, link, done) or is_ruled_out(with_cost(plan, link, done), now, best)
   }
 
   claim cannot_beat(with_cost(plan, link, cost), now, best)
@@ -66,15 +67,14 @@ proof fn no_cost_is_better(
   }
 
   prove every done in costs {
-    if route_alike(with_cost(plan, link, done), other)
-        and are_days_alike(earlier, link, done, cost) {
+    if route_alike(with_cost(plan, link, done), other) and are_days_alike(years, link, done, cost) {
       cannot_beat(other, now, best)
     }
   } by {
-    prove every past in earlier {
-      if spares_year(past, link, done) returns is_spared { is_spared }
+    prove every past in years.earlier {
+      if spares_year(past.plan, link, done) returns is_spared { is_spared }
     } by {
-      alike_spares_year(past, link, done, cost)
+      alike_spares_year(past.plan, link, done, cost)
     }
 
     alike_is_ruled_out(with_cost(plan, link, done), other, now, best)

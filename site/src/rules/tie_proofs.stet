@@ -50,22 +50,18 @@ spec fn stand_in(ties: [Int], present: Cost, cost: Cost) -> Cost {
   if ties.has(cost) or ties.has(next) { cost } else { stand_in(ties, present, next) }
 }
 
-proof fn is_covered_by_ties(
-  plan: Plan,
-  earlier: [Plan],
-  link: Size,
-  ties: [Int],
-  costs: [Cost],
-  cost: Cost,
-) {
-  require link < plan.links.size and earlier.all(past => link < past.links.size)
-  require every past in earlier { has_every_tie(past, link, :nothing, ties) }
+proof fn is_covered_by_ties(years: YearsSoFar, link: Size, ties: [Int], costs: [Cost], cost: Cost) {
+  spec plan = years.shown
+
+  require years.has_link(link)
+  require every past in years.earlier { has_every_tie(past.plan, link, :nothing, ties) }
   require every outage: Outage {
     if is_outage_of(plan, outage) { has_every_tie(plan, link, outage, ties) }
   }
 
   require every tie in ties { has_those_beside(costs, tie, plan.links[link].cost) }
-  claim is_covered(plan, earlier, link, costs, cost)
+
+  claim is_covered(years, link, costs, cost)
 
   other = stand_in(ties, plan.links[link].cost, cost)
   prove route_alike(with_cost(plan, link, other), with_cost(plan, link, cost))

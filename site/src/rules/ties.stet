@@ -6,16 +6,18 @@ import ./outage { Outage, is_outage_of, lane_of, link_of, network_during, outage
 import ./paths { Lane, Network, are_cheapest, are_in_order, costs_to }
 import ./plan { Cost, Demand, Link, Plan, with_cost }
 import ./routing { are_deliveries, deliver_all, route }
+import ./years_so_far { YearsSoFar }
 
 part tie_proofs
 
 // A demand's paths only change where the link's cost makes the way through it tie with the way
 // round it. So the costs at each tie, and on either side, give every routing that there is. Those
-// nearest to the present cost come first. Of the `earlier` years, only the ordinary day matters.
-pub fn costs_worth_trying(plan: Plan, earlier: [Plan], link: Size) -> List<Cost> {
-  require link < plan.links.size and earlier.all(past => link < past.links.size)
-  claim every cost: Cost { is_covered(plan, earlier, link, result, cost) }
+// nearest to the present cost come first. Of the earlier years, only the ordinary day matters.
+pub fn costs_worth_trying(years: YearsSoFar, link: Size) -> List<Cost> {
+  require years.has_link(link)
+  claim every cost: Cost { is_covered(years, link, result, cost) }
 
+  plan = years.shown
   var ties = List<Int>()
   outages = outages_of(plan)
   for at, outage in outages {
@@ -24,11 +26,11 @@ pub fn costs_worth_trying(plan: Plan, earlier: [Plan], link: Size) -> List<Cost>
     ties += ties_during(plan, link, outage)
   }
 
-  for at, past in earlier {
+  for at, past in years.earlier {
     invariant every outage in outages { has_every_tie(plan, link, outage, ties) }
-    invariant every done in earlier[..at] { has_every_tie(done, link, :nothing, ties) }
+    invariant every done in years.earlier[..at] { has_every_tie(done.plan, link, :nothing, ties) }
 
-    ties += ties_during(past, link, :nothing)
+    ties += ties_during(past.plan, link, :nothing)
   }
 
   costs = costs_beside(ties, plan.links[link].cost)
@@ -36,28 +38,29 @@ pub fn costs_worth_trying(plan: Plan, earlier: [Plan], link: Size) -> List<Cost>
     if is_outage_of(plan, outage) { has_every_tie(plan, link, outage, ties) }
   }
 
-  prove every cost: Cost { is_covered(plan, earlier, link, costs, cost) } by {
-    is_covered_by_ties(plan, earlier, link, ties, costs, cost)
+  prove every cost: Cost { is_covered(years, link, costs, cost) } by {
+    is_covered_by_ties(years, link, ties, costs, cost)
   }
 
   costs
 }
 
 // Whether a cost routes as the present one does, or as one of those that are tried does.
-pub spec fn is_covered(plan: Plan, earlier: [Plan], link: Size, tried: [Cost], cost: Cost) -> Bool {
-  require link < plan.links.size and earlier.all(past => link < past.links.size)
+pub spec fn is_covered(years: YearsSoFar, link: Size, tried: [Cost], cost: Cost) -> Bool {
+  require years.has_link(link)
 
+  plan = years.shown
   route_alike(plan, with_cost(plan, link, cost)) or any other in tried {
     route_alike(with_cost(plan, link, other), with_cost(plan, link, cost))
-      and are_days_alike(earlier, link, other, cost)
+      and are_days_alike(years, link, other, cost)
   }
 }
 
-pub spec fn are_days_alike(earlier: [Plan], link: Size, first: Cost, second: Cost) -> Bool {
-  require earlier.all(past => link < past.links.size)
+pub spec fn are_days_alike(years: YearsSoFar, link: Size, first: Cost, second: Cost) -> Bool {
+  require years.has_link(link)
 
-  every past in earlier {
-    have_same_loads(with_cost(past, link, first), with_cost(past, link, second), :nothing)
+  every past in years.earlier {
+    have_same_loads(with_cost(past.plan, link, first), with_cost(past.plan, link, second), :nothing)
   }
 }
 

@@ -7,6 +7,7 @@ import ./routing { route }
 import ./study {
   Fullness, Overload, full, fullness_of, is_worst_load, overloads_in, study_of, worst_load,
 }
+import ./years_so_far { EarlierYear, YearsSoFar }
 
 // How full something is in one year, before and after a change.
 pub data Rise { year: Year, was: Fullness, will_be: Fullness }
@@ -16,79 +17,56 @@ pub data DailyRise { lane: Size, rise: Rise }
 
 pub data Warnings { worst: Rise? = none, daily: List<DailyRise> = [] }
 
-// `plan` is that of the year that's shown, and `earlier` has those before it, from today on.
-// `worsts` has their worst loads as they stand, which are slow to find and the same for any change.
-pub fn warnings_of(
-  plan: Plan,
-  earlier: [Plan],
-  worsts: [Fullness],
-  link: Size,
-  cost: Cost,
-) -> Warnings {
-  require link < plan.links.size and earlier.all(past => link < past.links.size)
+pub fn warnings_of(years: YearsSoFar, link: Size, cost: Cost) -> Warnings {
+  require years.has_link(link)
   claim terminates
-  claim if are_worst_loads(earlier, worsts) { are_warnings_of(plan, earlier, link, cost, result) }
+  claim are_warnings_of(years, link, cost, result)
 
   // In plainer terms, nobody is surprised by an earlier year's worst overload.
-  claim if are_worst_loads(earlier, worsts) {
-    every past in earlier {
-      is_no_surprise(past, link, cost, result.worst?.will_be else 0)
-    }
+  claim every past in years.earlier {
+    is_no_surprise(past.plan, link, cost, result.worst?.will_be else 0)
   }
 
   Warnings {
-    worst: worst_rise(earlier, worsts, link, cost),
-    daily: highest_of_each_lane(daily_rises(plan, earlier, link, cost)),
+    worst: worst_rise(years, link, cost),
+    daily: highest_of_each_lane(daily_rises(years, link, cost)),
   }
 }
 
-pub fn worst_loads(plans: [Plan]) -> List<Fullness> {
-  claim terminates
-  claim are_worst_loads(plans, result)
-
-  plans.map(worst_load)
-}
-
-fn worst_rise(earlier: [Plan], worsts: [Fullness], link: Size, cost: Cost) -> Rise? {
-  require earlier.all(past => link < past.links.size)
-  claim if are_worst_loads(earlier, worsts) { is_worst_warning(earlier, link, cost, result) }
-  claim if are_worst_loads(earlier, worsts) {
-    every past in earlier { is_no_surprise(past, link, cost, result?.will_be else 0) }
+fn worst_rise(years: YearsSoFar, link: Size, cost: Cost) -> Rise? {
+  require years.has_link(link)
+  claim is_worst_warning(years.earlier, link, cost, result)
+  claim every past in years.earlier {
+    is_no_surprise(past.plan, link, cost, result?.will_be else 0)
   }
 
   var highest: Rise? = none
-  for year, past in earlier {
-    invariant if are_worst_loads(earlier, worsts) {
-      is_worst_warning(earlier[..year], link, cost, highest)
+  for year, past in years.earlier {
+    invariant is_worst_warning(years.earlier[..year], link, cost, highest)
+    invariant every done in years.earlier[..year] {
+      is_no_surprise(done.plan, link, cost, highest?.will_be else 0)
     }
 
-    invariant if are_worst_loads(earlier, worsts) {
-      every done in earlier[..year] { is_no_surprise(done, link, cost, highest?.will_be else 0) }
-    }
-
-    (was, will_be) = (worsts[year], worst_load(with_cost(past, link, cost)))
-    if will_be > max(was, full) and will_be >= (highest?.will_be else 0) {
-      highest = Rise { year, was, will_be }
+    will_be = worst_load(with_cost(past.plan, link, cost))
+    if will_be > max(past.worst, full) and will_be >= (highest?.will_be else 0) {
+      highest = Rise { year, was: past.worst, will_be }
     }
   }
 
   highest
 }
 
-fn daily_rises(plan: Plan, earlier: [Plan], link: Size, cost: Cost) -> List<DailyRise> {
-  require link < plan.links.size and earlier.all(past => link < past.links.size)
-  claim every daily: DailyRise {
-    result.has(daily) == is_daily_rise(plan, earlier, link, cost, daily)
-  }
+fn daily_rises(years: YearsSoFar, link: Size, cost: Cost) -> List<DailyRise> {
+  require years.has_link(link)
+  claim every daily: DailyRise { result.has(daily) == is_daily_rise(years, link, cost, daily) }
 
   var rises = List<DailyRise>()
-  for year in 0..=earlier.size {
+  for year in 0..=years.shown_year() {
     invariant every daily: DailyRise {
-      rises.has(daily)
-        == (daily.rise.year < year and is_daily_rise(plan, earlier, link, cost, daily))
+      rises.has(daily) == (daily.rise.year < year and is_daily_rise(years, link, cost, daily))
     }
 
-    rises += daily_rises_in(earlier.get(year) else plan, year, link, cost)
+    rises += daily_rises_in(years.plan_of(year), year, link, cost)
   }
 
   rises
@@ -127,23 +105,22 @@ fn highest_of_each_lane(rises: [DailyRise]) -> List<DailyRise> {
   kept
 }
 
-pub spec fn are_warnings_of(
-  plan: Plan,
-  earlier: [Plan],
-  link: Size,
-  cost: Cost,
-  warnings: Warnings,
-) -> Bool {
-  is_worst_warning(earlier, link, cost, warnings.worst)
+pub spec fn are_warnings_of(years: YearsSoFar, link: Size, cost: Cost, warnings: Warnings) -> Bool {
+  is_worst_warning(years.earlier, link, cost, warnings.worst)
     and are_fullest_first(warnings.daily)
     // Each direction's warning is true, and no rise goes without one.
-    and (every shown in warnings.daily { is_daily_rise(plan, earlier, link, cost, shown) })
+    and (every shown in warnings.daily { is_daily_rise(years, link, cost, shown) })
     and every daily: DailyRise {
-      if is_daily_rise(plan, earlier, link, cost, daily) { is_warned_of(daily, warnings.daily) }
+      if is_daily_rise(years, link, cost, daily) { is_warned_of(daily, warnings.daily) }
     }
 }
 
-pub spec fn is_worst_warning(earlier: [Plan], link: Size, cost: Cost, warning: Rise?) -> Bool {
+pub spec fn is_worst_warning(
+  earlier: [EarlierYear],
+  link: Size,
+  cost: Cost,
+  warning: Rise?,
+) -> Bool {
   (if warning is some(shown) { is_worst_rise(earlier, link, cost, shown) }) and every rise: Rise {
     if is_worst_rise(earlier, link, cost, rise) {
       warning is some(shown) and shown.stands_for(rise)
@@ -173,9 +150,9 @@ pub spec fn are_fullest_first(daily: [DailyRise]) -> Bool {
 }
 
 // The change raises that year's worst load in any outage, and leaves it over 100%.
-pub spec fn is_worst_rise(earlier: [Plan], link: Size, cost: Cost, rise: Rise) -> Bool {
+pub spec fn is_worst_rise(earlier: [EarlierYear], link: Size, cost: Cost, rise: Rise) -> Bool {
   rise.will_be > max(rise.was, full)
-    and earlier.get(rise.year) is some(past)
+    and earlier.get(rise.year)?.plan is some(past)
     and link < past.links.size
     and is_worst_load(past, rise.was)
     and if with_cost(past, link, cost) returns changed { is_worst_load(changed, rise.will_be) }
@@ -192,21 +169,10 @@ pub spec fn is_no_surprise(plan: Plan, link: Size, cost: Cost, warned: Int) -> B
   }
 }
 
-pub spec fn are_worst_loads(plans: [Plan], worsts: [Fullness]) -> Bool {
-  worsts.size == plans.size
-    and every i, plan in plans { study_of(plan) returns _ and is_worst_load(plan, worsts[i]) }
-}
-
 // The change leaves that direction overloaded and fuller on that year's ordinary day.
-pub spec fn is_daily_rise(
-  plan: Plan,
-  earlier: [Plan],
-  link: Size,
-  cost: Cost,
-  daily: DailyRise,
-) -> Bool {
-  daily.rise.year <= earlier.size
-    and is_daily_rise_in(earlier.get(daily.rise.year) else plan, link, cost, daily)
+pub spec fn is_daily_rise(years: YearsSoFar, link: Size, cost: Cost, daily: DailyRise) -> Bool {
+  daily.rise.year <= years.shown_year()
+    and is_daily_rise_in(years.plan_of(daily.rise.year), link, cost, daily)
 }
 
 pub spec fn is_daily_rise_in(plan: Plan, link: Size, cost: Cost, daily: DailyRise) -> Bool {

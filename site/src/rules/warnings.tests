@@ -3,7 +3,7 @@ import ./sketch { DrawnDemand, DrawnLink, Small, demand, drawn_plan, microwave, 
 
 // Each warning's lane, and its two figures as percentages.
 fn warned(plan: Plan, link: Size, cost: Small) -> List<(Int, Int, Int)> {
-  warnings_of(plan, [], [], link, cost).daily
+  warnings_of(YearsSoFar(plan, []), link, cost).daily
     .map(it => (Int(it.lane), it.rise.was * 100 / full, it.rise.will_be * 100 / full))
 }
 
@@ -36,7 +36,7 @@ test "the warnings agree with routing the ordinary day before and after any chan
       expected.insert(place, DailyRise { lane, rise: Rise { year: 0, was, will_be } })
     }
 
-    expect warnings_of(plan, [], [], link, cost) == Warnings { daily: expected }
+    expect warnings_of(YearsSoFar(plan, []), link, cost) == Warnings { daily: expected }
   }
 }
 
@@ -62,7 +62,7 @@ test "the worst load's warning is of the earlier year that ends highest, and of 
     ([120, 120, 500], none),
   )
   earlier = capacities.map(capacity => with_spare(capacity))
-  warnings = warnings_of(with_spare(10), earlier, worst_loads(earlier), 1, 4)
+  warnings = warnings_of(YearsSoFar(with_spare(10), earlier), 1, 4)
   expect warnings.worst.map(figures) == warning and warnings.daily == []
 }
 
@@ -70,6 +70,6 @@ test "so is a direction's, among the earlier years and the one that's shown" {
   (capacities, warning) =
     each(([100, 60, 80], (1, 0, 200)), ([60, 60, 500], (1, 0, 200)), ([60, 100, 60], (2, 0, 200)))
   years = capacities.map(capacity => with_spare(capacity, first_cost: 4))
-  warnings = warnings_of(years[2], years[..2], worst_loads(years[..2]), 1, 4)
+  warnings = warnings_of(YearsSoFar(years[2], years[..2]), 1, 4)
   expect warnings.daily.map(it => (Int(it.lane), figures(it.rise))) == [(4, warning)]
 }

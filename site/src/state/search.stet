@@ -3,7 +3,7 @@ import worker
 import ../rules/advice { Suggestion, best_change, best_first }
 import ../rules/plan { Demand, Link, Plan }
 import ../rules/study { Overload }
-import ../rules/warnings { worst_loads }
+import ../rules/years_so_far { YearsSoFar }
 import ./timeline
 
 const worker_count = 3
@@ -51,10 +51,9 @@ action try_share(plan: Plan, earlier: List<Plan>, now: List<Overload>, first: Si
   overlap if running
 
   // If the browser can't start a worker, the page does the work itself.
-  worsts = await worker.run(() => worst_loads(earlier)) else worst_loads(earlier)
+  years = await worker.run(() => YearsSoFar(plan, earlier)) else YearsSoFar(plan, earlier)
   for link in first..plan.links.size by worker_count {
-    best = await worker.run(() => best_change(plan, now, link, earlier: earlier, worsts: worsts))
-      else best_change(plan, now, link, earlier: earlier, worsts: worsts)
+    best = await worker.run(() => best_change(years, now, link)) else best_change(years, now, link)
     if best is some(suggestion) { @latest.found.push(suggestion) }
     @latest.links_tried += 1
   }
