@@ -13,32 +13,68 @@ import ./years_so_far { YearsSoFar }
 part advice_proofs
 
 // `overloads` is the ranking as it would be after the change.
-pub data Suggestion {
-  link: Size,
-  cost: Cost,
-  overloads: List<Overload>,
-  warnings: Warnings = Warnings {},
-}
+pub data Suggestion { link: Size, cost: Cost, overloads: List<Overload>, warnings: Warnings }
 
-// Returns the cost for this link that helps most, or none if no cost helps. Of several that help as
-// much, it's the one that's nearest to the present cost. `now` is the plan's ranking as it stands.
+// Suggests the cost for this link that helps most, or none if no cost helps. `now` is the shown
+// year's ranking as it stands.
 pub fn best_change(years: YearsSoFar, now: [Overload], link: Size) -> Suggestion? {
-  spec plan = years.shown
   require years.has_link(link)
   claim terminates
   claim if result is some(change) {
-    change.link == link
-      and is_worst_first(change.overloads)
-      and is_milder(change.overloads, now)
-      and change.overloads == study_of(with_cost(plan, link, change.cost)).overloads
+    change.link == link and is_improvement(years, now, link, change.cost, change.overloads)
   }
 
-  // Taking the advice never makes the worst case worse, or the worst of an ordinary day.
-  claim if result is some(change) {
+  // Whatever harm it does all the same, it says so.
+  claim if result is some(change) { are_warnings_of(years, link, change.cost, change.warnings) }
+
+  // No other cost does better. So if there's no suggestion, then none helps.
+  claim if is_ranking_of(years.shown, now) {
+    is_unbeaten(years, now, link, result?.overloads else now)
+  }
+
+  Candidate { cost, overloads } = try best_cost(years, now, link)
+  Suggestion { link, cost, overloads, warnings: warnings_of(years, link, cost) }
+}
+
+// This cost gives that ranking, which is milder than `now`. It makes no ordinary day harsher, in
+// the year that's shown or in any before it.
+pub spec fn is_improvement(
+  years: YearsSoFar,
+  now: [Overload],
+  link: Size,
+  cost: Cost,
+  ranking: [Overload],
+) -> Bool {
+  require years.has_link(link)
+
+  study_of(with_cost(years.shown, link, cost)) returns _
+    and ranking == study_of(with_cost(years.shown, link, cost)).overloads
+    and is_worst_first(ranking)
+    and is_milder(ranking, now)
+    and not is_milder(on_ordinary_day(now), on_ordinary_day(ranking))
+    and spares_years(years, link, cost)
+}
+
+// No cost from 1 to 65,535 gives a milder ranking than `best` without harming an ordinary day.
+pub spec fn is_unbeaten(years: YearsSoFar, now: [Overload], link: Size, best: [Overload]) -> Bool {
+  require years.has_link(link)
+
+  every cost: Cost {
+    if spares_years(years, link, cost)
+        and study_of(with_cost(years.shown, link, cost)) returns other {
+      not (is_milder(other.overloads, best) and spares_ordinary_day(other.overloads, now))
+    }
+  }
+}
+
+// Taking the advice never makes the worst case worse, or the worst of an ordinary day.
+pub proof fn advice_raises_no_worst(years: YearsSoFar, now: [Overload], link: Size) {
+  require years.has_link(link)
+  claim if best_change(years, now, link) returns some(change) {
     every after in change.overloads { after.fullness() <= now[0].fullness() }
   }
 
-  claim if result is some(change) {
+  claim if best_change(years, now, link) returns some(change) {
     every after in change.overloads {
       if after.outage == :nothing {
         any before in now {
@@ -48,56 +84,50 @@ pub fn best_change(years: YearsSoFar, now: [Overload], link: Size) -> Suggestion
     }
   }
 
-  // Nor does it make the rest of that day harsher.
-  claim if result is some(change) {
-    not is_milder(on_ordinary_day(now), on_ordinary_day(change.overloads))
+  if best_change(years, now, link) returns some(change) {
+    prove spares_ordinary_day(change.overloads, now)
+  }
+}
+
+// Nobody is left with the worst overload if this link's cost could have eased it.
+pub proof fn advice_misses_no_easing(years: YearsSoFar, now: [Overload], link: Size, cost: Cost) {
+  require years.has_link(link) and is_ranking_of(years.shown, now)
+  require spares_years(years, link, cost)
+  claim if best_change(years, now, link) returns advice
+      and now.first() is some(worst)
+      and study_of(with_cost(years.shown, link, cost)) returns other
+      and (every after in other.overloads {
+        after.outage != :nothing and after.fullness() < worst.fullness()
+      }) {
+    advice is some(change)
+      and every after in change.overloads { after.fullness() < worst.fullness() }
+  }
+}
+
+data Candidate { cost: Cost, overloads: List<Overload> }
+
+// Of several costs that help as much, this keeps the one that's nearest to the present cost.
+fn best_cost(years: YearsSoFar, now: [Overload], link: Size) -> Candidate? {
+  require years.has_link(link)
+  claim if result is some(it) { is_improvement(years, now, link, it.cost, it.overloads) }
+  claim if is_ranking_of(years.shown, now) {
+    is_unbeaten(years, now, link, result?.overloads else now)
   }
 
-  // A cost takes effect today, so the same goes for the ordinary day of each earlier year.
-  claim if result is some(change) { spares_years(years, link, change.cost) }
-
-  // Whatever harm it does all the same, it says so.
-  claim if result is some(change) { are_warnings_of(years, link, change.cost, change.warnings) }
-
-  // No cost from 1 to 65,535 does better without harming an ordinary day. So if there's no
-  // suggestion, then none helps.
-  claim if is_ranking_of(plan, now) {
-    every cost: Cost {
-      if spares_years(years, link, cost) and study_of(with_cost(plan, link, cost)) returns other {
-        not (is_milder(other.overloads, result?.overloads else now)
-          and spares_ordinary_day(other.overloads, now))
-      }
-    }
-  }
-
-  // In plainer terms, nobody is left with the worst overload if this link's cost could have eased
-  // it.
-  claim if is_ranking_of(plan, now) and now.first() is some(worst) {
-    every cost: Cost {
-      if spares_years(years, link, cost)
-          and study_of(with_cost(plan, link, cost)) returns other
-          and (every after in other.overloads {
-            after.outage != :nothing and after.fullness() < worst.fullness()
-          }) {
-        result is some(change)
-          and every after in change.overloads { after.fullness() < worst.fullness() }
-      }
-    }
-  }
-
-  var best: Suggestion? = none
+  plan = years.shown
+  var best: Candidate? = none
   costs = costs_worth_trying(years, link)
   for at, cost in costs {
-    invariant if best is some(change) { is_milder(change.overloads, now) }
-    invariant if is_ranking_of(years.shown, now) {
-      (every overload in best?.overloads else now { is_outage_of(years.shown, overload.outage) })
+    invariant if best is some(it) { is_improvement(years, now, link, it.cost, it.overloads) }
+    invariant if is_ranking_of(plan, now) {
+      (every overload in best?.overloads else now { is_outage_of(plan, overload.outage) })
         and every done in costs[..at] {
           is_barred(years, link, done)
-            or is_ruled_out(with_cost(years.shown, link, done), now, best?.overloads else now)
+            or is_ruled_out(with_cost(plan, link, done), now, best?.overloads else now)
         }
     }
 
-    changed = with_cost(years.shown, link, cost)
+    changed = with_cost(plan, link, cost)
     to_beat = copy (best?.overloads else now)
     if not is_milder(first_look(changed, to_beat), to_beat) { continue }
     if not years.earlier.all(past => spares_year(past.plan, link, cost)) { continue }
@@ -106,20 +136,19 @@ pub fn best_change(years: YearsSoFar, now: [Overload], link: Size) -> Suggestion
     if is_milder(overloads, to_beat) and spares_ordinary_day(overloads, now) {
       proof milder_is_transitive(severity(overloads), severity(to_beat), severity(now))
       proof stays_ruled_out(now, to_beat, overloads)
-      best = Suggestion { link, cost, overloads }
+      best = Candidate { cost, overloads }
     }
   }
 
   prove every cost: Cost {
-    if is_ranking_of(years.shown, now) and spares_years(years, link, cost) {
-      cannot_beat(with_cost(years.shown, link, cost), now, best?.overloads else now)
+    if is_ranking_of(plan, now) and spares_years(years, link, cost) {
+      cannot_beat(with_cost(plan, link, cost), now, best?.overloads else now)
     }
   } by {
     no_cost_is_better(years, link, costs, now, best?.overloads else now, cost)
   }
 
-  found = try best
-  Suggestion { ..found, warnings: warnings_of(years, link, found.cost) }
+  best
 }
 
 // The page offers the first as the best change, and goes by it to say if the worst can be eased.
