@@ -126,6 +126,8 @@ proof fn hop_carries_no_more(a: Side, b: Side, costs: [Size?], reaches: fn(Int) 
 
   if reaches(router) {
     sum_matched(a.flows, b.flows, flow => if flow.lane.to == router { flow.amount } else { 0 })
+
+    // So the router has no more to pass on.
     prove received(a.flows, router) <= received(b.flows, router)
     if b.flows.find_where(y => is_twin(x.lane, y.lane)) is some(twin) {
       smaller_share(a.flows, b.flows, at, twin)
