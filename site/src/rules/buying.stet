@@ -25,7 +25,11 @@ pub data Purchase {
   remedy: Remedy,
 }
 
-pub fn Purchase.can_be_booked(self) -> Bool { @remedy != :another_link }
+pub fn Purchase.can_be_booked(self) -> Bool {
+  claim result == (@remedy is :buy | :bring_forward(_))
+
+  @remedy != :another_link
+}
 
 pub fn to_buy(plan: Plan, forecast: Forecast) -> List<Purchase> {
   require forecast.has_shape_of(plan)

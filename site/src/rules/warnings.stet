@@ -171,7 +171,7 @@ pub spec fn is_no_surprise(plan: Plan, link: Size, cost: Cost, warned: Int) -> B
 
 // The change leaves that direction overloaded and fuller on that year's ordinary day.
 pub spec fn is_daily_rise(years: YearsSoFar, link: Size, cost: Cost, daily: DailyRise) -> Bool {
-  daily.rise.year <= years.shown_year()
+  daily.rise.year <= years.earlier.size
     and is_daily_rise_in(years.plan_of(daily.rise.year), link, cost, daily)
 }
 

@@ -24,6 +24,7 @@ pub fn YearsSoFar.shown_year(self) -> Size { @earlier.size }
 
 pub fn YearsSoFar.plan_of(self, year: Year) -> read Plan {
   require year <= @shown_year()
+  claim if year < @earlier.size { result == @earlier[year].plan } else { result == @shown }
 
   if year == @shown_year() { @shown } else { @earlier[year].plan }
 }
